@@ -1,0 +1,31 @@
+import ./cash { Pile }
+import ./money { Count, Currency, Piece }
+
+// Small enough that a test can try every way of sharing out a drawer.
+pub type Few = Int where 0 <= it <= 4
+
+pub fn piles_of(counts: [(Piece, Count)]) -> List<Pile> {
+  counts.map(((piece, count)) => Pile { piece, count })
+}
+
+// Six neighboring kinds of piece, such as the euro's from €2 down to 5c.
+pub fn small_drawer(currency: Currency, first: Few, counts: [Few; 6]) -> List<Pile> {
+  pieces = currency.pieces()
+  from = min(first * 2, pieces.size - 6)
+  List.filled_by(6, i => Pile { piece: pieces[from + i], count: counts[i] })
+}
+
+// The slow model: every pair of amounts that the envelope and the drawer could be given.
+pub fn all_pairs(piles: [Pile]) -> Set<(Int, Int)> {
+  var pairs = Set.of([(0, 0)])
+  for pile in piles {
+    for _ in 0..pile.count {
+      for (envelope, drawer) in copy pairs {
+        pairs.add((envelope + pile.piece.face, drawer))
+        pairs.add((envelope, drawer + pile.piece.face))
+      }
+    }
+  }
+
+  pairs
+}
