@@ -8,18 +8,31 @@ pub data Share { piece: Piece, envelope: Count, drawer: Count, bank: Count }
 
 pub fn Pile.worth(self) -> Int { @count * @piece.face }
 
-pub fn worth(piles: [Pile]) -> Int { piles.sum(pile => pile.worth()) }
+pub fn worth(piles: [Pile]) -> Int {
+  claim result == total(piles)
 
-pub fn in_envelope(shares: [Share]) -> Int {
+  piles.sum(pile => pile.count * pile.piece.face)
+}
+
+// The rest of this file is the vocabulary of the claims.
+
+pub spec fn total(piles: [Pile]) -> Int { piles.sum(pile => pile.count * pile.piece.face) }
+
+pub spec fn in_envelope(shares: [Share]) -> Int {
   shares.sum(share => share.envelope * share.piece.face)
 }
 
-pub fn in_drawer(shares: [Share]) -> Int { shares.sum(share => share.drawer * share.piece.face) }
-pub fn in_bank(shares: [Share]) -> Int { shares.sum(share => share.bank * share.piece.face) }
+pub spec fn in_drawer(shares: [Share]) -> Int {
+  shares.sum(share => share.drawer * share.piece.face)
+}
+
+pub spec fn in_bank(shares: [Share]) -> Int { shares.sum(share => share.bank * share.piece.face) }
+
+pub spec fn is_share_of(share: Share, pile: Pile) -> Bool {
+  share.piece == pile.piece and share.envelope + share.drawer + share.bank == pile.count
+}
 
 // The envelope, the drawer and the bank bag together hold exactly the pieces that were counted.
 pub spec fn is_split_of(shares: [Share], piles: [Pile]) -> Bool {
-  shares.size == piles.size and every i, share in shares {
-    share.piece == piles[i].piece and share.envelope + share.drawer + share.bank == piles[i].count
-  }
+  shares.size == piles.size and every i, share in shares { is_share_of(share, piles[i]) }
 }

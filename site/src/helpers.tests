@@ -1,4 +1,4 @@
-import ./cash { Pile }
+import ./cash { Pile, Share }
 import ./money { Count, Currency, Piece }
 
 // Small enough that a test can try every way of sharing out a drawer.
@@ -28,4 +28,8 @@ pub fn all_pairs(piles: [Pile]) -> Set<(Int, Int)> {
   }
 
   pairs
+}
+
+pub fn amounts_of(shares: [Share]) -> (Int, Int) {
+  (shares.sum(it => it.envelope * it.piece.face), shares.sum(it => it.drawer * it.piece.face))
 }

@@ -1,5 +1,5 @@
 import sim
-import ./helpers { Few, all_pairs, piles_of, small_drawer }
+import ./helpers { Few, all_pairs, amounts_of, piles_of, small_drawer }
 import ./money { Currency }
 
 test "the largest piece is skipped when it leads nowhere" {
@@ -35,8 +35,8 @@ test "it finds a way whenever the slow model does" (
   for _ in 0..20 {
     envelope = Sim.below(worth(piles) / step / 2 + 1) * step
     drawer = Sim.below(worth(piles) / step / 2 + 1) * step
-    made =
-      make_exactly(piles, envelope, drawer).map(shares => (in_envelope(shares), in_drawer(shares)))
-    expect made == if pairs.has((envelope, drawer)) { some((envelope, drawer)) } else { none }
+    made = make_exactly(piles, envelope, drawer)
+    expect (made is not none) == pairs.has((envelope, drawer))
+    if made is some(shares) { expect amounts_of(shares) == (envelope, drawer) }
   }
 }
