@@ -30,6 +30,26 @@ pub spec fn can_make(piles: [Pile], from: Int, envelope: Int, drawer: Int) -> Bo
   }
 }
 
+// So a search that finds nothing has ruled out every split.
+pub proof fn every_split_is_found(piles: [Pile]) {
+  claim every shares: List<Share> {
+    if is_split_of(shares, piles) {
+      can_make(piles, 0, in_envelope(shares), in_drawer(shares))
+        and can_make(piles, 0, in_envelope(shares), 0)
+    }
+  } by {
+    split_can_be_made(piles, shares, 0)
+  }
+}
+
+pub proof fn nothing_is_made_from_too_little(piles: [Pile], envelope: Int) {
+  claim every drawer: Int {
+    if can_make(piles, 0, envelope, drawer) { drawer >= 0 and envelope + drawer <= total(piles) }
+  } by {
+    amounts_are_in_reach(piles, 0, envelope, drawer)
+  }
+}
+
 // It's quickest, and favors large pieces, when the piles run from large to small.
 pub fn make_exactly(piles: [Pile], envelope: Int, drawer: Int) -> List<Share>? {
   claim if result is some(shares) { makes(shares, piles, envelope, drawer) }

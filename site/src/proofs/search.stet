@@ -214,3 +214,16 @@ spec fn lists_tidy_choices(
       }
     }
 }
+
+proof fn split_can_be_made(piles: [Pile], shares: [Share], from: Int) {
+  require 0 <= from <= piles.size and is_split_of(shares, piles)
+  claim can_make(piles, from, in_envelope(shares[from..]), in_drawer(shares[from..]))
+  claim can_make(piles, from, in_envelope(shares[from..]), 0)
+  decreases piles.size - from
+
+  if from == piles.size { return }
+  split_can_be_made(piles, shares, from + 1)
+  (envelope, drawer) = (in_envelope(shares[from..]), in_drawer(shares[from..]))
+  choose(piles, from, envelope, drawer, shares[from].envelope, shares[from].drawer)
+  choose(piles, from, envelope, 0, shares[from].envelope, 0)
+}
