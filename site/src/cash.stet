@@ -6,12 +6,42 @@ pub data Pile { piece: Piece, count: Count }
 // Where the coins or bills of one pile go.
 pub data Share { piece: Piece, envelope: Count, drawer: Count, bank: Count }
 
+pub type Place = envelope | drawer | bank
+
 pub fn Pile.worth(self) -> Int { @count * @piece.face }
 
 pub fn worth(piles: [Pile]) -> Int {
   claim result == total(piles)
 
   piles.sum(pile => pile.count * pile.piece.face)
+}
+
+// The piles that go to one place, with one for each share, even if it's empty.
+pub fn piles_in(shares: [Share], place: Place) -> List<Pile> {
+  claim result.size == shares.size
+  claim every i, share in shares {
+    result[i] == Pile { piece: share.piece, count: share.count_in(place) }
+  }
+
+  shares.map(share => Pile { piece: share.piece, count: share.count_in(place) })
+}
+
+pub fn worth_in(shares: [Share], place: Place) -> Int {
+  claim result == match place {
+    :envelope => in_envelope(shares)
+    :drawer => in_drawer(shares)
+    :bank => in_bank(shares)
+  }
+
+  shares.sum(share => share.count_in(place) * share.piece.face)
+}
+
+fn Share.count_in(self, place: Place) -> Count {
+  match place {
+    :envelope => @envelope
+    :drawer => @drawer
+    :bank => @bank
+  }
 }
 
 // The rest of this file is the vocabulary of the claims.
