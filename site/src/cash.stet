@@ -66,3 +66,12 @@ pub spec fn is_share_of(share: Share, pile: Pile) -> Bool {
 pub spec fn is_split_of(shares: [Share], piles: [Pile]) -> Bool {
   shares.size == piles.size and every i, share in shares { is_share_of(share, piles[i]) }
 }
+
+pub proof fn places_add_up(shares: [Share], piles: [Pile]) {
+  require is_split_of(shares, piles)
+  claim in_envelope(shares) + in_drawer(shares) + in_bank(shares) == total(piles)
+
+  if shares.size > 0 {
+    places_add_up(shares[..shares.size - 1], piles[..piles.size - 1])
+  }
+}

@@ -1,5 +1,7 @@
+import time
 import ./cash { Pile, Share }
 import ./money { Count, Currency, Piece }
+import ./shift { Shift }
 
 // Small enough that a test can try every way of sharing out a drawer.
 pub type Few = Int where 0 <= it <= 4
@@ -32,4 +34,21 @@ pub fn all_pairs(piles: [Pile]) -> Set<(Int, Int)> {
 
 pub fn amounts_of(shares: [Share]) -> (Int, Int) {
   (shares.sum(it => it.envelope * it.piece.face), shares.sum(it => it.drawer * it.piece.face))
+}
+
+pub fn day(text: Str) -> time.Date { time.Date.parse(text) else panic("that's not a date") }
+
+// It opened with $200 and sold $312.75 for cash and $60 on cards, and it balances.
+pub fn balanced_shift() -> Shift {
+  counts: List<(Piece, Count)> = [
+    (:usd_100_bill, 1), (:usd_20_bill, 15), (:usd_5_bill, 16), (:usd_1_bill, 30),
+    (:usd_25_cent, 11),
+  ]
+  Shift {
+    ..Shift.first("a", day("2027-01-08"), :usd, 20_000),
+    counts: Map.of(counts, count => count),
+    register_cash: 31_275,
+    register_card: 6000,
+    slips: [1840, 4160],
+  }
 }

@@ -6,6 +6,7 @@ pub const max_amount = 999_999_999
 pub const max_count = 99_999
 
 pub type Amount = Int where 0 <= it <= max_amount
+pub type NetAmount = Int where -max_amount <= it <= max_amount  // Refunds can make it negative.
 pub type Count = Int where 0 <= it <= max_count
 pub type Face = Int where 1 <= it <= 50_000
 

@@ -1,0 +1,43 @@
+import ./helpers { amounts_of, balanced_shift }
+
+test "a balanced shift's income is its sales" {
+  expect figures_of(balanced_shift()) == Figures {
+    counted: 51_275,
+    slips: 6000,
+    parcels: 0,
+    payouts: 0,
+    expected: 51_275,
+    cash_difference: 0,
+    card_difference: 0,
+    income: 37_275,
+  }
+}
+
+test "parcel cash is expected in the drawer, and goes in the envelope, but isn't income" {
+  var shift = balanced_shift()
+  shift.parcels = [Payment { amount: 2500 }, Payment { amount: 1500 }]
+  shift.set_count(:usd_20_bill, 17)
+
+  figures = figures_of(shift)
+  expect (figures.expected, figures.cash_difference, figures.income) == (55_275, 0, 37_275)
+  expect amounts_of(share_out(shift)) == (4000, 20_000)
+}
+
+test "cash that was paid out was still income" {
+  var shift = balanced_shift()
+  shift.payouts = [Payment { amount: 2000, label: "Milk" }]
+  shift.set_count(:usd_20_bill, 14)
+
+  figures = figures_of(shift)
+  expect (figures.expected, figures.cash_difference, figures.income) == (49_275, 0, 37_275)
+}
+
+test "missing cash and a refund slip both lower the income" {
+  var shift = balanced_shift()
+  shift.set_count(:usd_100_bill, none)
+  shift.slips.push(-500)
+
+  figures = figures_of(shift)
+  expect (figures.cash_difference, figures.card_difference, figures.income)
+    == (-10_000, -500, 26_775)
+}
