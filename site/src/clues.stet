@@ -1,0 +1,158 @@
+// Looks for mistakes that would explain a shift's differences. It lists every mistake that could
+// have been made, and keeps those whose effect matches.
+import ./cash_up { Figures }
+import ./mistakes { Mistake }
+import ./shift { Shift }
+
+// What's known of the shifts on either side. Each is none if there's no such shift, or if it isn't
+// filled in yet.
+pub data Neighbors {
+  left_before: Int? = none,
+  previous_difference: Int? = none,
+  next_difference: Int? = none,
+}
+
+// `unexplained` is the cash difference that the mistake doesn't account for.
+pub data Clue { mistake: Mistake, unexplained: Int }
+
+// The best clues come first.
+pub fn clues_for(shift: Shift, figures: Figures, neighbors: Neighbors) -> List<Clue> {
+  claim every clue in result { is_honest(clue, figures) }
+  claim if figures.card_difference == -figures.cash_difference
+      and 0 < figures.card_difference <= (shift.register_cash else 0) {
+    result.has(Clue { mistake: :card_rung_as_cash(figures.card_difference), unexplained: 0 })
+  }
+
+  claim if figures.cash_difference != 0 and neighbors.next_difference == -figures.cash_difference {
+    result.has(Clue { mistake: :opposite_next(-figures.cash_difference), unexplained: 0 })
+  }
+
+  suspects = wrong_keys(shift, figures)
+    + handovers(shift, neighbors)
+    + paperwork(shift)
+    + typing_slips(shift)
+  var clues = matching(suspects, figures)
+
+  // Nearly any difference could be a miscount or a lost slip, so those only fill the gaps.
+  if not clues.any(clue => clue.mistake.effect().cash != 0 and clue.unexplained == 0) {
+    clues += matching(miscounts(shift), figures)
+  }
+
+  if figures.card_difference < 0 and not clues.any(clue => clue.mistake.effect().card != 0) {
+    clues += matching([:slip_missing(-figures.card_difference)], figures)
+  }
+
+  clues
+}
+
+// A clue accounts for all of the card difference or leaves it alone, and likewise shrinks the cash
+// difference or leaves it alone. It does at least one, and owns up to the cash that remains.
+spec fn is_honest(clue: Clue, figures: Figures) -> Bool {
+  effect = clue.mistake.effect()
+  (effect.cash != 0 or effect.card != 0)
+    and (effect.card == 0 or effect.card == figures.card_difference)
+    and (effect.cash == 0
+      or (clue.unexplained == figures.cash_difference - effect.cash
+        and clue.unexplained.abs() < figures.cash_difference.abs()))
+}
+
+fn matching(suspects: [Mistake], figures: Figures) -> List<Clue> {
+  suspects.filter_map(mistake => clue_from(mistake, figures))
+}
+
+fn clue_from(mistake: Mistake, figures: Figures) -> Clue? {
+  effect = mistake.effect()
+  if effect.card != 0 and effect.card != figures.card_difference { return none }
+  if effect.cash == 0 {
+    return if effect.card == 0 { none } else { Clue { mistake, unexplained: 0 } }
+  }
+
+  unexplained = figures.cash_difference - effect.cash
+  size = figures.cash_difference.abs()
+  is_close_enough = match mistake {
+    // These have evidence of their own, so it's enough that they make the difference smaller.
+    :card_rung_as_cash(_) | :cash_rung_as_card(_) | :wrong_opening(_, _) => unexplained.abs() < size
+    :opposite_next(_) | :opposite_previous(_) => unexplained.abs() * 10 <= size
+    else => unexplained == 0
+  }
+
+  if is_close_enough { Clue { mistake, unexplained } } else { none }
+}
+
+// A sale can't have been rung up as cash if it's more than all the cash sales, and likewise for
+// cards.
+fn wrong_keys(shift: Shift, figures: Figures) -> List<Mistake> {
+  extra = figures.card_difference
+  if 0 < extra <= (shift.register_cash else 0) { return [:card_rung_as_cash(extra)] }
+  if 0 < -extra <= (shift.register_card else 0) { return [:cash_rung_as_card(-extra)] }
+  []
+}
+
+fn handovers(shift: Shift, neighbors: Neighbors) -> List<Mistake> {
+  var suspects = List<Mistake>()
+  if neighbors.left_before is some(left) { suspects.push(:wrong_opening(shift.opening, left)) }
+  if neighbors.next_difference is some(next) { suspects.push(:opposite_next(next)) }
+  if neighbors.previous_difference is some(previous) { suspects.push(:opposite_previous(previous)) }
+  suspects
+}
+
+// Equal amounts would give the same clue twice, so only the first of them is listed.
+fn paperwork(shift: Shift) -> List<Mistake> {
+  var suspects = List<Mistake>()
+  for at, parcel in shift.parcels {
+    is_first = not shift.parcels[..at].any(other => other.amount == parcel.amount)
+    if is_first and parcel.amount <= (shift.register_cash else 0) {
+      suspects.push(:parcel_rung_as_sale(parcel))
+    }
+  }
+
+  for at, payout in shift.payouts {
+    is_first = not shift.payouts[..at].any(other => other.amount == payout.amount)
+    if is_first { suspects.push(:payout_not_taken(payout)) }
+  }
+
+  for slip in Set.of(shift.slips) {
+    is_repeated = shift.slips.count(other => other == slip) > 1
+    suspects.push(if is_repeated { :slip_entered_twice(slip) } else { :slip_not_rung(slip) })
+  }
+
+  suspects
+}
+
+fn typing_slips(shift: Shift) -> List<Mistake> {
+  (cash, card) = (shift.register_cash else 0, shift.register_card else 0)
+  with_digits_swapped(cash).map(meant => Mistake.cash_digits_swapped(cash, meant))
+    + with_digits_swapped(card).map(meant => Mistake.card_digits_swapped(card, meant))
+}
+
+// What a number becomes when any two of its neighboring digits change places.
+fn with_digits_swapped(number: Int) -> List<Int> {
+  var numbers = List<Int>(), place = 1
+  while place * 10 <= number {
+    (high, low) = (number / (place * 10) % 10, number / place % 10)
+    if high != low { numbers.push(number + (low - high) * 9 * place) }
+    place *= 10
+  }
+
+  numbers
+}
+
+fn miscounts(shift: Shift) -> List<Mistake> {
+  // Coins and bills that the shop seldom sees make poor suspects.
+  pieces = shift.currency.pieces()
+    .filter(piece => shift.count_of(piece) > 0 or (shift.usual.get(piece) else 0) > 0)
+  var suspects = List<Mistake>()
+  for piece in pieces {
+    for size in Set.of([1, Int(piece.pack_size())]) {
+      suspects.push(:miscounted(piece, -size))
+      if shift.count_of(piece) >= size { suspects.push(:miscounted(piece, size)) }
+    }
+  }
+
+  bills = pieces.filter(piece => piece.is_bill())
+  for counted_as in bills.filter(bill => shift.count_of(bill) > 0) {
+    suspects += bills.map(bill => Mistake.wrong_pile(bill, counted_as))
+  }
+
+  suspects
+}

@@ -1,0 +1,90 @@
+import ./cash_up { figures_of }
+import ./helpers { balanced_shift }
+import ./mistakes { corrected }
+import ./shift { Payment }
+
+fn clues(shift: Shift, neighbors: Neighbors = Neighbors {}) -> List<(Mistake, Int)> {
+  clues_for(shift, figures_of(shift), neighbors).map(clue => (clue.mistake, clue.unexplained))
+}
+
+// The balanced shift, with this much more rung up as cash and as cards.
+fn rung(cash: Int, card: Int = 0) -> Shift {
+  Shift { ..balanced_shift(), register_cash: 31_275 + cash, register_card: 6000 + card }
+}
+
+test "a shift that balances has no clues, whatever its neighbors did" {
+  neighbors = Neighbors { left_before: 15_000, previous_difference: 0, next_difference: -500 }
+  expect clues(balanced_shift(), neighbors: neighbors) == []
+}
+
+test "a sale on the wrong key is found, either way round" {
+  expect clues(rung(1840, card: -1840))[0] == (Mistake.card_rung_as_cash(1840), 0)
+  expect clues(rung(-777, card: 777)) == [(Mistake.cash_rung_as_card(777), 0)]
+}
+
+test "a sale on the wrong key says how much is still missing" {
+  expect clues(rung(1877, card: -1840))[0] == (Mistake.card_rung_as_cash(1840), -37)
+}
+
+test "extra card slips don't explain a drawer that's over" {
+  expect clues(rung(-1233, card: -1233)) == []
+}
+
+test "an opposite difference on either side is found, if it's within a tenth" {
+  expect clues(rung(1300), neighbors: Neighbors { next_difference: 1300 })
+    == [(Mistake.opposite_next(1300), 0)]
+  expect clues(rung(-1300), neighbors: Neighbors { previous_difference: -1170 })
+    == [(Mistake.opposite_previous(-1170), 130)]
+  expect clues(rung(1300), neighbors: Neighbors { next_difference: 1169 }) == []
+  expect clues(rung(1300), neighbors: Neighbors { next_difference: -1300 }) == []
+}
+
+test "an opening amount that isn't what was left is found" {
+  expect clues(rung(3), neighbors: Neighbors { left_before: 19_997 })
+    == [(Mistake.wrong_opening(20_000, 19_997), 0)]
+}
+
+test "a parcel that was rung up as well is found once" {
+  parcel = Payment { amount: 1313, label: "Okafor" }
+  shift = Shift { ..rung(-1313), parcels: [parcel, Payment { amount: 1313 }] }
+  expect clues(shift) == [(Mistake.parcel_rung_as_sale(parcel), 0)]
+}
+
+test "a payout that never left the drawer is found" {
+  payout = Payment { amount: 1313, label: "Milk" }
+  expect clues(Shift { ..balanced_shift(), payouts: [payout] })
+    == [(Mistake.payout_not_taken(payout), 0)]
+}
+
+test "two swapped digits are found" {
+  expect clues(Shift { ..balanced_shift(), register_cash: 13_275 })
+    == [(Mistake.cash_digits_swapped(13_275, 31_275), 0)]
+  expect with_digits_swapped(1220) == [1202, 2120] and with_digits_swapped(7) == []
+}
+
+test "a card difference is traced to a slip" {
+  expect clues(Shift { ..balanced_shift(), slips: [1840, 4160, 1840] })
+    == [(Mistake.slip_entered_twice(1840), 0)]
+  expect clues(rung(0, card: -4160)) == [(Mistake.slip_not_rung(4160), 0)]
+  expect clues(rung(0, card: 333)) == [(Mistake.slip_missing(333), 0)]
+}
+
+test "a miscount is only suggested when nothing else fits" {
+  expect clues(rung(1000))
+    == [(Mistake.miscounted(:usd_10_bill, -1), 0), (Mistake.miscounted(:usd_25_cent, -40), 0)]
+  expect clues(rung(-1500)) == [(Mistake.wrong_pile(:usd_5_bill, :usd_20_bill), 0)]
+  expect clues(rung(1000), neighbors: Neighbors { next_difference: 1000 }).size == 1
+}
+
+test "a roll that wasn't counted can't have been counted twice" {
+  expect not clues(rung(-1000)).has((Mistake.miscounted(:usd_25_cent, 40), 0))
+}
+
+test "a clue is gone once it's been corrected" (cash: i8, card: i8) {
+  shift = rung(Int(cash) * 20, card: Int(card) * 20)
+  for (mistake, _) in clues(shift) {
+    if corrected(shift, mistake) is some(after) {
+      expect not clues(after).any(clue => clue.0 == mistake)
+    }
+  }
+}
