@@ -1,0 +1,37 @@
+import ./money { digits }
+
+test "a count can be a sum, with rolls in it" {
+  expect read_count("17", :usd_20_bill) == 17
+  expect read_count(" 40 + 13 ", :usd_1_bill) == 53
+  expect read_count("2r+5", :usd_25_cent) == 85
+  expect read_count("1 R +", :usd_10_cent) == 50
+  expect read_count("3b", :gbp_1_coin) == 60
+}
+
+test "a count is a whole number of pieces" {
+  text = each("", "+", "-1", "1.5", "1 2", "x", "r", "1++2", "100000", "99999999999999999999r")
+  expect read_count(text, :usd_25_cent) is none
+}
+
+test "bills don't come in rolls" { expect read_count("2r", :usd_1_bill) is none }
+
+test "an amount can be written in the usual ways" {
+  expect ["12", "12.", "12.5", "12,5", ".05", "$ 12.50"].map(read_amount)
+    == [some(1200), 1200, 1250, 1250, 5, 1250]
+  expect ["1,234", "1,234.56", "1.234,56", "10 + 2.50"].map(read_amount)
+    == [some(123_400), 123_456, 123_456, 1250]
+}
+
+test "an amount that could be a slip isn't guessed at" {
+  text =
+    each("", ".", "12.505", "1,23,4", "1,2345", "1.2.3", ",500", "1 2", "--1", "1e3", "10000000")
+  expect read_net_amount(text) is none
+}
+
+test "only a net amount can be negative" {
+  expect read_net_amount("-4.20") == -420 and read_amount("-4.20") is none
+}
+
+test "every amount reads back as it's shown" (cents: NetAmount) {
+  expect read_net_amount(digits(cents)) == cents
+}
