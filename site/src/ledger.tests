@@ -1,0 +1,44 @@
+import ./helpers { balanced_shift, day }
+
+fn named(name: Str, date: Str, number: Int) -> Shift {
+  Shift { ..balanced_shift(), id: name, name, date: day(date), number }
+}
+
+test "shifts go by date, and then in the order that they were started" {
+  shifts = [named("a", "2027-02-01", 1), named("b", "2027-01-31", 3), named("c", "2027-01-31", 2)]
+  expect in_order(shifts).map(shift => shift.name) == ["c", "b", "a"]
+}
+
+test "the next shift opens with what was really left, and aims for the usual amount again" {
+  last = Shift { ..balanced_shift(), to_leave: 20_010 }
+  next = next_shift([last], "b", day("2027-01-09"))
+  expect (next.opening, next.to_leave, next.is_counted()) == (20_000, 20_010, false)
+}
+
+test "after a shift that wasn't counted, the next opens with the amount that was meant" {
+  last = Shift { ..balanced_shift(), counts: Map(), to_leave: 15_000 }
+  expect next_shift([last], "b", day("2027-01-09")).opening == 15_000
+}
+
+test "the next shift comes last, even if the clock has gone back" {
+  shifts = [named("a", "2027-01-07", 5), named("b", "2027-01-08", 2)]
+  next = next_shift(shifts, "0", day("2027-01-01"))
+  expect in_order(shifts + [next])[2].id == "0"
+}
+
+test "a shift takes the name of the one that last had its place in the day" {
+  shifts = [
+    named("Early", "2027-01-07", 1), named("Late", "2027-01-07", 2), named("Ana", "2027-01-08", 3),
+  ]
+  expect next_shift(shifts, "x", day("2027-01-08")).name == "Late"
+  expect next_shift(shifts, "x", day("2027-01-09")).name == "Ana"
+  expect next_shift(shifts[..2], "x", day("2027-01-07")).name == "Shift 3"
+}
+
+test "a neighbor that isn't filled in says nothing" {
+  short = Shift { ..balanced_shift(), register_cash: 31_375 }
+  unfinished = Shift { ..balanced_shift(), register_cash: none }
+  shifts = [short, balanced_shift(), unfinished]
+  expect neighbors_of(shifts, 0) == Neighbors { next_difference: 0 }
+  expect neighbors_of(shifts, 1) == Neighbors { left_before: 20_000, previous_difference: -100 }
+}
