@@ -1,0 +1,34 @@
+// The shop's shifts, which are saved in the browser, and which of them is open.
+import locale
+import storage
+import time
+import ./example { example_shifts }
+import ./ledger
+import ./shift { Shift }
+
+live saved = storage.records<Shift>("shifts")
+
+// The example can be typed over like a real shop, but it's never saved.
+var example = example_shifts(today())
+
+// With none, or the id of a shift that has gone, the latest shift is open.
+var open_id: Text? = none
+
+pub live is_loading = @saved.is_loading
+pub live is_example = @saved.all.is_empty()
+pub live shifts = ledger.in_order(if @is_example { @example } else { @saved.all.values() })
+pub live open_at = @shifts.find_where(shift => shift.id == @open_id) else (@shifts.size - 1)
+pub live open_shift = @shifts[@open_at]
+
+pub fn today() -> time.Date { locale.local_date(Clock.now()) else time.date(Clock.now()) }
+
+pub fn open(id: Str) { @open_id = id }
+
+// Does nothing if the shift has gone, as it may have in another tab.
+pub fn change(id: Str, make_change: fn(edit Shift)) {
+  if not @is_example {
+    @saved.change(id, make_change)
+  } else if @example.find_where(shift => shift.id == id) is some(at) {
+    make_change(edit @example[at])
+  }
+}

@@ -1,0 +1,50 @@
+// The cells of a shift that are typed in directly.
+import ./money { Piece, digits }
+import ./shift { Shift }
+import ./typed { read_amount, read_count, read_net_amount }
+
+pub type Field = count(Piece) | opening | register_cash | register_card | to_leave
+
+pub fn Field.title(self) -> Text {
+  match self {
+    :count(piece) => "{piece.title()}s"
+    :opening => "Opened with"
+    :register_cash => "Register cash sales"
+    :register_card => "Register card sales"
+    :to_leave => "Leave in the drawer"
+  }
+}
+
+pub fn Field.text_in(self, shift: Shift) -> Text {
+  match self {
+    :count(piece) => shift.counts.get(piece).map(count => "{count}") else ""
+    :opening => digits(shift.opening)
+    :register_cash => shift.register_cash.map(digits) else ""
+    :register_card => shift.register_card.map(digits) else ""
+    :to_leave => digits(shift.to_leave)
+  }
+}
+
+// The shift with `text` in this field, or none if the text can't be read.
+pub fn Field.entered(self, take shift: Shift, text: Str) -> Shift? {
+  is_blank = text.is_blank()
+  match self {
+    :count(piece) =>
+      shift.set_count(piece, if is_blank { none } else { try read_count(text, piece) })
+    :opening => shift.opening = if is_blank { 0 } else { try read_amount(text) }
+    :register_cash => shift.register_cash = if is_blank { none } else { try read_net_amount(text) }
+    :register_card => shift.register_card = if is_blank { none } else { try read_net_amount(text) }
+    :to_leave => shift.to_leave = if is_blank { 0 } else { try read_amount(text) }
+  }
+
+  shift
+}
+
+// What to tell someone whose text couldn't be read.
+pub fn Field.advice(self) -> Str {
+  match self {
+    :count(piece) if piece.is_bill() => "Type how many there are, such as 14 or 10+4."
+    :count(_) => "Type how many there are, such as 14, or 2r+5 for two rolls and five loose."
+    else => "Type an amount, such as 120.50."
+  }
+}

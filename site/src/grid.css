@@ -1,0 +1,171 @@
+.sheet {
+  width: 100%;
+  border: 1px solid var(--border);
+  border-collapse: separate;
+  border-spacing: 0;
+  border-radius: var(--radius);
+  background: var(--card);
+  font-variant-numeric: tabular-nums;
+  table-layout: fixed;
+}
+
+th,
+td {
+  height: 1.95rem;
+  padding: 0 0.6rem;
+  border: 0;
+  border-top: 1px solid color-mix(in srgb, var(--border) 60%, transparent);
+  vertical-align: middle;
+}
+
+td {
+  border-left: 1px solid var(--border);
+  text-align: right;
+}
+
+tbody th {
+  color: var(--foreground);
+  font-size: 0.875rem;
+  font-weight: 400;
+  text-align: left;
+  white-space: nowrap;
+}
+
+td.open {
+  background: var(--selected);
+}
+
+thead :is(th, td) {
+  position: sticky;
+  z-index: 1;
+  top: 0;
+  height: 3.2rem;
+  border-top: 0;
+  border-bottom: 1px solid var(--border);
+  background: var(--card);
+}
+
+thead td {
+  width: 11.25rem;
+  border-left: 0;
+  border-top-left-radius: var(--radius);
+}
+
+thead th {
+  padding: 0;
+  border-left: 1px solid var(--border);
+}
+
+thead th:last-child {
+  border-top-right-radius: var(--radius);
+}
+
+thead th button {
+  display: grid;
+  gap: 0;
+  align-content: center;
+  width: 100%;
+  height: 100%;
+  padding: 0 0.6rem;
+  background: none;
+  color: var(--foreground);
+  text-align: right;
+}
+
+thead th button > * {
+  overflow: hidden;
+  color: inherit;
+  text-overflow: ellipsis;
+  white-space: nowrap;
+}
+
+thead th span {
+  font-size: 1rem;
+  font-weight: 650;
+}
+
+thead th.open {
+  background: var(--primary);
+}
+
+thead th.open button {
+  outline-color: currentColor;
+  outline-offset: -4px;
+  color: var(--primary-foreground);
+}
+
+.paging,
+.piece {
+  display: flex;
+  gap: 0.5rem;
+  align-items: center;
+}
+
+.piece > span {
+  display: grid;
+  place-items: center;
+  width: 2.9rem;
+}
+
+.count {
+  display: grid;
+  grid-template-columns: minmax(0, 1fr) minmax(3.3rem, auto);
+  gap: 0.25rem;
+  align-items: center;
+  margin-left: -0.35rem;
+}
+
+.count small {
+  font-size: 0.78rem;
+  text-align: right;
+}
+
+td :global(input) {
+  width: 100%;
+  height: 1.6rem;
+  min-height: 0;
+  padding: 0 0.35rem;
+  border: 1px solid transparent;
+  border-radius: 4px;
+  background: none;
+  box-shadow: none;
+  font-variant-numeric: inherit;
+  font-weight: 550;
+  scroll-margin-block: 5rem;
+  text-align: right;
+}
+
+td.open :global(input),
+td :global(input:hover) {
+  border-color: color-mix(in srgb, var(--input) 70%, transparent);
+  background: var(--card);
+}
+
+.sheet td :global(input[aria-invalid="true"]) {
+  border-color: var(--destructive);
+  outline-color: var(--destructive);
+  background: var(--destructive-soft);
+}
+
+.sum :is(th, td) {
+  border-top-color: var(--input);
+  font-weight: 700;
+}
+
+/* A phone has room for one shift, and its fields have to suit a thumb. */
+@media (width < 40rem) {
+  td:not(.open, :first-child),
+  thead th:not(.open) {
+    display: none;
+  }
+
+  th,
+  td {
+    height: 2.7rem;
+  }
+
+  td :global(input) {
+    height: 2.25rem;
+    font-size: 1rem;
+  }
+}

@@ -1,0 +1,116 @@
+// The grid, which has a column for each shift and a row for each coin and bill.
+import icons { Icon }
+import ./book
+import ./cash_up { Figures, figures_of }
+import ./cell { Cell }
+import ./money { Piece, digits }
+import ./piece_view { PieceView }
+import ./shift { Shift }
+import ./wording { day_of, title_of }
+
+const most_columns = 3
+
+data Column { key id: Text, shift: Shift, figures: Figures, is_open: Bool }
+
+// The columns only move when they have to, so clicking in one doesn't slide it from under the
+// pointer.
+var last_first = 0
+
+live first = @last_first
+  .clamp(book.open_at - most_columns + 1, book.open_at)
+  .clamp(0, max(0, book.shifts.size - most_columns))
+
+live columns = book.shifts[@first..min(@first + most_columns, book.shifts.size)].map(
+  shift => Column {
+    id: shift.id,
+    shift,
+    figures: figures_of(shift),
+    is_open: shift.id == book.open_shift.id,
+  }
+)
+
+task remember_first {
+  restart on @first
+
+  @last_first = @first
+}
+
+pub view Grid() {
+  live pieces = book.open_shift.currency.pieces()
+
+  <table class="sheet" aria-label="Count by shift">
+    <thead>
+      <tr>
+        <td><Paging/></td>
+        for column in @columns { <Heading column={column}/> }
+      </tr>
+    </thead>
+    <tbody>
+      for row, piece in @pieces key piece.name { <PieceRow piece={piece} row={row}/> }
+      <tr class="sum counted">
+        <th scope="row">"Counted"</th>
+        for column in @columns {
+          <td class.open={column.is_open}>{digits(column.figures.counted)}</td>
+        }
+      </tr>
+    </tbody>
+  </table>
+}
+
+view Paging() {
+  fn step(by: Int) {
+    if book.shifts.get(book.open_at + by) is some(shift) { book.open(shift.id) }
+  }
+
+  <div class="paging">
+    <button
+      class="icon small"
+      aria-label="Earlier shift"
+      disabled={book.open_at == 0}
+      on.click={step(-1)}
+    >
+      <Icon name={icons.chevron_left}/>
+    </button>
+    <button
+      class="icon small"
+      aria-label="Later shift"
+      disabled={book.open_at == book.shifts.size - 1}
+      on.click={step(1)}
+    >
+      <Icon name={icons.chevron_right}/>
+    </button>
+  </div>
+}
+
+view Heading(column: Column) {
+  <th scope="col" class.open={column.is_open}>
+    <button
+      class="plain"
+      aria-label="Open {title_of(column.shift)}"
+      aria-pressed={column.is_open}
+      on.click={book.open(column.id)}
+    >
+      <small>{day_of(column.shift)}</small>
+      <span>{column.shift.name}</span>
+    </button>
+  </th>
+}
+
+view PieceRow(piece: Piece, row: Int) {
+  <tr>
+    <th scope="row">
+      <div class="piece"><span><PieceView piece={piece}/></span>"{piece.title()}s"</div>
+    </th>
+    for column in @columns {
+      count = column.shift.count_of(piece)
+      <td class.open={column.is_open}>
+        <label class="count">
+          <Cell shift={column.shift} field={:count(piece)} row={row} is_open={column.is_open}/>
+          <small>
+            if count > 0 { {digits(count * piece.face)} }
+          </small>
+        </label>
+      </td>
+    }
+  </tr>
+}

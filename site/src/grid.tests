@@ -1,0 +1,51 @@
+import test_tabs { css, open_tab }
+
+with test_tabs
+
+// The tests' clock starts on Monday, March 1, so the example ends the day before.
+const twenties = "$20 bills, Evening, Sun, Feb 28"
+
+test "the example's last three shifts are side by side, each with its total" {
+  tab = open_tab("/")
+  expect tab.texts(css("thead th span")) == ["Evening", "Morning", "Evening"]
+  expect tab.texts(css(".counted td")) == ["557.42", "460.34", "606.41"]
+}
+
+test "the totals follow each key, and a sum is tidied when the cell is left" {
+  tab = open_tab("/")
+  tab.type("25¢ coins, Evening, Sun, Feb 28", "2r+5")
+  expect tab.texts(css(".counted td.open")) == ["623.41"]
+  expect tab.count(css("td.open small", text: "21.25")) == 1
+  tab.press("enter")
+  expect tab.value("25¢ coins, Evening, Sun, Feb 28") == "85"
+  expect tab.is_focused("10¢ coins, Evening, Sun, Feb 28")
+}
+
+test "a count that can't be read changes nothing, and says so" {
+  tab = open_tab("/")
+  tab.type(twenties, "125x")
+  expect tab.attribute(twenties, "aria-invalid") == "true"
+  expect tab.texts(css(".counted td.open")) == ["606.41"]
+  tab.press("enter")
+  expect tab.value(twenties) == "14"
+  expect tab.has_text(css(".toast"), "“125x” wasn't entered.")
+}
+
+test "Escape puts back what a cell held" {
+  tab = open_tab("/")
+  tab.type(twenties, "3")
+  expect tab.texts(css(".counted td.open")) == ["386.41"]
+  tab.press("escape")
+  expect tab.value(twenties) == "14" and tab.texts(css(".counted td.open")) == ["606.41"]
+}
+
+test "the columns stay put until the open shift would leave them" {
+  tab = open_tab("/")
+  expect tab.is_disabled("Later shift")
+  tab.click("Open Evening, Sat, Feb 27")
+  expect tab.texts(css(".counted td")) == ["557.42", "460.34", "606.41"]
+  tab.click("Earlier shift")
+  tab.click("Later shift")
+  expect tab.texts(css(".counted td")) == ["438.01", "557.42", "460.34"]
+  expect tab.texts(css(".counted td.open")) == ["557.42"]
+}
