@@ -152,6 +152,22 @@ td :global(input:hover) {
   font-weight: 700;
 }
 
+td.entry {
+  padding-inline: 0.25rem;
+}
+
+tbody + tbody tr:first-child > * {
+  border-top: 0.4rem solid var(--paper);
+  height: 2.4rem;
+}
+
+th i {
+  display: inline-block;
+  width: 1em;
+  color: var(--muted-foreground);
+  font-style: normal;
+}
+
 /* A phone has room for one shift, and its fields have to suit a thumb. */
 @media (width < 40rem) {
   td:not(.open, :first-child),

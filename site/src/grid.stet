@@ -3,10 +3,13 @@ import icons { Icon }
 import ./book
 import ./cash_up { Figures, figures_of }
 import ./cell { Cell }
+import ./field { Field }
 import ./money { Piece, digits }
 import ./piece_view { PieceView }
 import ./shift { Shift }
-import ./wording { day_of, title_of }
+import ./tally { Tally }
+import ./tally_cell { TallyCell }
+import ./wording { day_of, title_of, tone_of }
 
 const most_columns = 3
 
@@ -54,7 +57,41 @@ pub view Grid() {
         }
       </tr>
     </tbody>
+    <Paperwork first_row={@pieces.size}/>
   </table>
+}
+
+// The rows below the count. Those that take the focus are numbered on from `first_row`.
+view Paperwork(first_row: Int) {
+  <tbody>
+    <FieldRow field={:opening} row={first_row}/>
+    <FieldRow field={:register_cash} row={first_row + 1} sign="+"/>
+    <TallyRow tally={:parcels} row={first_row + 2} sign="+"/>
+    <TallyRow tally={:payouts} row={first_row + 3} sign="−"/>
+    <tr class="expected">
+      <th scope="row"><i>"="</i>"Should be there"</th>
+      for column in @columns {
+        <td class.open={column.is_open}>{digits(column.figures.expected)}</td>
+      }
+    </tr>
+    <tr class="sum cash-difference">
+      <th scope="row">"Cash difference"</th>
+      for column in @columns {
+        <Difference column={column} cents={column.figures.cash_difference}/>
+      }
+    </tr>
+  </tbody>
+  <tbody>
+    <FieldRow field={:register_card} row={first_row + 4}/>
+    <TallyRow tally={:slips} row={first_row + 5}/>
+    <tr class="sum card-difference">
+      <th scope="row">"Card difference"</th>
+      for column in @columns {
+        <Difference column={column} cents={column.figures.card_difference}/>
+      }
+    </tr>
+  </tbody>
+  <tbody><FieldRow field={:to_leave} row={first_row + 6}/></tbody>
 }
 
 view Paging() {
@@ -113,4 +150,40 @@ view PieceRow(piece: Piece, row: Int) {
       </td>
     }
   </tr>
+}
+
+view FieldRow(field: Field, row: Int, sign: Str = "") {
+  <tr>
+    <th scope="row">
+      if sign != "" { <i>{sign}</i> } {field.title()}
+    </th>
+    for column in @columns {
+      <td class="entry" class.open={column.is_open}>
+        <Cell shift={column.shift} field={field} row={row} is_open={column.is_open}/>
+      </td>
+    }
+  </tr>
+}
+
+view TallyRow(tally: Tally, row: Int, sign: Str = "") {
+  <tr>
+    <th scope="row">
+      if sign != "" { <i>{sign}</i> } {tally.title}
+    </th>
+    for column in @columns {
+      <td class="entry" class.open={column.is_open}>
+        <TallyCell shift={column.shift} tally={tally} row={row} is_open={column.is_open}/>
+      </td>
+    }
+  </tr>
+}
+
+view Difference(column: Column, cents: Int) {
+  <td class.open={column.is_open}>
+    if column.shift.can_be_checked() {
+      <span class={tone_of(cents)}>{column.shift.currency.show_difference(cents)}</span>
+    } else {
+      <span class="muted">"–"</span>
+    }
+  </td>
 }

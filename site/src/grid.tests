@@ -49,3 +49,26 @@ test "the columns stay put until the open shift would leave them" {
   expect tab.texts(css(".counted td")) == ["438.01", "557.42", "460.34"]
   expect tab.texts(css(".counted td.open")) == ["557.42"]
 }
+
+test "each column says what should be there, and how far off it is" {
+  tab = open_tab("/")
+  expect tab.texts(css(".expected td")) == ["577.42", "440.34", "624.81"]
+  expect tab.texts(css(".cash-difference td")) == ["$20.00 short", "$20.00 over", "$18.40 short"]
+  expect tab.texts(css(".card-difference td")) == ["Balanced", "Balanced", "$18.40 over"]
+}
+
+test "the opening amount and the register's totals move the differences" {
+  tab = open_tab("/")
+  tab.type("Opened with, Evening, Sun, Feb 28", "190")
+  expect tab.texts(css(".cash-difference td.open")) == ["$8.40 short"]
+  tab.type("Register cash sales, Evening, Sun, Feb 28", "375,91")
+  tab.type("Register card sales, Evening, Sun, Feb 28", "120")
+  expect tab.texts(css(".cash-difference td.open")) == ["Balanced"]
+  expect tab.texts(css(".card-difference td.open")) == ["$2.61 short"]
+}
+
+test "no difference is shown while a register total is blank" {
+  tab = open_tab("/")
+  tab.type(each("Register cash sales", "Register card sales") + ", Evening, Sun, Feb 28", "")
+  expect tab.texts(css(".cash-difference td.open, .card-difference td.open")) == ["–", "–"]
+}

@@ -9,3 +9,8 @@ pub fn day_of(shift: Shift) -> Text {
 
 // Such as "Evening, Thu, Jan 7".
 pub fn title_of(shift: Shift) -> Text { "{shift.name}, {day_of(shift)}" }
+
+// The class that colors a difference. Money that's over is a mistake too, but a less costly one.
+pub fn tone_of(difference: Int) -> Literal {
+  if difference == 0 { "success" } else if difference < 0 { "danger" } else { "warning" }
+}
