@@ -63,6 +63,7 @@ thead th:last-child {
 thead th button {
   display: grid;
   gap: 0;
+  grid-template-columns: minmax(0, 1fr);
   align-content: center;
   width: 100%;
   height: 100%;
@@ -120,7 +121,7 @@ thead th.open button {
   text-align: right;
 }
 
-td :global(input) {
+:is(.count, .entry) > :global(input) {
   width: 100%;
   height: 1.6rem;
   min-height: 0;
@@ -130,18 +131,18 @@ td :global(input) {
   background: none;
   box-shadow: none;
   font-variant-numeric: inherit;
-  font-weight: 550;
+  font-weight: 500;
   scroll-margin-block: 5rem;
   text-align: right;
 }
 
-td.open :global(input),
-td :global(input:hover) {
+:is(.open .count, .open.entry) > :global(input),
+:is(.count, .entry) > :global(input:hover) {
   border-color: color-mix(in srgb, var(--input) 70%, transparent);
   background: var(--card);
 }
 
-.sheet td :global(input[aria-invalid="true"]) {
+.sheet :is(.count, .entry) > :global(input[aria-invalid="true"]) {
   border-color: var(--destructive);
   outline-color: var(--destructive);
   background: var(--destructive-soft);
@@ -180,7 +181,7 @@ th i {
     height: 2.7rem;
   }
 
-  td :global(input) {
+  :is(.count, .entry) > :global(input) {
     height: 2.25rem;
     font-size: 1rem;
   }

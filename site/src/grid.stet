@@ -141,12 +141,12 @@ view PieceRow(piece: Piece, row: Int) {
     for column in @columns {
       count = column.shift.count_of(piece)
       <td class.open={column.is_open}>
-        <label class="count">
+        <div class="count">
           <Cell shift={column.shift} field={:count(piece)} row={row} is_open={column.is_open}/>
           <small>
             if count > 0 { {digits(count * piece.face)} }
           </small>
-        </label>
+        </div>
       </td>
     }
   </tr>

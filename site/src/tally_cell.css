@@ -9,7 +9,7 @@
   padding: 0 0.35rem;
   border: 1px solid transparent;
   border-radius: 4px;
-  font-weight: 550;
+  font-weight: 500;
 }
 
 .total:hover,
@@ -36,6 +36,10 @@ form {
   flex-flow: row wrap;
   gap: 0.5rem;
   align-items: end;
+}
+
+form button {
+  align-self: end;
 }
 
 form label {
