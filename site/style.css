@@ -9,6 +9,7 @@
   --font-heading: "Iowan Old Style", Charter, Georgia, "Liberation Serif", serif;
   --font-slip: ui-monospace, "SF Mono", Menlo, Consolas, "Liberation Mono", monospace;
   --paper: light-dark(#f5f2ea, #151412);
+  --parcel-ink: light-dark(#85560f, #e6bd72);
 }
 
 body {
@@ -44,6 +45,23 @@ body {
   gap: 1.25rem;
   align-items: start;
   padding: 0;
+}
+
+.results {
+  display: grid;
+  grid-template-columns: minmax(0, 1fr);
+  gap: 0.9rem;
+}
+
+.panel {
+  display: grid;
+  grid-template-columns: minmax(0, 1fr);
+  gap: 0.75rem;
+  align-content: start;
+  padding: 0.9rem 1rem 1rem;
+  border: 1px solid var(--border);
+  border-radius: var(--radius);
+  background: var(--card);
 }
 
 @media (width >= 70rem) {

@@ -3,6 +3,7 @@ import icons { Icon }
 import widgets/toasts
 import ./book
 import ./grid { Grid }
+import ./verdict { Verdict }
 
 view Page() {
   <header class="top">
@@ -11,6 +12,7 @@ view Page() {
   if not book.is_loading {
     <main class="desk">
       <Grid/>
+      <div class="results"><Verdict shift={book.open_shift}/></div>
     </main>
   }
   <toasts.ToastList/>

@@ -32,3 +32,10 @@ pub fn change(id: Str, make_change: fn(edit Shift)) {
     make_change(edit @example[at])
   }
 }
+
+// Returns false, and does nothing, if the shift is no longer as it was in `before`.
+pub fn replace(before: Shift, after: Shift) -> Bool {
+  if not @shifts.has(before) { return false }
+  change(before.id, shift => shift = after)
+  true
+}

@@ -15,7 +15,7 @@ pub data Neighbors {
 // `unexplained` is the cash difference that the mistake doesn't account for.
 pub data Clue { mistake: Mistake, unexplained: Int }
 
-// The best clues come first.
+// The clues with the strongest evidence come first.
 pub fn clues_for(shift: Shift, figures: Figures, neighbors: Neighbors) -> List<Clue> {
   claim every clue in result { is_honest(clue, figures) }
   claim if figures.card_difference == -figures.cash_difference
@@ -33,8 +33,11 @@ pub fn clues_for(shift: Shift, figures: Figures, neighbors: Neighbors) -> List<C
     + typing_slips(shift)
   var clues = matching(suspects, figures)
 
-  // Nearly any difference could be a miscount or a lost slip, so those only fill the gaps.
-  if not clues.any(clue => clue.mistake.effect().cash != 0 and clue.unexplained == 0) {
+  if clues.any(clue => clue.mistake.effect().cash != 0 and clue.unexplained == 0) {
+    // A near match would only distract from an exact one, unless it also explains the cards.
+    clues.retain(clue => clue.unexplained == 0 or clue.mistake.effect().card != 0)
+  } else {
+    // Many differences could be a miscount, so that's the last resort.
     clues += matching(miscounts(shift), figures)
   }
 

@@ -88,3 +88,8 @@ test "a clue is gone once it's been corrected" (cash: i8, card: i8) {
     }
   }
 }
+
+test "a near match is dropped when there's an exact one" {
+  neighbors = Neighbors { previous_difference: -2000, next_difference: -1840 }
+  expect clues(rung(-2000), neighbors: neighbors) == [(Mistake.opposite_previous(-2000), 0)]
+}

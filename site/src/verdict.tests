@@ -1,0 +1,104 @@
+import test_tabs { BrowserTab, css, open_tab }
+
+with test_tabs
+
+fn headline(tab: BrowserTab) -> Text { tab.texts(css(".verdict h2")).join("") }
+fn questions(tab: BrowserTab) -> List<Text> { tab.texts(css(".clues h3")) }
+fn income_and_parcels(tab: BrowserTab) -> List<Text> { tab.texts(css(".verdict dd")) }
+
+fn type_in(tab: BrowserTab, row: Str, text: Str) { tab.type("{row}, Evening, Sun, Feb 28", text) }
+
+test "a card sale that was rung up as cash is traced to its slip" {
+  tab = open_tab("/")
+  expect headline(tab) == "Cash is $18.40 short" and tab.is_visible("Card slips are $18.40 over.")
+  expect questions(tab)[0] == "Was a card sale rung up as cash?"
+  expect tab.has_text(css(".clues"), "Slip 2 is for exactly that.")
+}
+
+test "two such sales are traced to both slips" {
+  tab = open_tab("/")
+  type_in(tab, "Register card sales", "90")
+  type_in(tab, "Register cash sales", "400")
+  expect tab.has_text(
+    css(".clues"),
+    "The slips for $18.40 and $8.99 come to exactly that. That would still leave the cash $6.70 short.",
+  )
+}
+
+test "a correction balances the shift without changing its income, and can be undone" {
+  tab = open_tab("/")
+  expect income_and_parcels(tab) == ["$483.30", "$62.50"]
+  tab.click("Move $18.40 to card sales")
+  expect headline(tab) == "It all balances" and questions(tab) == []
+  expect tab.value("Register cash sales, Evening, Sun, Feb 28") == "365.91"
+  expect income_and_parcels(tab) == ["$483.30", "$62.50"]
+  tab.click("Undo")
+  expect headline(tab) == "Cash is $18.40 short"
+}
+
+test "Undo doesn't wipe out what was typed after a correction" {
+  tab = open_tab("/")
+  tab.click("Move $18.40 to card sales")
+  type_in(tab, "$1 bills", "29")
+  tab.click("Undo")
+  expect headline(tab) == "Cash is $1.00 over"
+  expect tab.has_text(css(".toasts"), "that wasn't undone")
+}
+
+test "collecting a parcel's cash leaves the income as it was" {
+  tab = open_tab("/")
+  type_in(tab, "$100 bills", "2")
+  tab.click("Parcel cash, Evening, Sun, Feb 28")
+  tab.type("Amount", "100")
+  tab.click("Done")
+  expect income_and_parcels(tab) == ["$483.30", "$162.50"]
+    and headline(tab) == "Cash is $18.40 short"
+}
+
+test "opposite differences point to each other, across midnight" {
+  tab = open_tab("/")
+  tab.click("Open Evening, Sat, Feb 27")
+  expect questions(tab) == ["Did it even out on the next shift?"]
+  expect tab.has_text(css(".clues"), "The next shift is $20.00 over.")
+  tab.click("Open Morning, Sun, Feb 28")
+  expect questions(tab) == ["Did it come from the shift before?"]
+  expect tab.has_text(css(".clues"), "The shift before was $20.00 short.")
+}
+
+test "a parcel that was rung up as a sale is taken off the sales" {
+  tab = open_tab("/")
+  type_in(tab, "Register card sales", "117.39")
+  type_in(tab, "Register cash sales", "365.91 + 38")
+  expect tab.has_text(css(".clues"), "$38.00 for Lindqvist")
+  tab.click("Take $38.00 off cash sales")
+  expect headline(tab) == "It all balances"
+}
+
+test "a wrong opening amount is put right from the shift before" {
+  tab = open_tab("/")
+  tab.click("Move $18.40 to card sales")
+  type_in(tab, "Opened with", "250")
+  tab.click("Open with $200.00")
+  expect headline(tab) == "It all balances"
+  expect tab.value("Opened with, Evening, Sun, Feb 28") == "200.00"
+}
+
+test "with no paperwork to blame, it suggests miscounts, or admits that nothing matches" {
+  tab = open_tab("/")
+  tab.click("Move $18.40 to card sales")
+  type_in(tab, "$10 bills", "6")
+  expect questions(tab) == [
+    "Was a $10 bill missed?",
+    "Was a roll of 25¢ coins missed?",
+    "Is a $20 bill in the $10 pile?",
+  ]
+  type_in(tab, "1¢ coins", "58")
+  expect questions(tab) == ["No single mistake matches"]
+}
+
+test "an unfinished shift asks for what's missing" {
+  tab = open_tab("/")
+  type_in(tab, "Register card sales", "")
+  expect headline(tab) == "$606.41 counted" and income_and_parcels(tab) == []
+  expect tab.is_visible("Type the register's card sales to see whether it balances.")
+}
