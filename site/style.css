@@ -64,6 +64,40 @@ body {
   background: var(--card);
 }
 
+.panel :is(h2, h3, p) {
+  margin: 0;
+}
+
+h2 {
+  font-family: var(--font-heading);
+}
+
+.panel > header {
+  display: flex;
+  flex-wrap: wrap;
+  gap: 0 0.5rem;
+  align-items: center;
+  justify-content: space-between;
+}
+
+.panel > header h2 {
+  display: flex;
+  gap: 0.4rem;
+  align-items: center;
+  font-size: 1.15rem;
+}
+
+.panel > header strong {
+  font-size: 1.15rem;
+  font-variant-numeric: tabular-nums;
+}
+
+.pair {
+  display: grid;
+  grid-template-columns: repeat(auto-fit, minmax(min(16rem, 100%), 1fr));
+  gap: 0.9rem;
+}
+
 @media (width >= 70rem) {
   .desk {
     grid-template-columns: minmax(0, 1fr) minmax(0, 1.05fr);

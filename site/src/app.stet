@@ -3,7 +3,7 @@ import icons { Icon }
 import widgets/toasts
 import ./book
 import ./grid { Grid }
-import ./verdict { Verdict }
+import ./results { Results }
 
 view Page() {
   <header class="top">
@@ -12,7 +12,7 @@ view Page() {
   if not book.is_loading {
     <main class="desk">
       <Grid/>
-      <div class="results"><Verdict shift={book.open_shift}/></div>
+      <Results shift={book.open_shift}/>
     </main>
   }
   <toasts.ToastList/>

@@ -22,15 +22,10 @@ fn cash_difference_of(shift: Shift) -> Int? {
 }
 
 pub fn neighbors_of(shifts: [Shift], at: Size) -> Neighbors {
-  previous = if at > 0 { shifts.get(at - 1) } else { none }
   Neighbors {
-    left_before: if previous is some(shift) { left_by(shift) } else { none },
-    previous_difference: if previous is some(shift) { cash_difference_of(shift) } else { none },
-    next_difference: if shifts.get(at + 1) is some(shift) {
-      cash_difference_of(shift)
-    } else {
-      none
-    },
+    left_before: if at > 0 { left_by(shifts[at - 1]) } else { none },
+    previous_difference: if at > 0 { cash_difference_of(shifts[at - 1]) } else { none },
+    next_difference: if at + 1 < shifts.size { cash_difference_of(shifts[at + 1]) } else { none },
   }
 }
 

@@ -1,0 +1,20 @@
+// Everything that the page works out for the open shift.
+import ./cash_up { share_out }
+import ./places { BankBag, Drawer, Envelope }
+import ./shift { Shift }
+import ./verdict { Verdict }
+
+pub view Results(shift: Shift) {
+  live shares = share_out(shift)
+
+  <div class="results">
+    <Verdict shift={shift}/>
+    if shift.is_counted() {
+      <Drawer shift={shift} shares={@shares}/>
+      <div class="pair">
+        <BankBag shift={shift} shares={@shares}/>
+        <Envelope shift={shift} shares={@shares}/>
+      </div>
+    }
+  </div>
+}
