@@ -1,6 +1,6 @@
 // What to ask the bank for, to bring the drawer back up to the usual mix.
 import ./cash { Pile }
-import ./mix { Mix }
+import ./mix { Mix, enough }
 import ./money { Amount, Count, Piece }
 
 // `packs` counts rolls of a coin, or single bills.
@@ -22,7 +22,9 @@ pub fn change_order(drawer: [Pile], usual: Mix, to_leave: Amount) -> List<OrderL
     // If the usual mix is worth more than is being left, it's the large pieces that are left out.
     wanted = min(usual.get(pile.piece) else 0, room / pile.piece.face)
     room -= wanted * pile.piece.face
-    if is_running_low(pile.count, wanted) {
+
+    // A few coins under the usual number aren't worth a whole roll.
+    if pile.count < enough(wanted) {
       packs = (wanted - pile.count).ceil_div(pile.piece.pack_size())
       lines.insert(0, OrderLine { piece: pile.piece, packs, held: pile.count, wanted })
     }
@@ -30,6 +32,3 @@ pub fn change_order(drawer: [Pile], usual: Mix, to_leave: Amount) -> List<OrderL
 
   lines
 }
-
-// A few coins under the usual number aren't worth a whole roll.
-fn is_running_low(held: Count, wanted: Count) -> Bool { held * 3 < wanted * 2 }

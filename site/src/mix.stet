@@ -10,57 +10,59 @@ pub fn usual_mix(currency: Currency) -> Mix {
   Map.of(currency.pieces().filter(piece => piece.usual > 0), piece => (piece, piece.usual))
 }
 
+// With two thirds of its usual number, a pile isn't running low.
+pub fn enough(usual: Count) -> Count { (usual * 2).ceil_div(3) }
+
+// To keep `count` of the pile at this place.
+data Wish { at: Size, count: Count }
+
 // Moves pieces between the three places without changing what any of them holds in all. The drawer
-// gets as much of the usual mix as it can, smallest pieces first, since those run out first. It
-// makes up the rest with small bills, and then with large coins.
+// first gets enough of each kind, and then the rest of the usual mix, each time starting with the
+// smallest. It makes up what's missing with small bills, and then with large coins.
 pub fn with_useful_drawer(take shares: List<Share>, piles: [Pile], usual: Mix) -> List<Share> {
   proved require is_split_of(shares, piles)
   claim makes(result, piles, in_envelope(old shares), in_drawer(old shares))
 
   spec start = shares
   var floors = List<Count>.filled(piles.size, 0)
-  for (at, wish) in wishes(piles, usual) {
+  for wish in wishes(piles, usual) {
     invariant makes(shares, piles, in_envelope(start), in_drawer(start))
 
-    floors[at] = keep_more(edit shares, piles, floors, at, wish)
+    floors[wish.at] = keep_more(edit shares, piles, floors, wish)
   }
 
   shares
 }
 
 // Which pile to keep how many of, with the most pressing wish first.
-fn wishes(piles: [Pile], usual: Mix) -> List<(Size, Count)> {
-  var for_mix = List<(Size, Count)>(), bills = List<(Size, Count)>(), coins = List<(Size, Count)>()
+fn wishes(piles: [Pile], usual: Mix) -> List<Wish> {
+  var as_usual = List<Wish>()
   for at, pile in reverse piles {
-    wanted = usual.get(pile.piece) else continue
-    if wanted == 0 { continue }
-    for_mix.push((at, wanted))
-    if pile.piece.is_bill() { bills.push((at, max_count)) } else { coins.push((at, max_count)) }
+    if usual.get(pile.piece) is some(count) and count > 0 { as_usual.push(Wish { at, count }) }
   }
 
-  for_mix + bills + coins.reversed()
+  at_least = as_usual.map(wish => Wish { ..wish, count: enough(wish.count) })
+  all_of = as_usual.map(wish => Wish { ..wish, count: max_count })
+  bills = all_of.filter(wish => piles[wish.at].piece.is_bill())
+  coins = all_of.filter(wish => not piles[wish.at].piece.is_bill())
+  at_least + as_usual + bills + coins.reversed()
 }
 
-// Gets as many as it can of one pile into the drawer, up to `wish`, and returns how many. No other
-// pile falls below its floor.
-fn keep_more(
-  edit shares: List<Share>,
-  piles: [Pile],
-  floors: [Count],
-  at: Size,
-  wish: Count,
-) -> Count {
+// Gets as many as it can of one pile into the drawer, up to the wish, and returns how many. No
+// other pile falls below its floor.
+fn keep_more(edit shares: List<Share>, piles: [Pile], floors: [Count], wish: Wish) -> Count {
   proved require is_split_of(shares, piles)
   claim makes(shares, piles, in_envelope(old shares), in_drawer(old shares))
 
   (envelope, drawer) = (cash.worth_in(shares, :envelope), cash.worth_in(shares, :drawer))
-  var possible = min(shares[at].drawer, wish), most = min(piles[at].count, wish)
+  var possible = min(shares[wish.at].drawer, wish.count)
+  var most = min(piles[wish.at].count, wish.count)
   var raised: List<Count> = floors
   while possible < most {
     invariant makes(shares, piles, envelope, drawer)
 
     middle = (possible + most + 1) / 2
-    raised[at] = middle
+    raised[wish.at] = middle
     if make_with_floors(piles, raised, envelope, drawer) is some(found) {
       shares = found
       possible = middle

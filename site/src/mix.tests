@@ -53,3 +53,8 @@ test "any till keeps its amounts" (
   shares = split(piles, parcels, to_leave)
   expect amounts_of(with_useful_drawer(shares, piles, usual_mix(currency))) == amounts_of(shares)
 }
+
+test "scarce quarters aren't banked to make room for dimes that are to spare" {
+  counts: List<(Piece, Count)> = [(:usd_5_bill, 9), (:usd_25_cent, 16), (:usd_10_cent, 70)]
+  expect drawer_of(dollars(counts, 0, 2000)) == [2, 16, 60]
+}
