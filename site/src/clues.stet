@@ -1,7 +1,7 @@
 // Looks for mistakes that would explain a shift's differences. It lists every mistake that could
 // have been made, and keeps those whose effect matches.
 import ./cash_up { Figures }
-import ./mistakes { Mistake }
+import ./mistakes { Effect, Mistake }
 import ./shift { Shift }
 
 // What's known of the shifts on either side. Each is none if there's no such shift, or if it isn't
@@ -39,6 +39,12 @@ pub fn clues_for(shift: Shift, figures: Figures, neighbors: Neighbors) -> List<C
   } else {
     // Many differences could be a miscount, so that's the last resort.
     clues += matching(miscounts(shift), figures)
+  }
+
+  // One mistake that explains both differences is likelier than two that happen to cancel out.
+  both = Effect { cash: figures.cash_difference, card: figures.card_difference }
+  if both.cash != 0 and clues.any(clue => clue.mistake.effect() == both) {
+    clues.retain(clue => clue.mistake.effect().cash != 0)
   }
 
   if figures.card_difference < 0 and not clues.any(clue => clue.mistake.effect().card != 0) {

@@ -18,7 +18,7 @@ test "a shift that balances has no clues, whatever its neighbors did" {
 }
 
 test "a sale on the wrong key is found, either way round" {
-  expect clues(rung(1840, card: -1840))[0] == (Mistake.card_rung_as_cash(1840), 0)
+  expect clues(rung(1840, card: -1840)) == [(Mistake.card_rung_as_cash(1840), 0)]
   expect clues(rung(-777, card: 777)) == [(Mistake.cash_rung_as_card(777), 0)]
 }
 

@@ -11,7 +11,7 @@ fn type_in(tab: BrowserTab, row: Str, text: Str) { tab.type("{row}, Evening, Sun
 test "a card sale that was rung up as cash is traced to its slip" {
   tab = open_tab("/")
   expect headline(tab) == "Cash is $18.40 short" and tab.is_visible("Card slips are $18.40 over.")
-  expect questions(tab)[0] == "Was a card sale rung up as cash?"
+  expect questions(tab) == ["Was a card sale rung up as cash?"]
   expect tab.has_text(css(".clues"), "Slip 2 is for exactly that.")
 }
 
