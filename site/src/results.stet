@@ -1,5 +1,6 @@
 // Everything that the page works out for the open shift.
 import ./cash_up { share_out }
+import ./order_slip { OrderSlip }
 import ./places { BankBag, Drawer, Envelope }
 import ./shift { Shift }
 import ./verdict { Verdict }
@@ -15,6 +16,7 @@ pub view Results(shift: Shift) {
         <BankBag shift={shift} shares={@shares}/>
         <Envelope shift={shift} shares={@shares}/>
       </div>
+      <OrderSlip shift={shift} shares={@shares}/>
     }
   </div>
 }

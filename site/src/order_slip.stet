@@ -1,0 +1,69 @@
+// The change order, drawn as a slip of paper to hand to the bank.
+import icons { Icon }
+import widgets/toasts
+import ./cash { Share, piles_in }
+import ./change_order { OrderLine, change_order }
+import ./money { digits }
+import ./shift { Shift }
+import ./wording { title_of }
+
+pub view OrderSlip(shift: Shift, shares: List<Share>) {
+  live lines = change_order(piles_in(shares, :drawer), shift.usual, shift.to_leave)
+
+  <section class="panel order" aria-label="Change order">
+    <header>
+      <h2><Icon name={icons.receipt_text}/>"Change order"</h2>
+      <strong>{shift.currency.show(cost_of(@lines))}</strong>
+    </header>
+    if @lines.is_empty() {
+      <p class="muted">"Nothing is running low, so there's no change to order."</p>
+    } else {
+      <ul>
+        for line in @lines key line.piece.name {
+          <li>
+            <span>{request(line)}</span>
+            <small>"has {line.held} of {line.wanted}"</small>
+            <b>{digits(line.cost())}</b>
+          </li>
+        }
+      </ul>
+      <footer>
+        <p class="muted">
+          "Pay for this apart from the deposit. When it goes in the drawer, take out as much in larger bills."
+        </p>
+        <button class="small" on.click={copy_order(as_text(shift, @lines))}>
+          <Icon name={icons.clipboard_copy}/>"Copy order"
+        </button>
+      </footer>
+    }
+  </section>
+}
+
+fn cost_of(lines: [OrderLine]) -> Int { lines.sum(line => line.cost()) }
+
+// Such as "2 rolls of 25¢ coins" or "1 × $5 bill".
+fn request(line: OrderLine) -> Text {
+  piece = line.piece
+  if piece.is_bill() {
+    return "{line.packs} × {piece.title()}{if line.packs == 1 { "" } else { "s" }}"
+  }
+
+  roll = piece.currency.roll_name
+  "{line.packs.with_noun(roll, "{roll}s")} of {piece.title()}s"
+}
+
+fn as_text(shift: Shift, lines: [OrderLine]) -> Text {
+  money = shift.currency
+  requests = lines.map(line => "{request(line)}: {money.show(line.cost())}\n").join("")
+  "Change order for {title_of(shift)}\n{requests}Total: {money.show(cost_of(lines))}"
+}
+
+action copy_order(text: Text) {
+  skip if running
+
+  if await Clipboard.write(text) {
+    toasts.show("The order is copied.", kind: :success)
+  } else {
+    toasts.show("This browser wouldn't copy it.", kind: :error)
+  }
+}
