@@ -39,6 +39,16 @@ body {
   font-size: 1.5rem;
 }
 
+.top .actions {
+  display: flex;
+  gap: 0.4rem;
+  margin-inline-start: auto;
+}
+
+body > .alert {
+  margin-bottom: 0.9rem;
+}
+
 .desk {
   display: grid;
   grid-template-columns: minmax(0, 1fr);

@@ -1,9 +1,11 @@
 // The shop's shifts, which are saved in the browser, and which of them is open.
 import locale
+import page
 import storage
 import time
 import ./example { example_shifts }
 import ./ledger
+import ./money { Amount, Currency }
 import ./shift { Shift }
 
 live saved = storage.records<Shift>("shifts")
@@ -15,6 +17,8 @@ var example = example_shifts(today())
 var open_id: Text? = none
 
 pub live is_loading = @saved.is_loading
+pub live is_unavailable = @saved.is_unavailable
+pub live unreadable = @saved.unreadable.size
 pub live is_example = @saved.all.is_empty()
 pub live shifts = ledger.in_order(if @is_example { @example } else { @saved.all.values() })
 pub live open_at = @shifts.find_where(shift => shift.id == @open_id) else (@shifts.size - 1)
@@ -37,5 +41,23 @@ pub fn change(id: Str, make_change: fn(edit Shift)) {
 pub fn replace(before: Shift, after: Shift) -> Bool {
   if not @shifts.has(before) { return false }
   change(before.id, shift => shift = after)
+  true
+}
+
+pub fn start_shop(currency: Currency, opening: Amount) {
+  shift = Shift.first(page.uuid(), today(), currency, opening)
+  @saved.set(shift.id, shift)
+  open(shift.id)
+}
+
+// Returns false, and opens the latest shift instead, if that hasn't been counted yet. So a double
+// click adds just one.
+pub fn add_shift() -> Bool {
+  @open_id = none
+  if not @open_shift.is_counted() { return false }
+
+  shift = ledger.next_shift(@shifts, page.uuid(), today())
+  if @is_example { @example.push(shift) } else { @saved.set(shift.id, shift) }
+  open(shift.id)
   true
 }

@@ -56,6 +56,8 @@ pub view Cell(shift: Shift, field: Field, row: Int, is_open: Bool) {
 
 pub fn cell_id(shift_id: Str, row: Int) -> HtmlName { "cell-{shift_id}-{row}" }
 
+pub fn focus_first_cell() { Window.focus(cell_id(book.open_shift.id, 0)) }
+
 fn save(id: Str, field: Field, text: Str) {
   book.change(id, shift => if field.entered(shift, text) is some(entered) { shift = entered })
 }
