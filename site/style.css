@@ -74,7 +74,7 @@ body > .alert {
   background: var(--card);
 }
 
-.panel :is(h2, h3, p) {
+.panel :is(h2, h3, p):not(dialog *) {
   margin: 0;
 }
 
@@ -90,8 +90,9 @@ h2 {
   justify-content: space-between;
 }
 
-.panel > header h2 {
+.panel > header > h2 {
   display: flex;
+  flex: 1 1 auto;
   gap: 0.4rem;
   align-items: center;
   font-size: 1.15rem;

@@ -1,11 +1,15 @@
 // A page for cashing up a shop's till.
 import icons { Icon }
+import widgets/dialog
 import widgets/toasts
 import ./book
 import ./cell { focus_first_cell }
 import ./grid { Grid }
 import ./results { Results }
 import ./welcome { Welcome }
+
+// No shift is deleted without a yes.
+claim before book.remove(_) { dialog.confirm returned true }
 
 view Page() {
   <header class="top">
@@ -28,6 +32,7 @@ view Page() {
       <Results shift={book.open_shift}/>
     </main>
   }
+  <dialog.ConfirmDialog/>
   <toasts.ToastList/>
 }
 

@@ -61,3 +61,10 @@ pub fn add_shift() -> Bool {
   open(shift.id)
   true
 }
+
+// The example comes back whole when there's nothing else to show.
+pub fn remove(id: Str) {
+  @saved.remove(id)
+  @example.retain(shift => shift.id != id)
+  if @example.is_empty() { @example = example_shifts(today()) }
+}

@@ -102,6 +102,10 @@ thead th.open button {
   align-items: center;
 }
 
+.paging {
+  text-align: left;
+}
+
 .piece > span {
   display: grid;
   place-items: center;

@@ -7,6 +7,7 @@ import ./field { Field }
 import ./money { Piece, digits }
 import ./piece_view { PieceView }
 import ./shift { Shift }
+import ./shift_details { EditShiftButton }
 import ./tally { Tally }
 import ./tally_cell { TallyCell }
 import ./wording { day_of, title_of, tone_of }
@@ -116,6 +117,7 @@ view Paging() {
     >
       <Icon name={icons.chevron_right}/>
     </button>
+    <EditShiftButton shift={book.open_shift}/>
   </div>
 }
 

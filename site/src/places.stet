@@ -1,6 +1,7 @@
 // Shows what goes in the drawer, the bank bag and the parcel envelope.
 import icons { Icon }
 import ./cash { Pile, Share, piles_in, worth_in }
+import ./mix_dialog { UsualMixButton }
 import ./money { digits }
 import ./piece_view { PieceView }
 import ./shift { Shift }
@@ -19,6 +20,7 @@ pub view Drawer(shift: Shift, shares: List<Share>) {
   <section class="panel drawer" aria-label="Drawer">
     <header>
       <h2><Icon name={icons.inbox}/>"Leave in the drawer"</h2>
+      <UsualMixButton shift={shift}/>
       <strong>{shift.currency.show(@left)}</strong>
     </header>
     if @left != shift.to_leave {

@@ -3,6 +3,7 @@ import ./cash_up { share_out }
 import ./order_slip { OrderSlip }
 import ./places { BankBag, Drawer, Envelope }
 import ./shift { Shift }
+import ./shift_details { Note }
 import ./verdict { Verdict }
 
 pub view Results(shift: Shift) {
@@ -18,5 +19,6 @@ pub view Results(shift: Shift) {
       </div>
       <OrderSlip shift={shift} shares={@shares}/>
     }
+    <Note shift={shift}/>
   </div>
 }

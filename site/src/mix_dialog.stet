@@ -1,0 +1,103 @@
+// Sets how many of each coin and bill the shop likes to open with.
+import icons { Icon }
+import widgets/dialog
+import ./book
+import ./mix { Mix, usual_mix }
+import ./money { Count, Piece }
+import ./piece_view { PieceView }
+import ./shift { Shift }
+import ./typed { read_count }
+
+data Wanted { key piece: Piece, text: Text }
+
+pub view UsualMixButton(shift: Shift) {
+  var is_editing = false
+
+  <button class="ghost small" on.click={@is_editing = true}>
+    <Icon name={icons.sliders_horizontal}/>"Usual mix"
+  </button>
+  if @is_editing {
+    <MixDialog key={shift.id} shift={shift} on.close={@is_editing = false}/>
+  }
+}
+
+view MixDialog(shift: Shift, on.close) {
+  var rows = rows_for(shift, shift.usual)
+
+  live mix = read_mix(@rows)
+
+  fn save() {
+    chosen = @mix else return
+    book.change(shift.id, it => it.usual = chosen)
+    on.close()
+  }
+
+  <dialog.Dialog aria-label="Your usual mix" on.close={on.close()}>
+    <h2>"Your usual mix"</h2>
+    <p class="muted">
+      "How many of each do you like to open with? New shifts keep this, and earlier ones don't change."
+    </p>
+    <form on.submit={save()}>
+      <div class="wanted">
+        for at, row in @rows {
+          <div>
+            <span><PieceView piece={row.piece}/></span>
+            <input
+              inputmode="numeric"
+              autocomplete="off"
+              aria-label="Usual {row.piece.title()}s"
+              aria-invalid={row.count() is none}
+              value={edit @rows[at].text}
+            />
+          </div>
+        }
+      </div>
+      <p class="mix-total" role="status">{summary(shift, @mix)}</p>
+      <footer>
+        <button
+          type="button"
+          class="ghost"
+          style.margin-inline-end="auto"
+          on.click={@rows = rows_for(shift, usual_mix(shift.currency))}
+        >
+          "Reset"
+        </button>
+        <button type="button" on.click={on.close()}>"Cancel"</button>
+        <button class="primary" disabled={@mix is none}>"Save"</button>
+      </footer>
+    </form>
+  </dialog.Dialog>
+}
+
+fn rows_for(shift: Shift, mix: Mix) -> List<Wanted> {
+  shift.currency.pieces()
+    .map(piece => Wanted { piece, text: mix.get(piece).map(count => "{count}") else "" })
+}
+
+fn Wanted.count(self) -> Count? {
+  if @text.is_blank() { 0 } else { read_count(@text, @piece) }
+}
+
+fn read_mix(rows: [Wanted]) -> Mix? {
+  var mix = Mix()
+  for row in rows {
+    count = try row.count()
+    if count > 0 { mix[row.piece] = count }
+  }
+
+  mix
+}
+
+fn summary(shift: Shift, mix: Mix?) -> Text {
+  counts = mix else return "Each box needs a whole number, or nothing."
+  total = counts.map((piece, count) => piece.face * count).sum()
+  comes_to = "That comes to {shift.currency.show(total)}"
+  if total == shift.to_leave { return "{comes_to}, which is just what you leave." }
+  outcome = if total < shift.to_leave {
+    "small bills make up the rest"
+  } else {
+    "the largest are cut back first"
+  }
+
+  "{comes_to}. You leave {shift.currency.show(shift.to_leave)}, so {outcome}."
+}

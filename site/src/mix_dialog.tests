@@ -1,0 +1,32 @@
+import test_tabs { css, open_tab }
+
+with test_tabs
+
+test "a new mix changes this shift's order and the next shift's mix, but not an earlier one's" {
+  tab = open_tab("/")
+  tab.click("Usual mix")
+  expect tab.is_visible("That comes to $200.00, which is just what you leave.")
+  tab.type("Usual 25¢ coins", "20")
+  tab.type("Usual $1 bills", "")
+  expect tab.is_visible(
+    "That comes to $145.00. You leave $200.00, so small bills make up the rest."
+  )
+  tab.click("Save")
+  expect tab.is_visible("Nothing is running low, so there's no change to order.")
+
+  tab.click("New shift")
+  tab.type("$20 bills, Morning, Mon, Mar 1", "10")
+  expect tab.texts(css(".order small")).has("has 0 of 20")
+  tab.click("Open Morning, Sun, Feb 28")
+  tab.click("Usual mix")
+  expect tab.value("Usual 25¢ coins") == "60"
+}
+
+test "a mix that can't be read can't be saved, and Reset mends it" {
+  tab = open_tab("/")
+  tab.click("Usual mix")
+  tab.type("Usual $5 bills", "a few")
+  expect tab.is_disabled("Save")
+  tab.click("Reset")
+  expect tab.value("Usual $5 bills") == "10" and not tab.is_disabled("Save")
+}

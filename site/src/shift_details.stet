@@ -1,0 +1,88 @@
+// A shift's name, date and note, and deleting it.
+import icons { Icon }
+import time
+import widgets/dialog
+import ./book
+import ./shift { Shift }
+import ./wording { title_of }
+
+pub view EditShiftButton(shift: Shift) {
+  var is_editing = false
+
+  <button class="ghost small" aria-label="Edit shift" on.click={@is_editing = true}>
+    <Icon name={icons.pencil}/>"Edit"
+  </button>
+  if @is_editing {
+    <ShiftDialog key={shift.id} shift={shift} on.close={@is_editing = false}/>
+  }
+}
+
+view ShiftDialog(shift: Shift, on.close) {
+  var name = shift.name
+  var date: time.Date? = shift.date
+
+  fn save() {
+    (new_name, new_date) = (@name.trim(), @date else return)
+
+    // A new date may move the shift, and it should still be the open one.
+    book.open(shift.id)
+    book.change(shift.id, it => (it.name, it.date) = (new_name, new_date))
+    on.close()
+  }
+
+  <dialog.Dialog aria-label="Shift details" on.close={on.close()}>
+    <h2>"Shift details"</h2>
+    <form on.submit={save()}>
+      <label>
+        "Name"
+        <input
+          maxlength="30"
+          autocomplete="off"
+          placeholder="Morning, or who was on"
+          value={edit @name}
+        />
+      </label>
+      <label>"Date" <input type="date" min="2000-01-01" value={edit @date}/></label>
+      <footer>
+        <button
+          type="button"
+          class="ghost danger"
+          style.margin-inline-end="auto"
+          on.click={
+            ask_to_delete(shift)
+            on.close()
+          }
+        >
+          "Delete shift"
+        </button>
+        <button type="button" on.click={on.close()}>"Cancel"</button>
+        <button class="primary" disabled={@name.is_blank() or @date is none}>"Save"</button>
+      </footer>
+    </form>
+  </dialog.Dialog>
+}
+
+action ask_to_delete(shift: Shift) {
+  skip if running
+
+  if await dialog.confirm(
+    "Delete {title_of(shift)}?",
+    detail: "Its count can't be brought back. The other shifts stay as they are.",
+    accept: "Delete",
+    is_destructive: true,
+  ) {
+    book.remove(shift.id)
+  }
+}
+
+pub view Note(shift: Shift) {
+  <label class="panel note">
+    "Note"
+    <textarea
+      key={shift.id}
+      placeholder="Anything that tomorrow should know"
+      value={shift.note}
+      on.input={book.change(shift.id, it => it.note = copy value)}
+    ></textarea>
+  </label>
+}
