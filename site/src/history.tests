@@ -1,0 +1,22 @@
+import ./helpers { balanced_shift }
+import ./shift { Payment }
+
+fn three_shifts() -> List<Summary> {
+  short = Shift { ..balanced_shift(), parcels: [Payment { amount: 250 }], note: "=1+1" }
+  unfinished = Shift { ..short, register_cash: none, note: "" }
+  summaries([balanced_shift(), short, unfinished])
+}
+
+test "an unfinished shift adds its parcels to the totals, and nothing else" {
+  expect totals_of(three_shifts())
+    == Totals { income: 74_300, parcels: 500, cash_difference: -250, balanced: 1, checked: 2 }
+}
+
+test "the spreadsheet has a row for each shift, and no formulas" {
+  lines = to_csv(three_shifts()).replace("\"", "").lines()
+  expect lines[1..] == [
+    "2027-01-08,Shift 1,372.75,0.00,0.00,0.00,0.00,",
+    "2027-01-08,Shift 1,370.25,2.50,0.00,-2.50,0.00,'=1+1",
+    "2027-01-08,Shift 1,,2.50,0.00,,,",
+  ]
+}
