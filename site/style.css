@@ -35,6 +35,7 @@ body {
   display: flex;
   gap: 0.5rem;
   align-items: center;
+  margin: 0;
   color: var(--primary-text);
   font-size: 1.5rem;
 }
@@ -49,12 +50,17 @@ body > .alert {
   margin-bottom: 0.9rem;
 }
 
+main,
+main > [role="tabpanel"] {
+  margin: 0;
+  padding: 0;
+}
+
 .desk {
   display: grid;
   grid-template-columns: minmax(0, 1fr);
   gap: 1.25rem;
   align-items: start;
-  padding: 0;
 }
 
 .results {

@@ -1,19 +1,37 @@
 // A page for cashing up a shop's till.
 import icons { Icon }
 import widgets/dialog
+import widgets/tabs
 import widgets/toasts
 import ./book
 import ./cell { focus_first_cell }
 import ./grid { Grid }
+import ./history_view { History }
 import ./results { Results }
 import ./welcome { Welcome }
 
 // No shift is deleted without a yes.
 claim before book.remove(_) { dialog.confirm returned true }
 
+table Screen | label: Str {
+  cash_up    | "Cash-up"
+  history    | "History"
+}
+
+var screen = Screen.cash_up
+
 view Page() {
-  <header class="top">
+  <header class="top" id="top">
     <h1><Icon name={icons.coins}/>"Till Cash-Up"</h1>
+    <tabs.Tabs
+      id="screens"
+      aria-label="Screens"
+      items={Screen.all}
+      selected={@screen}
+      on.select={@screen = value}
+    >
+      view label(screen) { {screen.label} }
+    </tabs.Tabs>
     <div class="actions">
       <button
         class.primary={not book.is_example}
@@ -26,10 +44,14 @@ view Page() {
   </header>
   if not book.is_loading {
     <StorageProblems/>
-    if book.is_example { <Welcome/> }
-    <main class="desk">
-      <Grid/>
-      <Results shift={book.open_shift}/>
+    if book.is_example { <Welcome on.start={show_count()}/> }
+    <main>
+      <tabs.Panel id="screens">
+        match @screen {
+          :cash_up => <div class="desk"><Grid/><Results shift={book.open_shift}/></div>
+          :history => <History on.open={show_shift(value)}/>
+        }
+      </tabs.Panel>
     </main>
   }
   <dialog.ConfirmDialog/>
@@ -38,7 +60,18 @@ view Page() {
 
 fn start_cash_up() {
   if not book.add_shift() { toasts.show("Count this shift before you start another.") }
+  show_count()
+}
+
+fn show_count() {
+  @screen = :cash_up
   focus_first_cell()
+}
+
+fn show_shift(id: Str) {
+  book.open(id)
+  @screen = :cash_up
+  Window.scroll_to("top")
 }
 
 view StorageProblems() {

@@ -1,11 +1,10 @@
 // The way from the example to a shop of one's own.
 import widgets/dialog
 import ./book
-import ./cell { focus_first_cell }
 import ./money { Currency, digits }
 import ./typed { read_amount }
 
-pub view Welcome() {
+pub view Welcome(on.start) {
   var is_asking = false
 
   <aside class="welcome">
@@ -14,11 +13,13 @@ pub view Welcome() {
       "Type over any number to try it. Nothing is saved until you start your own."
     </p>
     <button class="primary" on.click={@is_asking = true}>"Start my own till"</button>
-    if @is_asking { <Setup on.close={@is_asking = false}/> }
+    if @is_asking {
+      <Setup on.start={on.start()} on.close={@is_asking = false}/>
+    }
   </aside>
 }
 
-view Setup(on.close) {
+view Setup(on.start, on.close) {
   var currency = Currency.usd
   var opening = ""
   var has_problem = false
@@ -34,7 +35,7 @@ view Setup(on.close) {
     }
 
     book.start_shop(@currency, amount)
-    focus_first_cell()
+    on.start()
   }
 
   <dialog.Dialog aria-label="Start my own till" on.close={on.close()}>

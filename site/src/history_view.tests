@@ -1,0 +1,48 @@
+import test_tabs { css, open_tab }
+import ./page_helpers { own_shop }
+
+with test_tabs
+
+test "the history totals the example's eight shifts, and lists the latest first" {
+  tab = open_tab("/")
+  tab.click("History")
+  expect tab.texts(css(".stats dd")) == ["$3,042.87", "$159.49", "$27.55 short", "2 of 8"]
+  expect tab.texts(css("tbody tr:first-child td"))
+    == ["Feb 28, 2027", "Evening", "$483.30", "$62.50", "$18.40 short", "$18.40 over", ""]
+}
+
+test "the chart draws each difference to scale, on its side of the line" {
+  tab = open_tab("/")
+  tab.click("History")
+  expect tab.texts(css(".axis small")) == ["$20.00 over", "Balanced", "$20.00 short"]
+  expect tab.count(css(".bars .over")) == 2 and tab.count(css(".bars .short")) == 4
+  bar = css("[aria-label='Evening, Feb 26: $10.00 short'] .short")
+  expect (tab.attribute(bar, "style") else "").contains("height: 25%")
+}
+
+test "a row or a bar opens its shift" {
+  tab = open_tab("/")
+  tab.click("History")
+  tab.click(each("Open Evening, Feb 26, 2027", "Evening, Feb 26: $10.00 short"))
+  expect tab.is_visible("Cash is $10.00 short")
+}
+
+test "a month's totals and its spreadsheet leave out the other months" {
+  tab = open_tab("/")
+  tab.click("New shift")
+  tab.type("$20 bills, Morning, Mon, Mar 1", "12")
+  tab.type("Register cash sales, Morning, Mon, Mar 1", "39")
+  tab.click("History")
+  tab.type("Period", "March 2027")
+  expect tab.texts(css(".stats dd")) == ["$40.00", "$0.00", "$1.00 over", "0 of 1"]
+  tab.click("Download as CSV")
+  expect tab.downloads()[0].body.utf8_lossy().lines()[1..]
+    == ["2027-03-01,Morning,40.00,0.00,0.00,1.00,0.00,"]
+}
+
+test "a new shop's history has its one unfinished shift" {
+  tab = own_shop()
+  tab.click("History")
+  expect tab.is_visible("Unfinished") and tab.count(css(".bars")) == 0
+  expect tab.texts(css(".stats dd")) == ["$0.00", "$0.00", "Balanced", "0 of 0"]
+}
