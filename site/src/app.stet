@@ -3,6 +3,8 @@ import icons { Icon }
 import widgets/dialog
 import widgets/tabs
 import widgets/toasts
+import widgets/tooltips
+import ./backup_dialog { BackupDialog }
 import ./book
 import ./cell { focus_first_cell }
 import ./grid { Grid }
@@ -12,6 +14,7 @@ import ./welcome { Welcome }
 
 // No shift is deleted without a yes.
 claim before book.remove(_) { dialog.confirm returned true }
+claim before book.replace_all(_) { dialog.confirm returned true }
 
 table Screen | label: Str {
   cash_up    | "Cash-up"
@@ -32,15 +35,7 @@ view Page() {
     >
       view label(screen) { {screen.label} }
     </tabs.Tabs>
-    <div class="actions">
-      <button
-        class.primary={not book.is_example}
-        disabled={book.is_loading}
-        on.click={start_cash_up()}
-      >
-        <Icon name={icons.plus}/>"New shift"
-      </button>
-    </div>
+    if not book.is_loading { <Actions/> }
   </header>
   if not book.is_loading {
     <StorageProblems/>
@@ -56,6 +51,26 @@ view Page() {
   }
   <dialog.ConfirmDialog/>
   <toasts.ToastList/>
+  <tooltips.Tooltips/>
+}
+
+view Actions() {
+  var is_backing_up = false
+
+  <div class="actions">
+    <button
+      class="ghost icon"
+      aria-label="Backup"
+      data-tip="Backup"
+      on.click={@is_backing_up = true}
+    >
+      <Icon name={icons.archive}/>
+    </button>
+    <button class.primary={not book.is_example} on.click={start_cash_up()}>
+      <Icon name={icons.plus}/>"New shift"
+    </button>
+  </div>
+  if @is_backing_up { <BackupDialog on.close={@is_backing_up = false}/> }
 }
 
 fn start_cash_up() {

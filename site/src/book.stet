@@ -68,3 +68,9 @@ pub fn remove(id: Str) {
   @example.retain(shift => shift.id != id)
   if @example.is_empty() { @example = example_shifts(today()) }
 }
+
+// With no shifts, the page goes back to the example.
+pub fn replace_all(shifts: [Shift]) {
+  for id in @saved.all.keys() + @saved.unreadable { @saved.remove(id) }
+  for shift in shifts { @saved.set(shift.id, shift) }
+}

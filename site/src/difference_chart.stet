@@ -32,7 +32,7 @@ pub view DifferenceChart(rows: List<Summary>, currency: Currency, on.open: Text)
               class="plain"
               tabindex="-1"
               aria-label={words}
-              title={words}
+              data-tip={words}
               on.click={on.open(bar.id)}
             >
               <span

@@ -1,0 +1,83 @@
+// Saves a backup, restores one, or erases everything.
+import browser
+import icons { Icon }
+import uploads
+import widgets/dialog
+import widgets/toasts
+import ./backup { read_backup, write_backup }
+import ./book
+
+pub view BackupDialog(on.close) {
+  <dialog.Dialog aria-label="Backup" on.close={on.close()}>
+    <h2>"Backup"</h2>
+    <p>
+      "Your shifts are kept only in this browser, so clearing its data would erase them. A backup file keeps them safe, and moves them to another device."
+    </p>
+    <div class="row">
+      <button disabled={book.is_example} on.click={download()}>
+        <Icon name={icons.download}/>"Save a backup"
+      </button>
+      <uploads.FileButton
+        accept=".json"
+        multiple={false}
+        on.files={for file in value { restore(file) }}
+      >
+        <Icon name={icons.upload}/>"Restore a backup"
+      </uploads.FileButton>
+    </div>
+    <footer>
+      <button
+        class="ghost danger"
+        style.margin-inline-end="auto"
+        disabled={book.is_example}
+        on.click={ask_to_erase()}
+      >
+        "Erase everything"
+      </button>
+      <button on.click={on.close()}>"Close"</button>
+    </footer>
+  </dialog.Dialog>
+}
+
+fn download() {
+  Files.download(File([write_backup(book.shifts)], "till-backup-{book.today()}.json"))
+}
+
+action restore(file: File) {
+  skip if running
+
+  shifts = read_backup((await Files.read_text(file)) else "") else {
+    toasts.show("That isn't a backup from this page, so nothing has changed.", kind: :error)
+    return
+  }
+
+  how_many = shifts.size.with_noun("shift", "shifts")
+  detail = if book.is_example {
+    "This takes the place of the example."
+  } else {
+    "This erases the {book.shifts.size} that you have here now."
+  }
+
+  if await dialog.confirm(
+    "Restore {how_many}?",
+    detail: detail,
+    accept: "Restore",
+    is_destructive: not book.is_example,
+  ) {
+    book.replace_all(shifts)
+    toasts.show("Restored {how_many}.", kind: :success)
+  }
+}
+
+action ask_to_erase() {
+  skip if running
+
+  if await dialog.confirm(
+    "Erase every shift?",
+    detail: "Only a backup could bring them back.",
+    accept: "Erase",
+    is_destructive: true,
+  ) {
+    book.replace_all([])
+  }
+}
