@@ -59,7 +59,7 @@ main > [role="tabpanel"] {
 .desk {
   display: grid;
   grid-template-columns: minmax(0, 1fr);
-  gap: 1.25rem;
+  gap: 0.9rem 1.25rem;
   align-items: start;
 }
 
@@ -115,8 +115,69 @@ h2 {
   gap: 0.9rem;
 }
 
-@media (width >= 70rem) {
+.note {
+  gap: 0.4rem;
+}
+
+@media print, (width >= 70rem) {
   .desk {
+    grid-template-rows: auto 1fr;
     grid-template-columns: minmax(0, 1fr) minmax(0, 1.05fr);
+  }
+
+  .results {
+    grid-area: 1 / 2 / span 2;
+  }
+}
+
+/* A new shop's only column would be far too wide for its numbers. */
+@media screen and (width >= 70rem) {
+  .desk:has(.sheet thead th:only-of-type) {
+    grid-template-columns: 26rem minmax(0, 1fr);
+  }
+}
+
+@media (width < 40rem) {
+  .top {
+    column-gap: 0.25rem;
+  }
+
+  .top h1 {
+    font-size: 1.2rem;
+  }
+
+  .top [role="tablist"] {
+    order: 1;
+    width: 100%;
+  }
+
+  .top .actions {
+    gap: 0;
+  }
+}
+
+/* On paper, the open shift fits on one sheet, to go in the bank bag or the books. */
+@media print {
+  :root {
+    --paper: #fff;
+    font-size: 12px;
+  }
+
+  body {
+    padding: 0;
+  }
+
+  .top :is(.actions, [role="tablist"]),
+  .panel :is(header, footer, .clues) button,
+  .note:has(:placeholder-shown) {
+    display: none;
+  }
+
+  .desk {
+    grid-template-columns: minmax(0, 2fr) minmax(0, 3fr);
+  }
+
+  .panel {
+    break-inside: avoid;
   }
 }

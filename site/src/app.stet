@@ -10,6 +10,7 @@ import ./cell { focus_first_cell }
 import ./grid { Grid }
 import ./history_view { History }
 import ./results { Results }
+import ./shift_details { Note }
 import ./welcome { Welcome }
 
 // No shift is deleted without a yes.
@@ -43,7 +44,9 @@ view Page() {
     <main>
       <tabs.Panel id="screens">
         match @screen {
-          :cash_up => <div class="desk"><Grid/><Results shift={book.open_shift}/></div>
+          :cash_up => <div class="desk">
+            <Grid/><Results shift={book.open_shift}/><Note shift={book.open_shift}/>
+          </div>
           :history => <History on.open={show_shift(value)}/>
         }
       </tabs.Panel>
@@ -58,6 +61,9 @@ view Actions() {
   var is_backing_up = false
 
   <div class="actions">
+    <button class="ghost icon" aria-label="Print" data-tip="Print" on.click={Window.print()}>
+      <Icon name={icons.printer}/>
+    </button>
     <button
       class="ghost icon"
       aria-label="Backup"

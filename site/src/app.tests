@@ -77,3 +77,21 @@ test "nothing that's pressed or typed breaks the page" {
   tab = if each(true, false) { own_shop() } else { open_tab("/") }
   tab.run_random_steps(80)
 }
+
+test "a phone shows just the open shift, and nothing runs off its screen" {
+  tab = open_tab("/")
+  tab.resize(360, 740)
+  expect tab.texts(css(".counted td")) == ["606.41"] and not tab.overflows_horizontally(css("html"))
+  tab.click("Earlier shift")
+  expect tab.texts(css(".counted td")) == ["460.34"]
+  tab.click("History")
+  expect not tab.overflows_horizontally(css("html"))
+}
+
+test "a printout has the open shift and its results, without the buttons" {
+  tab = open_tab("/")
+  expect tab.is_visible("Copy order")
+  tab.set_printing(true)
+  expect tab.texts(css(".counted td")) == ["606.41"] and tab.is_visible("Bank bag")
+  expect not tab.is_visible("Copy order")
+}

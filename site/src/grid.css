@@ -1,5 +1,6 @@
 .sheet {
   width: 100%;
+  margin: 0;
   border: 1px solid var(--border);
   border-collapse: separate;
   border-spacing: 0;
@@ -146,6 +147,11 @@ thead th.open button {
   background: var(--card);
 }
 
+:is(.count, .entry) > :global(input:focus) {
+  outline: 2px solid var(--ring);
+  outline-offset: -1px;
+}
+
 .sheet :is(.count, .entry) > :global(input[aria-invalid="true"]) {
   border-color: var(--destructive);
   outline-color: var(--destructive);
@@ -173,13 +179,25 @@ th i {
   font-style: normal;
 }
 
-/* A phone has room for one shift, and its fields have to suit a thumb. */
-@media (width < 40rem) {
+/* A phone or a sheet of paper has room for one shift. */
+@media print, (width < 40rem) {
   td:not(.open, :first-child),
   thead th:not(.open) {
     display: none;
   }
+}
 
+@media print {
+  .paging {
+    display: none;
+  }
+
+  thead th.open {
+    print-color-adjust: exact;
+  }
+}
+
+@media screen and (width < 40rem) {
   th,
   td {
     height: 2.7rem;

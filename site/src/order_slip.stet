@@ -29,7 +29,7 @@ pub view OrderSlip(shift: Shift, shares: List<Share>) {
       </ul>
       <footer>
         <p class="muted">
-          "Pay for this apart from the deposit. When it goes in the drawer, take out as much in larger bills."
+          "Pay for this apart from the deposit, and swap it into the drawer for larger bills as you need it."
         </p>
         <button class="small" on.click={copy_order(as_text(shift, @lines))}>
           <Icon name={icons.clipboard_copy}/>"Copy order"

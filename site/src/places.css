@@ -101,9 +101,34 @@ li {
 }
 
 @media (width < 40rem) {
+  .drawer header > :global(button) {
+    order: 1;
+  }
+
   .tray li {
     flex-direction: column;
     align-items: center;
     justify-content: end;
+  }
+}
+
+@media print {
+  .tray,
+  .tray li {
+    background: none;
+    box-shadow: none;
+    color: inherit;
+  }
+
+  .tray {
+    padding: 0;
+  }
+
+  .tray li {
+    border: 1px solid var(--input);
+  }
+
+  .tray::after {
+    display: none;
   }
 }

@@ -30,19 +30,40 @@ pub view Drawer(shift: Shift, shares: List<Share>) {
         ". The nearest is {shift.currency.show(@left)}, which is {shift.currency.show_difference(@left - shift.to_leave)}."
       </p>
     }
-    <div class="tray">
-      <ul>
-        for pile in @piles.filter(it => it.piece.is_bill()) key pile.piece.name {
-          <Compartment pile={pile}/>
-        }
-      </ul>
-      <ul>
-        for pile in @piles.filter(it => not it.piece.is_bill()) key pile.piece.name {
-          <Compartment pile={pile}/>
-        }
-      </ul>
-    </div>
+    <Tray piles={@piles}/>
   </section>
+}
+
+// Stands in for the drawer until there's a count.
+pub view UsualDrawer(shift: Shift) {
+  live piles =
+    shift.currency.pieces().filter_map(piece => Pile { piece, count: try shift.usual.get(piece) })
+
+  <section class="panel usual" aria-label="Usual drawer">
+    <header>
+      <h2><Icon name={icons.inbox}/>"What you like to open with"</h2>
+      <UsualMixButton shift={shift}/>
+    </header>
+    <Tray piles={@piles}/>
+    <p class="muted">
+      "As you count, the page picks a mix like this that comes to {shift.currency.show(shift.to_leave)}, sets the parcel money aside and bags the rest."
+    </p>
+  </section>
+}
+
+view Tray(piles: List<Pile>) {
+  <div class="tray">
+    <ul>
+      for pile in piles.filter(it => it.piece.is_bill()) key pile.piece.name {
+        <Compartment pile={pile}/>
+      }
+    </ul>
+    <ul>
+      for pile in piles.filter(it => not it.piece.is_bill()) key pile.piece.name {
+        <Compartment pile={pile}/>
+      }
+    </ul>
+  </div>
 }
 
 view Compartment(pile: Pile) {

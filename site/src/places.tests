@@ -72,4 +72,6 @@ test "with too little for the parcels, the shop keeps nothing" {
 test "nothing is shared out until something is counted" {
   tab = counted([])
   expect amounts(tab) == [] and tab.is_visible("Count the drawer")
+  expect tab.texts(css(".usual .tray b"))
+    == ["× 2", "× 4", "× 10", "× 45", "× 60", "× 70", "× 50", "× 50"]
 }

@@ -1,9 +1,8 @@
 // Everything that the page works out for the open shift.
 import ./cash_up { share_out }
 import ./order_slip { OrderSlip }
-import ./places { BankBag, Drawer, Envelope }
+import ./places { BankBag, Drawer, Envelope, UsualDrawer }
 import ./shift { Shift }
-import ./shift_details { Note }
 import ./verdict { Verdict }
 
 pub view Results(shift: Shift) {
@@ -18,7 +17,8 @@ pub view Results(shift: Shift) {
         <Envelope shift={shift} shares={@shares}/>
       </div>
       <OrderSlip shift={shift} shares={@shares}/>
+    } else {
+      <UsualDrawer shift={shift}/>
     }
-    <Note shift={shift}/>
   </div>
 }

@@ -15,3 +15,9 @@
   flex: 1 1 18rem;
   margin: 0;
 }
+
+@media print {
+  .welcome {
+    display: none;
+  }
+}

@@ -10,7 +10,7 @@ pub view Welcome(on.start) {
   <aside class="welcome">
     <p>
       <strong>"This is an example shop. "</strong>
-      "Type over any number to try it. Nothing is saved until you start your own."
+      "Type over any number to see the till checked and shared out again. Nothing is saved until you start your own."
     </p>
     <button class="primary" on.click={@is_asking = true}>"Start my own till"</button>
     if @is_asking {
