@@ -27,31 +27,56 @@ pub fn clues_for(shift: Shift, figures: Figures, neighbors: Neighbors) -> List<C
     result.has(Clue { mistake: :opposite_next(-figures.cash_difference), unexplained: 0 })
   }
 
-  suspects = wrong_keys(shift, figures)
-    + handovers(shift, neighbors)
-    + paperwork(shift)
-    + typing_slips(shift)
-  var clues = matching(suspects, figures)
+  matches = matching(suspects_for(shift, figures, neighbors), figures)
+  clues = strongest(matches, figures)
 
-  if clues.any(clue => clue.mistake.effect().cash != 0 and clue.unexplained == 0) {
-    // A near match would only distract from an exact one, unless it also explains the cards.
-    clues.retain(clue => clue.unexplained == 0 or clue.mistake.effect().card != 0)
-  } else {
-    // Many differences could be a miscount, so that's the last resort.
-    clues += matching(miscounts(shift), figures)
+  // The two clues that are promised settle the cash, so neither is dropped.
+  prove every clue in matches {
+    if clue.unexplained == 0 and clue.mistake.effect().cash != 0 { clues.has(clue) }
+  }
+
+  clues + matching(guesses(shift, figures, clues), figures)
+}
+
+fn suspects_for(shift: Shift, figures: Figures, neighbors: Neighbors) -> List<Mistake> {
+  claim if 0 < figures.card_difference <= (shift.register_cash else 0) {
+    result.has(:card_rung_as_cash(figures.card_difference))
+  }
+
+  claim if neighbors.next_difference is some(next) { result.has(:opposite_next(next)) }
+
+  wrong_keys(shift, figures) + handovers(shift, neighbors) + paperwork(shift) + typing_slips(shift)
+}
+
+fn Clue.settles_cash(self) -> Bool { @mistake.effect().cash != 0 and @unexplained == 0 }
+
+// Drops the clues that would only distract from a better one.
+fn strongest(clues: [Clue], figures: Figures) -> List<Clue> {
+  claim every clue in result { clues.has(clue) }
+  claim every clue in clues {
+    if clue.settles_cash() { result.has(clue) }
   }
 
   // One mistake that explains both differences is likelier than two that happen to cancel out.
   both = Effect { cash: figures.cash_difference, card: figures.card_difference }
   if both.cash != 0 and clues.any(clue => clue.mistake.effect() == both) {
-    clues.retain(clue => clue.mistake.effect().cash != 0)
+    return clues.filter(clue => clue.settles_cash())
   }
 
+  has_exact = clues.any(clue => clue.settles_cash())
+  clues.filter(clue => not has_exact or clue.unexplained == 0 or clue.mistake.effect().card != 0)
+}
+
+// Many differences could be a miscount or a lost slip, so those only fill the gaps that `clues`
+// leave.
+fn guesses(shift: Shift, figures: Figures, clues: [Clue]) -> List<Mistake> {
+  var suspects = List<Mistake>()
+  if not clues.any(clue => clue.settles_cash()) { suspects += miscounts(shift) }
   if figures.card_difference < 0 and not clues.any(clue => clue.mistake.effect().card != 0) {
-    clues += matching([:slip_missing(-figures.card_difference)], figures)
+    suspects.push(:slip_missing(-figures.card_difference))
   }
 
-  clues
+  suspects
 }
 
 // A clue accounts for all of the card difference or leaves it alone, and likewise shrinks the cash
@@ -66,6 +91,15 @@ spec fn is_honest(clue: Clue, figures: Figures) -> Bool {
 }
 
 fn matching(suspects: [Mistake], figures: Figures) -> List<Clue> {
+  claim every clue in result { is_honest(clue, figures) }
+  claim every mistake in suspects {
+    if mistake.effect().cash == figures.cash_difference
+        and figures.cash_difference != 0
+        and (mistake.effect().card == 0 or mistake.effect().card == figures.card_difference) {
+      result.has(Clue { mistake, unexplained: 0 })
+    }
+  }
+
   suspects.filter_map(mistake => clue_from(mistake, figures))
 }
 
