@@ -96,7 +96,29 @@ pub fn Piece.pack_size(self) -> Face {
 // Such as "$20 bill" or "25¢ coin".
 pub fn Piece.title(self) -> Text { "{@label} {if @is_bill() { "bill" } else { "coin" }}" }
 
-pub fn Currency.pieces(self) -> List<Piece> { Piece.all.filter(piece => piece.currency == self) }
+pub fn Currency.pieces(self) -> List<Piece> {
+  // No kind is left out of a count, or counted twice.
+  claim every piece: Piece { result.has(piece) == (piece.currency == self) }
+  claim every i in 0..result.size {
+    every j in 0..i { result[j] != result[i] }
+  }
+
+  var pieces = List<Piece>()
+  for at, piece in Piece.all {
+    invariant every listed in pieces { Int(listed) < at }
+    invariant every i in 0..pieces.size {
+      every j in 0..i { pieces[j] != pieces[i] }
+    }
+
+    invariant every other: Piece {
+      pieces.has(other) == (other.currency == self and Int(other) < at)
+    }
+
+    if piece.currency == self { pieces.push(piece) }
+  }
+
+  pieces
+}
 
 // What the usual mix of coins and bills comes to.
 pub fn Currency.usual_opening(self) -> Amount { @pieces().sum(piece => piece.face * piece.usual) }
