@@ -121,7 +121,12 @@ view Lines(shift: Shift, tally: Tally) {
         <button
           class="icon ghost small"
           aria-label="Remove {tally.noun} {at + 1}"
-          on.click={book.change(shift.id, it => tally.remove(edit it, at, line))}
+          on.click={
+            // The second half of a double click would land on the line that has moved up.
+            if event.click_count < 2 {
+              book.change(shift.id, it => tally.remove(edit it, at, line))
+            }
+          }
         >
           <Icon name={icons.x}/>
         </button>

@@ -55,3 +55,9 @@ test "slips are typed one after another, and a refund comes off their total" {
   tab.click("Done")
   expect tab.texts(css(".card-difference td.open")) == ["Balanced"]
 }
+
+test "a double click removes one slip, and not the one that takes its place" {
+  tab = open_list("Card slips")
+  tab.double_click("Remove slip 1")
+  expect tab.texts(css(".lines b")) == ["18.40", "31.20", "8.99", "46.05"]
+}
