@@ -23,11 +23,8 @@ pub fn with_useful_drawer(take shares: List<Share>, piles: [Pile], usual: Mix) -
   proved require is_split_of(shares, piles)
   claim makes(result, piles, in_envelope(old shares), in_drawer(old shares))
 
-  spec start = shares
   var floors = List<Count>.filled(piles.size, 0)
   for wish in wishes(piles, usual) {
-    invariant makes(shares, piles, in_envelope(start), in_drawer(start))
-
     floors[wish.at] = keep_more(edit shares, piles, floors, wish)
   }
 
@@ -59,8 +56,6 @@ fn keep_more(edit shares: List<Share>, piles: [Pile], floors: [Count], wish: Wis
   var most = min(piles[wish.at].count, wish.count)
   var raised: List<Count> = floors
   while possible < most {
-    invariant makes(shares, piles, envelope, drawer)
-
     middle = (possible + most + 1) / 2
     raised[wish.at] = middle
     if make_with_floors(piles, raised, envelope, drawer) is some(found) {

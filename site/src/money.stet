@@ -106,13 +106,6 @@ pub fn Currency.pieces(self) -> List<Piece> {
   var pieces = List<Piece>()
   for at, piece in Piece.all {
     invariant every listed in pieces { Int(listed) < at }
-    invariant every i in 0..pieces.size {
-      every j in 0..i { pieces[j] != pieces[i] }
-    }
-
-    invariant every other: Piece {
-      pieces.has(other) == (other.currency == self and Int(other) < at)
-    }
 
     if piece.currency == self { pieces.push(piece) }
   }

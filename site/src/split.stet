@@ -47,8 +47,6 @@ fn fill_envelope(piles: [Pile], parcels: Int) -> (Int, List<Share>) {
 
   counted = worth(piles)
   for amount in parcels..counted {
-    invariant every less in parcels..amount { not can_make(piles, 0, less, 0) }
-
     if make_exactly(piles, amount, 0) is some(shares) { return (amount, shares) }
   }
 
@@ -75,6 +73,7 @@ fn fill_drawer(piles: [Pile], envelope: Int, to_leave: Amount) -> List<Share>? {
   proof search.nothing_is_made_from_too_little(piles, envelope)
   least_gap = max(0, to_leave - (worth(piles) - envelope))
   for gap in least_gap..to_leave + 1 {
+    // Every nearer amount has been ruled out, so the first that can be made is the nearest.
     invariant every amount: Int {
       if (amount - to_leave).abs() < gap { not can_make(piles, 0, envelope, amount) }
     }

@@ -30,7 +30,6 @@ proof fn amounts_are_in_reach(piles: [Pile], from: Int, envelope: Int, drawer: I
 
   if from == piles.size { return }
   face = piles[from].piece.face
-  prove total(piles[from..]) == piles[from].worth() + total(piles[from + 1..])
   prove every sealed in 0..=piles[from].count {
     every kept in 0..=piles[from].count - sealed {
       if can_make(piles, from + 1, envelope - sealed * face, drawer - kept * face) {
@@ -39,7 +38,6 @@ proof fn amounts_are_in_reach(piles: [Pile], from: Int, envelope: Int, drawer: I
     }
   } by {
     amounts_are_in_reach(piles, from + 1, envelope - sealed * face, drawer - kept * face)
-    mul_monotonic(sealed + kept, piles[from].count, face)
   }
 }
 
@@ -84,8 +82,6 @@ proof fn envelope_has_bundle(piles: [Pile], from: Int, envelope: Int, drawer: In
     }
   } by {
     if bundle % face == 0 and sealed >= bundle / face {
-      prove (bundle / face) * face == bundle
-      choose(piles, from, envelope - bundle, drawer, sealed - bundle / face, kept)
       choose(
         piles,
         from,
@@ -95,22 +91,8 @@ proof fn envelope_has_bundle(piles: [Pile], from: Int, envelope: Int, drawer: In
         kept + bundle / face,
       )
     } else {
-      within_loose_change(piles[from], sealed, bundle)
       envelope_has_bundle(piles, from + 1, envelope - sealed * face, drawer - kept * face, bundle)
-      choose(piles, from, envelope - bundle, drawer, sealed, kept)
-      choose(piles, from, envelope - bundle, drawer + bundle, sealed, kept)
     }
-  }
-}
-
-proof fn within_loose_change(pile: Pile, taken: Int, bundle: Int) {
-  require 0 <= taken <= pile.count and 0 < bundle <= 100_000
-  require bundle % pile.piece.face != 0 or taken < bundle / pile.piece.face
-  claim taken * pile.piece.face <= pile_without(bundle, pile)
-
-  mul_monotonic(taken, pile.count, pile.piece.face)
-  if bundle % pile.piece.face == 0 {
-    mul_monotonic(taken + 1, bundle / pile.piece.face, pile.piece.face)
   }
 }
 
@@ -129,7 +111,6 @@ proof fn amounts_can_trade_places(piles: [Pile], from: Int, envelope: Int, drawe
     }
   } by {
     amounts_can_trade_places(piles, from + 1, envelope - sealed * face, drawer - kept * face)
-    choose(piles, from, drawer, envelope, kept, sealed)
   }
 }
 
@@ -174,9 +155,9 @@ proof fn tidy_up(piles: [Pile], goal: Goal, swap: Int, sealed: Int, kept: Int) {
   } else if drawer > loose and kept < count - sealed - (swap - 1) {
     amounts_can_trade_places(piles, next, envelope, drawer)
     envelope_has_bundle(piles, next, drawer, envelope, bundle)
-    amounts_can_trade_places(piles, next, drawer - bundle, envelope)
     tidy_up(piles, goal, swap, sealed, kept + swap)
   } else {
+    // There's nothing more to swap.
     prove is_tidy(piles, goal, swap, sealed, kept)
   }
 }
