@@ -7,55 +7,55 @@ import ./shift { Payment, Shift }
 pub data Explanation { question: Text, detail: Text, fix: Text = "" }
 
 pub fn explain(mistake: Mistake, shift: Shift) -> Explanation {
-  money = shift.currency
+  currency = shift.currency
   match mistake {
     :card_rung_as_cash(amount) => Explanation {
       question: "Was a card sale rung up as cash?",
-      detail: "The slips are {money.show(amount)} more than the register's card sales, and the cash is short.{matching_slips(shift, amount)}",
-      fix: "Move {money.show(amount)} to card sales",
+      detail: "The slips are {currency.show(amount)} more than the register's card sales, and the cash is short.{matching_slips(shift, amount)}",
+      fix: "Move {currency.show(amount)} to card sales",
     }
     :cash_rung_as_card(amount) => Explanation {
       question: "Was a cash sale rung up as a card?",
-      detail: "The register has {money.show(amount)} of card sales with no slip, and the cash is over.",
-      fix: "Move {money.show(amount)} to cash sales",
+      detail: "The register has {currency.show(amount)} of card sales with no slip, and the cash is over.",
+      fix: "Move {currency.show(amount)} to cash sales",
     }
     :opposite_next(difference) => Explanation {
       question: "Did it even out on the next shift?",
-      detail: "The next shift is {money.show_difference(difference)}. The drawer may have been miscounted at the handover, or a sale rung up on one shift and paid for on the other.",
+      detail: "The next shift is {currency.show_difference(difference)}. The drawer may have been miscounted at the handover, or a sale rung up on one shift and paid for on the other.",
     }
     :opposite_previous(difference) => Explanation {
       question: "Did it come from the shift before?",
-      detail: "The shift before was {money.show_difference(difference)}. The drawer may have been miscounted at the handover, or a sale rung up on one shift and paid for on the other.",
+      detail: "The shift before was {currency.show_difference(difference)}. The drawer may have been miscounted at the handover, or a sale rung up on one shift and paid for on the other.",
     }
     :wrong_opening(typed, left) => Explanation {
       question: "Is the opening amount right?",
-      detail: "This shift says that it opened with {money.show(typed)}, but the one before left {money.show(left)}.",
-      fix: "Open with {money.show(left)}",
+      detail: "This shift says that it opened with {currency.show(typed)}, but the one before left {currency.show(left)}.",
+      fix: "Open with {currency.show(left)}",
     }
     :parcel_rung_as_sale(parcel) => Explanation {
       question: "Was a parcel rung up as a sale too?",
-      detail: "The cash is short by exactly one parcel, {describe(parcel, money)}. If it wasn't rung up, check that its cash went in the drawer.",
-      fix: "Take {money.show(parcel.amount)} off cash sales",
+      detail: "The cash is short by exactly one parcel, {describe(parcel, currency)}. If it wasn't rung up, check that its cash went in the drawer.",
+      fix: "Take {currency.show(parcel.amount)} off cash sales",
     }
     :payout_not_taken(payout) => Explanation {
       question: "Did a payout really leave the drawer?",
-      detail: "The cash is over by exactly one payout, {describe(payout, money)}. If it was paid some other way, take it off the list.",
+      detail: "The cash is over by exactly one payout, {describe(payout, currency)}. If it was paid some other way, take it off the list.",
     }
-    :cash_digits_swapped(typed, meant) => swapped_digits("cash", typed, meant, money)
-    :card_digits_swapped(typed, meant) => swapped_digits("card", typed, meant, money)
+    :cash_digits_swapped(typed, meant) => swapped_digits("cash", typed, meant, currency)
+    :card_digits_swapped(typed, meant) => swapped_digits("card", typed, meant, currency)
     :slip_entered_twice(amount) => Explanation {
       question: "Was a card slip entered twice?",
-      detail: "There's more than one slip for {money.show(amount)}, and the cards are out by just that much.",
-      fix: "Remove one {money.show(amount)} slip",
+      detail: "There's more than one slip for {currency.show(amount)}, and the cards are out by just that much.",
+      fix: "Remove one {currency.show(amount)} slip",
     }
     :slip_not_rung(amount) => Explanation {
       question: "Was a card payment never rung up?",
-      detail: "The cards are out by exactly one slip, for {money.show(amount)}.",
-      fix: "Add {money.show(amount)} to card sales",
+      detail: "The cards are out by exactly one slip, for {currency.show(amount)}.",
+      fix: "Add {currency.show(amount)} to card sales",
     }
     :slip_missing(amount) => Explanation {
       question: "Is a card slip missing?",
-      detail: "The register has {money.show(amount)} of card sales with no slip. Check the card terminal's own report.",
+      detail: "The register has {currency.show(amount)} of card sales with no slip. Check the card terminal's own report.",
     }
     :miscounted(piece, extra) => miscount(piece, extra)
     :wrong_pile(bill, counted_as) => Explanation {
@@ -67,30 +67,30 @@ pub fn explain(mistake: Mistake, shift: Shift) -> Explanation {
 
 // Points to the slip, or else the two slips, that come to `amount`.
 fn matching_slips(shift: Shift, amount: Int) -> Text {
-  money = shift.currency
+  currency = shift.currency
   if shift.slips.find_where(slip => slip == amount) is some(at) {
     return " Slip {at + 1} is for exactly that."
   }
 
   for at, first in shift.slips {
     if shift.slips[at + 1..].first_where(second => first + second == amount) is some(second) {
-      return " The slips for {money.show(first)} and {money.show(second)} come to exactly that."
+      return " The slips for {currency.show(first)} and {currency.show(second)} come to exactly that."
     }
   }
 
   ""
 }
 
-fn describe(payment: Payment, money: Currency) -> Text {
-  amount = money.show(payment.amount)
+fn describe(payment: Payment, currency: Currency) -> Text {
+  amount = currency.show(payment.amount)
   if payment.label.is_empty() { amount } else { "{amount} for {payment.label}" }
 }
 
-fn swapped_digits(kind: Str, typed: Int, meant: Int, money: Currency) -> Explanation {
+fn swapped_digits(kind: Str, typed: Int, meant: Int, currency: Currency) -> Explanation {
   Explanation {
     question: "Did two digits change places?",
-    detail: "The {kind} sales were typed as {money.show(typed)}, and {money.show(meant)} would balance. Check the register's report.",
-    fix: "Change {kind} sales to {money.show(meant)}",
+    detail: "The {kind} sales were typed as {currency.show(typed)}, and {currency.show(meant)} would balance. Check the register's report.",
+    fix: "Change {kind} sales to {currency.show(meant)}",
   }
 }
 

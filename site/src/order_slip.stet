@@ -53,9 +53,9 @@ fn request(line: OrderLine) -> Text {
 }
 
 fn as_text(shift: Shift, lines: [OrderLine]) -> Text {
-  money = shift.currency
-  requests = lines.map(line => "{request(line)}: {money.show(line.cost())}\n").join("")
-  "Change order for {title_of(shift)}\n{requests}Total: {money.show(cost_of(lines))}"
+  currency = shift.currency
+  requests = lines.map(line => "{request(line)}: {currency.show(line.cost())}\n").join("")
+  "Change order for {title_of(shift)}\n{requests}Total: {currency.show(cost_of(lines))}"
 }
 
 action copy_order(text: Text) {

@@ -53,20 +53,20 @@ view Waiting(shift: Shift) {
 
 view Headline(shift: Shift, figures: Figures) {
   (cash, card) = (figures.cash_difference, figures.card_difference)
-  money = shift.currency
+  currency = shift.currency
 
   <hgroup>
     if cash != 0 {
-      <h2 class={tone_of(cash)}>"Cash is {money.show_difference(cash)}"</h2>
+      <h2 class={tone_of(cash)}>"Cash is {currency.show_difference(cash)}"</h2>
       <p>
         if card == 0 {
           "The cards balance."
         } else {
-          "Card slips are {money.show_difference(card)}."
+          "Card slips are {currency.show_difference(card)}."
         }
       </p>
     } else if card != 0 {
-      <h2 class={tone_of(card)}>"Card slips are {money.show_difference(card)}"</h2>
+      <h2 class={tone_of(card)}>"Card slips are {currency.show_difference(card)}"</h2>
       <p>"The cash balances."</p>
     } else {
       <h2 class="success"><Icon name={icons.circle_check}/>"It all balances"</h2>
