@@ -61,3 +61,9 @@ test "a double click removes one slip, and not the one that takes its place" {
   tab.double_click("Remove slip 1")
   expect tab.texts(css(".lines b")) == ["18.40", "31.20", "8.99", "46.05"]
 }
+
+test "a list's cell shows how many lines it has, and their total" {
+  tab = open_tab("/")
+  expect tab.texts(css("td.open .total small")) == ["2", "1", "5"]
+  expect tab.texts(css("td.open .total > span")) == ["62.50", "22.00", "117.39"]
+}
