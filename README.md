@@ -27,7 +27,7 @@ These are proved, for any count, in `cash_up.stet` and the files that it calls:
 - **Nothing is lost or made up.** For each kind of coin and bill, the drawer, the bank bag and the envelope add up to the number counted.
 - **Parcel money is never income.** Income is the count, less the opening amount and the parcels, plus payouts and card slips. More parcels, with their cash, change neither the income nor the difference.
 - **Parcel money is never kept or banked.** The envelope gets the least amount that covers the parcels, or all the cash if that's too little.
-- **The drawer is exact, or else the nearest.** No other way of sharing the cash, with as much in the envelope, comes nearer to the amount to leave. That includes filling the envelope with other coins.
+- **The drawer is exact, or else the nearest.** No other way of sharing the cash, with as much in the envelope, comes nearer to the amount to leave. That includes filling the envelope with other coins. Of two amounts that are equally near, it gets the higher.
 
 So are these, in `clues.stet`, `mistakes.stet`, `change_order.stet` and `app.stet`:
 

@@ -29,13 +29,18 @@ pub spec fn has_least_envelope(shares: [Share], piles: [Pile], parcels: Int) -> 
 }
 
 // No other split that puts as much in the envelope, whatever coins it uses for that, leaves a
-// drawer that's nearer to `to_leave`.
+// drawer that's nearer to `to_leave`, or one that's as near and higher.
 pub spec fn has_nearest_drawer(shares: [Share], piles: [Pile], to_leave: Int) -> Bool {
   every other: List<Share> {
     if is_split_of(other, piles) and in_envelope(other) == in_envelope(shares) {
-      (in_drawer(shares) - to_leave).abs() <= (in_drawer(other) - to_leave).abs()
+      not is_better(in_drawer(other), in_drawer(shares), to_leave)
     }
   }
+}
+
+spec fn is_better(amount: Int, chosen: Int, to_leave: Int) -> Bool {
+  (gap, chosen_gap) = ((amount - to_leave).abs(), (chosen - to_leave).abs())
+  gap < chosen_gap or (gap == chosen_gap and amount > chosen)
 }
 
 // Returns the least amount that covers the parcels, or else all that there is, and one way to make
@@ -65,8 +70,7 @@ fn fill_drawer(piles: [Pile], envelope: Int, to_leave: Amount) -> List<Share>? {
 
   claim every amount: Int {
     if can_make(piles, 0, envelope, amount) {
-      (amount - to_leave).abs()
-        >= if result is some(shares) { (in_drawer(shares) - to_leave).abs() } else { to_leave }
+      not is_better(amount, if result is some(shares) { in_drawer(shares) } else { 0 }, to_leave)
     }
   }
 
