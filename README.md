@@ -34,7 +34,7 @@ So are these, in `clues.stet`, `mistakes.stet`, `change_order.stet` and `app.ste
 - If the card slips are over by just what the cash is short, and the register's cash sales are at least that much, the clues include a card sale rung up as cash. If the next shift's difference is the exact opposite, they include that. Working out the next shift's difference, finding the other clues and showing the first four are only tested.
 - Every clue's mistake would account for the whole card difference, or shrink the cash difference, or both. What each kind of mistake does to the sums is only tested.
 - A correction moves the differences by just that much, and never changes the count or the parcels.
-- Each line of a change order has the fewest rolls or bills that refill its pile. Which piles get a line, and how many they should hold, is only tested.
+- A change order has one line for each pile in the drawer that's under two thirds full, and no other lines. Each has the fewest rolls or bills that fill its pile. A full pile has its usual number, unless the usual mix is worth more than the amount to leave. Then the largest pieces are cut back until it fits.
 - The code that deletes a shift, or replaces them all, runs only after a yes.
 
 Everything else is only tested. That includes how useful the drawer's mix is, reading what's typed, carrying the drawer to the next shift, the history, saving and backups, and all that the page draws, such as its warning that an amount can't be made. The proofs cover calls that return, and don't say that one always does. The sharing is also compared with trying every possibility on small drawers.

@@ -103,6 +103,9 @@ pub fn Currency.pieces(self) -> List<Piece> {
     every j in 0..i { result[j] != result[i] }
   }
 
+  // The drawer's mix and the change order rely on this order to put small change first.
+  claim every i in 1..result.size { result[i - 1].face >= result[i].face }
+
   var pieces = List<Piece>()
   for at, piece in Piece.all {
     invariant every listed in pieces { Int(listed) < at }

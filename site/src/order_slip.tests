@@ -18,3 +18,12 @@ test "a well-stocked drawer orders nothing" {
   expect tab.is_visible("Nothing is running low, so there's no change to order.")
   expect tab.count(css(".order button")) == 0
 }
+
+test "the order follows the amount to leave, and not the one that the shift opened with" {
+  tab = open_tab("/")
+  tab.type("Leave in the drawer, Evening, Sun, Feb 28", "20")
+
+  // The usual pennies, nickels and dimes come to $10, which leaves room for 40 quarters.
+  expect tab.texts(css(".order li span")) == ["1 roll of 25¢ coins"]
+  expect tab.texts(css(".order small")) == ["has 17 of 40"]
+}
