@@ -1,7 +1,9 @@
 // Chooses which coins and bills make up the drawer, once its amount has been settled.
 import ./cash { Pile, Share, in_drawer, in_envelope, is_split_of }
 import ./money { Amount, Count, Currency, Piece, max_count }
-import ./search { make_exactly, makes }
+import ./search { can_make, make_exactly, makes }
+
+part proofs/mix
 
 // How many of each piece the shop likes to open with.
 pub type Mix = Map<Piece, Count>
@@ -25,6 +27,8 @@ pub fn with_useful_drawer(take shares: List<Share>, piles: [Pile], usual: Mix) -
 
   var floors = List<Count>.filled(piles.size, 0)
   for wish in wishes(piles, usual) {
+    invariant keeps(shares, floors)
+
     floors[wish.at] = keep_more(edit shares, piles, floors, wish)
   }
 
@@ -48,14 +52,32 @@ fn wishes(piles: [Pile], usual: Mix) -> List<Wish> {
 // Gets as many as it can of one pile into the drawer, up to the wish, and returns how many. No
 // other pile falls below its floor.
 fn keep_more(edit shares: List<Share>, piles: [Pile], floors: [Count], wish: Wish) -> Count {
-  proved require is_split_of(shares, piles)
+  proved require is_split_of(shares, piles) and keeps(shares, floors)
   claim makes(shares, piles, in_envelope(old shares), in_drawer(old shares))
+  claim wish.at < piles.size
+    and keeps(shares, floors)
+    and floors[wish.at] <= result <= shares[wish.at].drawer
+  claim every other: List<Share> {
+    if makes(other, piles, in_envelope(shares), in_drawer(shares)) and keeps(other, floors) {
+      min(other[wish.at].drawer, wish.count) <= result
+    }
+  }
 
   (envelope, drawer) = (cash.worth_in(shares, :envelope), cash.worth_in(shares, :drawer))
-  var possible = min(shares[wish.at].drawer, wish.count)
+  var possible = max(floors[wish.at], min(shares[wish.at].drawer, wish.count))
   var most = min(piles[wish.at].count, wish.count)
   var raised: List<Count> = floors
   while possible < most {
+    invariant makes(shares, piles, envelope, drawer) and keeps(shares, floors)
+    invariant floors[wish.at] <= possible <= shares[wish.at].drawer
+    invariant raised.size == floors.size
+      and every i, floor in floors { i == wish.at or raised[i] == floor }
+    invariant every other: List<Share> {
+      if makes(other, piles, envelope, drawer) and keeps(other, floors) {
+        min(other[wish.at].drawer, wish.count) <= most
+      }
+    }
+
     middle = (possible + most + 1) / 2
     raised[wish.at] = middle
     if make_with_floors(piles, raised, envelope, drawer) is some(found) {
@@ -72,7 +94,15 @@ fn keep_more(edit shares: List<Share>, piles: [Pile], floors: [Count], wish: Wis
 // Sets each pile's floor aside for the drawer, and makes the two amounts with what remains.
 fn make_with_floors(piles: [Pile], floors: [Count], envelope: Int, drawer: Int) -> List<Share>? {
   require floors.size == piles.size
-  claim if result is some(shares) { makes(shares, piles, envelope, drawer) }
+  claim if result is some(shares) {
+    makes(shares, piles, envelope, drawer) and keeps(shares, floors)
+  }
+
+  claim if result is none {
+    every other: List<Share> {
+      not (makes(other, piles, envelope, drawer) and keeps(other, floors))
+    }
+  }
 
   var remaining = List<Pile>(), set_aside = 0
   for at, pile in piles {
@@ -85,20 +115,16 @@ fn make_with_floors(piles: [Pile], floors: [Count], envelope: Int, drawer: Int) 
     set_aside += floors[at] * pile.piece.face
   }
 
+  proof floors_lose_no_split(piles, floors, remaining)
   found = try make_exactly(remaining, envelope, drawer - set_aside)
   var shares = List<Share>()
   for at, share in found {
     invariant is_split_of(shares, piles[..at]) and in_envelope(shares) == in_envelope(found[..at])
     invariant in_drawer(shares) == in_drawer(found[..at]) + floors_worth(piles, floors, at)
+    invariant keeps(shares, floors[..at])
 
     shares.push(Share { ..share, drawer: share.drawer + floors[at] })
   }
 
   shares
-}
-
-// What the floors of the first `size` piles come to.
-spec fn floors_worth(piles: [Pile], floors: [Count], size: Int) -> Int {
-  if size <= 0 or size > min(piles.size, floors.size) { return 0 }
-  floors_worth(piles, floors, size - 1) + floors[size - 1] * piles[size - 1].piece.face
 }
