@@ -15,8 +15,11 @@ pub fn usual_mix(currency: Currency) -> Mix {
 // With two thirds of its usual number, a pile isn't running low.
 pub fn enough(usual: Count) -> Count { (usual * 2).ceil_div(3) }
 
+// What's asked of the drawer, from the most pressing to the least.
+type Need = enough | usual | spare_bills | spare_coins
+
 // To keep `count` of the pile at this place.
-data Wish { at: Size, count: Count }
+data Wish { need: Need, at: Size, count: Count }
 
 // Moves pieces between the three places without changing what any of them holds in all. The drawer
 // first gets enough of each kind, and then the rest of the usual mix, each time starting with the
@@ -24,28 +27,58 @@ data Wish { at: Size, count: Count }
 pub fn with_useful_drawer(take shares: List<Share>, piles: [Pile], usual: Mix) -> List<Share> {
   proved require is_split_of(shares, piles)
   claim makes(result, piles, in_envelope(old shares), in_drawer(old shares))
+  claim has_most_useful_drawer(result, piles, usual)
 
+  spec envelope = in_envelope(shares)
+  spec drawer = in_drawer(shares)
   var floors = List<Count>.filled(piles.size, 0)
-  for wish in wishes(piles, usual) {
-    invariant keeps(shares, floors)
+  all_wishes = wishes(piles, usual)
+  for done, wish in all_wishes {
+    invariant makes(shares, piles, envelope, drawer) and keeps(shares, floors)
+    invariant floors_lead(floors, all_wishes[..done], piles, envelope, drawer)
 
-    floors[wish.at] = keep_more(edit shares, piles, floors, wish)
+    kept = keep_more(edit shares, piles, floors, wish)
+    proof raised_floors_lead(floors, all_wishes[..done + 1], kept, piles, envelope, drawer)
+    floors[wish.at] = kept
   }
 
+  proof leader_is_most_useful(shares, piles, usual, all_wishes)
   shares
 }
 
 // Which pile to keep how many of, with the most pressing wish first.
 fn wishes(piles: [Pile], usual: Mix) -> List<Wish> {
+  claim are_sound(result, piles, usual)
+  claim are_in_order(result)
+  claim are_complete(result, piles, usual)
+
   var as_usual = List<Wish>()
   for at, pile in reverse piles {
-    if usual.get(pile.piece) is some(count) and count > 0 { as_usual.push(Wish { at, count }) }
+    invariant are_in_order(as_usual)
+    invariant every wish in as_usual { wish.need == :usual and at <= wish.at < piles.size }
+    invariant every place in at..piles.size {
+      if (usual.get(piles[place].piece) else 0) > 0 {
+        any wish in as_usual { wish.at == place }
+      }
+    }
+
+    if usual.get(pile.piece) is some(count) and count > 0 {
+      as_usual.push(Wish { need: :usual, at, count })
+    }
   }
 
-  at_least = as_usual.map(wish => Wish { ..wish, count: enough(wish.count) })
-  all_of = as_usual.map(wish => Wish { ..wish, count: max_count })
-  bills = all_of.filter(wish => piles[wish.at].piece.is_bill())
-  coins = all_of.filter(wish => not piles[wish.at].piece.is_bill())
+  at_least = as_usual.map(wish => Wish { ..wish, need: :enough, count: enough(wish.count) })
+  bills = as_usual
+    .filter(wish => piles[wish.at].piece.is_bill())
+    .map(wish => Wish { ..wish, need: :spare_bills, count: max_count })
+  coins = as_usual
+    .filter(wish => not piles[wish.at].piece.is_bill())
+    .map(wish => Wish { ..wish, need: :spare_coins, count: max_count })
+  prove are_in_order(at_least) and are_in_order(bills) and are_in_order(coins.reversed())
+  prove lists_every(at_least, :enough, piles, usual)
+  prove lists_every(as_usual, :usual, piles, usual)
+  prove lists_every(bills, :spare_bills, piles, usual)
+  prove lists_every(coins.reversed(), :spare_coins, piles, usual)
   at_least + as_usual + bills + coins.reversed()
 }
 
@@ -57,6 +90,7 @@ fn keep_more(edit shares: List<Share>, piles: [Pile], floors: [Count], wish: Wis
   claim wish.at < piles.size
     and keeps(shares, floors)
     and floors[wish.at] <= result <= shares[wish.at].drawer
+  claim result <= max(floors[wish.at], wish.count)
   claim every other: List<Share> {
     if makes(other, piles, in_envelope(shares), in_drawer(shares)) and keeps(other, floors) {
       min(other[wish.at].drawer, wish.count) <= result
@@ -127,4 +161,55 @@ fn make_with_floors(piles: [Pile], floors: [Count], envelope: Int, drawer: Int) 
   }
 
   shares
+}
+
+// The rest of this file is the vocabulary of the claims.
+
+// Any other split of the same amounts that does better for one need does worse for a more pressing
+// one.
+pub spec fn has_most_useful_drawer(shares: [Share], piles: [Pile], usual: Mix) -> Bool {
+  every other: List<Share> {
+    if makes(other, piles, in_envelope(shares), in_drawer(shares)) {
+      every need: Need {
+        every at, share in shares {
+          if met(other[at], need, usual) > met(share, need, usual) {
+            falls_short_before(other, shares, usual, need, at)
+          }
+        }
+      }
+    }
+  }
+}
+
+spec fn falls_short_before(
+  other: [Share],
+  shares: [Share],
+  usual: Mix,
+  need: Need,
+  at: Int,
+) -> Bool {
+  other.size == shares.size and any earlier: Need {
+    any place, share in shares {
+      is_more_pressing(earlier, place, need, at)
+        and met(other[place], earlier, usual) < met(share, earlier, usual)
+    }
+  }
+}
+
+// How many of a share's pieces in the drawer count toward a need.
+spec fn met(share: Share, need: Need, usual: Mix) -> Int {
+  count = usual.get(share.piece) else 0
+  match need {
+    :enough => min(share.drawer, (count * 2 + 2) / 3)
+    :usual => min(share.drawer, count)
+    :spare_bills => if count > 0 and share.piece.form is :bill { share.drawer } else { 0 }
+    :spare_coins => if count > 0 and share.piece.form is :coin(_) { share.drawer } else { 0 }
+  }
+}
+
+// The piles run from large to small. Spare coins start with the largest, and the rest with the
+// smallest.
+spec fn is_more_pressing(need: Need, at: Int, other_need: Need, other_at: Int) -> Bool {
+  if need != other_need { return Int(need) < Int(other_need) }
+  if need == :spare_coins { at < other_at } else { at > other_at }
 }
