@@ -28,6 +28,7 @@ pub fn with_useful_drawer(take shares: List<Share>, piles: [Pile], usual: Mix) -
   proved require is_split_of(shares, piles)
   claim makes(result, piles, in_envelope(old shares), in_drawer(old shares))
   claim has_most_useful_drawer(result, piles, usual)
+  claim keeps_needed_change(result, piles, usual)
 
   spec envelope = in_envelope(shares)
   spec drawer = in_drawer(shares)
@@ -43,6 +44,7 @@ pub fn with_useful_drawer(take shares: List<Share>, piles: [Pile], usual: Mix) -
   }
 
   proof leader_is_most_useful(shares, piles, usual, all_wishes)
+  proof useful_drawer_has_its_change(shares, piles, usual)
   shares
 }
 
@@ -212,4 +214,20 @@ spec fn met(share: Share, need: Need, usual: Mix) -> Int {
 spec fn is_more_pressing(need: Need, at: Int, other_need: Need, other_at: Int) -> Bool {
   if need != other_need { return Int(need) < Int(other_need) }
   if need == :spare_coins { at < other_at } else { at > other_at }
+}
+
+// Whatever the order of the needs, the shop never opens low on a kind if it could have had enough
+// of every kind, and never opens without its usual mix if it could have had that.
+pub spec fn keeps_needed_change(shares: [Share], piles: [Pile], usual: Mix) -> Bool {
+  every other: List<Share> {
+    if makes(other, piles, in_envelope(shares), in_drawer(shares)) {
+      (has_thirds(shares, usual, 2) or not has_thirds(other, usual, 2))
+        and (has_thirds(shares, usual, 3) or not has_thirds(other, usual, 3))
+    }
+  }
+}
+
+// The drawer has at least this many thirds of its usual number of every kind.
+spec fn has_thirds(shares: [Share], usual: Mix, thirds: Int) -> Bool {
+  every share in shares { share.drawer * 3 >= (usual.get(share.piece) else 0) * thirds }
 }

@@ -1,4 +1,5 @@
-import ./helpers { amounts_of, piles_of }
+import sim
+import ./helpers { Few, amounts_of, piles_of, small_drawer }
 import ./split { split }
 
 fn dollars(counts: [(Piece, Count)], parcels: Int, to_leave: Amount) -> List<Share> {
@@ -57,4 +58,73 @@ test "any till keeps its amounts" (
 test "scarce quarters aren't banked to make room for dimes that are to spare" {
   counts: List<(Piece, Count)> = [(:usd_5_bill, 9), (:usd_25_cent, 16), (:usd_10_cent, 70)]
   expect drawer_of(dollars(counts, 0, 2000)) == [2, 16, 60]
+}
+
+test "with no more bills to spare, the rest is made up with the largest coins" {
+  counts: List<(Piece, Count)> = [(:usd_25_cent, 99), (:usd_10_cent, 99), (:usd_5_cent, 99)]
+  expect drawer_of(dollars(counts, 0, 2550)) == [64, 70, 50]
+}
+
+// The slow model's score for a drawer. Of two lists, the greater is the more useful.
+fn usefulness(shares: [Share], usual: Mix) -> List<Int> {
+  var enough_of = List<Int>(), usual_of = List<Int>(), bills = List<Int>(), coins = List<Int>()
+  for share in shares.sorted_by(share => (share.piece.face, share.piece.is_bill())) {
+    wanted = usual.get(share.piece) else 0
+    if wanted == 0 { continue }
+    enough_of.push(min(share.drawer, wanted - wanted / 3))
+    usual_of.push(min(share.drawer, wanted))
+    if share.piece.is_bill() { bills.push(share.drawer) } else { coins.insert(0, share.drawer) }
+  }
+
+  enough_of + usual_of + bills + coins
+}
+
+// Every way to share out the piles that puts just these amounts in the envelope and the drawer.
+fn all_splits(piles: [Pile], envelope: Int, drawer: Int) -> List<List<Share>> {
+  if envelope < 0 or drawer < 0 or envelope + drawer > cash.worth(piles) { return [] }
+  Pile { piece, count } = piles.first() else return [[]]
+  var splits = List<List<Share>>()
+  for sealed in 0..=count {
+    for kept in 0..=count - sealed {
+      share = Share { piece, envelope: sealed, drawer: kept, bank: count - sealed - kept }
+      rests = all_splits(piles[1..], envelope - sealed * piece.face, drawer - kept * piece.face)
+      splits += rests.map(rest => [share] + rest)
+    }
+  }
+
+  splits
+}
+
+test "no split of a small till has a more useful drawer" (
+  currency: Currency,
+  first: Few,
+  counts: [Few; 6],
+  wanted: [Few; 6],
+) {
+  piles = small_drawer(currency, first, counts)
+  var usual = Mix()
+  for at, pile in piles { usual[pile.piece] = wanted[at] }
+
+  half = cash.worth(piles) / 2 + 1
+  shares = split(piles, Sim.below(half), Sim.below(half))
+  (envelope, drawer) = amounts_of(shares)
+  best = all_splits(piles, envelope, drawer).map(other => usefulness(other, usual)).max()
+  expect best == usefulness(with_useful_drawer(shares, piles, usual), usual)
+}
+
+test "a full till that lacks something gets the same mix, however it was first shared out" (
+  currency: Currency,
+) {
+  usual = usual_mix(currency)
+  piles = currency.pieces().map(piece => Pile { piece, count: Sim.below(piece.usual * 3 / 2 + 4) })
+  by_hand = piles.map(pile => {
+    envelope = Sim.below(pile.count / 4 + 1)
+    drawer = Sim.below(pile.count - envelope + 1)
+    Share { piece: pile.piece, envelope, drawer, bank: pile.count - envelope - drawer }
+  })
+
+  (envelope, drawer) = amounts_of(by_hand)
+  chosen = usefulness(with_useful_drawer(split(piles, envelope, drawer), piles, usual), usual)
+  expect chosen >= usefulness(by_hand, usual)
+  expect chosen == usefulness(with_useful_drawer(by_hand, piles, usual), usual)
 }

@@ -200,3 +200,20 @@ proof fn leader_is_most_useful(shares: [Share], piles: [Pile], usual: Mix, wishe
     }
   }
 }
+
+proof fn useful_drawer_has_its_change(shares: [Share], piles: [Pile], usual: Mix) {
+  require is_split_of(shares, piles) and has_most_useful_drawer(shares, piles, usual)
+  claim keeps_needed_change(shares, piles, usual)
+
+  prove every other: List<Share> {
+    if makes(other, piles, in_envelope(shares), in_drawer(shares)) and has_thirds(other, usual, 2) {
+      every at, share in shares { met(other[at], :enough, usual) <= met(share, :enough, usual) }
+    }
+  }
+
+  prove every other: List<Share> {
+    if makes(other, piles, in_envelope(shares), in_drawer(shares)) and has_thirds(other, usual, 3) {
+      every at, share in shares { met(other[at], :usual, usual) <= met(share, :usual, usual) }
+    }
+  }
+}
