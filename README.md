@@ -26,7 +26,7 @@ These are proved, for any count, in `cash_up.stet` and the files that it calls:
 
 - **Nothing is lost or made up.** For each kind of coin and bill, the drawer, the bank bag and the envelope add up to the number counted.
 - **Parcel money is never income.** Income is the count, less the opening amount and the parcels, plus payouts and card slips. More parcels, with their cash, change neither the income nor the difference.
-- **Parcel money is never kept or banked.** The envelope gets the least amount that covers the parcels, or all the cash if that's too little.
+- **Parcel money is never kept or banked.** The envelope gets the least amount that covers the parcels, or all the cash if that's too little. The next shift opens with what was left in the drawer, which has none of it.
 - **The drawer is exact, or else the nearest.** No other way of sharing the cash, with as much in the envelope, comes nearer to the amount to leave. That includes filling the envelope with other coins. Of two amounts that are equally near, it gets the higher.
 - **The drawer's mix is the most useful.** Its needs come in this order: two thirds of the usual number of each kind, and then the usual number, both from the smallest piece up; then spare bills, from the smallest; then spare coins, from the largest. Only kinds in the usual mix count. No other way of making the same amounts does better for one need without doing worse for an earlier one. So if the drawer could have had two thirds of every kind, or its whole usual mix, it does.
 
@@ -38,7 +38,7 @@ So are these, in `clues.stet`, `mistakes.stet`, `change_order.stet` and `app.ste
 - A change order has one line for each pile in the drawer that's under two thirds full, and no other lines. Each has the fewest rolls or bills that fill its pile. A full pile has its usual number, unless the usual mix is worth more than the amount to leave. Then the largest pieces are cut back until it fits.
 - The code that deletes a shift, or replaces them all, runs only after a yes.
 
-Everything else is only tested. That includes reading what's typed, carrying the drawer to the next shift, the history, saving and backups, and all that the page draws, such as its warning that an amount can't be made. The proofs cover calls that return, and don't say that one always does. The sharing is also compared with trying every possibility on small drawers.
+Everything else is only tested. That includes reading what's typed, the history, saving and backups, and all that the page draws, such as its warning that an amount can't be made. The proofs cover calls that return, and don't say that one always does. The sharing is also compared with trying every possibility on small drawers.
 
 ## Where the brief was silent
 

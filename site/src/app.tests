@@ -21,6 +21,21 @@ test "a shopkeeper cashes up in pounds, and the next day opens with what was lef
   expect tab.is_focused("£50 bills, Shift 1, Tue, Mar 2") and tab.is_visible("Count the drawer")
 }
 
+test "the next shift opens without the parcel money, even if that leaves it short of change" {
+  tab = own_shop()
+  tab.type("$20 bills, Shift 1, Mon, Mar 1", "11")
+  tab.click("Parcel cash, Shift 1, Mon, Mar 1")
+  tab.type("Amount", "60")
+  tab.click("Done")
+  tab.click("New shift")
+  expect tab.value("Opened with, Shift 2, Mon, Mar 1") == "160.00"
+
+  // Nothing is sold, so the same eight bills are there at the end.
+  tab.type("$20 bills, Shift 2, Mon, Mar 1", "8")
+  tab.type("Register cash sales, Shift 2, Mon, Mar 1", "0")
+  expect tab.is_visible("It all balances") and tab.texts(css(".verdict dd")) == ["$0.00", "$0.00"]
+}
+
 test "a count is saved even if the page is reloaded in the middle of a cell" {
   tab = own_shop()
   tab.type("$20 bills, Shift 1, Mon, Mar 1", "7+5")

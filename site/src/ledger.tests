@@ -1,4 +1,5 @@
 import ./helpers { balanced_shift, day }
+import ./shift { Payment }
 
 fn named(name: Str, date: Str, number: Int) -> Shift {
   Shift { ..balanced_shift(), id: name, name, date: day(date), number }
@@ -13,6 +14,20 @@ test "the next shift opens with what was really left, and aims for the usual amo
   last = Shift { ..balanced_shift(), to_leave: 20_010 }
   next = next_shift([last], "b", day("2027-01-09"))
   expect (next.opening, next.to_leave, next.is_counted()) == (20_000, 20_010, false)
+}
+
+test "parcel money isn't used to make up the next shift's opening amount" {
+  last = Shift { ..balanced_shift(), parcels: [Payment { amount: 40_000 }] }
+  next = next_shift([last], "b", day("2027-01-09"))
+  expect (next.opening, next.to_leave, next.parcels.size) == (11_275, 20_000, 0)
+}
+
+test "a drawer that's rounded up past a cell's limit opens at the amount that was meant" {
+  counts = Map.of([(money.Piece.usd_100_bill, money.Count(99_999)), (:usd_50_bill, 2)], it => it)
+  last = Shift { ..balanced_shift(), counts, to_leave: max_amount }
+  next = next_shift([last], "b", day("2027-01-09"))
+  expect next.opening == max_amount
+  expect neighbors_of([last, next], 1).left_before == max_amount + 1
 }
 
 test "after a shift that wasn't counted, the next opens with the amount that was meant" {
