@@ -18,6 +18,15 @@ pub data Figures {
 
 pub spec fn paid(payments: [Payment]) -> Int { payments.sum(payment => payment.amount) }
 
+// The shop's own money that came in during a shift, whatever the register says.
+pub spec fn takings(shift: Shift) -> Int {
+  total(shift.piles())
+    - shift.opening
+    - paid(shift.parcels)
+    + paid(shift.payouts)
+    + shift.slips.sum()
+}
+
 // The register's totals are what was rung up, and the shop's income is what really came in.
 pub fn figures_of(shift: Shift) -> Figures {
   claim result.counted == total(shift.piles()) and result.slips == shift.slips.sum()
@@ -31,6 +40,7 @@ pub fn figures_of(shift: Shift) -> Figures {
       + result.cash_difference
       + (shift.register_card else 0)
       + result.card_difference
+  claim result.income == takings(shift)
 
   counted = worth(shift.piles())
   slips = shift.slips.sum()
@@ -53,10 +63,14 @@ pub fn figures_of(shift: Shift) -> Figures {
 // Two shifts that differ only in their parcels, and in the cash that was taken for them, have the
 // same income.
 pub proof fn parcels_are_not_income(one: Shift, other: Shift) {
-  require identical(other, Shift { ..one, counts: other.counts, parcels: other.parcels })
-  require total(other.piles()) - total(one.piles()) == paid(other.parcels) - paid(one.parcels)
+  require differ_only_in_parcels(one, other)
   claim figures_of(other).income == figures_of(one).income
   claim figures_of(other).cash_difference == figures_of(one).cash_difference
+}
+
+pub spec fn differ_only_in_parcels(one: Shift, other: Shift) -> Bool {
+  identical(other, Shift { ..one, counts: other.counts, parcels: other.parcels })
+    and total(other.piles()) - total(one.piles()) == paid(other.parcels) - paid(one.parcels)
 }
 
 // Shares out each pile between the parcel envelope, tomorrow's drawer and the bank bag.

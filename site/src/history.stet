@@ -2,7 +2,7 @@
 import csv
 import fields
 import time
-import ./cash_up { figures_of }
+import ./cash_up { differ_only_in_parcels, figures_of, paid, takings }
 import ./shift { Shift }
 
 pub type Money = Decimal(2)
@@ -25,10 +25,15 @@ pub data Summary {
 pub Summary is fields.Fields
 
 pub fn summaries(shifts: [Shift]) -> List<Summary> {
+  claim are_rows_of(result, shifts)
+  claim every at, row in result { row.order == at }
+
   List.filled_by(shifts.size, order => summary_of(shifts[order], order))
 }
 
 fn summary_of(shift: Shift, order: Int) -> Summary {
+  claim is_row_of(result, shift) and result.order == order
+
   figures = figures_of(shift)
   Summary {
     id: shift.id,
@@ -52,6 +57,16 @@ fn once_checked(shift: Shift, cents: Int) -> Money? {
 pub data Totals { income: Int, parcels: Int, cash_difference: Int, balanced: Int, checked: Int }
 
 pub fn totals_of(rows: [Summary]) -> Totals {
+  // This holds for the rows of any shifts, so it covers one month's as well.
+  claim every shifts: List<Shift> {
+    if are_rows_of(rows, shifts) {
+      result.income == shifts.sum(shift => if shift.can_be_checked() { takings(shift) } else { 0 })
+        and result.parcels == shifts.sum(shift => paid(shift.parcels))
+    }
+  } by {
+    rows_add_up(rows, shifts)
+  }
+
   Totals {
     income: rows.sum(row => row.income?.units else 0),
     parcels: rows.sum(row => row.parcels.units),
@@ -61,6 +76,19 @@ pub fn totals_of(rows: [Summary]) -> Totals {
     ),
     checked: rows.count(row => row.income is not none),
   }
+}
+
+// However many parcels there are, on whichever shifts, the total income stays the same.
+pub proof fn parcels_are_not_in_the_total(shifts: [Shift], others: [Shift]) {
+  require others.size == shifts.size
+  require every at, shift in shifts {
+    differ_only_in_parcels(shift, others[at]) and others[at].is_counted() == shift.is_counted()
+  }
+
+  claim totals_of(summaries(others)).income == totals_of(summaries(shifts)).income
+
+  (rows, other_rows) = (summaries(shifts), summaries(others))
+  prove every at, row in rows { row.income?.units == other_rows[at].income?.units }
 }
 
 pub fn to_csv(rows: [Summary]) -> Text {
@@ -78,4 +106,35 @@ pub fn to_csv(rows: [Summary]) -> Text {
 
   // Excel needs this mark to read the file as UTF-8.
   "\u{feff}{sheet.take_text()}"
+}
+
+// The rest of this file is the vocabulary of the claims.
+
+spec fn are_rows_of(rows: [Summary], shifts: [Shift]) -> Bool {
+  rows.size == shifts.size and every at, row in rows { is_row_of(row, shifts[at]) }
+}
+
+spec fn is_row_of(row: Summary, shift: Shift) -> Bool {
+  row.id == shift.id
+    and row.date == shift.date
+    and row.name == shift.name
+    and row.note == shift.note
+    and row.parcels.units == paid(shift.parcels)
+    and row.payouts.units == paid(shift.payouts)
+    and if shift.can_be_checked() {
+      row.income?.units == takings(shift)
+        and row.cash_difference?.units == figures_of(shift).cash_difference
+        and row.card_difference?.units == figures_of(shift).card_difference
+    } else {
+      row.income is none and row.cash_difference is none and row.card_difference is none
+    }
+}
+
+proof fn rows_add_up(rows: [Summary], shifts: [Shift]) {
+  require are_rows_of(rows, shifts)
+  claim rows.sum(row => row.income?.units else 0)
+    == shifts.sum(shift => if shift.can_be_checked() { takings(shift) } else { 0 })
+  claim rows.sum(row => row.parcels.units) == shifts.sum(shift => paid(shift.parcels))
+
+  if rows.size > 0 { rows_add_up(rows[..rows.size - 1], shifts[..rows.size - 1]) }
 }

@@ -12,6 +12,12 @@ test "an unfinished shift adds its parcels to the totals, and nothing else" {
     == Totals { income: 74_300, parcels: 500, cash_difference: -250, balanced: 1, checked: 2 }
 }
 
+test "a shift has only balanced if its cards have too" {
+  shift = Shift { ..balanced_shift(), slips: [1840] }
+  expect totals_of(summaries([shift]))
+    == Totals { income: 33_115, parcels: 0, cash_difference: 0, balanced: 0, checked: 1 }
+}
+
 test "the spreadsheet has a row for each shift, and no formulas" {
   lines = to_csv(three_shifts()).replace("\"", "").lines()
   expect lines[1..] == [
