@@ -25,7 +25,7 @@ It opens on an example shop that you can type over. **Start my own till** begins
 These are proved, for any count, in `cash_up.stet` and the files that it calls:
 
 - **Nothing is lost or made up.** For each kind of coin and bill, the drawer, the bank bag and the envelope add up to the number counted.
-- **Parcel money is never income.** Income is the count, less the opening amount and the parcels, plus payouts and card slips. More parcels, with their cash, change neither the income nor the difference. The history's rows have that same income, and its total adds up those of the shifts that are filled in.
+- **Parcel money is never income.** Income is the count, less the opening amount and the parcels, plus payouts and card slips. More parcels, with their cash, change neither the income nor the difference. The history's rows have that same income, and its total adds up those of the shifts that are filled in. The CSV has a line for each row, with each figure under its own heading.
 - **Parcel money is never kept or banked.** The envelope gets the least amount that covers the parcels, or all the cash if that's too little. The next shift opens with what was left in the drawer, which has none of it.
 - **The drawer is exact, or else the nearest.** No other way of sharing the cash, with as much in the envelope, comes nearer to the amount to leave. That includes filling the envelope with other coins. Of two amounts that are equally near, it gets the higher.
 - **The drawer's mix is the most useful.** Its needs come in this order: two thirds of the usual number of each kind, and then the usual number, both from the smallest piece up; then spare bills, from the smallest; then spare coins, from the largest. Only kinds in the usual mix count. No other way of making the same amounts does better for one need without doing worse for an earlier one. So if the drawer could have had two thirds of every kind, or its whole usual mix, it does.

@@ -91,21 +91,34 @@ pub proof fn parcels_are_not_in_the_total(shifts: [Shift], others: [Shift]) {
   prove every at, row in rows { row.income?.units == other_rows[at].income?.units }
 }
 
+const headings: List<Text> = [
+  "Date", "Shift", "Shop income", "Parcel cash", "Paid out", "Cash difference", "Card difference",
+  "Note",
+]
+
 pub fn to_csv(rows: [Summary]) -> Text {
+  // Apart from the quotes that the writer adds, the file is the headings and a line for each row.
+  claim csv.appends_ignoring_quotes(result, "\u{feff}", plain_sheet(rows))
+
   var sheet = csv.Writer.for_people(',')
-  sheet.write_row([
-    "Date", "Shift", "Shop income", "Parcel cash", "Paid out", "Cash difference", "Card difference",
-    "Note",
-  ])
-  for row in rows {
-    amounts = [row.income, row.parcels, row.payouts, row.cash_difference, row.card_difference]
-    sheet.write_row(
-      ["{row.date}", row.name] + amounts.map(amount => amount?.text() else "") + [row.note]
-    )
+  sheet.write_row(headings)
+  for at, row in rows {
+    invariant sheet.separator_byte() == ',' and sheet.row_ending() == :crlf
+    invariant csv.appends_ignoring_quotes(sheet.pending_text(), "", plain_sheet(rows[..at]))
+
+    sheet.write_row(cells_of(row))
   }
 
   // Excel needs this mark to read the file as UTF-8.
   "\u{feff}{sheet.take_text()}"
+}
+
+fn cells_of(row: Summary) -> List<Text> {
+  claim result.size == headings.size
+  claim every column, heading in headings { result[column].bytes == cell_under(heading, row) }
+
+  amounts = [row.income, row.parcels, row.payouts, row.cash_difference, row.card_difference]
+  ["{row.date}", row.name] + amounts.map(amount => amount?.text() else "") + [row.note]
 }
 
 // The rest of this file is the vocabulary of the claims.
@@ -137,4 +150,28 @@ proof fn rows_add_up(rows: [Summary], shifts: [Shift]) {
   claim rows.sum(row => row.parcels.units) == shifts.sum(shift => paid(shift.parcels))
 
   if rows.size > 0 { rows_add_up(rows[..rows.size - 1], shifts[..rows.size - 1]) }
+}
+
+spec fn plain_sheet(rows: [Summary]) -> [u8] {
+  last = rows.last() else return line_of(headings)
+  plain_sheet(rows[..rows.size - 1]) + line_of(cells_of(last))
+}
+
+spec fn line_of(cells: [Text]) -> [u8] { csv.join_cells(cells, cells.size, ',') + "\r\n" }
+
+spec fn cell_under(heading: Str, row: Summary) -> [u8] {
+  match heading {
+    "Date" => "{row.date}".bytes
+    "Shift" => row.name.bytes
+    "Shop income" => amount_cell(row.income)
+    "Parcel cash" => amount_cell(row.parcels)
+    "Paid out" => amount_cell(row.payouts)
+    "Cash difference" => amount_cell(row.cash_difference)
+    "Card difference" => amount_cell(row.card_difference)
+    else => row.note.bytes
+  }
+}
+
+spec fn amount_cell(amount: Money?) -> [u8] {
+  if amount is some(known) { fixed_point_text(known.units, 2) } else { [] }
 }

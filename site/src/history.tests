@@ -26,3 +26,20 @@ test "the spreadsheet has a row for each shift, and no formulas" {
     "2027-01-08,Shift 1,,2.50,0.00,,,",
   ]
 }
+
+test "nothing in a name or a note moves an amount to another column" (name: Text, note: Text) {
+  shift = Shift {
+    ..balanced_shift(),
+    name: "Ana, \"early\"{name}",
+    note: "{note}\n9.99,9.99",
+    parcels: [Payment { amount: 2500 }],
+    payouts: [Payment { amount: 1200 }],
+    register_card: 5900,
+  }
+
+  var sheet = csv.named_reader(to_csv(summaries([shift])), ',')
+  expect sheet.next()
+  expect headings[2..7].map(heading => Text(sheet.get(heading) else "missing"))
+    == ["359.75", "25.00", "12.00", "-13.00", "1.00"]
+  expect not sheet.next()
+}
