@@ -18,32 +18,61 @@ pub data Clue { mistake: Mistake, unexplained: Int }
 // The clues with the strongest evidence come first.
 pub fn clues_for(shift: Shift, figures: Figures, neighbors: Neighbors) -> List<Clue> {
   claim every clue in result { is_honest(clue, figures) }
+  claim every clue in result { is_true_to(clue.mistake, neighbors) }
   claim if figures.card_difference == -figures.cash_difference
       and 0 < figures.card_difference <= (shift.register_cash else 0) {
-    result.has(Clue { mistake: :card_rung_as_cash(figures.card_difference), unexplained: 0 })
+    is_in_first(1, result, :card_rung_as_cash(figures.card_difference))
   }
 
   claim if figures.cash_difference != 0 and neighbors.next_difference == -figures.cash_difference {
-    result.has(Clue { mistake: :opposite_next(-figures.cash_difference), unexplained: 0 })
+    is_in_first(4, result, :opposite_next(-figures.cash_difference))
   }
 
-  matches = matching(suspects_for(shift, figures, neighbors), figures)
+  claim if figures.cash_difference != 0
+      and neighbors.previous_difference == -figures.cash_difference {
+    is_in_first(4, result, :opposite_previous(-figures.cash_difference))
+  }
+
+  suspects = suspects_for(shift, figures, neighbors)
+  matches = matching(suspects, figures)
   clues = strongest(matches, figures)
 
-  // The two clues that are promised settle the cash, so neither is dropped.
-  prove every clue in matches {
-    if clue.unexplained == 0 and clue.mistake.effect().cash != 0 { clues.has(clue) }
+  // The clues that are promised settle the cash, so none is dropped or moves down the list.
+  prove every at, mistake in suspects {
+    if explains_all_cash(mistake, figures) { is_in_first(at + 1, clues, mistake) }
   }
 
   clues + matching(guesses(shift, figures, clues), figures)
 }
 
+// One of the first `count` clues names this mistake, and leaves no cash unexplained.
+pub spec fn is_in_first(count: Int, clues: [Clue], mistake: Mistake) -> Bool {
+  any at, clue in clues { at < count and clue == Clue { mistake, unexplained: 0 } }
+}
+
+// What a mistake says about the shifts on either side is so.
+pub spec fn is_true_to(mistake: Mistake, neighbors: Neighbors) -> Bool {
+  match mistake {
+    :opposite_next(difference) => neighbors.next_difference == difference
+    :opposite_previous(difference) => neighbors.previous_difference == difference
+    :wrong_opening(_, left) => neighbors.left_before == left
+    else => true
+  }
+}
+
 fn suspects_for(shift: Shift, figures: Figures, neighbors: Neighbors) -> List<Mistake> {
+  claim every mistake in result { is_true_to(mistake, neighbors) }
   claim if 0 < figures.card_difference <= (shift.register_cash else 0) {
-    result.has(:card_rung_as_cash(figures.card_difference))
+    result.size > 0 and result[0] == :card_rung_as_cash(figures.card_difference)
   }
 
-  claim if neighbors.next_difference is some(next) { result.has(:opposite_next(next)) }
+  claim if neighbors.next_difference is some(next) {
+    any at, mistake in result { at < 4 and mistake == :opposite_next(next) }
+  }
+
+  claim if neighbors.previous_difference is some(previous) {
+    any at, mistake in result { at < 4 and mistake == :opposite_previous(previous) }
+  }
 
   wrong_keys(shift, figures) + handovers(shift, neighbors) + paperwork(shift) + typing_slips(shift)
 }
@@ -53,23 +82,30 @@ fn Clue.settles_cash(self) -> Bool { @mistake.effect().cash != 0 and @unexplaine
 // Drops the clues that would only distract from a better one.
 fn strongest(clues: [Clue], figures: Figures) -> List<Clue> {
   claim every clue in result { clues.has(clue) }
-  claim every clue in clues {
-    if clue.settles_cash() { result.has(clue) }
+  claim every at, clue in clues {
+    if clue.settles_cash() { is_in_first(at + 1, result, clue.mistake) }
   }
 
   // One mistake that explains both differences is likelier than two that happen to cancel out.
   both = Effect { cash: figures.cash_difference, card: figures.card_difference }
   if both.cash != 0 and clues.any(clue => clue.mistake.effect() == both) {
+    proof filter_moves_up(clues, clue => clue.settles_cash())
     return clues.filter(clue => clue.settles_cash())
   }
 
   has_exact = clues.any(clue => clue.settles_cash())
+  proof filter_moves_up(
+    clues,
+    clue => not has_exact or clue.unexplained == 0 or clue.mistake.effect().card != 0,
+  )
   clues.filter(clue => not has_exact or clue.unexplained == 0 or clue.mistake.effect().card != 0)
 }
 
 // Many differences could be a miscount or a lost slip, so those only fill the gaps that `clues`
 // leave.
 fn guesses(shift: Shift, figures: Figures, clues: [Clue]) -> List<Mistake> {
+  claim every mistake in result { is_true_to(mistake, Neighbors {}) }
+
   var suspects = List<Mistake>()
   if not clues.any(clue => clue.settles_cash()) { suspects += miscounts(shift) }
   if figures.card_difference < 0 and not clues.any(clue => clue.mistake.effect().card != 0) {
@@ -81,7 +117,7 @@ fn guesses(shift: Shift, figures: Figures, clues: [Clue]) -> List<Mistake> {
 
 // A clue accounts for all of the card difference or leaves it alone, and likewise shrinks the cash
 // difference or leaves it alone. It does at least one, and owns up to the cash that remains.
-spec fn is_honest(clue: Clue, figures: Figures) -> Bool {
+pub spec fn is_honest(clue: Clue, figures: Figures) -> Bool {
   effect = clue.mistake.effect()
   (effect.cash != 0 or effect.card != 0)
     and (effect.card == 0 or effect.card == figures.card_difference)
@@ -90,14 +126,17 @@ spec fn is_honest(clue: Clue, figures: Figures) -> Bool {
         and clue.unexplained.abs() < figures.cash_difference.abs()))
 }
 
+spec fn explains_all_cash(mistake: Mistake, figures: Figures) -> Bool {
+  effect = mistake.effect()
+  effect.cash == figures.cash_difference
+    and effect.cash != 0
+    and (effect.card == 0 or effect.card == figures.card_difference)
+}
+
 fn matching(suspects: [Mistake], figures: Figures) -> List<Clue> {
-  claim every clue in result { is_honest(clue, figures) }
-  claim every mistake in suspects {
-    if mistake.effect().cash == figures.cash_difference
-        and figures.cash_difference != 0
-        and (mistake.effect().card == 0 or mistake.effect().card == figures.card_difference) {
-      result.has(Clue { mistake, unexplained: 0 })
-    }
+  claim every clue in result { is_honest(clue, figures) and suspects.has(clue.mistake) }
+  claim every at, mistake in suspects {
+    if explains_all_cash(mistake, figures) { is_in_first(at + 1, result, mistake) }
   }
 
   suspects.filter_map(mistake => clue_from(mistake, figures))
@@ -198,4 +237,14 @@ fn miscounts(shift: Shift) -> List<Mistake> {
   }
 
   suspects
+}
+
+proof fn filter_moves_up(clues: [Clue], is_kept: fn(Clue) -> Bool) {
+  claim every at, clue in clues {
+    if is_kept(clue) {
+      any place, kept in clues.filter(is_kept) { place <= at and kept == clue }
+    }
+  }
+
+  if clues.size > 0 { filter_moves_up(clues[..clues.size - 1], is_kept) }
 }

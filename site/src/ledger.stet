@@ -2,9 +2,12 @@
 import time
 import ./cash { in_drawer, total, worth_in }
 import ./cash_up { figures_of, paid, share_out }
-import ./clues { Neighbors }
+import ./clues { Clue, Neighbors, clues_for, is_honest }
+import ./mistakes { Mistake }
 import ./money { Amount, max_amount }
 import ./shift { Shift }
+
+const most_clues = 4
 
 // The id only settles a tie between shifts that two tabs started at once.
 pub fn in_order(take shifts: List<Shift>) -> List<Shift> {
@@ -32,11 +35,56 @@ fn cash_difference_of(shift: Shift) -> Int? {
   if shift.can_be_checked() { figures_of(shift).cash_difference } else { none }
 }
 
-pub fn neighbors_of(shifts: [Shift], at: Size) -> Neighbors {
+fn neighbors_of(shifts: [Shift], at: Size) -> Neighbors {
   Neighbors {
     left_before: if at > 0 { left_by(shifts[at - 1]) } else { none },
     previous_difference: if at > 0 { cash_difference_of(shifts[at - 1]) } else { none },
     next_difference: if at + 1 < shifts.size { cash_difference_of(shifts[at + 1]) } else { none },
+  }
+}
+
+// The clues that the page lists for one of the shifts, which are in order.
+pub fn clues_to_show(shifts: [Shift], at: Size) -> List<Clue> {
+  require at < shifts.size
+  spec cash = figures_of(shifts[at]).cash_difference
+  spec card = figures_of(shifts[at]).card_difference
+  claim result.size <= 4
+  claim if card == -cash and 0 < card <= (shifts[at].register_cash else 0) {
+    result.first() == Clue { mistake: :card_rung_as_cash(card), unexplained: 0 }
+  }
+
+  claim if cash != 0 and is_out_by(shifts, at + 1, -cash) {
+    result.has(Clue { mistake: :opposite_next(-cash), unexplained: 0 })
+  }
+
+  claim if cash != 0 and is_out_by(shifts, at - 1, -cash) {
+    result.has(Clue { mistake: :opposite_previous(-cash), unexplained: 0 })
+  }
+
+  // No clue points away from the difference, or blames a shift for something that it didn't do.
+  claim every clue in result {
+    is_honest(clue, figures_of(shifts[at])) and is_fair(clue.mistake, shifts, at)
+  }
+
+  clues = clues_for(shifts[at], figures_of(shifts[at]), neighbors_of(shifts, at))
+  clues[..min(most_clues, clues.size)]
+}
+
+// There's a shift at this place, it's filled in, and it has this cash difference.
+spec fn is_out_by(shifts: [Shift], at: Int, difference: Int) -> Bool {
+  0 <= at < shifts.size
+    and shifts[at].can_be_checked()
+    and figures_of(shifts[at]).cash_difference == difference
+}
+
+spec fn is_fair(mistake: Mistake, shifts: [Shift], at: Int) -> Bool {
+  match mistake {
+    :opposite_next(difference) => is_out_by(shifts, at + 1, difference)
+    :opposite_previous(difference) => is_out_by(shifts, at - 1, difference)
+    :wrong_opening(_, left) => 0 < at <= shifts.size
+      and shifts[at - 1].is_counted()
+      and left == in_drawer(share_out(shifts[at - 1]))
+    else => true
   }
 }
 

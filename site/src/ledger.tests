@@ -57,3 +57,22 @@ test "a neighbor that isn't filled in says nothing" {
   expect neighbors_of(shifts, 0) == Neighbors { next_difference: 0 }
   expect neighbors_of(shifts, 1) == Neighbors { left_before: 20_000, previous_difference: -100 }
 }
+
+test "the clues about both neighbors are shown, however many others there are" {
+  // The cash is $18 short, which a parcel, swapped digits and the opening amount would explain too.
+  short = Shift {
+    ..balanced_shift(),
+    opening: 21_800,
+    register_cash: 22_075,
+    parcels: [Payment { amount: 1800 }, Payment { amount: 7400 }],
+  }
+
+  over = Shift { ..balanced_shift(), register_cash: 29_475 }
+  expect clues_to_show([over, short, over], 1).map(clue => clue.mistake) == [
+    Mistake.wrong_opening(21_800, 20_000),
+    :opposite_next(1800),
+    :opposite_previous(1800),
+    :parcel_rung_as_sale(Payment { amount: 1800 }),
+  ]
+  expect clues_for(short, figures_of(short), neighbors_of([over, short, over], 1)).size == 5
+}

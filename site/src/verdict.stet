@@ -3,14 +3,12 @@ import icons { Icon }
 import widgets/toasts
 import ./book
 import ./cash_up { Figures, figures_of }
-import ./clues { Clue, clues_for }
+import ./clues { Clue }
 import ./explain { explain }
-import ./ledger { neighbors_of }
+import ./ledger { clues_to_show }
 import ./mistakes { Mistake, corrected }
 import ./shift { Shift }
 import ./wording { tone_of }
-
-const most_clues = 4
 
 pub view Verdict(shift: Shift) {
   live figures = figures_of(shift)
@@ -76,10 +74,10 @@ view Headline(shift: Shift, figures: Figures) {
 }
 
 view Clues(shift: Shift, figures: Figures) {
-  live clues = clues_for(shift, figures, neighbors_of(book.shifts, book.open_at))
+  live clues = clues_to_show(book.shifts, book.open_at)
 
   <ul class="clues" tabindex="-1">
-    for at, clue in @clues[..min(most_clues, @clues.size)] key at {
+    for at, clue in @clues key at {
       <ClueView shift={shift} clue={clue}/>
     }
     if @clues.is_empty() {

@@ -102,3 +102,19 @@ test "an unfinished shift asks for what's missing" {
   expect headline(tab) == "$606.41 counted" and income_and_parcels(tab) == []
   expect tab.is_visible("Type the register's card sales to see whether it balances.")
 }
+
+test "a shift that's given another date is compared with its new neighbors" {
+  tab = open_tab("/")
+  tab.click("Open Evening, Sat, Feb 27")
+  tab.click("Edit shift")
+  tab.type("Date", "2027-03-01")
+  tab.click("Save")
+  expect headline(tab) == "Cash is $20.00 short"
+  expect questions(tab)[0] == "Was a $20 bill missed?"
+
+  // On the same day as the shift that was $20 over, it comes just before that one again.
+  tab.click("Edit shift")
+  tab.type("Date", "2027-02-28")
+  tab.click("Save")
+  expect questions(tab) == ["Did it even out on the next shift?"]
+}
