@@ -38,7 +38,7 @@ So are these, in `clues.stet`, `mistakes.stet`, `change_order.stet` and `app.ste
 - A change order has one line for each pile in the drawer that's under two thirds full, and no other lines. Each has the fewest rolls or bills that fill its pile. A full pile has its usual number, unless the usual mix is worth more than the amount to leave. Then the largest pieces are cut back until it fits.
 - The code that deletes a shift, or replaces them all, runs only after a yes.
 
-Everything else is only tested. That includes reading what's typed, the history, saving and backups, and all that the page draws, such as its warning that an amount can't be made. The proofs cover calls that return, and don't say that one always does. The sharing is also compared with trying every possibility on small drawers.
+Everything else is only tested. That includes reading what's typed, the history, saving and backups, and all that the page draws, such as its warning that an amount can't be made. Sharing out is proved to finish without a panic, unless a sum overflows or the stack runs out. The other proofs cover calls that return, and don't say that one always does. The sharing is also compared with trying every possibility on small drawers.
 
 ## Where the brief was silent
 

@@ -85,6 +85,11 @@ pub fn share_out(shift: Shift) -> List<Share> {
   // The shop never keeps or banks a cent of the parcel money.
   claim in_drawer(result) + in_bank(result) <= max(0, total(shift.piles()) - paid(shift.parcels))
 
+  // No count can hang it or stop it. The search goes one call deep for each kind of piece, and a
+  // sum would need billions of parcels to overflow.
+  claim terminates
+  claim never panics except ["deep recursion", prelude.Slice.sum]
+
   piles = shift.piles()
   amounts = split(piles, shift.parcels.sum(payment => payment.amount), shift.to_leave)
   shares = with_useful_drawer(amounts, piles, shift.usual)

@@ -1,4 +1,5 @@
-import ./helpers { amounts_of, balanced_shift }
+import ./helpers { amounts_of, balanced_shift, day }
+import ./money { Currency, max_count }
 
 test "a balanced shift's income is its sales" {
   expect figures_of(balanced_shift()) == Figures {
@@ -40,4 +41,19 @@ test "missing cash and a refund slip both lower the income" {
   figures = figures_of(shift)
   expect (figures.cash_difference, figures.card_difference, figures.income)
     == (-10_000, -500, 26_775)
+}
+
+test "a till at the cells' limits is shared out, whatever small change it lacks" {
+  currency = each(Currency.all)
+  smallest = each(1, 10, 200, 2000, 5000)
+  round_amount = each(20_000, 250_000_000)
+  var shift = Shift.first("a", day("2027-01-08"), currency, round_amount + 1)
+  shift.parcels = [Payment { amount: 199_999_999 }]
+  for piece in currency.pieces() {
+    if piece.face >= smallest { shift.set_count(piece, max_count) }
+  }
+
+  has_pennies = smallest == 1 and currency != :cad
+  expect amounts_of(share_out(shift))
+    == if has_pennies { (199_999_999, round_amount + 1) } else { (200_000_000, round_amount) }
 }

@@ -1,5 +1,5 @@
 // Chooses which coins and bills make up the drawer, once its amount has been settled.
-import ./cash { Pile, Share, in_drawer, in_envelope, is_split_of }
+import ./cash { Pile, Share, in_drawer, in_envelope, is_split_of, total }
 import ./money { Amount, Count, Currency, Piece, max_count }
 import ./search { can_make, make_exactly, makes }
 
@@ -25,7 +25,7 @@ data Wish { need: Need, at: Size, count: Count }
 // first gets enough of each kind, and then the rest of the usual mix, each time starting with the
 // smallest. It makes up what's missing with small bills, and then with large coins.
 pub fn with_useful_drawer(take shares: List<Share>, piles: [Pile], usual: Mix) -> List<Share> {
-  proved require is_split_of(shares, piles)
+  proved require is_split_of(shares, piles) and total(piles) <= Int.max_value()
   claim makes(result, piles, in_envelope(old shares), in_drawer(old shares))
   claim has_most_useful_drawer(result, piles, usual)
   claim keeps_needed_change(result, piles, usual)
@@ -87,11 +87,10 @@ fn wishes(piles: [Pile], usual: Mix) -> List<Wish> {
 // Gets as many as it can of one pile into the drawer, up to the wish, and returns how many. No
 // other pile falls below its floor.
 fn keep_more(edit shares: List<Share>, piles: [Pile], floors: [Count], wish: Wish) -> Count {
-  proved require is_split_of(shares, piles) and keeps(shares, floors)
+  proved require is_split_of(shares, piles) and keeps(shares, floors) and wish.at < piles.size
+  proved require total(piles) <= Int.max_value()
   claim makes(shares, piles, in_envelope(old shares), in_drawer(old shares))
-  claim wish.at < piles.size
-    and keeps(shares, floors)
-    and floors[wish.at] <= result <= shares[wish.at].drawer
+  claim keeps(shares, floors) and floors[wish.at] <= result <= shares[wish.at].drawer
   claim result <= max(floors[wish.at], wish.count)
   claim every other: List<Share> {
     if makes(other, piles, in_envelope(shares), in_drawer(shares)) and keeps(other, floors) {
@@ -130,6 +129,8 @@ fn keep_more(edit shares: List<Share>, piles: [Pile], floors: [Count], wish: Wis
 // Sets each pile's floor aside for the drawer, and makes the two amounts with what remains.
 fn make_with_floors(piles: [Pile], floors: [Count], envelope: Int, drawer: Int) -> List<Share>? {
   require floors.size == piles.size
+  proved require total(piles) <= Int.max_value() and drawer >= 0
+  proved require every i, floor in floors { floor <= piles[i].count }
   claim if result is some(shares) {
     makes(shares, piles, envelope, drawer) and keeps(shares, floors)
   }
@@ -143,6 +144,7 @@ fn make_with_floors(piles: [Pile], floors: [Count], envelope: Int, drawer: Int) 
   var remaining = List<Pile>(), set_aside = 0
   for at, pile in piles {
     invariant remaining.size == at and set_aside == floors_worth(piles, floors, at)
+    invariant 0 <= set_aside <= total(piles[..at])
     invariant every i, rest in remaining {
       rest.piece == piles[i].piece and rest.count + floors[i] == piles[i].count
     }

@@ -68,10 +68,11 @@ fn reach(piles: [Pile], goal: Goal, edit dead_ends: Set<Goal>) -> List<Share>? {
   }
 
   claim if result is none { not can_make(piles, goal.from, goal.envelope, goal.drawer) }
+  decreases piles.size - goal.from
 
   proof amounts_are_in_reach(piles, goal.from, goal.envelope, goal.drawer)
   if goal.envelope < 0 or goal.drawer < 0 { return none }
-  if goal.envelope + goal.drawer > worth(piles[goal.from..]) { return none }
+  if goal.drawer > worth(piles[goal.from..]) - goal.envelope { return none }
   if goal.from == piles.size { return some([]) }
   if dead_ends.has(goal) { return none }
 

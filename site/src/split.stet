@@ -64,6 +64,7 @@ fn fill_envelope(piles: [Pile], parcels: Int) -> (Int, List<Share>) {
 // Tries amounts further and further from `to_leave`, the higher one first, since a shop would
 // rather have too much change. Returns none if nothing is nearer than an empty drawer.
 fn fill_drawer(piles: [Pile], envelope: Int, to_leave: Amount) -> List<Share>? {
+  require 0 <= envelope <= worth(piles)
   claim if result is some(shares) {
     is_split_of(shares, piles) and in_envelope(shares) == envelope
   }
