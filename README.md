@@ -33,8 +33,8 @@ These are proved, for any count, in `cash_up.stet` and the files that it calls:
 So are these, in `clues.stet`, `mistakes.stet`, `change_order.stet` and `app.stet`:
 
 - If the card slips are over by just what the cash is short, and the register's cash sales are at least that much, the first clue is a card sale rung up as cash. If the next shift, or the one before, is filled in and has the exact opposite cash difference, that's among the four clues that are shown. What a clue says of a neighboring shift's difference or drawer is true of that shift. Finding the other clues is only tested.
-- Every clue's mistake would account for the whole card difference, or shrink the cash difference, or both. What each kind of mistake does to the sums is only tested.
-- A correction moves the differences by just that much, and never changes the count or the parcels.
+- Every clue's mistake would account for the whole card difference, or shrink the cash difference, or both. What each kind of mistake does to the differences is checked against what it does to the typed totals.
+- A correction moves the differences by just that much, and never changes the count or the parcels. One that only mends the register's totals leaves the income as it was.
 - A change order has one line for each pile in the drawer that's under two thirds full, and no other lines. Each has the fewest rolls or bills that fill its pile. A full pile has its usual number, unless the usual mix is worth more than the amount to leave. Then the largest pieces are cut back until it fits.
 - The code that deletes a shift, or replaces them all, runs only after a yes.
 

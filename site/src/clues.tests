@@ -1,6 +1,7 @@
 import ./cash_up { figures_of }
 import ./helpers { balanced_shift }
 import ./mistakes { corrected }
+import ./money { Piece }
 import ./shift { Payment }
 
 fn clues(shift: Shift, neighbors: Neighbors = Neighbors {}) -> List<(Mistake, Int)> {
@@ -92,4 +93,68 @@ test "a clue is gone once it's been corrected" (cash: i8, card: i8) {
 test "a near match is dropped when there's an exact one" {
   neighbors = Neighbors { previous_difference: -2000, next_difference: -1840 }
   expect clues(rung(-2000), neighbors: neighbors) == [(Mistake.opposite_previous(-2000), 0)]
+}
+
+type Cents = Int where 1 <= it <= 30_000
+
+// The balanced shift, with one more card sale, and a payout that came out of a parcel's cash.
+fn busy_shift(slip: Cents, parcel: Cents) -> Shift {
+  var shift = rung(0, card: slip)
+  shift.slips.push(slip)
+  shift.parcels.push(Payment { amount: parcel })
+  shift.payouts.push(Payment { amount: parcel })
+  shift
+}
+
+test "a mistake in the paperwork is found, and correcting it restores the shift" (
+  slip: Cents,
+  amount: Cents,
+) {
+  right = busy_shift(slip, amount)
+  card = 6000 + slip
+  planted: List<(Mistake, Shift)> = [
+    (
+      :card_rung_as_cash(slip),
+      Shift { ..right, register_cash: 31_275 + slip, register_card: 6000 },
+    ),
+    (
+      :cash_rung_as_card(amount),
+      Shift { ..right, register_cash: 31_275 - amount, register_card: card + amount },
+    ),
+    (:wrong_opening(20_000 + amount, 20_000), Shift { ..right, opening: 20_000 + amount }),
+    (:parcel_rung_as_sale(Payment { amount }), Shift { ..right, register_cash: 31_275 + amount }),
+    (:cash_digits_swapped(31_725, 31_275), Shift { ..right, register_cash: 31_725 }),
+    (:slip_entered_twice(slip), Shift { ..right, slips: right.slips + [slip] }),
+  ]
+  for (mistake, wrong) in planted {
+    expect clues(wrong, neighbors: Neighbors { left_before: 20_000 }).has((mistake, 0))
+    expect corrected(wrong, mistake) == right
+  }
+}
+
+test "swapped digits in the card sales, and a slip that wasn't rung up, are found and corrected" {
+  (mistake, card) = each((Mistake.card_digits_swapped(6000, 600), 6000), (:slip_not_rung(450), 150))
+  right = Shift { ..balanced_shift(), slips: [150, 450], register_card: 600 }
+  wrong = Shift { ..right, register_card: card }
+  expect clues(wrong) == [(mistake, 0)] and corrected(wrong, mistake) == right
+}
+
+test "one piece too many or too few is found" {
+  piece = each(Piece.usd_100_bill, :usd_20_bill, :usd_5_bill, :usd_1_bill, :usd_25_cent)
+  extra = each(-1, 1)
+  var shift = balanced_shift()
+  shift.set_count(piece, shift.count_of(piece) + extra)
+
+  // The only $100 bill isn't suspected when it's missed, since the shop seldom sees one.
+  is_rare = piece == :usd_100_bill and extra == -1
+  expect clues(shift).has((Mistake.miscounted(piece, extra), 0)) == not is_rare
+}
+
+test "an exact match for the cash doesn't hide a clue that explains the cards" {
+  neighbors = Neighbors { previous_difference: 1900, next_difference: 2000 }
+  expect clues(rung(2000, card: -1840), neighbors: neighbors) == [
+    (Mistake.card_rung_as_cash(1840), -160),
+    (Mistake.opposite_next(2000), 0),
+    (Mistake.slip_not_rung(1840), 0),
+  ]
 }

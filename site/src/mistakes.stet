@@ -1,5 +1,6 @@
 // The mistakes that are made at a till, what each does to the sums, and how it's put right.
-import ./cash_up { figures_of }
+import ./cash { total }
+import ./cash_up { figures_of, paid }
 import ./money { Amount, NetAmount, Piece }
 import ./shift { Payment, Shift }
 
@@ -51,6 +52,12 @@ pub fn corrected(shift: Shift, mistake: Mistake) -> Shift? {
 
   claim if result is some(after) { removes(mistake.effect(), shift, after) }
 
+  // Putting the register right never changes the shop's income.
+  claim if result is some(after)
+      and mistake is not (:wrong_opening(_, _) | :slip_entered_twice(_)) {
+    figures_of(after).income == figures_of(shift).income
+  }
+
   match mistake {
     :wrong_opening(typed, left) if typed == shift.opening => Shift {
       ..shift,
@@ -80,4 +87,57 @@ fn with_register_moved(shift: Shift, effect: Effect) -> Shift? {
   cash = try NetAmount.of((shift.register_cash else 0) + effect.cash)
   card = try NetAmount.of((shift.register_card else 0) + effect.card)
   Shift { ..shift, register_cash: cash, register_card: card }
+}
+
+// The rest of this file checks `effect` against what each mistake really does to a shift.
+
+// A shift's totals, in cents.
+spec data Sums {
+  counted: Int,
+  opening: Int,
+  cash: Int,
+  card: Int,
+  slips: Int,
+  parcels: Int,
+  payouts: Int,
+}
+
+spec fn sums_of(shift: Shift) -> Sums {
+  Sums {
+    counted: total(shift.piles()),
+    opening: shift.opening,
+    cash: shift.register_cash else 0,
+    card: shift.register_card else 0,
+    slips: shift.slips.sum(),
+    parcels: paid(shift.parcels),
+    payouts: paid(shift.payouts),
+  }
+}
+
+// What would be typed in if this mistake were made.
+spec fn Sums.after(self, mistake: Mistake) -> Sums {
+  match mistake {
+    :card_rung_as_cash(sale) => Sums { ..self, cash: @cash + sale, card: @card - sale }
+    :cash_rung_as_card(sale) => Sums { ..self, cash: @cash - sale, card: @card + sale }
+    // The other shift was paid for a sale that's rung up on this one.
+    :opposite_next(sale) | :opposite_previous(sale) => Sums { ..self, cash: @cash + sale }
+    :wrong_opening(typed, left) => Sums { ..self, opening: @opening - left + typed }
+    :parcel_rung_as_sale(parcel) => Sums { ..self, cash: @cash + parcel.amount }
+    :payout_not_taken(payout) => Sums { ..self, payouts: @payouts + payout.amount }
+    :cash_digits_swapped(typed, meant) => Sums { ..self, cash: @cash - meant + typed }
+    :card_digits_swapped(typed, meant) => Sums { ..self, card: @card - meant + typed }
+    :slip_entered_twice(slip) => Sums { ..self, slips: @slips + slip }
+    :slip_not_rung(slip) => Sums { ..self, card: @card - slip }
+    :slip_missing(slip) => Sums { ..self, slips: @slips - slip }
+    :miscounted(piece, extra) => Sums { ..self, counted: @counted + extra * piece.face }
+    :wrong_pile(bill, counted_as) => Sums {
+      ..self,
+      counted: @counted - bill.face + counted_as.face,
+    }
+  }
+}
+
+pub proof fn mistakes_have_their_effects(right: Shift, wrong: Shift, mistake: Mistake) {
+  require sums_of(wrong) == sums_of(right).after(mistake)
+  claim removes(mistake.effect(), wrong, right)
 }
