@@ -27,6 +27,8 @@ pub fn Field.text_in(self, shift: Shift) -> Text {
 
 // The shift with `text` in this field, or none if the text can't be read.
 pub fn Field.entered(self, take shift: Shift, text: Str) -> Shift? {
+  claim if result is some(after) { @is_all_that_differs(old shift, after) }
+
   is_blank = text.is_blank()
   match self {
     :count(piece) =>
@@ -46,5 +48,18 @@ pub fn Field.advice(self) -> Str {
     :count(piece) if piece.is_bill() => "Type how many there are, such as 14 or 10+4."
     :count(_) => "Type how many there are, such as 14, or 2r+5 for two rolls and five loose."
     else => "Type an amount, such as 120.50."
+  }
+}
+
+spec fn Field.is_all_that_differs(self, before: Shift, after: Shift) -> Bool {
+  match self {
+    :count(piece) => identical(after, Shift { ..before, counts: after.counts })
+      and every other: Piece {
+        other == piece or after.counts.get(other) == before.counts.get(other)
+      }
+    :opening => identical(after, Shift { ..before, opening: after.opening })
+    :register_cash => identical(after, Shift { ..before, register_cash: after.register_cash })
+    :register_card => identical(after, Shift { ..before, register_card: after.register_card })
+    :to_leave => identical(after, Shift { ..before, to_leave: after.to_leave })
   }
 }

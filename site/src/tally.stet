@@ -1,4 +1,5 @@
 // The lists that a shift keeps, seen in one way so that one dialog can edit them all.
+import ./cash_up { paid }
 import ./money { NetAmount }
 import ./shift { Payment, Shift }
 
@@ -21,7 +22,16 @@ pub fn Tally.lines(self, shift: Shift) -> List<Line> {
 
 fn line_of(payment: Payment) -> Line { Line { amount: payment.amount, label: payment.label } }
 
-pub fn Tally.total(self, shift: Shift) -> Int { @lines(shift).sum(line => line.amount) }
+pub fn Tally.total(self, shift: Shift) -> Int {
+  // The grid and the envelope's warnings show the same totals that the cash-up uses.
+  claim result == match self {
+    :parcels => paid(shift.parcels)
+    :payouts => paid(shift.payouts)
+    :slips => shift.slips.sum()
+  }
+
+  @lines(shift).sum(line => line.amount)
+}
 
 // Only a card slip can be a refund.
 pub fn Tally.accepts(self, amount: NetAmount) -> Bool {
@@ -30,6 +40,8 @@ pub fn Tally.accepts(self, amount: NetAmount) -> Bool {
 
 pub fn Tally.add(self, edit shift: Shift, line: Line) {
   require @accepts(line.amount)
+  claim @total(shift) == @total(old shift) + line.amount
+  claim identical(@cleared(shift), @cleared(old shift))
 
   match self {
     :parcels => shift.parcels.push(Payment { amount: line.amount, label: line.label })
@@ -40,10 +52,23 @@ pub fn Tally.add(self, edit shift: Shift, line: Line) {
 
 // Does nothing unless `line` is still at that place, since another tab may have changed the list.
 pub fn Tally.remove(self, edit shift: Shift, at: Size, line: Line) {
+  spec before = @lines(old shift)
+  claim @lines(shift) == if before.get(at) == line { before.without(at) } else { before }
+  claim identical(@cleared(shift), @cleared(old shift))
+
   if @lines(shift).get(at) != line { return }
   match self {
     :parcels => _ = shift.parcels.remove(at)
     :payouts => _ = shift.payouts.remove(at)
     :slips => _ = shift.slips.remove(at)
+  }
+}
+
+// All of a shift apart from this list, so that a claim can say that nothing else changes.
+spec fn Tally.cleared(self, shift: Shift) -> Shift {
+  match self {
+    :parcels => Shift { ..shift, parcels: [] }
+    :payouts => Shift { ..shift, payouts: [] }
+    :slips => Shift { ..shift, slips: [] }
   }
 }
