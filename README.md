@@ -37,6 +37,7 @@ So are these, in `clues.stet`, `mistakes.stet`, `change_order.stet` and `app.ste
 - A correction moves the differences by just that much, and never changes the count or the parcels. One that only mends the register's totals leaves the income as it was.
 - A change order has one line for each pile in the drawer that's under two thirds full, and no other lines. Each has the fewest rolls or bills that fill its pile. A full pile has its usual number, unless the usual mix is worth more than the amount to leave. Then the largest pieces are cut back until it fits.
 - Typing in a cell, or adding to a list or removing from it, changes nothing else in the shift. A list's total is the one that the cash-up uses.
+- A backup is only read if its shifts have different ids, and they and their counts are all in one currency.
 - The code that deletes a shift, or replaces them all, runs only after a yes.
 
 Everything else is only tested. That includes reading what's typed, the history, saving and backups, and all that the page draws, such as its warning that an amount can't be made. Sharing out is proved to finish without a panic, unless a sum overflows or the stack runs out. The other proofs cover calls that return, and don't say that one always does. The sharing is also compared with trying every possibility on small drawers.

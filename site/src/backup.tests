@@ -11,6 +11,20 @@ test "a file that isn't one shop's shifts is refused" {
   expect read_backup("") is none and read_backup(write_backup([])) is none
   expect read_backup(write_backup([shift, shift])) is none
   expect read_backup(write_backup([shift, Shift { ..shift, id: "b", currency: :eur }])) is none
+  expect read_backup(write_backup([shift, Shift.first("b", shift.date, :eur, 0)])) is none
   expect read_backup(write_backup([Shift { ..shift, id: "a b" }])) is none
   expect read_backup(write_backup([shift]).replace("20000", "-1")) is none
+}
+
+test "any shift reads back as it was written" (drawn: Shift) {
+  var shift = Shift { ..drawn, id: "a" }
+  shift.counts.retain((piece, _) => piece.currency == drawn.currency)
+  shift.usual.retain((piece, _) => piece.currency == drawn.currency)
+  expect read_backup(write_backup([shift])) == [shift]
+}
+
+test "a file whose currency was changed by hand is refused, since its count would vanish" {
+  shift = Shift { ..balanced_shift(), currency: :eur }
+  expect read_backup(write_backup([Shift { ..shift, usual: Map() }])) is none
+  expect read_backup(write_backup([Shift { ..shift, counts: Map() }])) is none
 }
