@@ -67,6 +67,15 @@ test "pressing New shift twice adds one" {
   expect tab.has_text(css(".toasts"), "Count this shift before you start another.")
 }
 
+test "New shift goes to the latest shift if that's uncounted, whichever one is open" {
+  tab = open_tab("/")
+  tab.click("New shift")
+  tab.click("Earlier shift")
+  tab.click("New shift")
+  expect tab.is_focused("$100 bills, Morning, Mon, Mar 1") and tab.is_disabled("Later shift")
+  expect tab.has_text(css(".toasts"), "Count this shift before you start another.")
+}
+
 test "two tabs that count one drawer keep each other's numbers" {
   bills = own_shop()
   wait(1s)

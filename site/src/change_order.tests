@@ -11,6 +11,11 @@ test "coins come in whole rolls, and bills one at a time" {
     == [(Piece.usd_1_bill, 33, 3300), (Piece.usd_25_cent, 2, 2000), (Piece.usd_10_cent, 1, 500)]
 }
 
+test "each coin comes in its own size of bag" {
+  lines = change_order(piles_of([(:gbp_2_coin, 0), (:gbp_5_pence, 0)]), usual_mix(:gbp), 15_000)
+  expect lines.map(line => (line.packs, line.cost())) == [(1, 2000), (1, 500)]
+}
+
 test "nothing is ordered until a pile is under two thirds of its usual number" {
   expect order_for([(:usd_25_cent, 40)]) == []
   expect order_for([(:usd_25_cent, 39)]) == [(Piece.usd_25_cent, 1, 1000)]

@@ -40,6 +40,16 @@ test "a month's totals and its spreadsheet leave out the other months" {
     == ["2027-03-01,Morning,40.00,0.00,0.00,1.00,0.00,"]
 }
 
+test "a month's totals leave out the same month of another year" {
+  tab = open_tab("/")
+  tab.click("Edit shift")
+  tab.type("Date", "2026-02-28")
+  tab.click("Save")
+  tab.click("History")
+  tab.type("Period", "February 2026")
+  expect tab.texts(css(".stats dd")) == ["$483.30", "$62.50", "$18.40 short", "0 of 1"]
+}
+
 test "a new shop's history has its one unfinished shift" {
   tab = own_shop()
   tab.click("History")

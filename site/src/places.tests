@@ -1,5 +1,6 @@
 import test_tabs { BrowserTab, css, open_tab }
 import ./money { Currency, Piece }
+import ./page_helpers { own_shop }
 
 with test_tabs
 
@@ -52,6 +53,14 @@ test "an opening amount that can't be made is said to be so, with the nearest" {
   expect tab.texts(css(".alert")) == [
     "$75.00 can't be made from what's there once the parcel envelope is filled. The nearest is $80.00, which is $5.00 over.",
   ]
+}
+
+test "a drawer that's left short says so, and shows a bill that it doesn't usually keep" {
+  tab = own_shop()
+  tab.type("$50 bills, Shift 1, Mon, Mar 1", "3")
+  expect amounts(tab) == ["$150.00", "$0.00", "$0.00"] and shown(tab, :usd_50_bill) == [3, 0, 0]
+  expect tab.texts(css(".alert"))
+    == ["$200.00 can't be made from what's there. The nearest is $150.00, which is $50.00 short."]
 }
 
 test "an envelope that can't be exact is rounded up, and says what's owed" {
