@@ -1,5 +1,5 @@
-import test_tabs { BrowserTab, css, wait }
-import ./page_helpers { own_shop }
+import test_tabs { BrowserTab, css, open_tab, wait }
+import ./page_helpers { own_shop, shop_with_three_shifts }
 
 with test_tabs
 
@@ -26,6 +26,21 @@ test "a backup brings back the shifts as they were, in place of those that are t
   expect tab.texts(css(".counted td")) == ["50.00"]
 }
 
+test "a backup takes every shift to another device, but only after a yes" {
+  tab = shop_with_three_shifts()
+  tab.click("Backup")
+  tab.click("Save a backup")
+
+  phone = open_tab("/", browser: "phone")
+  choose_file(phone, tab.downloads()[0].body)
+  is_wanted = each(true, false)
+  phone.click(if is_wanted { "Restore" } else { "Cancel" })
+  wait(1s)
+  phone.reload()
+  expect phone.texts(css(".counted td"))
+    == if is_wanted { ["20.00", "40.00", "60.00"] } else { ["557.42", "460.34", "606.41"] }
+}
+
 test "a file that isn't a backup changes nothing" {
   tab = own_shop()
   choose_file(tab, "[]".bytes)
@@ -42,4 +57,17 @@ test "everything is erased only after a yes" {
   tab.click("Erase everything")
   tab.click("Erase")
   expect tab.texts(css("thead th span")) == ["Evening", "Morning", "Evening"]
+}
+
+test "erasing everything takes a shift that can't be read as well" {
+  tab = own_shop()
+  tab.store_file("shifts/broken", "\{".bytes)
+  wait(1s)
+  expect tab.count(css(".alert.danger")) == 1
+  tab.click("Backup")
+  tab.click("Erase everything")
+  tab.click("Erase")
+  wait(1s)
+  tab.reload()
+  expect tab.count(css(".alert.danger")) == 0 and tab.is_visible("Start my own till")
 }

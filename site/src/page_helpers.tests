@@ -9,3 +9,14 @@ pub fn own_shop(currency: Str = "usd", opening: Str = "") -> BrowserTab {
   tab.click("Start counting")
   tab
 }
+
+// A saved shop whose three shifts counted $20, $40 and $60. The last of them is open.
+pub fn shop_with_three_shifts() -> BrowserTab {
+  tab = own_shop()
+  for number in 1..=3 {
+    if number > 1 { tab.click("New shift") }
+    tab.type("$20 bills, Shift {number}, Mon, Mar 1", "{number}")
+  }
+
+  tab
+}

@@ -1,5 +1,5 @@
 import test_tabs { BrowserTab, css, open_tab, wait }
-import ./page_helpers { own_shop }
+import ./page_helpers { own_shop, shop_with_three_shifts }
 
 with test_tabs
 
@@ -35,6 +35,16 @@ test "a shift is only deleted after a yes" {
   expect tab.texts(css(".counted td")) == ["557.42", "460.34", "606.41"]
   answer_deletion(tab, "Delete")
   expect tab.texts(css(".counted td")) == ["438.01", "557.42", "606.41"]
+}
+
+test "deleting a saved shift leaves the others as they were" {
+  tab = shop_with_three_shifts()
+  tab.click("Earlier shift")
+  answer_deletion(tab, "Delete")
+  wait(1s)
+  tab.reload()
+  expect tab.texts(css(".counted td")) == ["20.00", "60.00"]
+  expect tab.value("Opened with, Shift 3, Mon, Mar 1") == "40.00"
 }
 
 test "deleting the only shift brings back the example" {
