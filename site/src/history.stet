@@ -63,8 +63,6 @@ pub fn totals_of(rows: [Summary]) -> Totals {
       result.income == shifts.sum(shift => if shift.can_be_checked() { takings(shift) } else { 0 })
         and result.parcels == shifts.sum(shift => paid(shift.parcels))
     }
-  } by {
-    rows_add_up(rows, shifts)
   }
 
   Totals {
@@ -141,15 +139,6 @@ spec fn is_row_of(row: Summary, shift: Shift) -> Bool {
     } else {
       row.income is none and row.cash_difference is none and row.card_difference is none
     }
-}
-
-proof fn rows_add_up(rows: [Summary], shifts: [Shift]) {
-  require are_rows_of(rows, shifts)
-  claim rows.sum(row => row.income?.units else 0)
-    == shifts.sum(shift => if shift.can_be_checked() { takings(shift) } else { 0 })
-  claim rows.sum(row => row.parcels.units) == shifts.sum(shift => paid(shift.parcels))
-
-  if rows.size > 0 { rows_add_up(rows[..rows.size - 1], shifts[..rows.size - 1]) }
 }
 
 spec fn plain_sheet(rows: [Summary]) -> [u8] {

@@ -36,6 +36,8 @@ pub fn with_useful_drawer(take shares: List<Share>, piles: [Pile], usual: Mix) -
   all_wishes = wishes(piles, usual)
   for done, wish in all_wishes {
     invariant makes(shares, piles, envelope, drawer) and keeps(shares, floors)
+
+    // Keeping the floors is just what it takes to do best on the wishes so far.
     invariant floors_lead(floors, all_wishes[..done], piles, envelope, drawer)
 
     kept = keep_more(edit shares, piles, floors, wish)
@@ -107,6 +109,8 @@ fn keep_more(edit shares: List<Share>, piles: [Pile], floors: [Count], wish: Wis
     invariant floors[wish.at] <= possible <= shares[wish.at].drawer
     invariant raised.size == floors.size
       and every i, floor in floors { i == wish.at or raised[i] == floor }
+
+    // Every number above `most` has been ruled out.
     invariant every other: List<Share> {
       if makes(other, piles, envelope, drawer) and keeps(other, floors) {
         min(other[wish.at].drawer, wish.count) <= most

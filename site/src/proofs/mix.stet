@@ -55,7 +55,6 @@ proof fn floors_lose_no_split(piles: [Pile], floors: [Count], remaining: [Pile])
     }
   } by {
     floors_come_off_the_drawer(shares, piles, floors, piles.size)
-    prove is_split_of(above_floors(shares, floors, piles.size), remaining)
     search.every_split_is_found(remaining)
   }
 }
@@ -144,12 +143,6 @@ proof fn raised_floors_lead(
   }
 
   claim floors_lead(floors.with_item_at(wish.at, kept), wishes, piles, envelope, drawer)
-
-  prove every shares: List<Share> {
-    if keeps(shares, floors.with_item_at(wish.at, kept)) {
-      keeps(shares, floors) and shares[wish.at].drawer >= kept
-    }
-  }
 }
 
 proof fn a_loss_follows_a_win(shares: [Share], other: [Share], wishes: [Wish]) {
