@@ -22,43 +22,66 @@ It opens on an example shop that you can type over. **Start my own till** begins
 
 ## Its rules
 
-These are proved, for any count, in `cash_up.stet` and the files that it calls:
+### Proved, for any count
+
+Sharing out the cash, in `cash_up.stet` and the files that it calls:
 
 - **Nothing is lost or made up.** For each kind of coin and bill, the drawer, the bank bag and the envelope add up to the number counted.
-- **Parcel money is never income.** Income is the count, less the opening amount and the parcels, plus payouts and card slips. More parcels, with their cash, change neither the income nor the difference. The history's rows have that same income, and its total adds up those of the shifts that are filled in. The CSV has a line for each row, with each figure under its own heading.
-- **Parcel money is never kept or banked.** The envelope gets the least amount that covers the parcels, or all the cash if that's too little. The next shift opens with what was left in the drawer, which has none of it.
+- **Parcel money is never kept or banked.** The envelope gets the least amount that covers the parcels, or all the cash if that's too little.
 - **The drawer is exact, or else the nearest.** No other way of sharing the cash, with as much in the envelope, comes nearer to the amount to leave. That includes filling the envelope with other coins. Of two amounts that are equally near, it gets the higher.
-- **The drawer's mix is the most useful.** Its needs come in this order: two thirds of the usual number of each kind, and then the usual number, both from the smallest piece up; then spare bills, from the smallest; then spare coins, from the largest. Only kinds in the usual mix count. No other way of making the same amounts does better for one need without doing worse for an earlier one. So if the drawer could have had two thirds of every kind, or its whole usual mix, it does.
+- **The drawer's mix is the most useful.** Its needs come in this order: two thirds of the usual number of each kind, and then the usual number, both from the smallest piece up; then spare bills, from the smallest; then spare coins, from the largest. No other way of making the same amounts does better for one need without doing worse for an earlier one. So if the drawer could have had two thirds of every kind, or its whole usual mix, it does. Nothing is said of kinds outside the usual mix.
+- **It always finishes,** without a panic, unless a sum overflows or the stack runs out. How quickly isn't proved.
 
-So are these, in `clues.stet`, `mistakes.stet`, `change_order.stet` and `app.stet`:
+Income, in `cash_up.stet`, `ledger.stet` and `history.stet`:
 
-- If the card slips are over by just what the cash is short, and the register's cash sales are at least that much, the first clue is a card sale rung up as cash. If the next shift, or the one before, is filled in and has the exact opposite cash difference, that's among the four clues that are shown. What a clue says of a neighboring shift's difference or drawer is true of that shift. Finding the other clues is only tested.
-- Every clue's mistake would account for the whole card difference, or shrink the cash difference, or both. What each kind of mistake does to the differences is checked against what it does to the typed totals.
-- A correction moves the differences by just that much, and never changes the count or the parcels. One that only mends the register's totals leaves the income as it was.
-- A change order has one line for each pile in the drawer that's under two thirds full, and no other lines. Each has the fewest rolls or bills that fill its pile. A full pile has its usual number, unless the usual mix is worth more than the amount to leave. Then the largest pieces are cut back until it fits.
+- **Parcel money is never income.** Income is the count, less the opening amount and the parcels, plus payouts and card slips. More parcels, with their cash, change neither the income nor the difference.
+- **It isn't carried to the next shift.** That opens with what was left in the drawer, and never with more than the count less the parcels.
+- **It isn't income in the history or the CSV.** Each row of a shift that's filled in has that same income, and the total adds up those rows. The CSV has a line for each row, with each figure under its own heading. Its quoting, the choice of a month, and the totals other than income and parcels are only tested.
+
+Clues, in `ledger.stet`, `clues.stet` and `mistakes.stet`:
+
+- If the card slips are over by just what the cash is short, and the register's cash sales are at least that much, the first clue is a card sale rung up as cash.
+- If the next shift, or the one before, is filled in and has the exact opposite cash difference, that's among the four clues that are shown. Shifts go by date, and then in the order that they were started. Finding the other clues is only tested.
+- What a clue says of a neighboring shift's difference, or of what it left, is true of that shift.
+- Every clue's mistake would account for the whole card difference, or shrink the cash difference, or both. What each kind of mistake does to the differences follows from what it does to the typed totals.
+- A correction moves the differences by just that much, and never changes the count or the parcels. One that only mends the register's totals leaves the income as it was. Which clues offer one is only tested.
+
+The rest, in `change_order.stet`, `field.stet`, `tally.stet`, `backup.stet` and `app.stet`:
+
+- A change order has one line for each pile in the drawer that's under two thirds full, and no other lines. Each has the fewest rolls or bills that fill its pile. A full pile has its usual number, unless the usual mix is worth more than the amount to leave. Then the largest pieces are cut back until it fits. The size of a roll and the order's cost are only tested.
 - Typing in a cell, or adding to a list or removing from it, changes nothing else in the shift. A list's total is the one that the cash-up uses.
-- A backup is only read if its shifts have different ids, and they and their counts are all in one currency.
-- The code that deletes a shift, or replaces them all, runs only after a yes.
+- A backup is only read if its shifts have different ids, and they and their counts are all in one currency. That a good one reads back is only tested.
+- The two functions that delete a shift, or replace them all, run only after a yes. That they delete the right shifts, and that nothing else does, is only tested.
 
-Everything else is only tested. That includes reading what's typed, the history, saving and backups, and all that the page draws, such as its warning that an amount can't be made. Sharing out is proved to finish without a panic, unless a sum overflows or the stack runs out. The other proofs cover calls that return, and don't say that one always does. The sharing is also compared with trying every possibility on small drawers.
+Apart from sharing out, the proofs cover calls that return, and don't say that one always does.
+
+### Only tested
+
+No proof reaches what the page draws, or which values a view passes to a rule. So page tests read back the three places, the warning that an amount can't be made, the clues, the change order and the history. Also only tested are what each coin and bill is worth, reading what's typed, when a shift counts as filled in, the wording of the clues, and saving.
+
+The amounts and the mix are also compared with trying every possibility on small drawers, and sharing out is run on tills at the cells' limits. Most kinds of mistake are planted in a shift that balances, to see that they're found and corrected.
+
+### Checked at run time
+
+A count or an amount is checked against its limits when it's typed, and when it's read from storage or a backup.
 
 ## Where the brief was silent
 
 - The envelope is filled before the drawer. If it can't be exact it's rounded up, and the page says what change the courier owes. It doesn't track that debt afterward.
 - Of two amounts that are equally near, the drawer gets the higher.
 - Parcels are paid for in cash. One that's paid by card would look like a sale on the wrong key if it's listed as a parcel, and like income if it isn't.
-- A shift's opening amount is fixed when the shift is added. If the shift before is changed later, a mismatch that would help explain a difference shows up as a clue.
-- A pile is ordered when it's under two thirds of its usual number. The order is paid for apart from the deposit.
+- A shift's opening amount is fixed when the shift is added. If what was left is more than a cell can take, it's the amount that was meant to be left. If the shift before is changed later, a mismatch that would help explain a difference shows up as a clue.
+- A pile is ordered when it's under two thirds of its usual number, or of as many as the amount to leave has room for. The order is paid for apart from the deposit.
 - A shop has one currency. To change it, erase everything from the Backup dialog and start again.
 - A cell takes up to 99,999 pieces, or 9,999,999.99.
 
 ## The code
 
-Everything is in `site/src`, and a file's tests and styles are beside it.
+Everything is in `site/src`, and a file's tests and styles are beside it. `proofs/found`, at the top, has the proofs that `stet prove` saved.
 
 | Part | Files |
 |-|-|
-| Sharing out the cash | `money`, `cash`, `search` (with `proofs/search`), `split`, `mix`, `change_order` |
+| Sharing out the cash | `money`, `cash`, `search` (with `proofs/search`), `split`, `mix` (with `proofs/mix`), `change_order` |
 | Checking a shift | `shift`, `cash_up`, `mistakes`, `clues`, `explain`, `ledger` |
 | Text in and out | `typed`, `field`, `tally`, `history`, `backup` |
 | State | `book`, which starts with `example` |
