@@ -35,3 +35,7 @@ test "only a net amount can be negative" {
 test "every amount reads back as it's shown" (cents: NetAmount) {
   expect read_net_amount(digits(cents)) == cents
 }
+
+test "a symbol or a comma in the wrong place doesn't make an amount far larger" {
+  expect read_amount(each("12€50", "$5$10", "0,500", "1234,567")) is none
+}
