@@ -39,3 +39,47 @@ test "every amount reads back as it's shown" (cents: NetAmount) {
 test "a symbol or a comma in the wrong place doesn't make an amount far larger" {
   expect read_amount(each("12€50", "$5$10", "0,500", "1234,567")) is none
 }
+
+// The slow model: every way to write an amount, without a sign, spaces or zeros at the front.
+fn spellings(cents: Amount) -> List<Text> {
+  (whole, fraction) = (cents / 100, (cents % 100).zero_pad(2))
+  var numbers = List<Text>()
+  for (mark, separator) in [(".", ","), (",", ".")] {
+    var starts: List<Text> = ["{whole}", whole.with_commas().replace(",", separator)]
+    if whole == 0 { starts.push("") }
+    var ends: List<Text> = ["{mark}{fraction}"]
+    if cents % 10 == 0 { ends.push("{mark}{cents % 100 / 10}") }
+    if cents % 100 == 0 { ends.push(mark) }
+
+    // With no comma after it, "12.505" is taken for a slip and not for thousands.
+    if cents % 100 == 0 and separator == "," { ends.push("") }
+    numbers += starts.flat_map(start => ends.map(end => start + end))
+  }
+
+  numbers
+    .filter(number => number.bytes.any(c => c.is_digit()))
+    .flat_map(number => [number, "€{number}", "{number}€"])
+}
+
+test "every way to write an amount is read" (cents: Amount) {
+  for text in spellings(cents) { expect read_amount(text) == cents }
+}
+
+test "whatever is read as an amount is a way to write that amount" {
+  var texts: List<Text> = [""]
+  for _ in 0..5 {
+    texts = texts.flat_map(text => ["0", "12", "345", ",", ".", "€"].map(key => text + key))
+    expect texts.first_where(text => is_misread(text)) is none
+  }
+}
+
+fn is_misread(text: Str) -> Bool {
+  read_amount(text) is some(cents) and not spellings(cents).any(it => is_padded(text, it))
+}
+
+// Whether `text` is the spelling, perhaps with zeros before its first digit.
+fn is_padded(text: Str, spelling: Str) -> Bool {
+  number = spelling.strip_prefix("€") else spelling
+  symbol = if number == spelling { "" } else { "€" }
+  ["", "0", "00", "000", "0000"].any(zeros => text == "{symbol}{zeros}{number}")
+}
