@@ -31,9 +31,18 @@ fn read_pieces(term: Str, piece: Piece) -> Int? {
 }
 
 fn read_cents(term: Str) -> Int? {
-  plain = term.replace("−", "-").replace("$", "").replace("€", "").replace("£", "")
-  if plain.strip_prefix("-") is some(rest) { return -(try read_unsigned(rest.trim())) }
-  read_unsigned(plain.trim())
+  plain = term.replace("−", "-").replace("€", "$").replace("£", "$")
+  signed = without_symbol(plain)
+  if signed.strip_prefix("-") is some(rest) {
+    return -(try read_unsigned(without_symbol(rest.trim())))
+  }
+
+  read_unsigned(signed)
+}
+
+// A symbol only goes at either end. To drop the one in "12$50" would make it a hundred times more.
+fn without_symbol(text: Str) -> Str {
+  (text.strip_prefix("$") else text.strip_suffix("$") else text).trim()
 }
 
 // A comma is a decimal mark if at most two digits follow it, as in "12,50". Three digits after a
@@ -49,10 +58,13 @@ fn read_unsigned(text: Str) -> Int? {
 
 fn join_parts(whole: Str, separator: u8, cents: Str) -> Int? {
   groups = whole.split(separator).list()
-  if groups.size > 1 and (groups[0].is_empty() or groups[1..].any(group => group.size != 3)) {
-    return none
-  }
-
+  if groups.size > 1 and not are_thousands(groups) { return none }
   if cents.size > 2 or (whole.is_empty() and cents.is_empty()) { return none }
   "{groups.join("")}{cents.pad_end(2, fill: '0')}".parse_digits(10)
+}
+
+fn are_thousands(groups: [Str]) -> Bool {
+  1 <= groups[0].size <= 3
+    and not groups[0].starts_with("0")
+    and groups[1..].all(group => group.size == 3)
 }

@@ -32,6 +32,10 @@ test "only a net amount can be negative" {
   expect read_net_amount("-4.20") == -420 and read_amount("-4.20") is none
 }
 
+test "a minus goes before or after the symbol" {
+  expect read_net_amount(each("-$4.20", "$-4.20", "− £ 4.20", "-4,20 €")) == -420
+}
+
 test "every amount reads back as it's shown" (cents: NetAmount) {
   expect read_net_amount(digits(cents)) == cents
 }
