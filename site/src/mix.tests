@@ -65,6 +65,19 @@ test "with no more bills to spare, the rest is made up with the largest coins" {
   expect drawer_of(dollars(counts, 0, 2550)) == [64, 70, 50]
 }
 
+test "£20 bills are kept before £50s, though neither is in the usual mix" {
+  piles = piles_of([
+    (:gbp_50_bill, 2), (:gbp_20_bill, 12), (:gbp_10_bill, 3), (:gbp_5_bill, 6), (:gbp_1_coin, 40),
+  ])
+  shares = with_useful_drawer(split(piles, 0, 20_000), piles, usual_mix(:gbp))
+  expect drawer_of(shares) == [0, 5, 3, 6, 40]
+}
+
+test "a shop with no usual mix still opens with change, and not with two $100 bills" {
+  piles = piles_of([(:usd_100_bill, 2), (:usd_5_bill, 30), (:usd_1_bill, 60)])
+  expect drawer_of(with_useful_drawer(split(piles, 0, 20_000), piles, Mix())) == [0, 28, 60]
+}
+
 // The slow model's score for a drawer. Of two lists, the greater is the more useful.
 fn usefulness(shares: [Share], usual: Mix) -> List<Int> {
   var enough_of = List<Int>(), usual_of = List<Int>(), bills = List<Int>(), coins = List<Int>()
