@@ -1,6 +1,6 @@
 // The sums of a shift's cash-up, and where its cash goes.
 import ./cash { Share, in_bank, in_drawer, in_envelope, is_split_of, total, worth }
-import ./mix { has_most_useful_drawer, keeps_needed_change, with_useful_drawer }
+import ./mix { has_most_useful_drawer, keeps_needed_change, keeps_no_needless_large_piece, with_useful_drawer }
 import ./shift { Payment, Shift }
 import ./split { has_least_envelope, has_nearest_drawer, split }
 
@@ -81,6 +81,7 @@ pub fn share_out(shift: Shift) -> List<Share> {
   claim has_nearest_drawer(result, shift.piles(), shift.to_leave)
   claim has_most_useful_drawer(result, shift.piles(), shift.usual)
   claim keeps_needed_change(result, shift.piles(), shift.usual)
+  claim keeps_no_needless_large_piece(result, shift.piles(), shift.usual)
 
   // The shop never keeps or banks a cent of the parcel money.
   claim in_drawer(result) + in_bank(result) <= max(0, total(shift.piles()) - paid(shift.parcels))

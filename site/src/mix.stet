@@ -29,6 +29,7 @@ pub fn with_useful_drawer(take shares: List<Share>, piles: [Pile], usual: Mix) -
   claim makes(result, piles, in_envelope(old shares), in_drawer(old shares))
   claim has_most_useful_drawer(result, piles, usual)
   claim keeps_needed_change(result, piles, usual)
+  claim keeps_no_needless_large_piece(result, piles, usual)
 
   spec envelope = in_envelope(shares)
   spec drawer = in_drawer(shares)
@@ -236,4 +237,20 @@ pub spec fn keeps_needed_change(shares: [Share], piles: [Pile], usual: Mix) -> B
 // The drawer has at least this many thirds of its usual number of every kind.
 spec fn has_thirds(shares: [Share], usual: Mix, thirds: Int) -> Bool {
   every share in shares { share.drawer * 3 >= (usual.get(share.piece) else 0) * thirds }
+}
+
+// No change is given up just to keep a larger piece that the shop didn't ask for. To keep more of
+// any kind, the drawer would have to do with fewer of a smaller kind, or of one in the usual mix.
+pub spec fn keeps_no_needless_large_piece(shares: [Share], piles: [Pile], usual: Mix) -> Bool {
+  every other: List<Share> {
+    if makes(other, piles, in_envelope(shares), in_drawer(shares)) {
+      every at, gained in shares {
+        if other[at].drawer > gained.drawer {
+          any place, lost in shares {
+            other[place].drawer < lost.drawer and (place > at or (usual.get(lost.piece) else 0) > 0)
+          }
+        }
+      }
+    }
+  }
 }

@@ -81,15 +81,20 @@ test "a shop with no usual mix still opens with change, and not with two $100 bi
 // The slow model's score for a drawer. Of two lists, the greater is the more useful.
 fn usefulness(shares: [Share], usual: Mix) -> List<Int> {
   var enough_of = List<Int>(), usual_of = List<Int>(), bills = List<Int>(), coins = List<Int>()
+  var others = List<Int>()
   for share in shares.sorted_by(share => (share.piece.face, share.piece.is_bill())) {
     wanted = usual.get(share.piece) else 0
-    if wanted == 0 { continue }
+    if wanted == 0 {
+      others.push(share.drawer)
+      continue
+    }
+
     enough_of.push(min(share.drawer, wanted - wanted / 3))
     usual_of.push(min(share.drawer, wanted))
     if share.piece.is_bill() { bills.push(share.drawer) } else { coins.insert(0, share.drawer) }
   }
 
-  enough_of + usual_of + bills + coins
+  enough_of + usual_of + bills + coins + others
 }
 
 // Every way to share out the piles that puts just these amounts in the envelope and the drawer.
