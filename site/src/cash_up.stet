@@ -1,6 +1,8 @@
 // The sums of a shift's cash-up, and where its cash goes.
 import ./cash { Share, in_bank, in_drawer, in_envelope, is_split_of, total, worth }
-import ./mix { has_most_useful_drawer, keeps_needed_change, keeps_no_needless_large_piece, with_useful_drawer }
+import ./mix {
+  has_most_useful_drawer, keeps_needed_change, keeps_no_needless_large_piece, with_useful_drawer,
+}
 import ./shift { Payment, Shift }
 import ./split { has_least_envelope, has_nearest_drawer, split }
 

@@ -16,14 +16,15 @@ pub fn usual_mix(currency: Currency) -> Mix {
 pub fn enough(usual: Count) -> Count { (usual * 2).ceil_div(3) }
 
 // What's asked of the drawer, from the most pressing to the least.
-type Need = enough | usual | spare_bills | spare_coins
+type Need = enough | usual | spare_bills | spare_coins | other_kinds
 
 // To keep `count` of the pile at this place.
 data Wish { need: Need, at: Size, count: Count }
 
 // Moves pieces between the three places without changing what any of them holds in all. The drawer
 // first gets enough of each kind, and then the rest of the usual mix, each time starting with the
-// smallest. It makes up what's missing with small bills, and then with large coins.
+// smallest. It makes up what's missing with small bills, and then with large coins. Kinds outside
+// the usual mix come last, from the smallest.
 pub fn with_useful_drawer(take shares: List<Share>, piles: [Pile], usual: Mix) -> List<Share> {
   proved require is_split_of(shares, piles) and total(piles) <= Int.max_value()
   claim makes(result, piles, in_envelope(old shares), in_drawer(old shares))
@@ -57,6 +58,18 @@ fn wishes(piles: [Pile], usual: Mix) -> List<Wish> {
   claim are_in_order(result)
   claim are_complete(result, piles, usual)
 
+  wishes_for_usual_kinds(piles, usual) + wishes_for_other_kinds(piles, usual)
+}
+
+fn wishes_for_usual_kinds(piles: [Pile], usual: Mix) -> List<Wish> {
+  claim are_sound(result, piles, usual)
+  claim are_in_order(result)
+  claim every need: Need {
+    need == :other_kinds or lists_every(result, need, piles, usual)
+  }
+
+  claim every wish in result { wish.need != :other_kinds }
+
   var as_usual = List<Wish>()
   for at, pile in reverse piles {
     invariant are_in_order(as_usual)
@@ -85,6 +98,29 @@ fn wishes(piles: [Pile], usual: Mix) -> List<Wish> {
   prove lists_every(bills, :spare_bills, piles, usual)
   prove lists_every(coins.reversed(), :spare_coins, piles, usual)
   at_least + as_usual + bills + coins.reversed()
+}
+
+fn wishes_for_other_kinds(piles: [Pile], usual: Mix) -> List<Wish> {
+  claim are_sound(result, piles, usual) and are_in_order(result)
+  claim lists_every(result, :other_kinds, piles, usual)
+  claim every wish in result { wish.need == :other_kinds }
+
+  var others = List<Wish>()
+  for at, pile in reverse piles {
+    invariant are_sound(others, piles, usual) and are_in_order(others)
+    invariant every wish in others { wish.need == :other_kinds and at <= wish.at < piles.size }
+    invariant every place in at..piles.size {
+      if (usual.get(piles[place].piece) else 0) == 0 {
+        any wish in others { wish.at == place }
+      }
+    }
+
+    if (usual.get(pile.piece) else 0) == 0 {
+      others.push(Wish { need: :other_kinds, at, count: max_count })
+    }
+  }
+
+  others
 }
 
 // Gets as many as it can of one pile into the drawer, up to the wish, and returns how many. No
@@ -213,6 +249,7 @@ spec fn met(share: Share, need: Need, usual: Mix) -> Int {
     :usual => min(share.drawer, count)
     :spare_bills => if count > 0 and share.piece.form is :bill { share.drawer } else { 0 }
     :spare_coins => if count > 0 and share.piece.form is :coin(_) { share.drawer } else { 0 }
+    :other_kinds => if count == 0 { share.drawer } else { 0 }
   }
 }
 

@@ -93,10 +93,12 @@ fn summary(shift: Shift, mix: Mix?) -> Text {
   total = counts.map((piece, count) => piece.face * count).sum()
   comes_to = "That comes to {shift.currency.show(total)}"
   if total == shift.to_leave { return "{comes_to}, which is just what you leave." }
-  outcome = if total < shift.to_leave {
+  outcome = if total > shift.to_leave {
+    "the largest are cut back first"
+  } else if counts.any((piece, _) => piece.is_bill()) {
     "small bills make up the rest"
   } else {
-    "the largest are cut back first"
+    "small change makes up the rest"
   }
 
   "{comes_to}. You leave {shift.currency.show(shift.to_leave)}, so {outcome}."

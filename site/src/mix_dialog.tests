@@ -30,3 +30,11 @@ test "a mix that can't be read can't be saved, and Reset mends it" {
   tab.click("Reset")
   expect tab.value("Usual $5 bills") == "10" and not tab.is_disabled("Save")
 }
+
+test "a mix with no bills doesn't promise to be made up with bills" {
+  tab = open_tab("/")
+  tab.click("Usual mix")
+  for bill in ["$20", "$10", "$5", "$1"] { tab.type("Usual {bill} bills", "") }
+  expect tab.texts(css(".mix-total"))
+    == ["That comes to $25.00. You leave $200.00, so small change makes up the rest."]
+}
