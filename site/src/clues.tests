@@ -27,6 +27,14 @@ test "a sale on the wrong key says how much is still missing" {
   expect clues(rung(1877, card: -1840))[0] == (Mistake.card_rung_as_cash(1840), -37)
 }
 
+test "a card sale rung up as cash is found when a refund has left the cash sales below it" {
+  // The only sale was $40 on a card, and $15 was refunded from the drawer.
+  var shift = Shift { ..balanced_shift(), counts: Map(), slips: [4000] }
+  shift.set_count(:usd_5_bill, 37)
+  (shift.register_cash, shift.register_card) = (2500, 0)
+  expect clues(shift) == [(Mistake.card_rung_as_cash(4000), 0)]
+}
+
 test "extra card slips don't explain a drawer that's over" {
   expect clues(rung(-1233, card: -1233)) == []
 }
