@@ -49,8 +49,12 @@ pub fn clues_to_show(shifts: [Shift], at: Size) -> List<Clue> {
   spec cash = figures_of(shifts[at]).cash_difference
   spec card = figures_of(shifts[at]).card_difference
   claim result.size <= 4
-  claim if card == -cash and 0 < card <= (shifts[at].register_cash else 0) {
+  claim if card == -cash and card > 0 {
     result.first() == Clue { mistake: :card_rung_as_cash(card), unexplained: 0 }
+  }
+
+  claim if card == -cash and cash > 0 {
+    result.first() == Clue { mistake: :cash_rung_as_card(cash), unexplained: 0 }
   }
 
   claim if cash != 0 and is_out_by(shifts, at + 1, -cash) {
