@@ -19,9 +19,12 @@ pub data Clue { mistake: Mistake, unexplained: Int }
 pub fn clues_for(shift: Shift, figures: Figures, neighbors: Neighbors) -> List<Clue> {
   claim every clue in result { is_honest(clue, figures) }
   claim every clue in result { is_true_to(clue.mistake, neighbors) }
-  claim if figures.card_difference == -figures.cash_difference
-      and 0 < figures.card_difference <= (shift.register_cash else 0) {
+  claim if cancel_out(figures) and figures.card_difference > 0 {
     is_in_first(1, result, :card_rung_as_cash(figures.card_difference))
+  }
+
+  claim if cancel_out(figures) and figures.cash_difference > 0 {
+    is_in_first(1, result, :cash_rung_as_card(figures.cash_difference))
   }
 
   claim if figures.cash_difference != 0 and neighbors.next_difference == -figures.cash_difference {
@@ -62,8 +65,12 @@ pub spec fn is_true_to(mistake: Mistake, neighbors: Neighbors) -> Bool {
 
 fn suspects_for(shift: Shift, figures: Figures, neighbors: Neighbors) -> List<Mistake> {
   claim every mistake in result { is_true_to(mistake, neighbors) }
-  claim if 0 < figures.card_difference <= (shift.register_cash else 0) {
+  claim if cancel_out(figures) and figures.card_difference > 0 {
     result.size > 0 and result[0] == :card_rung_as_cash(figures.card_difference)
+  }
+
+  claim if cancel_out(figures) and figures.cash_difference > 0 {
+    result.size > 0 and result[0] == :cash_rung_as_card(figures.cash_difference)
   }
 
   claim if neighbors.next_difference is some(next) {
@@ -161,14 +168,22 @@ fn clue_from(mistake: Mistake, figures: Figures) -> Clue? {
   if is_close_enough { Clue { mistake, unexplained } } else { none }
 }
 
-// A sale can't have been rung up as cash if it's more than all the cash sales, and likewise for
-// cards.
+// A sale is unlikely to have been rung up on a key if it's more than that key's total. But refunds
+// come off the totals, so an exact match is always suspected.
 fn wrong_keys(shift: Shift, figures: Figures) -> List<Mistake> {
   extra = figures.card_difference
-  if 0 < extra <= (shift.register_cash else 0) { return [:card_rung_as_cash(extra)] }
-  if 0 < -extra <= (shift.register_card else 0) { return [:cash_rung_as_card(-extra)] }
+  if extra > 0 and (cancel_out(figures) or extra <= (shift.register_cash else 0)) {
+    return [:card_rung_as_cash(extra)]
+  }
+
+  if extra < 0 and (cancel_out(figures) or -extra <= (shift.register_card else 0)) {
+    return [:cash_rung_as_card(-extra)]
+  }
+
   []
 }
+
+fn cancel_out(figures: Figures) -> Bool { figures.card_difference == -figures.cash_difference }
 
 fn handovers(shift: Shift, neighbors: Neighbors) -> List<Mistake> {
   var suspects = List<Mistake>()
