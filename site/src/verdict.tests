@@ -118,3 +118,10 @@ test "a shift that's given another date is compared with its new neighbors" {
   tab.click("Save")
   expect questions(tab) == ["Did it even out on the next shift?"]
 }
+
+test "a double click makes one correction, and not the one that takes its place" {
+  tab = open_tab("/")
+  type_in(tab, "Register cash sales", "384.31 + 38")
+  tab.double_click("Move $18.40 to card sales")
+  expect headline(tab) == "Cash is $38.00 short" and tab.is_visible("Take $38.00 off cash sales")
+}
