@@ -125,3 +125,22 @@ test "a double click makes one correction, and not the one that takes its place"
   tab.double_click("Move $18.40 to card sales")
   expect headline(tab) == "Cash is $38.00 short" and tab.is_visible("Take $38.00 off cash sales")
 }
+
+test "pressing a correction twice makes only that one, whichever clue comes next" {
+  (row, text) = each(
+    ("Register cash sales", "384.31 + 24.50"),
+    ("Register cash sales", "365.19 + 18.40"),
+    ("Opened with", "205"),
+  )
+  tab = open_tab("/")
+  type_in(tab, row, text)
+  fix = "Move $18.40 to card sales"
+  if each(true, false) {
+    tab.double_click(fix)
+  } else {
+    tab.press_in(fix, "enter")
+    tab.press("enter")
+  }
+
+  expect tab.value("Note") == "Correction: {fix}." and tab.count(css(".clues button")) == 1
+}
