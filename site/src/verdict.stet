@@ -122,7 +122,8 @@ view ClueView(shift: Shift, clue: Clue) {
         }
       </p>
       if corrected(shift, clue.mistake) is not none {
-        <button class="small" on.click={correct(shift, clue.mistake, @words.fix)}>
+        // Each correction has its own button, so a second press can't make the next one unread.
+        <button key={@words.fix} class="small" on.click={correct(shift, clue.mistake, @words.fix)}>
           {@words.fix}
         </button>
       }
