@@ -21,3 +21,9 @@ test "the page never corrects a count" {
   expect corrected(balanced_shift(), :miscounted(:usd_20_bill, 1)) is none
   expect corrected(balanced_shift(), :opposite_next(2000)) is none
 }
+
+test "correcting the cash sales leaves the card sales blank" {
+  right = Shift { ..balanced_shift(), register_card: none, slips: [] }
+  wrong = Shift { ..right, register_cash: 13_275 }
+  expect corrected(wrong, :cash_digits_swapped(13_275, 31_275)) == right
+}
