@@ -51,6 +51,7 @@ pub fn corrected(shift: Shift, mistake: Mistake) -> Shift? {
   }
 
   claim if result is some(after) { removes(mistake.effect(), shift, after) }
+  claim if result is some(after) { mistake.is_all_that_differs(shift, after) }
 
   // Putting the register right never changes the shop's income.
   claim if result is some(after)
@@ -81,6 +82,22 @@ pub fn corrected(shift: Shift, mistake: Mistake) -> Shift? {
 spec fn removes(effect: Effect, before: Shift, after: Shift) -> Bool {
   figures_of(after).cash_difference == figures_of(before).cash_difference - effect.cash
     and figures_of(after).card_difference == figures_of(before).card_difference - effect.card
+}
+
+// Only the cells or the list that the mistake is about have changed.
+spec fn Mistake.is_all_that_differs(self, before: Shift, after: Shift) -> Bool {
+  match self {
+    :wrong_opening(_, _) => identical(after, Shift { ..before, opening: after.opening })
+    :slip_entered_twice(_) => identical(after, Shift { ..before, slips: after.slips })
+    else => identical(
+      after,
+      Shift {
+        ..before,
+        register_cash: if @effect().cash == 0 { before.register_cash } else { after.register_cash },
+        register_card: if @effect().card == 0 { before.register_card } else { after.register_card },
+      },
+    )
+  }
 }
 
 fn with_register_moved(shift: Shift, effect: Effect) -> Shift? {
