@@ -89,20 +89,19 @@ spec fn Mistake.is_all_that_differs(self, before: Shift, after: Shift) -> Bool {
   match self {
     :wrong_opening(_, _) => identical(after, Shift { ..before, opening: after.opening })
     :slip_entered_twice(_) => identical(after, Shift { ..before, slips: after.slips })
-    else => identical(
-      after,
-      Shift {
-        ..before,
-        register_cash: if @effect().cash == 0 { before.register_cash } else { after.register_cash },
-        register_card: if @effect().card == 0 { before.register_card } else { after.register_card },
-      },
-    )
+    else => identical(after, Shift {
+      ..before,
+      register_cash: if @effect().cash == 0 { before.register_cash } else { after.register_cash },
+      register_card: if @effect().card == 0 { before.register_card } else { after.register_card },
+    })
   }
 }
 
+// A total that doesn't move is left alone, since it may still be blank.
 fn with_register_moved(shift: Shift, effect: Effect) -> Shift? {
-  cash = try NetAmount.of((shift.register_cash else 0) + effect.cash)
-  card = try NetAmount.of((shift.register_card else 0) + effect.card)
+  var cash = shift.register_cash, card = shift.register_card
+  if effect.cash != 0 { cash = try NetAmount.of((cash else 0) + effect.cash) }
+  if effect.card != 0 { card = try NetAmount.of((card else 0) + effect.card) }
   Shift { ..shift, register_cash: cash, register_card: card }
 }
 
