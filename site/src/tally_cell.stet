@@ -118,15 +118,12 @@ view Lines(shift: Shift, tally: Tally) {
           if line.label.is_empty() { "No. {at + 1}" } else { {line.label} }
         </span>
         <b>{digits(line.amount)}</b>
+        // The buttons are new after each change, so a second press can't remove the next line.
         <button
+          key={@lines.size}
           class="icon ghost small"
           aria-label="Remove {tally.noun} {at + 1}"
-          on.click={
-            // The second half of a double click would land on the line that has moved up.
-            if event.click_count < 2 {
-              book.change(shift.id, it => tally.remove(edit it, at, line))
-            }
-          }
+          on.click={book.change(shift.id, it => tally.remove(edit it, at, line))}
         >
           <Icon name={icons.x}/>
         </button>

@@ -67,3 +67,10 @@ test "a list's cell shows how many lines it has, and their total" {
   expect tab.texts(css("td.open .total small")) == ["2", "1", "5"]
   expect tab.texts(css("td.open .total > span")) == ["62.50", "22.00", "117.39"]
 }
+
+test "nor does a second Enter remove the next slip" {
+  tab = open_list("Card slips")
+  tab.press_in("Remove slip 1", "enter")
+  tab.press("enter")
+  expect tab.texts(css(".lines b")) == ["18.40", "31.20", "8.99", "46.05"]
+}
