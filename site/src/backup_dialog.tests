@@ -71,3 +71,19 @@ test "erasing everything takes a shift that can't be read as well" {
   tab.reload()
   expect tab.count(css(".alert.danger")) == 0 and tab.is_visible("Start my own till")
 }
+
+fn backup_of_three_shifts() -> List<u8> {
+  tab = shop_with_three_shifts()
+  tab.click("Backup")
+  tab.click("Save a backup")
+  tab.downloads()[0].body
+}
+
+test "restoring warns that it erases a shift that can't be read" {
+  backup = backup_of_three_shifts()
+  phone = open_tab("/", browser: "phone")
+  phone.store_file("shifts/broken", "\{".bytes)
+  wait(1s)
+  choose_file(phone, backup)
+  expect phone.is_visible("This erases the 1 that you have here now.")
+}
