@@ -87,3 +87,17 @@ test "restoring warns that it erases a shift that can't be read" {
   choose_file(phone, backup)
   expect phone.is_visible("This erases the 1 that you have here now.")
 }
+
+test "the Backup dialog counts every saved shift, whether or not it can be read" {
+  backup = backup_of_three_shifts()
+  (readable, unreadable) = (each(0, 3), each(0..=2))
+  tab = open_tab("/", browser: if readable == 0 { "phone" } else { "tab" })
+  for number in 0..unreadable { tab.store_file("shifts/broken-{number}", "\{".bytes) }
+  wait(1s)
+  saved = readable + unreadable
+  choose_file(tab, backup)
+  expect tab.is_visible("This takes the place of the example.") == (saved == 0)
+  expect tab.is_visible("This erases the {saved} that you have here now.") == (saved > 0)
+  tab.click("Cancel")
+  expect tab.is_enabled("Erase everything") == (saved > 0)
+}
