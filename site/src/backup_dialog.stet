@@ -29,7 +29,7 @@ pub view BackupDialog(on.close) {
       <button
         class="ghost danger"
         style.margin-inline-end="auto"
-        disabled={book.is_example}
+        disabled={book.saved_count == 0}
         on.click={ask_to_erase()}
       >
         "Erase everything"
@@ -52,17 +52,17 @@ action restore(file: File) {
   }
 
   how_many = shifts.size.with_noun("shift", "shifts")
-  detail = if book.is_example {
+  detail = if book.saved_count == 0 {
     "This takes the place of the example."
   } else {
-    "This erases the {book.shifts.size} that you have here now."
+    "This erases the {book.saved_count} that you have here now."
   }
 
   if await dialog.confirm(
     "Restore {how_many}?",
     detail: detail,
     accept: "Restore",
-    is_destructive: not book.is_example,
+    is_destructive: book.saved_count > 0,
   ) {
     book.replace_all(shifts)
     toasts.show("Restored {how_many}.", kind: :success)

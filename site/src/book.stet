@@ -19,6 +19,7 @@ var open_id: Text? = none
 pub live is_loading = @saved.is_loading
 pub live is_unavailable = @saved.is_unavailable
 pub live unreadable = @saved.unreadable.size
+pub live saved_count = @saved.all.size + @unreadable
 pub live is_example = @saved.all.is_empty()
 pub live shifts = ledger.in_order(if @is_example { @example } else { @saved.all.values() })
 pub live open_at = @shifts.find_where(shift => shift.id == @open_id) else (@shifts.size - 1)
