@@ -56,3 +56,11 @@ test "a new shop's history has its one unfinished shift" {
   expect tab.is_visible("Unfinished") and tab.count(css(".bars")) == 0
   expect tab.texts(css(".stats dd")) == ["$0.00", "$0.00", "Balanced", "0 of 0"]
 }
+
+test "when the chosen month is erased, the history shows all that there is" {
+  tab = own_shop()
+  tab.click("History")
+  tab.type("Period", "March 2027")
+  for button in ["Backup", "Erase everything", "Erase", "Close"] { tab.click(button) }
+  expect tab.texts(css(".stats dd")) == ["$3,042.87", "$159.49", "$27.55 short", "2 of 8"]
+}
