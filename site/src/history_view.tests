@@ -1,5 +1,5 @@
-import test_tabs { css, open_tab }
-import ./page_helpers { own_shop }
+import test_tabs { BrowserTab, css, open_tab, wait }
+import ./page_helpers { own_shop, shop_with_three_shifts }
 
 with test_tabs
 
@@ -63,4 +63,30 @@ test "when the chosen month is erased, the history shows all that there is" {
   tab.type("Period", "March 2027")
   for button in ["Backup", "Erase everything", "Erase", "Close"] { tab.click(button) }
   expect tab.texts(css(".stats dd")) == ["$3,042.87", "$159.49", "$27.55 short", "2 of 8"]
+}
+
+test "the history lists the period that it shows, wherever another tab moves a shift" {
+  tab = shop_with_three_shifts()
+  move_open_shift(tab, "2027-02-10")
+  other = open_tab("/")
+  other.click("History")
+  other.type("Period", each("", "February 2027", "March 2027"))
+  date = each("2027-01-10", "2027-02-11", "2027-03-01")
+  move_open_shift(tab, date)
+
+  dates = [date, "2027-03-01", "2027-03-01"]
+  prefix = match other.value("Period") {
+    "February 2027" => "2027-02"
+    "March 2027" => "2027-03"
+    else => ""
+  }
+
+  expect other.count(css("tbody button.link")) == dates.count(it => it.starts_with(prefix))
+}
+
+fn move_open_shift(tab: BrowserTab, date: Str) {
+  tab.click("Edit shift")
+  tab.type("Date", date)
+  tab.click("Save")
+  wait(1s)
 }
