@@ -12,16 +12,19 @@ import ./wording { tone_of }
 
 // `on.open` has the id of a shift that was picked.
 pub view History(on.open: Text) {
-  var month = ""
+  var chosen_month = ""
 
   live currency = book.open_shift.currency
   live all_rows = summaries(book.shifts)
-  live rows = @all_rows.filter(row => @month == "" or month_of(row.date) == @month)
   live months = Set.of(@all_rows.reversed().map(row => month_of(row.date)))
+
+  // A restore, or another tab, may take away the month that was chosen.
+  live month = if @months.has(@chosen_month) { @chosen_month } else { "" }
+  live rows = @all_rows.filter(row => @month == "" or month_of(row.date) == @month)
 
   <div class="history">
     <div class="row">
-      <select aria-label="Period" value={edit @month}>
+      <select aria-label="Period" value={@month} on.change={@chosen_month = value}>
         <option value="">"All shifts"</option>
         for choice in @months { <option value={choice}>{choice}</option> }
       </select>
