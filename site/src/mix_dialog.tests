@@ -1,4 +1,5 @@
 import test_tabs { css, open_tab }
+import ./page_helpers { click_outside_dialog }
 
 with test_tabs
 
@@ -37,4 +38,12 @@ test "a mix with no bills doesn't promise to be made up with bills" {
   for bill in ["$20", "$10", "$5", "$1"] { tab.type("Usual {bill} bills", "") }
   expect tab.texts(css(".mix-total"))
     == ["That comes to $25.00. You leave $200.00, so small change makes up the rest."]
+}
+
+test "a stray click doesn't throw away a mix that's being typed" {
+  tab = open_tab("/")
+  tab.click("Usual mix")
+  tab.type("Usual $1 bills", "30")
+  click_outside_dialog(tab)
+  expect tab.is_visible("Your usual mix") and tab.value("Usual $1 bills") == "30"
 }

@@ -1,4 +1,4 @@
-import test_tabs { BrowserTab, open_tab }
+import test_tabs { BrowserTab, css, open_tab }
 
 // Starts a shop on Monday, March 1, whose first column is "Shift 1".
 pub fn own_shop(currency: Str = "usd", opening: Str = "") -> BrowserTab {
@@ -19,4 +19,10 @@ pub fn shop_with_three_shifts() -> BrowserTab {
   }
 
   tab
+}
+
+pub fn click_outside_dialog(tab: BrowserTab) {
+  tab.point_at(css("dialog"), -20.0, -20.0)
+  tab.pointer_down()
+  tab.pointer_up()
 }
