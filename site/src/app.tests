@@ -1,5 +1,5 @@
 import test_tabs { css, open_tab, wait }
-import ./page_helpers { own_shop }
+import ./page_helpers { click_outside_dialog, own_shop, shop_with_three_shifts }
 
 with test_tabs
 
@@ -86,6 +86,42 @@ test "two tabs that count one drawer keep each other's numbers" {
   wait(1s)
   expect bills.texts(css(".counted td")) == ["66.50"]
     and coins.texts(css(".counted td")) == ["66.50"]
+}
+
+test "a stray click leaves what's typed in a dialog, or else quotes it" {
+  (button, field) = each(
+    ("Usual mix", "Usual $1 bills"),
+    ("Edit shift", "Name"),
+    ("Start my own till", "The drawer opens with"),
+    ("Parcel cash, Evening, Sun, Feb 28", "Amount"),
+    ("Parcel cash, Evening, Sun, Feb 28", "Name or number"),
+  )
+  tab = open_tab("/")
+  tab.click(button)
+  tab.type(field, "731")
+  click_outside_dialog(tab)
+  expect if tab.is_visible(field) {
+    tab.value(field) == "731"
+  } else {
+    tab.screen().contains("“731” wasn't added.")
+  }
+}
+
+test "a shift that another tab adds doesn't take away what's being typed" {
+  (button, field) = each(
+    ("Usual mix", "Usual $1 bills"),
+    ("Edit shift", "Name"),
+    ("Parcel cash, Shift 3, Mon, Mar 1", "Amount"),
+    ("Note", "Note"),
+  )
+  other = shop_with_three_shifts()
+  wait(1s)
+  tab = open_tab("/")
+  tab.click(button)
+  tab.type(field, "731")
+  other.click("New shift")
+  wait(1s)
+  expect tab.is_visible(field) and tab.value(field) == "731"
 }
 
 test "a saved shift that can't be read is reported, and the others still show" {
