@@ -27,6 +27,7 @@ pub live open_shift = @shifts[@open_at]
 
 pub fn today() -> time.Date { locale.local_date(Clock.now()) else time.date(Clock.now()) }
 
+// Whatever edits a shift opens it first, so that it stays open if it moves or a later one is added.
 pub fn open(id: Str) { @open_id = id }
 
 // Does nothing if the shift has gone, as it may have in another tab.

@@ -13,7 +13,12 @@ data Wanted { key piece: Piece, text: Text }
 pub view UsualMixButton(shift: Shift) {
   var is_editing = false
 
-  <button class="ghost small" on.click={@is_editing = true}>
+  fn start_editing() {
+    book.open(shift.id)
+    @is_editing = true
+  }
+
+  <button class="ghost small" on.click={start_editing()}>
     <Icon name={icons.sliders_horizontal}/>"Usual mix"
   </button>
   if @is_editing {
@@ -32,7 +37,7 @@ view MixDialog(shift: Shift, on.close) {
     on.close()
   }
 
-  <dialog.Dialog aria-label="Your usual mix" on.close={on.close()}>
+  <dialog.AlertDialog aria-label="Your usual mix" on.close={on.close()}>
     <h2>"Your usual mix"</h2>
     <p class="muted">
       "How many of each do you like to open with? New shifts keep this, and earlier ones don't change."
@@ -66,7 +71,7 @@ view MixDialog(shift: Shift, on.close) {
         <button class="primary" disabled={@mix is none}>"Save"</button>
       </footer>
     </form>
-  </dialog.Dialog>
+  </dialog.AlertDialog>
 }
 
 fn rows_for(shift: Shift, mix: Mix) -> List<Wanted> {

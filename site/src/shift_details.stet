@@ -9,7 +9,12 @@ import ./wording { title_of }
 pub view EditShiftButton(shift: Shift) {
   var is_editing = false
 
-  <button class="ghost small" aria-label="Edit shift" on.click={@is_editing = true}>
+  fn start_editing() {
+    book.open(shift.id)
+    @is_editing = true
+  }
+
+  <button class="ghost small" aria-label="Edit shift" on.click={start_editing()}>
     <Icon name={icons.pencil}/>"Edit"
   </button>
   if @is_editing {
@@ -23,14 +28,11 @@ view ShiftDialog(shift: Shift, on.close) {
 
   fn save() {
     (new_name, new_date) = (@name.trim(), @date else return)
-
-    // A new date may move the shift, and it should still be the open one.
-    book.open(shift.id)
     book.change(shift.id, it => (it.name, it.date) = (new_name, new_date))
     on.close()
   }
 
-  <dialog.Dialog aria-label="Shift details" on.close={on.close()}>
+  <dialog.AlertDialog aria-label="Shift details" on.close={on.close()}>
     <h2>"Shift details"</h2>
     <form on.submit={save()}>
       <label>
@@ -59,7 +61,7 @@ view ShiftDialog(shift: Shift, on.close) {
         <button class="primary" disabled={@name.is_blank() or @date is none}>"Save"</button>
       </footer>
     </form>
-  </dialog.Dialog>
+  </dialog.AlertDialog>
 }
 
 action ask_to_delete(shift: Shift) {
@@ -82,6 +84,7 @@ pub view Note(shift: Shift) {
       key={shift.id}
       placeholder="Anything that tomorrow should know"
       value={shift.note}
+      on.focus={book.open(shift.id)}
       on.input={book.change(shift.id, it => it.note = copy value)}
     ></textarea>
   </label>

@@ -69,7 +69,11 @@ view TallyDialog(shift: Shift, tally: Tally, on.close) {
   }
 
   fn dismiss() {
-    if not @amount.is_blank() { toasts.show("“{@amount}” wasn't added.", kind: :warning) }
+    typed = "{@amount} {@label}"
+    if not typed.is_blank() {
+      toasts.show("“{typed.trim()}” wasn't added.", kind: :warning)
+    }
+
     on.close()
   }
 

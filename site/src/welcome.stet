@@ -38,7 +38,7 @@ view Setup(on.start, on.close) {
     on.start()
   }
 
-  <dialog.Dialog aria-label="Start my own till" on.close={on.close()}>
+  <dialog.AlertDialog aria-label="Start my own till" on.close={on.close()}>
     <h2>"Start my own till"</h2>
     <form on.submit={start()}>
       <label>
@@ -69,5 +69,5 @@ view Setup(on.start, on.close) {
         <button class="primary">"Start counting"</button>
       </footer>
     </form>
-  </dialog.Dialog>
+  </dialog.AlertDialog>
 }
