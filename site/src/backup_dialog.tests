@@ -1,5 +1,7 @@
 import test_tabs { BrowserTab, css, open_tab, wait }
+import ./helpers { balanced_shift }
 import ./page_helpers { own_shop, shop_with_three_shifts }
+import ./shift { Shift }
 
 with test_tabs
 
@@ -100,4 +102,11 @@ test "the Backup dialog counts every saved shift, whether or not it can be read"
   expect tab.is_visible("This erases the {saved} that you have here now.") == (saved > 0)
   tab.click("Cancel")
   expect tab.is_enabled("Erase everything") == (saved > 0)
+}
+
+test "a shift can be added after a backup whose numbering has run out" {
+  tab = open_tab("/")
+  choose_file(tab, write_backup([Shift { ..balanced_shift(), number: Int.max_value() }]).bytes)
+  for button in ["Restore", "Close", "New shift"] { tab.click(button) }
+  expect tab.texts(css(".counted td")) == ["512.75", "0.00"]
 }
