@@ -110,3 +110,17 @@ test "a shift can be added after a backup whose numbering has run out" {
   for button in ["Restore", "Close", "New shift"] { tab.click(button) }
   expect tab.texts(css(".counted td")) == ["512.75", "0.00"]
 }
+
+test "a day's shifts keep their order in a restore, and a new one follows, whatever their numbers" {
+  numbers = [Int.min_value(), 0, Int.max_value() - 1, Int.max_value()]
+  late = each(1..4)
+  early = each(0..late)
+  shifts: List<Shift> = [
+    Shift { ..balanced_shift(), id: "a", name: "Late", number: numbers[late] },
+    Shift { ..balanced_shift(), id: "b", name: "Early", number: numbers[early] },
+  ]
+  tab = open_tab("/")
+  choose_file(tab, write_backup(shifts).bytes)
+  for button in ["Restore", "Close", "New shift"] { tab.click(button) }
+  expect tab.texts(css("thead th span")) == ["Early", "Late", "Early"]
+}
