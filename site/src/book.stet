@@ -74,5 +74,9 @@ pub fn remove(id: Str) {
 // With no shifts, the page goes back to the example.
 pub fn replace_all(shifts: [Shift]) {
   for id in @saved.all.keys() + @saved.unreadable { @saved.remove(id) }
-  for shift in shifts { @saved.set(shift.id, shift) }
+
+  // Only the order of a file's numbers is kept, since they may leave no room for another.
+  for at, shift in shifts.sorted_by(it => (it.number, it.id[..])) {
+    @saved.set(shift.id, Shift { ..shift, number: at + 1 })
+  }
 }
