@@ -28,6 +28,8 @@ pub fn Field.text_in(self, shift: Shift) -> Text {
 // The shift with `text` in this field, or none if the text can't be read.
 pub fn Field.entered(self, take shift: Shift, text: Str) -> Shift? {
   claim if result is some(after) { @is_all_that_differs(old shift, after) }
+  claim (result is none) == (not text.is_blank() and @reading(text) is none)
+  claim if result is some(after) { @number_in(after) == @reading(text) }
 
   is_blank = text.is_blank()
   match self {
@@ -48,6 +50,31 @@ pub fn Field.advice(self) -> Str {
     :count(piece) if piece.is_bill() => "Type how many there are, such as 14 or 10+4."
     :count(_) => "Type how many there are, such as 14, or 2r+5 for two rolls and five loose."
     else => "Type an amount, such as 120.50."
+  }
+}
+
+// The rest of this file is the vocabulary of the claims.
+
+spec fn Field.number_in(self, shift: Shift) -> Int? {
+  match self {
+    :count(piece) => Int(try shift.counts.get(piece))
+    :opening => Int(shift.opening)
+    :register_cash => Int(try shift.register_cash)
+    :register_card => Int(try shift.register_card)
+    :to_leave => Int(shift.to_leave)
+  }
+}
+
+// A blank is no number at all, except in the two cells that always have one.
+spec fn Field.reading(self, text: Str) -> Int? {
+  if text.is_blank() {
+    return if self is (:opening | :to_leave) { 0 } else { none }
+  }
+
+  match self {
+    :count(piece) => Int(try read_count(text, piece))
+    :opening | :to_leave => Int(try read_amount(text))
+    :register_cash | :register_card => Int(try read_net_amount(text))
   }
 }
 
