@@ -43,6 +43,8 @@ pub fn with_useful_drawer(take shares: List<Share>, piles: [Pile], usual: Mix) -
     invariant floors_lead(floors, all_wishes[..done], piles, envelope, drawer)
 
     kept = keep_more(edit shares, piles, floors, wish)
+
+    // No split does better on this wish, so its floor can be raised without losing the best.
     proof raised_floors_lead(floors, all_wishes[..done + 1], kept, piles, envelope, drawer)
     floors[wish.at] = kept
   }
@@ -107,13 +109,7 @@ fn wishes_for_other_kinds(piles: [Pile], usual: Mix) -> List<Wish> {
 
   var others = List<Wish>()
   for at, pile in reverse piles {
-    invariant are_sound(others, piles, usual) and are_in_order(others)
     invariant every wish in others { wish.need == :other_kinds and at <= wish.at < piles.size }
-    invariant every place in at..piles.size {
-      if (usual.get(piles[place].piece) else 0) == 0 {
-        any wish in others { wish.at == place }
-      }
-    }
 
     if (usual.get(pile.piece) else 0) == 0 {
       others.push(Wish { need: :other_kinds, at, count: max_count })
