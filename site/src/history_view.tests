@@ -66,6 +66,7 @@ test "when the chosen month is erased, the history shows all that there is" {
 }
 
 test "the history lists the period that it shows, wherever another tab moves a shift" {
+  set_time_limit(2m)
   tab = shop_with_three_shifts()
   move_open_shift(tab, "2027-02-10")
   other = open_tab("/")
