@@ -26,3 +26,24 @@ pub fn click_outside_dialog(tab: BrowserTab) {
   tab.pointer_down()
   tab.pointer_up()
 }
+
+// Types in the cells of one of March 1's shifts. A list's row gets one more line.
+pub fn fill_in(tab: BrowserTab, number: Int, cells: [(Str, Str)]) {
+  for (row, text) in cells {
+    cell = "{row}, Shift {number}, Mon, Mar 1"
+    if row is ("Parcel cash" | "Paid out" | "Card slips") {
+      tab.click(cell)
+      tab.type("Amount", text)
+      tab.click("Done")
+    } else {
+      tab.type(cell, text)
+    }
+  }
+}
+
+// $130 of sales and a $70 parcel were all paid in $20 bills, so the envelope got $80.
+pub fn shop_with_rounded_envelope() -> BrowserTab {
+  tab = own_shop()
+  fill_in(tab, 1, [("$20 bills", "20"), ("Register cash sales", "130"), ("Parcel cash", "70")])
+  tab
+}

@@ -1,4 +1,5 @@
 import test_tabs { BrowserTab, css, open_tab }
+import ./page_helpers { fill_in, shop_with_rounded_envelope }
 
 with test_tabs
 
@@ -143,4 +144,15 @@ test "pressing a correction twice makes only that one, whichever clue comes next
   }
 
   expect tab.value("Note") == "Correction: {fix}." and tab.count(css(".clues button")) == 1
+}
+
+test "the courier's change isn't income when it's put in the drawer" {
+  tab = shop_with_rounded_envelope()
+  tab.click("New shift")
+  fill_in(tab, 2, [("$20 bills", "10"), ("$10 bills", "1"), ("Register cash sales", "0")])
+  expect headline(tab) == "Cash is $10.00 over"
+  fill_in(tab, 2, [("From the courier", "10")])
+  expect headline(tab) == "It all balances"
+  tab.click("History")
+  expect tab.texts(css(".stats dd"))[..2] == ["$130.00", "$70.00"]
 }
