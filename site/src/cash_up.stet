@@ -75,6 +75,22 @@ pub spec fn differ_only_in_parcels(one: Shift, other: Shift) -> Bool {
     and total(other.piles()) - total(one.piles()) == paid(other.parcels) - paid(one.parcels)
 }
 
+// Cash from or to the courier, once it's recorded, changes neither the income nor the differences.
+pub proof fn settling_up_is_not_income(one: Shift, other: Shift) {
+  require identical(other, Shift {
+    ..one,
+    counts: other.counts,
+    from_courier: other.from_courier,
+    to_courier: other.to_courier,
+  })
+
+  require total(other.piles()) - total(one.piles())
+    == (other.from_courier - one.from_courier) - (other.to_courier - one.to_courier)
+  claim figures_of(other).income == figures_of(one).income
+  claim figures_of(other).cash_difference == figures_of(one).cash_difference
+  claim figures_of(other).card_difference == figures_of(one).card_difference
+}
+
 // Shares out each pile between the parcel envelope, tomorrow's drawer and the bank bag.
 pub fn share_out(shift: Shift) -> List<Share> {
   claim is_split_of(result, shift.piles())

@@ -25,6 +25,9 @@ pub data Shift {
   slips: List<NetAmount> = [],
   parcels: List<Payment> = [],
   payouts: List<Payment> = [],
+  // Cash that was put in the drawer, or taken from it, to settle up with the courier.
+  from_courier: Amount = 0,
+  to_courier: Amount = 0,
   note: Text = "",
 }
 
