@@ -28,3 +28,13 @@ test "a file whose currency was changed by hand is refused, since its count woul
   expect read_backup(write_backup([Shift { ..shift, usual: Map() }])) is none
   expect read_backup(write_backup([Shift { ..shift, counts: Map() }])) is none
 }
+
+test "a backup from before the courier's cells has zero in both" {
+  text = """
+    \{"till_shifts":[\{"id":"a","date":"2027-01-08","number":1,"name":"Shift 1","currency":"usd",
+    "opening":20000,"to_leave":20000,"usual":[],"counts":[["usd_20_bill",20]],
+    "register_cash":13000,"slips":[],"parcels":[\{"amount":7000,"label":""}],"payouts":[],"note":""}]}
+    """
+  shift = (read_backup(text) else panic("that can be read"))[0]
+  expect (shift.from_courier, shift.to_courier, shift.register_cash) == (0, 0, 13_000)
+}

@@ -26,6 +26,8 @@ pub spec fn takings(shift: Shift) -> Int {
     - shift.opening
     - paid(shift.parcels)
     + paid(shift.payouts)
+    - shift.from_courier
+    + shift.to_courier
     + shift.slips.sum()
 }
 
@@ -34,7 +36,12 @@ pub fn figures_of(shift: Shift) -> Figures {
   claim result.counted == total(shift.piles()) and result.slips == shift.slips.sum()
   claim result.parcels == paid(shift.parcels) and result.payouts == paid(shift.payouts)
   claim result.expected
-    == shift.opening + (shift.register_cash else 0) + result.parcels - result.payouts
+    == shift.opening
+      + (shift.register_cash else 0)
+      + result.parcels
+      - result.payouts
+      + shift.from_courier
+      - shift.to_courier
   claim result.cash_difference == result.counted - result.expected
   claim result.card_difference == result.slips - (shift.register_card else 0)
   claim result.income
@@ -48,14 +55,15 @@ pub fn figures_of(shift: Shift) -> Figures {
   slips = shift.slips.sum()
   parcels = shift.parcels.sum(payment => payment.amount)
   payouts = shift.payouts.sum(payment => payment.amount)
-  cash_taken = counted - shift.opening - parcels + payouts
+  settled = shift.from_courier - shift.to_courier
+  cash_taken = counted - shift.opening - parcels + payouts - settled
   cash_sales = shift.register_cash else 0
   Figures {
     counted,
     slips,
     parcels,
     payouts,
-    expected: shift.opening + cash_sales + parcels - payouts,
+    expected: shift.opening + cash_sales + parcels - payouts + settled,
     cash_difference: cash_taken - cash_sales,
     card_difference: slips - (shift.register_card else 0),
     income: cash_taken + slips,

@@ -3,13 +3,22 @@ import ./money { Piece, digits }
 import ./shift { Shift }
 import ./typed { read_amount, read_count, read_net_amount }
 
-pub type Field = count(Piece) | opening | register_cash | register_card | to_leave
+pub type Field =
+  | count(Piece)
+  | opening
+  | register_cash
+  | from_courier
+  | to_courier
+  | register_card
+  | to_leave
 
 pub fn Field.title(self) -> Text {
   match self {
     :count(piece) => "{piece.title()}s"
     :opening => "Opened with"
     :register_cash => "Register cash sales"
+    :from_courier => "From the courier"
+    :to_courier => "To the courier"
     :register_card => "Register card sales"
     :to_leave => "Leave in the drawer"
   }
@@ -20,9 +29,15 @@ pub fn Field.text_in(self, shift: Shift) -> Text {
     :count(piece) => shift.counts.get(piece).map(count => "{count}") else ""
     :opening => digits(shift.opening)
     :register_cash => shift.register_cash.map(digits) else ""
+    :from_courier => digits_unless_zero(shift.from_courier)
+    :to_courier => digits_unless_zero(shift.to_courier)
     :register_card => shift.register_card.map(digits) else ""
     :to_leave => digits(shift.to_leave)
   }
+}
+
+fn digits_unless_zero(cents: Int) -> Text {
+  if cents == 0 { "" } else { digits(cents) }
 }
 
 // The shift with `text` in this field, or none if the text can't be read.
@@ -37,6 +52,8 @@ pub fn Field.entered(self, take shift: Shift, text: Str) -> Shift? {
       shift.set_count(piece, if is_blank { none } else { try read_count(text, piece) })
     :opening => shift.opening = if is_blank { 0 } else { try read_amount(text) }
     :register_cash => shift.register_cash = if is_blank { none } else { try read_net_amount(text) }
+    :from_courier => shift.from_courier = if is_blank { 0 } else { try read_amount(text) }
+    :to_courier => shift.to_courier = if is_blank { 0 } else { try read_amount(text) }
     :register_card => shift.register_card = if is_blank { none } else { try read_net_amount(text) }
     :to_leave => shift.to_leave = if is_blank { 0 } else { try read_amount(text) }
   }
@@ -49,6 +66,7 @@ pub fn Field.advice(self) -> Str {
   match self {
     :count(piece) if piece.is_bill() => "Type how many there are, such as 14 or 10+4."
     :count(_) => "Type how many there are, such as 14, or 2r+5 for two rolls and five loose."
+    :from_courier | :to_courier => "Type an amount with no minus sign, such as 10.50."
     else => "Type an amount, such as 120.50."
   }
 }
@@ -60,20 +78,22 @@ spec fn Field.number_in(self, shift: Shift) -> Int? {
     :count(piece) => Int(try shift.counts.get(piece))
     :opening => Int(shift.opening)
     :register_cash => Int(try shift.register_cash)
+    :from_courier => Int(shift.from_courier)
+    :to_courier => Int(shift.to_courier)
     :register_card => Int(try shift.register_card)
     :to_leave => Int(shift.to_leave)
   }
 }
 
-// A blank is no number at all, except in the two cells that always have one.
+// A blank is no number at all, except in the cells that always have one.
 spec fn Field.reading(self, text: Str) -> Int? {
   if text.is_blank() {
-    return if self is (:opening | :to_leave) { 0 } else { none }
+    return if self is (:opening | :from_courier | :to_courier | :to_leave) { 0 } else { none }
   }
 
   match self {
     :count(piece) => Int(try read_count(text, piece))
-    :opening | :to_leave => Int(try read_amount(text))
+    :opening | :from_courier | :to_courier | :to_leave => Int(try read_amount(text))
     :register_cash | :register_card => Int(try read_net_amount(text))
   }
 }
@@ -86,6 +106,8 @@ spec fn Field.is_all_that_differs(self, before: Shift, after: Shift) -> Bool {
       }
     :opening => identical(after, Shift { ..before, opening: after.opening })
     :register_cash => identical(after, Shift { ..before, register_cash: after.register_cash })
+    :from_courier => identical(after, Shift { ..before, from_courier: after.from_courier })
+    :to_courier => identical(after, Shift { ..before, to_courier: after.to_courier })
     :register_card => identical(after, Shift { ..before, register_card: after.register_card })
     :to_leave => identical(after, Shift { ..before, to_leave: after.to_leave })
   }

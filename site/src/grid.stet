@@ -69,6 +69,8 @@ view Paperwork(first_row: Int) {
     <FieldRow field={:register_cash} row={first_row + 1} sign="+"/>
     <TallyRow tally={:parcels} row={first_row + 2} sign="+"/>
     <TallyRow tally={:payouts} row={first_row + 3} sign="−"/>
+    <FieldRow field={:from_courier} row={first_row + 4} sign="+"/>
+    <FieldRow field={:to_courier} row={first_row + 5} sign="−"/>
     <tr class="expected">
       <th scope="row"><i>"="</i>"Should be there"</th>
       for column in @columns {
@@ -83,8 +85,8 @@ view Paperwork(first_row: Int) {
     </tr>
   </tbody>
   <tbody>
-    <FieldRow field={:register_card} row={first_row + 4}/>
-    <TallyRow tally={:slips} row={first_row + 5}/>
+    <FieldRow field={:register_card} row={first_row + 6}/>
+    <TallyRow tally={:slips} row={first_row + 7}/>
     <tr class="sum card-difference">
       <th scope="row">"Card difference"</th>
       for column in @columns {
@@ -92,7 +94,7 @@ view Paperwork(first_row: Int) {
       }
     </tr>
   </tbody>
-  <tbody><FieldRow field={:to_leave} row={first_row + 6}/></tbody>
+  <tbody><FieldRow field={:to_leave} row={first_row + 8}/></tbody>
 }
 
 view Paging() {

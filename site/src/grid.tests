@@ -72,3 +72,26 @@ test "no difference is shown while a register total is blank" {
   tab.type(each("Register cash sales", "Register card sales") + ", Evening, Sun, Feb 28", "")
   expect tab.texts(css(".cash-difference td.open, .card-difference td.open")) == ["–", "–"]
 }
+
+test "cash from the courier should be there, and cash to the courier shouldn't" {
+  tab = open_tab("/")
+  tab.type("From the courier, Evening, Sun, Feb 28", "10")
+  expect tab.texts(css(".expected td.open")) == ["634.81"]
+  tab.type("To the courier, Evening, Sun, Feb 28", "3")
+  expect tab.texts(css(".expected td.open")) == ["631.81"]
+  expect tab.texts(css(".envelope strong")) == ["$62.50"]
+  tab.type("From the courier, Evening, Sun, Feb 28", "")
+  expect tab.texts(css(".expected td.open")) == ["621.81"]
+}
+
+test "the courier's cells start blank, and refuse a negative amount" {
+  (row, next_row) =
+    each(("From the courier", "To the courier"), ("To the courier", "Register card sales"))
+  tab = open_tab("/")
+  tab.type("{row}, Evening, Sun, Feb 28", "-5")
+  tab.press("enter")
+  expect tab.has_text(css(".toast"), "“-5” wasn't entered. Type an amount with no minus sign")
+  expect tab.value("{row}, Evening, Sun, Feb 28") == ""
+  expect tab.texts(css(".expected td.open")) == ["624.81"]
+  expect tab.is_focused("{next_row}, Evening, Sun, Feb 28")
+}

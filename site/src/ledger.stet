@@ -109,6 +109,7 @@ pub fn next_shift(shifts: [Shift], id: Str, today: time.Date) -> Shift {
   }
 
   claim result.parcels.is_empty() and not result.is_counted()
+  claim result.from_courier == 0 and result.to_courier == 0
 
   claim result.currency == before.currency
     and result.to_leave == before.to_leave

@@ -116,6 +116,8 @@ spec data Sums {
   slips: Int,
   parcels: Int,
   payouts: Int,
+  // Cash from the courier, less cash to the courier.
+  settled: Int,
 }
 
 spec fn sums_of(shift: Shift) -> Sums {
@@ -127,6 +129,7 @@ spec fn sums_of(shift: Shift) -> Sums {
     slips: shift.slips.sum(),
     parcels: paid(shift.parcels),
     payouts: paid(shift.payouts),
+    settled: shift.from_courier - shift.to_courier,
   }
 }
 
