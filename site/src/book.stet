@@ -3,6 +3,7 @@ import locale
 import page
 import storage
 import time
+import ./courier
 import ./example { example_shifts }
 import ./ledger
 import ./money { Amount, Currency }
@@ -24,6 +25,7 @@ pub live is_example = @saved.all.is_empty()
 pub live shifts = ledger.in_order(if @is_example { @example } else { @saved.all.values() })
 pub live open_at = @shifts.find_where(shift => shift.id == @open_id) else (@shifts.size - 1)
 pub live open_shift = @shifts[@open_at]
+pub live owed = courier.owed_after(@shifts[..@open_at + 1])
 
 pub fn today() -> time.Date { locale.local_date(Clock.now()) else time.date(Clock.now()) }
 

@@ -4,7 +4,7 @@ import ./mix {
   has_most_useful_drawer, keeps_needed_change, keeps_no_needless_large_piece, with_useful_drawer,
 }
 import ./shift { Payment, Shift }
-import ./split { has_least_envelope, has_nearest_drawer, split }
+import ./split { envelope_for, has_least_envelope, has_nearest_drawer, split }
 
 // A difference is negative when money is short, and positive when it's over.
 pub data Figures {
@@ -104,6 +104,7 @@ pub fn share_out(shift: Shift) -> List<Share> {
   claim is_split_of(result, shift.piles())
   claim in_envelope(result) >= min(paid(shift.parcels), total(shift.piles()))
   claim has_least_envelope(result, shift.piles(), paid(shift.parcels))
+  claim in_envelope(result) == envelope_of(shift)
   claim has_nearest_drawer(result, shift.piles(), shift.to_leave)
   claim has_most_useful_drawer(result, shift.piles(), shift.usual)
   claim keeps_needed_change(result, shift.piles(), shift.usual)
@@ -122,4 +123,8 @@ pub fn share_out(shift: Shift) -> List<Share> {
   shares = with_useful_drawer(amounts, piles, shift.usual)
   proof cash.places_add_up(shares, piles)
   shares
+}
+
+pub fn envelope_of(shift: Shift) -> Int {
+  envelope_for(shift.piles(), shift.parcels.sum(payment => payment.amount))
 }

@@ -94,7 +94,8 @@ pub view BankBag(shift: Shift, shares: List<Share>) {
   </section>
 }
 
-pub view Envelope(shift: Shift, shares: List<Share>) {
+// `debt` is all that the courier owes, with this envelope.
+pub view Envelope(shift: Shift, shares: List<Share>, debt: Int) {
   live sealed = worth_in(shares, :envelope)
   live owed = Tally.parcels.total(shift)
 
@@ -105,7 +106,12 @@ pub view Envelope(shift: Shift, shares: List<Share>) {
     </header>
     if @sealed > @owed {
       <p class="alert warning">
-        "{shift.currency.show(@owed)} can't be made exactly, so the courier owes you {shift.currency.show(@sealed - @owed)} in change."
+        "{shift.currency.show(@owed)} can't be made exactly, so "
+        if debt == @sealed - @owed {
+          "the courier owes you {shift.currency.show(debt)} in change."
+        } else {
+          "this has {shift.currency.show(@sealed - @owed)} extra."
+        }
       </p>
     } else if @sealed < @owed {
       <p class="alert danger">

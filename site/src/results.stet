@@ -1,4 +1,5 @@
 // Everything that the page works out for the open shift.
+import ./book
 import ./cash_up { share_out }
 import ./order_slip { OrderSlip }
 import ./places { BankBag, Drawer, Envelope, UsualDrawer }
@@ -14,7 +15,7 @@ pub view Results(shift: Shift) {
       <Drawer shift={shift} shares={@shares}/>
       <div class="pair">
         <BankBag shift={shift} shares={@shares}/>
-        <Envelope shift={shift} shares={@shares}/>
+        <Envelope shift={shift} shares={@shares} debt={book.owed}/>
       </div>
       <OrderSlip shift={shift} shares={@shares}/>
     } else {

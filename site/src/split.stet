@@ -11,6 +11,7 @@ pub fn split(piles: [Pile], parcels: Int, to_leave: Amount) -> List<Share> {
   claim is_split_of(result, piles)
   claim in_envelope(result) >= min(parcels, total(piles))
   claim has_least_envelope(result, piles, parcels)
+  claim in_envelope(result) == envelope_for(piles, parcels)
   claim has_nearest_drawer(result, piles, to_leave)
 
   (envelope, sealed_only) = fill_envelope(piles, parcels)
@@ -18,6 +19,9 @@ pub fn split(piles: [Pile], parcels: Int, to_leave: Amount) -> List<Share> {
   proof every_split_is_found(piles)
   shares
 }
+
+// The envelope's amount alone, which is much less work than a whole split.
+pub fn envelope_for(piles: [Pile], parcels: Int) -> Int { fill_envelope(piles, parcels).0 }
 
 // No other split covers the parcels with less.
 pub spec fn has_least_envelope(shares: [Share], piles: [Pile], parcels: Int) -> Bool {

@@ -4,6 +4,7 @@ import widgets/toasts
 import ./book
 import ./cash_up { Figures, figures_of }
 import ./clues { Clue }
+import ./debt_view { Debt }
 import ./explain { explain }
 import ./ledger { clues_to_show }
 import ./mistakes { Mistake, corrected }
@@ -30,6 +31,7 @@ pub view Verdict(shift: Shift) {
     } else {
       <Waiting shift={shift}/>
     }
+    <Debt owed={book.owed} currency={shift.currency}/>
   </section>
 }
 
