@@ -6,7 +6,7 @@
 // pays with a heap of small pieces that a larger piece could replace.
 import ./cash { Pile, Share, in_drawer, in_envelope, is_share_of, is_split_of, total, worth }
 
-import ./money { max_count }
+import ./money { Face, max_count }
 
 part proofs/search
 
@@ -48,6 +48,34 @@ pub proof fn nothing_is_made_from_too_little(piles: [Pile], envelope: Int) {
   } by {
     amounts_are_in_reach(piles, 0, envelope, drawer)
   }
+}
+
+// How many amounts in a row, from `amount` up, there's plainly too little small change for. With
+// only $20 bills and a dime, there's no need to search from $60.11 to $79.99.
+pub fn hopeless_amounts(piles: [Pile], amount: Int) -> Int {
+  require amount >= 0
+  claim result >= 0
+  claim every tried in amount..amount + result { not can_make(piles, 0, tried, 0) }
+
+  for pile in piles {
+    step = pile.piece.face
+    if amount % step > piles.sum(other => odd_worth(step, other)) {
+      prove every tried in amount..amount + step - amount % step {
+        not can_make(piles, 0, tried, 0)
+      } by {
+        remainder_is_odd_change(piles, 0, tried, step)
+      }
+
+      return step - amount % step
+    }
+  }
+
+  0
+}
+
+// What a pile can pay apart from whole steps.
+fn odd_worth(step: Face, pile: Pile) -> Int {
+  if pile.piece.face % step == 0 { 0 } else { pile.worth() }
 }
 
 // It's quickest, and favors large pieces, when the piles run from large to small.

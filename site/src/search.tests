@@ -40,3 +40,8 @@ test "it finds a way whenever the slow model does" (
     if made is some(shares) { expect amounts_of(shares) == (envelope, drawer) }
   }
 }
+
+test "amounts that there's too little small change for are skipped" {
+  piles = piles_of([(:usd_20_bill, 9), (:usd_10_cent, 1)])
+  expect [6000, 6010, 6011, 7999].map(amount => hopeless_amounts(piles, amount)) == [0, 0, 1989, 1]
+}

@@ -2,7 +2,7 @@
 // drawer. The bank gets the rest.
 import ./cash { Pile, Share, in_drawer, in_envelope, is_split_of, total, worth }
 import ./money { Amount }
-import ./search { can_make, every_split_is_found, make_exactly, makes }
+import ./search { can_make, every_split_is_found, hopeless_amounts, make_exactly, makes }
 
 // The envelope comes first, since that money isn't the shop's. If it can't be made exactly, it's
 // rounded up, so that no parcel money is left for the drawer or the bank.
@@ -50,13 +50,21 @@ spec fn is_better(amount: Int, chosen: Int, to_leave: Int) -> Bool {
 // Returns the least amount that covers the parcels, or else all that there is, and one way to make
 // it.
 fn fill_envelope(piles: [Pile], parcels: Int) -> (Int, List<Share>) {
+  require parcels >= 0
   claim makes(result.1, piles, result.0, 0)
     and min(parcels, total(piles)) <= result.0 <= total(piles)
   claim every less in parcels..result.0 { not can_make(piles, 0, less, 0) }
 
   counted = worth(piles)
-  for amount in parcels..counted {
-    if make_exactly(piles, amount, 0) is some(shares) { return (amount, shares) }
+  var amount = parcels
+  while amount < counted {
+    invariant amount >= parcels
+    invariant every less in parcels..amount { not can_make(piles, 0, less, 0) }
+    decreases counted - amount
+
+    hopeless = hopeless_amounts(piles, amount)
+    if hopeless == 0 and make_exactly(piles, amount, 0) is some(shares) { return (amount, shares) }
+    amount += hopeless.clamp(1, counted - amount)
   }
 
   (

@@ -41,6 +41,41 @@ proof fn amounts_are_in_reach(piles: [Pile], from: Int, envelope: Int, drawer: I
   }
 }
 
+spec fn odd_change(step: Face, piles: [Pile]) -> Int { piles.sum(pile => odd_worth(step, pile)) }
+
+// Whatever an amount has beyond a whole number of steps has to come from the odd change.
+proof fn remainder_is_odd_change(piles: [Pile], from: Int, amount: Int, step: Face) {
+  require 0 <= from <= piles.size
+  claim if can_make(piles, from, amount, 0) { amount % step <= odd_change(step, piles[from..]) }
+  decreases piles.size - from
+
+  if from == piles.size { return }
+  face = piles[from].piece.face
+  prove every sealed in 0..=piles[from].count {
+    every kept in 0..=piles[from].count - sealed {
+      if can_make(piles, from + 1, amount - sealed * face, 0 - kept * face) {
+        amount % step <= odd_change(step, piles[from..])
+      }
+    }
+  } by {
+    amounts_are_in_reach(piles, from + 1, amount - sealed * face, 0 - kept * face)
+    remainder_is_odd_change(piles, from + 1, amount - sealed * face, step)
+    if amount >= sealed * face {
+      remainder_after_adding(amount - sealed * face, sealed, face, step)
+    }
+  }
+}
+
+proof fn remainder_after_adding(rest: Int, count: Int, face: Face, step: Face) {
+  require rest >= 0 and count >= 0
+  claim (rest + count * face) % step <= rest % step + count * face
+  claim if face % step == 0 { (rest + count * face) % step == rest % step }
+
+  if face % step == 0 {
+    division_is_unique(rest + count * face, step, rest / step + count * (face / step), rest % step)
+  }
+}
+
 spec fn loose_change(bundle: Int, piles: [Pile]) -> Int {
   piles.sum(pile => pile_without(bundle, pile))
 }
