@@ -25,7 +25,13 @@ pub live is_example = @saved.all.is_empty()
 pub live shifts = ledger.in_order(if @is_example { @example } else { @saved.all.values() })
 pub live open_at = @shifts.find_where(shift => shift.id == @open_id) else (@shifts.size - 1)
 pub live open_shift = @shifts[@open_at]
-pub live owed = courier.owed_after(@shifts[..@open_at + 1])
+
+// What the courier owes takes a search for each shift's envelope. Typing, or opening a shift
+// nearby, leaves the whole hundreds before it as they were, so their part isn't worked out again.
+live long_ago = @shifts[..@open_at / 100 * 100]
+live owed_long_ago = courier.owed_after(@long_ago)
+live owed_earlier = @owed_long_ago + courier.owed_after(@shifts[@long_ago.size..@open_at])
+pub live owed = @owed_earlier + courier.owed_after([@open_shift])
 
 pub fn today() -> time.Date { locale.local_date(Clock.now()) else time.date(Clock.now()) }
 

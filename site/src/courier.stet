@@ -20,6 +20,12 @@ pub fn owed_after(shifts: [Shift]) -> Int {
   owed
 }
 
+// So a long history can be added up in parts.
+pub proof fn debts_add_up(shifts: [Shift], cut: Size) {
+  require cut <= shifts.size
+  claim owed_after(shifts) == owed_after(shifts[..cut]) + owed_after(shifts[cut..])
+}
+
 // All that the courier has been handed is either parcel money or owed back. A shift has no envelope
 // until it's counted.
 spec fn is_owed_after(owed: Int, shifts: [Shift]) -> Bool {
