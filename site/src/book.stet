@@ -30,7 +30,7 @@ pub live open_shift = @shifts[@open_at]
 // nearby, leaves the whole hundreds before it as they were, so their part isn't worked out again.
 live long_ago = @shifts[..@open_at / 100 * 100]
 live owed_long_ago = courier.owed_after(@long_ago)
-live owed_earlier = @owed_long_ago + courier.owed_after(@shifts[@long_ago.size..@open_at])
+pub live owed_earlier = @owed_long_ago + courier.owed_after(@shifts[@long_ago.size..@open_at])
 pub live owed = @owed_earlier + courier.owed_after([@open_shift])
 
 pub fn today() -> time.Date { locale.local_date(Clock.now()) else time.date(Clock.now()) }

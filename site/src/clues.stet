@@ -10,6 +10,8 @@ pub data Neighbors {
   left_before: Int? = none,
   previous_difference: Int? = none,
   next_difference: Int? = none,
+  // What the courier owes from all the earlier shifts, after any settling up that this one records.
+  unsettled: Int = 0,
 }
 
 // `unexplained` is the cash difference that the mistake doesn't account for.
@@ -28,12 +30,20 @@ pub fn clues_for(shift: Shift, figures: Figures, neighbors: Neighbors) -> List<C
   }
 
   claim if figures.cash_difference != 0 and neighbors.next_difference == -figures.cash_difference {
-    is_in_first(4, result, :opposite_next(-figures.cash_difference))
+    is_in_first(5, result, :opposite_next(-figures.cash_difference))
   }
 
   claim if figures.cash_difference != 0
       and neighbors.previous_difference == -figures.cash_difference {
-    is_in_first(4, result, :opposite_previous(-figures.cash_difference))
+    is_in_first(5, result, :opposite_previous(-figures.cash_difference))
+  }
+
+  claim if figures.cash_difference != 0 and neighbors.unsettled == figures.cash_difference {
+    is_in_first(
+      if figures.card_difference == 0 { 1 } else { 2 },
+      result,
+      :settled_with_courier(figures.cash_difference),
+    )
   }
 
   suspects = suspects_for(shift, figures, neighbors)
@@ -56,6 +66,7 @@ pub spec fn is_in_first(count: Int, clues: [Clue], mistake: Mistake) -> Bool {
 // What a mistake says about the shifts on either side is so.
 pub spec fn is_true_to(mistake: Mistake, neighbors: Neighbors) -> Bool {
   match mistake {
+    :settled_with_courier(amount) => neighbors.unsettled == amount
     :opposite_next(difference) => neighbors.next_difference == difference
     :opposite_previous(difference) => neighbors.previous_difference == difference
     :wrong_opening(_, left) => neighbors.left_before == left
@@ -74,17 +85,32 @@ fn suspects_for(shift: Shift, figures: Figures, neighbors: Neighbors) -> List<Mi
   }
 
   claim if neighbors.next_difference is some(next) {
-    any at, mistake in result { at < 4 and mistake == :opposite_next(next) }
+    any at, mistake in result { at < 5 and mistake == :opposite_next(next) }
   }
 
   claim if neighbors.previous_difference is some(previous) {
-    any at, mistake in result { at < 4 and mistake == :opposite_previous(previous) }
+    any at, mistake in result { at < 5 and mistake == :opposite_previous(previous) }
+  }
+
+  claim any at, mistake in result {
+    at < (if figures.card_difference == 0 { 1 } else { 2 })
+      and mistake == :settled_with_courier(neighbors.unsettled)
   }
 
   wrong_keys(shift, figures) + handovers(shift, neighbors) + paperwork(shift) + typing_slips(shift)
 }
 
 fn Clue.settles_cash(self) -> Bool { @mistake.effect().cash != 0 and @unexplained == 0 }
+
+// These are always shown, however many other clues there are.
+pub fn Clue.is_promised(self) -> Bool {
+  @unexplained == 0
+    and @mistake is (:card_rung_as_cash(_)
+      | :cash_rung_as_card(_)
+      | :settled_with_courier(_)
+      | :opposite_next(_)
+      | :opposite_previous(_))
+}
 
 // Drops the clues that would only distract from a better one.
 fn strongest(clues: [Clue], figures: Figures) -> List<Clue> {
@@ -186,7 +212,7 @@ fn wrong_keys(shift: Shift, figures: Figures) -> List<Mistake> {
 fn cancel_out(figures: Figures) -> Bool { figures.card_difference == -figures.cash_difference }
 
 fn handovers(shift: Shift, neighbors: Neighbors) -> List<Mistake> {
-  var suspects = List<Mistake>()
+  var suspects: List<Mistake> = [:settled_with_courier(neighbors.unsettled)]
   if neighbors.left_before is some(left) { suspects.push(:wrong_opening(shift.opening, left)) }
   if neighbors.next_difference is some(next) { suspects.push(:opposite_next(next)) }
   if neighbors.previous_difference is some(previous) { suspects.push(:opposite_previous(previous)) }

@@ -19,6 +19,7 @@ pub fn explain(mistake: Mistake, shift: Shift) -> Explanation {
       detail: "The register has {currency.show(amount)} of card sales with no slip, and the cash is over.",
       fix: "Move {currency.show(amount)} to cash sales",
     }
+    :settled_with_courier(amount) => settling_up(amount, currency)
     :opposite_next(difference) => Explanation {
       question: "Did it even out on the next shift?",
       detail: "The next shift is {currency.show_difference(difference)}. The drawer may have been miscounted at the handover, or a sale rung up on one shift and paid for on the other.",
@@ -61,6 +62,24 @@ pub fn explain(mistake: Mistake, shift: Shift) -> Explanation {
     :wrong_pile(bill, counted_as) => Explanation {
       question: "Is a {bill.title()} in the {counted_as.label} pile?",
       detail: "That would make exactly this difference.",
+    }
+  }
+}
+
+fn settling_up(amount: Int, currency: Currency) -> Explanation {
+  question = "Did you settle up with the courier?"
+  shown = currency.show(amount.abs())
+  if amount > 0 {
+    Explanation {
+      question,
+      detail: "The cash is over by exactly the {shown} that the courier owed you.",
+      fix: "Record {shown} from the courier",
+    }
+  } else {
+    Explanation {
+      question,
+      detail: "The cash is short by exactly the {shown} that you owed the courier.",
+      fix: "Record {shown} to the courier",
     }
   }
 }

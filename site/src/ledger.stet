@@ -35,20 +35,23 @@ fn cash_difference_of(shift: Shift) -> Int? {
   if shift.can_be_checked() { figures_of(shift).cash_difference } else { none }
 }
 
-fn neighbors_of(shifts: [Shift], at: Size) -> Neighbors {
+fn neighbors_of(shifts: [Shift], at: Size, owed_earlier: Int) -> Neighbors {
   Neighbors {
     left_before: if at > 0 { left_by(shifts[at - 1]) } else { none },
     previous_difference: if at > 0 { cash_difference_of(shifts[at - 1]) } else { none },
     next_difference: if at + 1 < shifts.size { cash_difference_of(shifts[at + 1]) } else { none },
+    unsettled: owed_earlier - shifts[at].from_courier + shifts[at].to_courier,
   }
 }
 
-// The clues that the page lists for one of the shifts, which are in order.
-pub fn clues_to_show(shifts: [Shift], at: Size) -> List<Clue> {
+// The clues that the page lists for one of the shifts, which are in order. `owed_earlier` is what
+// the courier owed when it began.
+pub fn clues_to_show(shifts: [Shift], at: Size, owed_earlier: Int) -> List<Clue> {
   require at < shifts.size
   spec cash = figures_of(shifts[at]).cash_difference
   spec card = figures_of(shifts[at]).card_difference
-  claim result.size <= 4
+  spec unsettled = owed_earlier - shifts[at].from_courier + shifts[at].to_courier
+  claim result.size <= 4 or every clue in result { clue.is_promised() }
   claim if card == -cash and card > 0 {
     result.first() == Clue { mistake: :card_rung_as_cash(card), unexplained: 0 }
   }
@@ -65,13 +68,44 @@ pub fn clues_to_show(shifts: [Shift], at: Size) -> List<Clue> {
     result.has(Clue { mistake: :opposite_previous(-cash), unexplained: 0 })
   }
 
+  claim if cash != 0 and cash == unsettled {
+    result.has(Clue { mistake: :settled_with_courier(cash), unexplained: 0 })
+      and (card != 0 or result[0].mistake == :settled_with_courier(cash))
+  }
+
+  // Recording it can't leave anyone owing for the earlier shifts.
+  claim every clue in result {
+    if clue.mistake is :settled_with_courier(amount) { amount == unsettled }
+  }
+
   // No clue points away from the difference, or blames a shift for something that it didn't do.
   claim every clue in result {
     is_honest(clue, figures_of(shifts[at])) and is_fair(clue.mistake, shifts, at)
   }
 
-  clues = clues_for(shifts[at], figures_of(shifts[at]), neighbors_of(shifts, at))
-  clues[..min(most_clues, clues.size)]
+  shortlist(clues_for(shifts[at], figures_of(shifts[at]), neighbors_of(shifts, at, owed_earlier)))
+}
+
+// Drops the weakest clues until the rest fit, but never one that's promised.
+fn shortlist(clues: [Clue]) -> List<Clue> {
+  claim result.size <= most_clues or every clue in result { clue.is_promised() }
+  claim is_cut_from(result, clues)
+
+  var kept: List<Clue> = clues
+  while kept.size > most_clues
+      and kept.find_last_where(clue => not clue.is_promised()) is some(at) {
+    invariant is_cut_from(kept, clues)
+
+    _ = kept.remove(at)
+  }
+
+  kept
+}
+
+spec fn is_cut_from(kept: [Clue], clues: [Clue]) -> Bool {
+  (every clue in kept { clues.has(clue) })
+    and (every clue in clues { kept.has(clue) or not clue.is_promised() })
+    and if clues.first() is some(first) and first.is_promised() { kept.first() == first }
 }
 
 // There's a shift at this place, it's filled in, and it has this cash difference.

@@ -27,7 +27,7 @@ test "a drawer that's rounded up past a cell's limit opens at the amount that wa
   last = Shift { ..balanced_shift(), counts, to_leave: max_amount }
   next = next_shift([last], "b", day("2027-01-09"))
   expect next.opening == max_amount
-  expect neighbors_of([last, next], 1).left_before == max_amount + 1
+  expect neighbors_of([last, next], 1, 0).left_before == max_amount + 1
 }
 
 test "after a shift that wasn't counted, the next opens with the amount that was meant" {
@@ -54,8 +54,8 @@ test "a neighbor that isn't filled in says nothing" {
   short = Shift { ..balanced_shift(), register_cash: 31_375 }
   unfinished = Shift { ..balanced_shift(), register_cash: none }
   shifts = [short, balanced_shift(), unfinished]
-  expect neighbors_of(shifts, 0) == Neighbors { next_difference: 0 }
-  expect neighbors_of(shifts, 1) == Neighbors { left_before: 20_000, previous_difference: -100 }
+  expect neighbors_of(shifts, 0, 0) == Neighbors { next_difference: 0 }
+  expect neighbors_of(shifts, 1, 0) == Neighbors { left_before: 20_000, previous_difference: -100 }
 }
 
 test "the clues about both neighbors are shown, however many others there are" {
@@ -68,11 +68,29 @@ test "the clues about both neighbors are shown, however many others there are" {
   }
 
   over = Shift { ..balanced_shift(), register_cash: 29_475 }
-  expect clues_to_show([over, short, over], 1).map(clue => clue.mistake) == [
+  expect clues_to_show([over, short, over], 1, 0).map(clue => clue.mistake) == [
     Mistake.wrong_opening(21_800, 20_000),
     :opposite_next(1800),
     :opposite_previous(1800),
     :parcel_rung_as_sale(Payment { amount: 1800 }),
   ]
-  expect clues_for(short, figures_of(short), neighbors_of([over, short, over], 1)).size == 5
+  expect clues_for(short, figures_of(short), neighbors_of([over, short, over], 1, 0)).size == 5
+
+  // The courier's clue takes the place of the weakest.
+  expect clues_to_show([over, short, over], 1, -1800).map(clue => clue.mistake) == [
+    Mistake.settled_with_courier(-1800),
+    :wrong_opening(21_800, 20_000),
+    :opposite_next(1800),
+    :opposite_previous(1800),
+  ]
+}
+
+test "the courier's clue allows for what the shift already records, and adds to it" {
+  // Of the $10 that was owed, $3 is recorded, and all of it is in the drawer.
+  shift = Shift { ..balanced_shift(), register_cash: 30_275, from_courier: 400, to_courier: 100 }
+  mistake = clues_to_show([shift], 0, 1000)[0].mistake
+  expect mistake == :settled_with_courier(700)
+  expect mistakes.corrected(shift, mistake) == Shift { ..shift, from_courier: 1100 }
+  expect not clues_to_show([shift], 0, each(700, 999, -400, 0))
+    .any(clue => clue.mistake is :settled_with_courier(_))
 }

@@ -7,6 +7,8 @@ import ./shift { Payment, Shift }
 pub type Mistake =
   | card_rung_as_cash(Int)
   | cash_rung_as_card(Int)
+  // The cash that came from the courier, or below zero, that went to the courier.
+  | settled_with_courier(Int)
   // These two hold the other shift's cash difference.
   | opposite_next(Int)
   | opposite_previous(Int)
@@ -29,6 +31,7 @@ pub fn Mistake.effect(self) -> Effect {
   match self {
     :card_rung_as_cash(amount) => Effect { cash: -amount, card: amount }
     :cash_rung_as_card(amount) => Effect { cash: amount, card: -amount }
+    :settled_with_courier(amount) => Effect { cash: amount }
     :opposite_next(difference) | :opposite_previous(difference) => Effect { cash: -difference }
     :wrong_opening(typed, left) => Effect { cash: left - typed }
     :parcel_rung_as_sale(parcel) => Effect { cash: -parcel.amount }
@@ -55,11 +58,21 @@ pub fn corrected(shift: Shift, mistake: Mistake) -> Shift? {
 
   // Putting the register right never changes the shop's income.
   claim if result is some(after)
-      and mistake is not (:wrong_opening(_, _) | :slip_entered_twice(_)) {
+      and mistake is not (:settled_with_courier(_)
+        | :wrong_opening(_, _)
+        | :slip_entered_twice(_)) {
     figures_of(after).income == figures_of(shift).income
   }
 
   match mistake {
+    :settled_with_courier(amount) if amount > 0 => Shift {
+      ..shift,
+      from_courier: try Amount.of(shift.from_courier + amount),
+    }
+    :settled_with_courier(amount) => Shift {
+      ..shift,
+      to_courier: try Amount.of(shift.to_courier - amount),
+    }
     :wrong_opening(typed, left) if typed == shift.opening => Shift {
       ..shift,
       opening: try Amount.of(left),
@@ -87,6 +100,11 @@ spec fn removes(effect: Effect, before: Shift, after: Shift) -> Bool {
 // Only the cells or the list that the mistake is about have changed.
 spec fn Mistake.is_all_that_differs(self, before: Shift, after: Shift) -> Bool {
   match self {
+    :settled_with_courier(amount) => identical(after, Shift {
+      ..before,
+      from_courier: if amount > 0 { after.from_courier } else { before.from_courier },
+      to_courier: if amount < 0 { after.to_courier } else { before.to_courier },
+    })
     :wrong_opening(_, _) => identical(after, Shift { ..before, opening: after.opening })
     :slip_entered_twice(_) => identical(after, Shift { ..before, slips: after.slips })
     else => identical(after, Shift {
@@ -138,6 +156,7 @@ spec fn Sums.after(self, mistake: Mistake) -> Sums {
   match mistake {
     :card_rung_as_cash(sale) => Sums { ..self, cash: @cash + sale, card: @card - sale }
     :cash_rung_as_card(sale) => Sums { ..self, cash: @cash - sale, card: @card + sale }
+    :settled_with_courier(amount) => Sums { ..self, settled: @settled - amount }
     // The other shift was paid for a sale that's rung up on this one.
     :opposite_next(sale) | :opposite_previous(sale) => Sums { ..self, cash: @cash + sale }
     :wrong_opening(typed, left) => Sums { ..self, opening: @opening - left + typed }

@@ -76,7 +76,7 @@ view Headline(shift: Shift, figures: Figures) {
 }
 
 view Clues(shift: Shift, figures: Figures) {
-  live clues = clues_to_show(book.shifts, book.open_at)
+  live clues = clues_to_show(book.shifts, book.open_at, book.owed_earlier)
 
   <ul class="clues" tabindex="-1">
     for at, clue in @clues key at {

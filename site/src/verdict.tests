@@ -1,5 +1,5 @@
 import test_tabs { BrowserTab, css, open_tab }
-import ./page_helpers { fill_in, shop_with_rounded_envelope }
+import ./page_helpers { fill_in, own_shop, shop_with_rounded_envelope }
 
 with test_tabs
 
@@ -155,4 +155,53 @@ test "the courier's change isn't income when it's put in the drawer" {
   expect headline(tab) == "It all balances"
   tab.click("History")
   expect tab.texts(css(".stats dd"))[..2] == ["$130.00", "$70.00"]
+}
+
+test "a clue records the courier's change, and Undo takes it back" {
+  tab = shop_with_rounded_envelope()
+  tab.click("New shift")
+  fill_in(tab, 2, [("$20 bills", "10"), ("$10 bills", "1"), ("Register cash sales", "0")])
+  expect questions(tab) == ["Did you settle up with the courier?"]
+  expect tab.has_text(css(".clues"), "over by exactly the $10.00 that the courier owed you.")
+  tab.click("Record $10.00 from the courier")
+  expect tab.value("From the courier, Shift 2, Mon, Mar 1") == "10.00"
+  expect tab.value("Note") == "Correction: Record $10.00 from the courier."
+  expect headline(tab) == "It all balances" and income_and_parcels(tab) == ["$0.00", "$0.00"]
+  expect tab.texts(css(".bank strong, .envelope strong, .debt")) == ["$10.00", "$0.00"]
+  tab.click("History")
+  expect tab.texts(css(".stats dd"))[..2] == ["$130.00", "$70.00"]
+  tab.click("Cash-up")
+  tab.click("Undo")
+  expect headline(tab) == "Cash is $10.00 over" and tab.is_visible("The courier owes you $10.00.")
+}
+
+test "making up a short envelope from the drawer doesn't lower the income" {
+  tab = own_shop(opening: "20")
+  fill_in(tab, 1, [("$10 bills", "5"), ("Register cash sales", "30")])
+  fill_in(tab, 1, [("Parcel cash", "70"), ("Paid out", "70")])
+  expect headline(tab) == "It all balances"
+  expect tab.texts(css(".debt, .envelope strong")) == ["You owe the courier $20.00.", "$50.00"]
+  tab.click("New shift")
+  expect tab.value("Opened with, Shift 2, Mon, Mar 1") == "0.00"
+  fill_in(tab, 2, [("$20 bills", "4"), ("Register cash sales", "100")])
+  expect headline(tab) == "Cash is $20.00 short"
+  expect questions(tab) == ["Did you settle up with the courier?"]
+  expect tab.has_text(css(".clues"), "short by exactly the $20.00 that you owed the courier.")
+  tab.click("Record $20.00 to the courier")
+  expect tab.value("To the courier, Shift 2, Mon, Mar 1") == "20.00"
+  expect headline(tab) == "It all balances" and income_and_parcels(tab) == ["$100.00", "$0.00"]
+  expect tab.count(css(".debt")) == 0
+  tab.click("History")
+  expect tab.texts(css(".stats dd"))[0] == "$130.00"
+}
+
+test "the courier's clue leaves out the shift's own envelope" {
+  tab = shop_with_rounded_envelope()
+  fill_in(tab, 1, [("Register cash sales", "120")])
+  expect headline(tab) == "Cash is $10.00 over" and tab.is_visible("The courier owes you $10.00.")
+  expect not questions(tab).has("Did you settle up with the courier?")
+  tab.click("New shift")
+  fill_in(tab, 2, [("$20 bills", "20"), ("Register cash sales", "125"), ("Parcel cash", "65")])
+  expect tab.is_visible("The courier owes you $25.00.")
+  expect tab.is_visible("Record $10.00 from the courier")
 }
