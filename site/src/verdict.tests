@@ -205,3 +205,26 @@ test "the courier's clue leaves out the shift's own envelope" {
   expect tab.is_visible("The courier owes you $25.00.")
   expect tab.is_visible("Record $10.00 from the courier")
 }
+
+test "a slip in the wrong shift's pile is traced from both shifts, with no button" {
+  tab = own_shop()
+  unsold: List<(Str, Str)> = [("$20 bills", "10"), ("Register cash sales", "0")]
+  fill_in(tab, 1, unsold + [("Register card sales", "18.40")])
+  tab.click("New shift")
+  fill_in(tab, 2, unsold + [("Register card sales", "0"), ("Card slips", "18.40")])
+  question = "Is a card slip in the wrong shift's pile?"
+  expect questions(tab) == [question, "Was a card payment never rung up?"]
+  expect tab.has_text(css(".clues"), "The slips of Shift 1, Mon, Mar 1 are $18.40 short.")
+  expect tab.count(css(".clues li:first-child button")) == 0
+  tab.click("Earlier shift")
+  expect questions(tab) == [question] and tab.count(css(".clues button")) == 0
+  expect tab.has_text(css(".clues"), "The slips of Shift 2, Mon, Mar 1 are $18.40 over.")
+
+  tab.click("Card slips, Shift 2, Mon, Mar 1")
+  tab.click("Remove slip 1")
+  tab.type("Amount", "18.41")
+  tab.click("Done")
+  expect questions(tab) == ["Was a card payment never rung up?"]
+  tab.click("Earlier shift")
+  expect questions(tab) == ["Is a card slip missing?"]
+}
