@@ -6,7 +6,8 @@ import ./shift { Payment, Shift }
 // `fix` names the correction, for a mistake that has one.
 pub data Explanation { question: Text, detail: Text, fix: Text = "" }
 
-pub fn explain(mistake: Mistake, shift: Shift) -> Explanation {
+// `previous` and `next` name the shifts on either side.
+pub fn explain(mistake: Mistake, shift: Shift, previous: Str, next: Str) -> Explanation {
   currency = shift.currency
   match mistake {
     :card_rung_as_cash(amount) => Explanation {
@@ -28,6 +29,8 @@ pub fn explain(mistake: Mistake, shift: Shift) -> Explanation {
       question: "Did it come from the shift before?",
       detail: "The shift before was {currency.show_difference(difference)}. The drawer may have been miscounted at the handover, or a sale rung up on one shift and paid for on the other.",
     }
+    :slip_mixed_with_next(difference) => mixed_slips(next, difference, currency)
+    :slip_mixed_with_previous(difference) => mixed_slips(previous, difference, currency)
     :wrong_opening(typed, left) => Explanation {
       question: "Is the opening amount right?",
       detail: "This shift says that it opened with {currency.show(typed)}, but the one before left {currency.show(left)}.",
@@ -81,6 +84,13 @@ fn settling_up(amount: Int, currency: Currency) -> Explanation {
       detail: "The cash is short by exactly the {shown} that you owed the courier.",
       fix: "Record {shown} to the courier",
     }
+  }
+}
+
+fn mixed_slips(other_shift: Str, difference: Int, currency: Currency) -> Explanation {
+  Explanation {
+    question: "Is a card slip in the wrong shift's pile?",
+    detail: "The slips of {other_shift} are {currency.show_difference(difference)}. Check the times on both piles before you change any card sales.",
   }
 }
 

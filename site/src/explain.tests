@@ -1,6 +1,6 @@
 import ./helpers { balanced_shift }
 
-fn words(mistake: Mistake) -> Explanation { explain(mistake, balanced_shift()) }
+fn words(mistake: Mistake) -> Explanation { explain(mistake, balanced_shift(), "Early", "Late") }
 
 test "each correction says what it will do" {
   expect words(:cash_rung_as_card(777)).fix == "Move $7.77 to cash sales"

@@ -68,6 +68,16 @@ pub fn clues_to_show(shifts: [Shift], at: Size, owed_earlier: Int) -> List<Clue>
     result.has(Clue { mistake: :opposite_previous(-cash), unexplained: 0 })
   }
 
+  claim if card != 0 and has_cards_out_by(shifts, at + 1, -card) {
+    result.has(Clue { mistake: :slip_mixed_with_next(-card), unexplained: 0 })
+      and (cash != 0 or result[0].mistake.is_mixed_slip())
+  }
+
+  claim if card != 0 and has_cards_out_by(shifts, at - 1, -card) {
+    result.has(Clue { mistake: :slip_mixed_with_previous(-card), unexplained: 0 })
+      and (cash != 0 or result[0].mistake.is_mixed_slip())
+  }
+
   claim if cash != 0 and cash == unsettled {
     result.has(Clue { mistake: :settled_with_courier(cash), unexplained: 0 })
       and (card != 0 or result[0].mistake == :settled_with_courier(cash))
@@ -115,10 +125,18 @@ spec fn is_out_by(shifts: [Shift], at: Int, difference: Int) -> Bool {
     and figures_of(shifts[at]).cash_difference == difference
 }
 
+spec fn has_cards_out_by(shifts: [Shift], at: Int, difference: Int) -> Bool {
+  0 <= at < shifts.size
+    and shifts[at].can_be_checked()
+    and figures_of(shifts[at]).card_difference == difference
+}
+
 spec fn is_fair(mistake: Mistake, shifts: [Shift], at: Int) -> Bool {
   match mistake {
     :opposite_next(difference) => is_out_by(shifts, at + 1, difference)
     :opposite_previous(difference) => is_out_by(shifts, at - 1, difference)
+    :slip_mixed_with_next(difference) => has_cards_out_by(shifts, at + 1, difference)
+    :slip_mixed_with_previous(difference) => has_cards_out_by(shifts, at - 1, difference)
     :wrong_opening(_, left) => 0 < at <= shifts.size
       and shifts[at - 1].is_counted()
       and left == in_drawer(share_out(shifts[at - 1]))

@@ -12,6 +12,9 @@ pub type Mistake =
   // These two hold the other shift's cash difference.
   | opposite_next(Int)
   | opposite_previous(Int)
+  // These two hold its card difference.
+  | slip_mixed_with_next(Int)
+  | slip_mixed_with_previous(Int)
   | wrong_opening(typed: Amount, left: Int)
   | parcel_rung_as_sale(Payment)
   | payout_not_taken(Payment)
@@ -24,6 +27,10 @@ pub type Mistake =
   | miscounted(Piece, extra: Int)
   | wrong_pile(bill: Piece, counted_as: Piece)
 
+pub fn Mistake.is_mixed_slip(self) -> Bool {
+  self is (:slip_mixed_with_next(_) | :slip_mixed_with_previous(_))
+}
+
 // The differences that a mistake would cause in a shift that otherwise balanced.
 pub data Effect { cash: Int = 0, card: Int = 0 }
 
@@ -33,6 +40,7 @@ pub fn Mistake.effect(self) -> Effect {
     :cash_rung_as_card(amount) => Effect { cash: amount, card: -amount }
     :settled_with_courier(amount) => Effect { cash: amount }
     :opposite_next(difference) | :opposite_previous(difference) => Effect { cash: -difference }
+    :slip_mixed_with_next(other) | :slip_mixed_with_previous(other) => Effect { card: -other }
     :wrong_opening(typed, left) => Effect { cash: left - typed }
     :parcel_rung_as_sale(parcel) => Effect { cash: -parcel.amount }
     :payout_not_taken(payout) => Effect { cash: payout.amount }
@@ -159,6 +167,11 @@ spec fn Sums.after(self, mistake: Mistake) -> Sums {
     :settled_with_courier(amount) => Sums { ..self, settled: @settled - amount }
     // The other shift was paid for a sale that's rung up on this one.
     :opposite_next(sale) | :opposite_previous(sale) => Sums { ..self, cash: @cash + sale }
+    // A slip of this shift's is in the other's pile, or below zero, the other way round.
+    :slip_mixed_with_next(slip) | :slip_mixed_with_previous(slip) => Sums {
+      ..self,
+      slips: @slips - slip,
+    }
     :wrong_opening(typed, left) => Sums { ..self, opening: @opening - left + typed }
     :parcel_rung_as_sale(parcel) => Sums { ..self, cash: @cash + parcel.amount }
     :payout_not_taken(payout) => Sums { ..self, payouts: @payouts + payout.amount }

@@ -9,7 +9,7 @@ import ./explain { explain }
 import ./ledger { clues_to_show }
 import ./mistakes { Mistake, corrected }
 import ./shift { Shift }
-import ./wording { tone_of }
+import ./wording { title_of, tone_of }
 
 pub view Verdict(shift: Shift) {
   live figures = figures_of(shift)
@@ -111,7 +111,7 @@ fn general_advice(figures: Figures) -> Str {
 }
 
 view ClueView(shift: Shift, clue: Clue) {
-  live words = explain(clue.mistake, shift)
+  live words = explain(clue.mistake, shift, title_at(book.open_at - 1), title_at(book.open_at + 1))
 
   <li>
     <Icon name={icons.search}/>
@@ -132,6 +132,8 @@ view ClueView(shift: Shift, clue: Clue) {
     </div>
   </li>
 }
+
+fn title_at(at: Int) -> Text { book.shifts.get(at).map(shift => title_of(shift)) else "" }
 
 // The correction goes in the shift's note, since its totals no longer match the register's report.
 action correct(before: Shift, mistake: Mistake, fix: Text) {
