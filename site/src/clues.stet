@@ -10,6 +10,8 @@ pub data Neighbors {
   left_before: Int? = none,
   previous_difference: Int? = none,
   next_difference: Int? = none,
+  previous_card_difference: Int? = none,
+  next_card_difference: Int? = none,
   // What the courier owes from all the earlier shifts, after any settling up that this one records.
   unsettled: Int = 0,
 }
@@ -46,13 +48,17 @@ pub fn clues_for(shift: Shift, figures: Figures, neighbors: Neighbors) -> List<C
     )
   }
 
+  claim every at, mistake in mixed_slips(figures, neighbors) {
+    is_in_first(if figures.cash_difference == 0 { at + 1 } else { result.size }, result, mistake)
+  }
+
   suspects = suspects_for(shift, figures, neighbors)
   matches = matching(suspects, figures)
   clues = strongest(matches, figures)
 
-  // The clues that are promised settle the cash, so none is dropped or moves down the list.
+  // The clues that are promised match exactly, so none is dropped or moves down the list.
   prove every at, mistake in suspects {
-    if explains_all_cash(mistake, figures) { is_in_first(at + 1, clues, mistake) }
+    if is_exact_match(mistake, figures) { is_in_first(at + 1, clues, mistake) }
   }
 
   clues + matching(guesses(shift, figures, clues), figures)
@@ -69,6 +75,8 @@ pub spec fn is_true_to(mistake: Mistake, neighbors: Neighbors) -> Bool {
     :settled_with_courier(amount) => neighbors.unsettled == amount
     :opposite_next(difference) => neighbors.next_difference == difference
     :opposite_previous(difference) => neighbors.previous_difference == difference
+    :slip_mixed_with_next(difference) => neighbors.next_card_difference == difference
+    :slip_mixed_with_previous(difference) => neighbors.previous_card_difference == difference
     :wrong_opening(_, left) => neighbors.left_before == left
     else => true
   }
@@ -84,20 +92,33 @@ fn suspects_for(shift: Shift, figures: Figures, neighbors: Neighbors) -> List<Mi
     result.size > 0 and result[0] == :cash_rung_as_card(figures.cash_difference)
   }
 
-  claim if neighbors.next_difference is some(next) {
+  claim if figures.cash_difference != 0 and neighbors.next_difference is some(next) {
     any at, mistake in result { at < 5 and mistake == :opposite_next(next) }
   }
 
-  claim if neighbors.previous_difference is some(previous) {
+  claim if figures.cash_difference != 0 and neighbors.previous_difference is some(previous) {
     any at, mistake in result { at < 5 and mistake == :opposite_previous(previous) }
   }
 
-  claim any at, mistake in result {
-    at < (if figures.card_difference == 0 { 1 } else { 2 })
-      and mistake == :settled_with_courier(neighbors.unsettled)
+  claim if figures.cash_difference != 0 {
+    any at, mistake in result {
+      at < (if figures.card_difference == 0 { 1 } else { 2 })
+        and mistake == :settled_with_courier(neighbors.unsettled)
+    }
   }
 
-  wrong_keys(shift, figures) + handovers(shift, neighbors) + paperwork(shift) + typing_slips(shift)
+  claim every place, slip in mixed_slips(figures, neighbors) {
+    any at, mistake in result {
+      at < (if figures.cash_difference == 0 { place + 1 } else { result.size }) and mistake == slip
+    }
+  }
+
+  var suspects = List<Mistake>()
+  if figures.cash_difference != 0 {
+    suspects = wrong_keys(shift, figures) + handovers(shift, neighbors)
+  }
+
+  suspects + mixed_slips(figures, neighbors) + paperwork(shift) + typing_slips(shift)
 }
 
 fn Clue.settles_cash(self) -> Bool { @mistake.effect().cash != 0 and @unexplained == 0 }
@@ -109,21 +130,23 @@ pub fn Clue.is_promised(self) -> Bool {
       | :cash_rung_as_card(_)
       | :settled_with_courier(_)
       | :opposite_next(_)
-      | :opposite_previous(_))
+      | :opposite_previous(_)
+      | :slip_mixed_with_next(_)
+      | :slip_mixed_with_previous(_))
 }
 
 // Drops the clues that would only distract from a better one.
 fn strongest(clues: [Clue], figures: Figures) -> List<Clue> {
   claim every clue in result { clues.has(clue) }
   claim every at, clue in clues {
-    if clue.settles_cash() { is_in_first(at + 1, result, clue.mistake) }
+    if clue.settles_cash() or clue.is_promised() { is_in_first(at + 1, result, clue.mistake) }
   }
 
   // One mistake that explains both differences is likelier than two that happen to cancel out.
   both = Effect { cash: figures.cash_difference, card: figures.card_difference }
   if both.cash != 0 and clues.any(clue => clue.mistake.effect() == both) {
-    proof filter_moves_up(clues, clue => clue.settles_cash())
-    return clues.filter(clue => clue.settles_cash())
+    proof filter_moves_up(clues, clue => clue.settles_cash() or clue.is_promised())
+    return clues.filter(clue => clue.settles_cash() or clue.is_promised())
   }
 
   has_exact = clues.any(clue => clue.settles_cash())
@@ -159,8 +182,13 @@ pub spec fn is_honest(clue: Clue, figures: Figures) -> Bool {
         and clue.unexplained.abs() < figures.cash_difference.abs()))
 }
 
-spec fn explains_all_cash(mistake: Mistake, figures: Figures) -> Bool {
+// The mistake explains all of the cash, or is a slip in the wrong pile that explains the cards.
+spec fn is_exact_match(mistake: Mistake, figures: Figures) -> Bool {
   effect = mistake.effect()
+  if mistake.is_mixed_slip() {
+    return effect.card == figures.card_difference and effect.card != 0
+  }
+
   effect.cash == figures.cash_difference
     and effect.cash != 0
     and (effect.card == 0 or effect.card == figures.card_difference)
@@ -169,7 +197,7 @@ spec fn explains_all_cash(mistake: Mistake, figures: Figures) -> Bool {
 fn matching(suspects: [Mistake], figures: Figures) -> List<Clue> {
   claim every clue in result { is_honest(clue, figures) and suspects.has(clue.mistake) }
   claim every at, mistake in suspects {
-    if explains_all_cash(mistake, figures) { is_in_first(at + 1, result, mistake) }
+    if is_exact_match(mistake, figures) { is_in_first(at + 1, result, mistake) }
   }
 
   suspects.filter_map(mistake => clue_from(mistake, figures))
@@ -216,6 +244,19 @@ fn handovers(shift: Shift, neighbors: Neighbors) -> List<Mistake> {
   if neighbors.left_before is some(left) { suspects.push(:wrong_opening(shift.opening, left)) }
   if neighbors.next_difference is some(next) { suspects.push(:opposite_next(next)) }
   if neighbors.previous_difference is some(previous) { suspects.push(:opposite_previous(previous)) }
+  suspects
+}
+
+fn mixed_slips(figures: Figures, neighbors: Neighbors) -> List<Mistake> {
+  opposite = -figures.card_difference
+  if opposite == 0 { return [] }
+
+  var suspects = List<Mistake>()
+  if neighbors.next_card_difference == opposite { suspects.push(:slip_mixed_with_next(opposite)) }
+  if neighbors.previous_card_difference == opposite {
+    suspects.push(:slip_mixed_with_previous(opposite))
+  }
+
   suspects
 }
 

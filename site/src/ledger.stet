@@ -1,7 +1,7 @@
 // How one shift follows another.
 import time
 import ./cash { in_drawer, total, worth_in }
-import ./cash_up { figures_of, paid, share_out }
+import ./cash_up { Figures, figures_of, paid, share_out }
 import ./clues { Clue, Neighbors, clues_for, is_honest }
 import ./mistakes { Mistake }
 import ./money { Amount, max_amount }
@@ -31,15 +31,19 @@ fn left_by(shift: Shift) -> Int? {
   if shift.is_counted() { worth_in(share_out(shift), :drawer) } else { none }
 }
 
-fn cash_difference_of(shift: Shift) -> Int? {
-  if shift.can_be_checked() { figures_of(shift).cash_difference } else { none }
+fn once_checked(shift: Shift) -> Figures? {
+  if shift.can_be_checked() { figures_of(shift) } else { none }
 }
 
 fn neighbors_of(shifts: [Shift], at: Size, owed_earlier: Int) -> Neighbors {
+  previous = if at > 0 { once_checked(shifts[at - 1]) } else { none }
+  next = if at + 1 < shifts.size { once_checked(shifts[at + 1]) } else { none }
   Neighbors {
     left_before: if at > 0 { left_by(shifts[at - 1]) } else { none },
-    previous_difference: if at > 0 { cash_difference_of(shifts[at - 1]) } else { none },
-    next_difference: if at + 1 < shifts.size { cash_difference_of(shifts[at + 1]) } else { none },
+    previous_difference: previous?.cash_difference,
+    next_difference: next?.cash_difference,
+    previous_card_difference: previous?.card_difference,
+    next_card_difference: next?.card_difference,
     unsettled: owed_earlier - shifts[at].from_courier + shifts[at].to_courier,
   }
 }

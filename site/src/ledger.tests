@@ -54,8 +54,9 @@ test "a neighbor that isn't filled in says nothing" {
   short = Shift { ..balanced_shift(), register_cash: 31_375 }
   unfinished = Shift { ..balanced_shift(), register_cash: none }
   shifts = [short, balanced_shift(), unfinished]
-  expect neighbors_of(shifts, 0, 0) == Neighbors { next_difference: 0 }
-  expect neighbors_of(shifts, 1, 0) == Neighbors { left_before: 20_000, previous_difference: -100 }
+  expect neighbors_of(shifts, 0, 0) == Neighbors { next_difference: 0, next_card_difference: 0 }
+  expect neighbors_of(shifts, 1, 0)
+    == Neighbors { left_before: 20_000, previous_difference: -100, previous_card_difference: 0 }
 }
 
 test "the clues about both neighbors are shown, however many others there are" {
@@ -93,4 +94,30 @@ test "the courier's clue allows for what the shift already records, and adds to 
   expect mistakes.corrected(shift, mistake) == Shift { ..shift, from_courier: 1100 }
   expect not clues_to_show([shift], 0, each(700, 999, -400, 0))
     .any(clue => clue.mistake is :settled_with_courier(_))
+}
+
+test "every promised clue is shown, even if there are more than four" {
+  // The cash is $18.40 short and the slips are $18.40 over, with the opposite on both sides.
+  middle = Shift { ..balanced_shift(), opening: 21_840, register_card: 4160 }
+  side = Shift { ..balanced_shift(), register_cash: 29_435, register_card: 7840 }
+  expect clues_to_show([side, middle, side], 1, -1840).map(clue => clue.mistake) == [
+    Mistake.card_rung_as_cash(1840),
+    :settled_with_courier(-1840),
+    :opposite_next(1840),
+    :opposite_previous(1840),
+    :slip_mixed_with_next(-1840),
+    :slip_mixed_with_previous(-1840),
+  ]
+}
+
+test "a slip isn't traced to a shift that isn't filled in, or isn't next to it" {
+  short = Shift { ..balanced_shift(), slips: [4160] }
+  over = Shift { ..balanced_shift(), slips: [1840, 4160, 1840] }
+  expect clues_to_show([short, over], 0, 0)[0].mistake == :slip_mixed_with_next(1840)
+  for shifts in [
+    [short, Shift { ..over, register_cash: none }, over],
+    [short, balanced_shift(), over],
+  ] {
+    expect clues_to_show(shifts, 0, 0).map(clue => clue.mistake) == [Mistake.slip_missing(1840)]
+  }
 }
