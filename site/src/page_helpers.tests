@@ -1,4 +1,6 @@
 import test_tabs { BrowserTab, css, open_tab }
+import ./backup { write_backup }
+import ./shift { Shift }
 
 // Starts a shop on Monday, March 1, whose first column is "Shift 1".
 pub fn own_shop(currency: Str = "usd", opening: Str = "") -> BrowserTab {
@@ -46,4 +48,11 @@ pub fn shop_with_rounded_envelope() -> BrowserTab {
   tab = own_shop()
   fill_in(tab, 1, [("$20 bills", "20"), ("Register cash sales", "130"), ("Parcel cash", "70")])
   tab
+}
+
+pub fn restore(tab: BrowserTab, shifts: List<Shift>) {
+  tab.add_file("backup.json", "application/json", write_backup(shifts).bytes)
+  tab.click("Backup")
+  tab.type(css("input[type=file]"), "backup.json")
+  for button in ["Restore", "Close"] { tab.click(button) }
 }

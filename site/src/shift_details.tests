@@ -1,5 +1,6 @@
 import test_tabs { BrowserTab, css, open_tab, wait }
-import ./page_helpers { own_shop, shop_with_three_shifts }
+import ./helpers { balanced_shift, day }
+import ./page_helpers { own_shop, restore, shop_with_three_shifts }
 
 with test_tabs
 
@@ -63,4 +64,38 @@ test "each shift has its own note, which also records a correction" {
   expect tab.value("Note") == ""
   tab.click("Later shift")
   expect tab.value("Note") == "Busy night\nCorrection: Move $18.40 to card sales."
+}
+
+fn save_date(tab: BrowserTab, date: Str) {
+  tab.click("Edit shift")
+  tab.type("Date", date)
+  tab.click("Save")
+}
+
+fn days(tab: BrowserTab) -> List<Text> { tab.texts(css("thead th small")) }
+
+test "a date after today is refused with the reason, and can then be put right" {
+  tab = own_shop()
+  save_date(tab, each("2072-03-01", "2027-03-02"))
+  expect tab.texts(css("dialog [role=alert]"))
+    == ["A shift can't be dated after today, which is March 1, 2027."]
+  expect days(tab) == ["Mon, Mar 1"]
+  tab.type("Date", "2027-03-01")
+  expect tab.count(css("dialog [role=alert]")) == 0
+  tab.click("Save")
+  expect not tab.is_visible("Date") and days(tab) == ["Mon, Mar 1"]
+  save_date(tab, "2026-12-31")
+  expect days(tab) == ["Thu, Dec 31, 2026"]
+}
+
+test "a restored shift from 2072 opens, shows its year and can be renamed" {
+  tab = open_tab("/")
+  restore(tab, [Shift { ..balanced_shift(), date: day("2072-03-01") }])
+  expect days(tab) == ["Tue, Mar 1, 2072"] and tab.is_visible("It all balances")
+  tab.click("Edit shift")
+  tab.type("Name", "Sam")
+  tab.click("Save")
+  wait(1s)
+  tab.reload()
+  expect tab.is_visible("Open Sam, Tue, Mar 1, 2072")
 }
