@@ -1,4 +1,5 @@
-import test_tabs { BrowserTab, css, open_tab, wait }
+import clock { FakeClock }
+import test_tabs { BrowserTab, css, open_blank_tab, open_tab, wait }
 import ./helpers { balanced_shift, day }
 import ./page_helpers { own_shop, restore, shop_with_three_shifts }
 
@@ -98,4 +99,43 @@ test "a restored shift from 2072 opens, shows its year and can be renamed" {
   wait(1s)
   tab.reload()
   expect tab.is_visible("Open Sam, Tue, Mar 1, 2072")
+}
+
+// The tests' clock starts at 09:00 UTC, when it's still the day before in Honolulu.
+test "a date is saved only if it has come by the shop's own clock, even in a dialog left open" {
+  set_time_limit(2m)
+  (zone, time_open, today) = each(
+    ("Pacific/Honolulu", 0h, "2027-02-28"),
+    ("Pacific/Honolulu", 2h, "2027-03-01"),
+    ("Pacific/Auckland", 3h, "2027-03-02"),
+  )
+  days_ahead = each(-1, 0, 1, 365)
+  date = "{day(today).plus_days(days_ahead) else panic("that's in range")}"
+  tab = open_blank_tab()
+  tab.set_time_zone(zone)
+  tab.visit("/")
+  tab.click("Edit shift")
+  before = tab.value("Date")
+  wait(time_open)
+  tab.type("Date", date)
+  tab.click("Save")
+  if days_ahead > 0 { tab.click("Cancel") }
+  tab.click("Edit shift")
+  expect tab.value("Date") == if days_ahead > 0 { before } else { date }
+}
+
+const new_years_eve = (day("2027-12-31").start_of_day() + 23h).ms()
+
+test "the grid shows every year but this one, on a page that's left open over New Year"
+    with Clock = FakeClock { ms: new_years_eve } {
+  tab = open_tab("/")
+  restore(tab, ["2026-12-31", "2027-12-31", "2028-01-01"].map(date => Shift {
+    ..balanced_shift(),
+    id: date,
+    date: day(date),
+  }))
+
+  expect days(tab) == ["Thu, Dec 31, 2026", "Fri, Dec 31", "Sat, Jan 1, 2028"]
+  wait(61m)
+  expect days(tab) == ["Thu, Dec 31, 2026", "Fri, Dec 31, 2027", "Sat, Jan 1"]
 }
