@@ -39,6 +39,7 @@ dd {
 .clues {
   display: grid;
   gap: 0.4rem;
+  margin: 0;
   padding: 0;
   outline: 0;
   list-style: none;
