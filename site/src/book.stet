@@ -35,6 +35,16 @@ pub live owed = @owed_earlier + courier.owed_after([@open_shift])
 
 pub fn today() -> time.Date { locale.local_date(Clock.now()) else time.date(Clock.now()) }
 
+// A till's page may stay open for months.
+pub var this_year = today().year
+
+task follow_the_year {
+  loop {
+    await sleep(1m)
+    @this_year = today().year
+  }
+}
+
 // Whatever edits a shift opens it first, so that it stays open if it moves or a later one is added.
 pub fn open(id: Str) { @open_id = id }
 

@@ -81,6 +81,12 @@ thead th button > * {
   white-space: nowrap;
 }
 
+/* A date wraps, since it's the year that would be cut off. */
+thead th button > small {
+  line-height: 1.2;
+  white-space: normal;
+}
+
 thead th span {
   font-size: 1rem;
   font-weight: 650;

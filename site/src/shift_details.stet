@@ -1,5 +1,6 @@
 // A shift's name, date and note, and deleting it.
 import icons { Icon }
+import locale
 import time
 import widgets/dialog
 import ./book
@@ -25,9 +26,18 @@ pub view EditShiftButton(shift: Shift) {
 view ShiftDialog(shift: Shift, on.close) {
   var name = shift.name
   var date: time.Date? = shift.date
+  var problem = ""
 
   fn save() {
     (new_name, new_date) = (@name.trim(), @date else return)
+
+    // A shift that already has a later date can still be renamed.
+    today = book.today()
+    if new_date > today and new_date != shift.date {
+      @problem = "A shift can't be dated after today, which is {locale.date(today, :long)}."
+      return
+    }
+
     book.change(shift.id, it => (it.name, it.date) = (new_name, new_date))
     on.close()
   }
@@ -44,7 +54,17 @@ view ShiftDialog(shift: Shift, on.close) {
           value={edit @name}
         />
       </label>
-      <label>"Date" <input type="date" min="2000-01-01" value={edit @date}/></label>
+      <label>
+        "Date"
+        <input
+          type="date"
+          min="2000-01-01"
+          aria-invalid={@problem != ""}
+          value={edit @date}
+          on.input={@problem = ""}
+        />
+      </label>
+      if @problem != "" { <p class="danger" role="alert">{@problem}</p> }
       <footer>
         <button
           type="button"

@@ -139,3 +139,10 @@ test "the grid shows every year but this one, on a page that's left open over Ne
   wait(61m)
   expect days(tab) == ["Thu, Dec 31, 2026", "Fri, Dec 31, 2027", "Sat, Jan 1"]
 }
+
+test "a narrow column doesn't cut off the year" {
+  tab = open_tab("/")
+  save_date(tab, "2026-09-30")
+  tab.resize(each(320, 640, 1120), 800)
+  expect days(tab)[0] == "Wed, Sep 30, 2026" and not tab.overflows_horizontally(css("thead small"))
+}

@@ -1,10 +1,13 @@
 // Words that several views share.
 import locale
+import ./book
 import ./shift { Shift }
 
-// Such as "Thu, Jan 7".
+// Such as "Thu, Jan 7", or "Thu, Dec 31, 2026" if that isn't this year.
 pub fn day_of(shift: Shift) -> Text {
-  "{locale.weekday_name(shift.date.weekday(), short: true)}, {locale.date(shift.date, :month_and_day)}"
+  is_this_year = shift.date.year == book.this_year
+  date = locale.date(shift.date, if is_this_year { :month_and_day } else { :medium })
+  "{locale.weekday_name(shift.date.weekday(), short: true)}, {date}"
 }
 
 // Such as "Evening, Thu, Jan 7".
