@@ -49,9 +49,7 @@ def work_per_key(tab):
     costs = []
     for dollars in range(1, 22):
         before = work_so_far()
-        tab.run("""document.querySelector('.open input[aria-label^="From the courier"]').focus();
-          document.activeElement.select()""")
-        tab.send("Input.insertText", text=str(dollars))
+        tab.type("From the courier", str(dollars))
         time.sleep(0.2)
         costs.append(work_so_far() - before)
     return sorted(costs)[len(costs) // 2]

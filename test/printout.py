@@ -1,5 +1,7 @@
 #!/usr/bin/env python3
 """A printout is dark on white, in either mode. A page test can't read colors."""
+import json
+
 from lib.chromium import open_site
 
 # Lists each text and field that shows, with how bright its ink and its ground are, from 0 to 1.
@@ -29,11 +31,33 @@ def set_media(tab, media, mode):
     tab.run("document.body.offsetHeight; document.getAnimations().forEach(it => it.finish())")
 
 
-def is_dark_on_light(item):
-    return item["ink"] < 0.45 and item["ground"] > 0.65
+def expect_readable(tab, sample):
+    """Checks all that would be printed now, which has to include the text `sample`."""
+    tab.wait_for(f"document.body.textContent.includes({json.dumps(sample)})")
+    set_media(tab, "print", "dark")
+    dark = tab.run(INKS)
+    set_media(tab, "print", "light")
+    light = tab.run(INKS)
+    set_media(tab, "screen", "dark")
+    assert sample in [it["text"] for it in dark], sample
+    unreadable = [it["text"] for it in dark if it["ink"] > 0.45 or it["ground"] < 0.65]
+    assert not unreadable, f"{len(unreadable)} texts aren't dark on light, such as {unreadable[:3]}"
+    assert dark == light, f"the colors around {sample} depend on the mode"
 
 
 with open_site() as tab:
-    set_media(tab, "print", "dark")
-    [heading] = [it for it in tab.run(INKS) if it["text"] == "Was a card sale rung up as cash?"]
-    assert is_dark_on_light(heading), heading
+    expect_readable(tab, "Was a card sale rung up as cash?")
+    tab.click("Backup")
+    expect_readable(tab, "Save a backup")
+    tab.click("Close")
+    tab.click("History")
+    expect_readable(tab, "Cash over and short")
+    tab.click("New shift")
+    expect_readable(tab, "Count the drawer")
+    tab.type("To the courier", "5")
+    tab.type("$20 bills", "3")
+    expect_readable(tab, "The courier owes you $5.00.")
+
+    # The screen itself still follows the mode.
+    [title] = [it for it in tab.run(INKS) if it["text"] == "Till Cash-Up"]
+    assert title["ground"] < 0.2, title

@@ -49,6 +49,12 @@ class Tab:
         self.wait_for(button)
         self.run(f"{button}.click()")
 
+    def type(self, row, text):
+        """Replaces what's in one of the open shift's cells."""
+        self.run(f"""document.querySelector('.open input[aria-label^="{row},"]').focus();
+          document.activeElement.select()""")
+        self.send("Input.insertText", text=text)
+
 
 class QuietFiles(http.server.SimpleHTTPRequestHandler):
     def log_message(self, *_):
