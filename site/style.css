@@ -160,6 +160,7 @@ h2 {
 @media print {
   :root {
     --paper: #fff;
+    color-scheme: light;
     font-size: 12px;
   }
 

@@ -199,7 +199,11 @@ th i {
   }
 
   thead th.open {
-    print-color-adjust: exact;
+    background: var(--selected);
+  }
+
+  thead th.open button {
+    color: var(--foreground);
   }
 }
 
