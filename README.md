@@ -5,32 +5,27 @@ A page for cashing up a corner shop's till. Type how many of each coin and bill 
 It knows US and Canadian dollars, euros and pounds. There's no server, and shifts are saved in the browser. It's written in Stet, whose pages are experimental, and it has only been tried in Chromium.
 
     stet run --watch    # serves it at http://127.0.0.1:8080
-    stet test           # runs the tests
+    stet test           # runs the tests, and with --scripts those in test/ too
     stet prove          # proves the claims
     stet release        # writes the site to site/dist
 
 ## Questions for the owner
 
-The brief doesn't settle these. The first three can make the income wrong.
-
-1. **Where should the courier's change go?** If $70 of parcels is rounded up to $80, the page says that $10 is owed, and then forgets it. Put back in the drawer, it makes the next shift $10 over and is income twice, so bank it apart for now. An envelope that's short is forgotten too. The page could carry both debts forward.
-2. **Can a parcel be paid for by card?** The page assumes not. One that isn't listed as a parcel is income, and one that is looks like a sale on the wrong key. Each parcel could say how it was paid.
-3. **Should a lost card slip lower the income?** It does, though the bank probably paid it. Card income could come from the register.
-4. **Should card differences be matched between shifts?** Only cash differences are. A slip in the wrong shift's pile looks lost on one shift and never rung up on the other.
-5. **Is an exact drawer always better than a useful one?** To leave $200 from two $100 bills and 99 $1s, it keeps the two bills and banks the change. It could offer $199.
-6. **Should a date in the future be refused?** It's accepted, and a new shift always follows the latest. So after a slip such as 2072, new shifts get that date until it's put right, and only History shows the year.
-7. **Is a €500 bill needed?** The grid has no row for one.
+1. **How should a debt that was settled outside the drawer be cleared?** The courier's debt counts every saved envelope, so change that was banked apart still shows as owed. Only cash that goes through the drawer can be recorded.
+2. **Should a new shift follow one that's already dated in the future?** It does, since a new shift always comes last. The grid shows the year if it's another, and the dates can be put right by hand.
 
 ## Using it
 
 It opens on an example shop that you can type over. **Start my own till** begins a real one.
 
 1. Fill in a shift's column. Enter moves down, and Escape puts a cell back. A cell takes sums, such as `40+13`, or `2r+5` for two rolls and five loose coins.
-2. If it doesn't balance, read the clues. They cover a sale on the wrong key, an opposite difference on the shift before or after, a wrong opening amount, a parcel that was also rung up, a payout that wasn't made, swapped digits, a slip that's doubled, lost or never rung up, and miscounts. A clue is a match and not a finding, so check it. Where the mistake is only paperwork, a button corrects it and says so in the shift's note.
+2. If it doesn't balance, read the clues. They cover a sale on the wrong key, settling up with the courier, an opposite difference on the shift before or after, a slip in that shift's pile, a wrong opening amount, a parcel that was also rung up, a payout that wasn't made, swapped digits, a slip that's doubled, lost or never rung up, and miscounts. A clue is a match and not a finding, so check it. Where the mistake is only paperwork, a button corrects it and says so in the shift's note.
 3. Fill the drawer, the bag and the envelope as they're shown. **Usual mix** sets what you like to open with.
 4. At the next cash-up, press **New shift**. It opens with what was left.
 
-**History** has totals, a chart and a CSV download. The buttons at the top print the open shift, and save or restore a backup.
+If an envelope is rounded up or short, that shift and the later ones say what the courier owes you, or you owe the courier. When you settle up through the drawer, type the amount in **From the courier** or **To the courier**.
+
+**History** has totals, a chart and a CSV download. The buttons at the top print the open shift, dark on white in either mode, and save or restore a backup.
 
 ## Its rules
 
@@ -46,17 +41,25 @@ Sharing out the cash, in `cash_up.stet` and the files that it calls:
 
 Income, in `cash_up.stet`, `ledger.stet` and `history.stet`:
 
-- **Parcel money is never income.** Income is the count, less the opening amount and the parcels, plus payouts and card slips. More parcels, with their cash, change neither the income nor the difference.
+- **Parcel money is never income.** Income is the count, less the opening amount, the parcels and cash from the courier, plus payouts, cash to the courier and card slips. More parcels, with their cash, change neither the income nor the difference.
+- **Nor is settling up.** Cash from or to the courier, once it's recorded, changes neither the income nor the differences. The envelope still has only the parcels to cover.
 - **It isn't carried to the next shift.** That opens with what was left in the drawer, and never with more than the count less the parcels.
 - **It isn't income in the history or the CSV.** Each row of a shift that's filled in has that same income, and the total adds up those rows. The CSV has a line for each row, with each figure under its own heading. Its quoting, the choice of a month, and the totals other than income and parcels are only tested.
+
+The courier, in `courier.stet`:
+
+- **Every envelope is accounted for.** Over any run of shifts, the envelopes and the cash to the courier, less the cash from the courier, equal the counted shifts' parcels plus what the courier owes. Below zero, the shop owes. Those envelopes are the ones that the cash is shared into. That the page adds up the open shift and all before it is only tested.
 
 Clues, in `ledger.stet`, `clues.stet` and `mistakes.stet`:
 
 - If the card slips are over by just what the cash is short, the first clue is a card sale rung up as cash. The other way round, it's a cash sale rung up as a card.
-- If the next shift, or the one before, is filled in and has the exact opposite cash difference, that's among the four clues that are shown. Shifts go by date, and then in the order that they were started. Finding the other clues is only tested.
+- If the next shift, or the one before, is filled in and has the exact opposite cash difference, a clue says so. Shifts go by date, and then in the order that they were started.
+- If it has the exact opposite card difference, a clue asks about a slip in the wrong pile. Such a clue is first if the cash balances. That it gives the other shift's name is only tested.
+- A clue asks about the courier if, and only if, the cash is over by just what the courier owed from earlier shifts, or short by just what the shop owed, allowing for what this shift records. It's first if the cards balance. That it's given the right earlier debt is only tested.
+- Those clues are always shown. Any others only fill the list up to four, and finding them is only tested.
 - What a clue says of a neighboring shift's difference, or of what it left, is true of that shift.
 - Every clue's mistake would account for the whole card difference, or shrink the cash difference, or both. What each kind of mistake does to the differences follows from what it does to the typed totals.
-- A correction moves the differences by just that much, and changes nothing but the register totals, the opening amount or the slips that it's about. One that only mends the register's totals leaves the income as it was. Which clues offer one is only tested.
+- A correction moves the differences by just that much, and changes nothing but the register totals, the opening amount, the courier's cell or the slips that it's about. One that only mends the register's totals leaves the income as it was. Which clues offer one is only tested.
 
 The rest, in `change_order.stet`, `field.stet`, `tally.stet`, `backup.stet` and `app.stet`:
 
@@ -64,39 +67,46 @@ The rest, in `change_order.stet`, `field.stet`, `tally.stet`, `backup.stet` and 
 - A cell holds the number that was read from its text, and refuses only text that can't be read. The reading itself is only tested.
 - Typing in a cell, or adding to a list or removing from it, changes nothing else in the shift. A list's total is the one that the cash-up uses.
 - A backup is only read if its shifts have different ids, and they and their counts are all in one currency. That a good one reads back is only tested.
-- The two functions that delete a shift, or replace them all, run only after a yes. That they delete the right shifts, and that nothing else does, is only tested.
+- The two functions that delete a shift, or replace them all, run only after a yes. The proof reaches no further than those two. That they delete the right shifts, and that nothing else does, is only tested.
 
 Apart from sharing out, the proofs cover calls that return, and don't say that one always does.
 
 ### Only tested
 
-No proof reaches what the page draws, or which values a view passes to a rule. So page tests read back the three places, the warning that an amount can't be made, the clues, the change order and the history. Also only tested are what each coin and bill is worth, reading what's typed, when a shift counts as filled in, the wording of the clues, and saving.
+No proof reaches what the page draws, or which values a view passes to a rule. So page tests read back the three places, the warning that an amount can't be made, the clues, the courier's debt, the change order and the history. Also only tested are what each coin and bill is worth, reading what's typed, when a shift counts as filled in, the wording of the clues, refusing a future date, showing the year, and saving.
 
 The amounts and the mix are also compared with trying every possibility on small drawers, and sharing out is run on tills at the cells' limits. Reading an amount is compared with a list of the ways to write it. Most kinds of mistake are planted in a shift that balances, to see that they're found and corrected.
+
+Two scripts drive the built site in Chromium, and need Python. One checks the colors of every printed text in both modes, and the other times typing with 4,000 shifts.
 
 ### Checked at run time
 
 A count or an amount is checked against its limits when it's typed, and when it's read from storage or a backup.
 
-## Where the brief was silent
+## Other rules and limits
 
-- The envelope is filled before the drawer. If it can't be exact it's rounded up, and the page says what change the courier owes.
-- Of two amounts that are equally near, the drawer gets the higher.
+- Parcels are paid for in cash only.
+- Card income comes from the slips, so a lost slip is typed in from the terminal's report.
+- The envelope is filled before the drawer. If it can't be exact it's rounded up. It says that the courier owes the extra when that's the whole debt, and otherwise only that it has extra.
+- The courier's two cells are blank for zero, as in shifts and backups from before there were any, and refuse a negative amount.
+- An exact drawer always beats a more useful one. Of two amounts that are equally near, the drawer gets the higher.
+- A clue about a slip in the wrong pile has no button. A slip that was never rung up may still be suggested below it.
+- A date after today, by the device's clock, is refused when it's typed. A saved or restored shift that has one still opens, and can be renamed. A shift's heading and title have its year whenever that isn't this year.
 - An amount's cents follow a point or a comma, and its symbol goes at either end. Text that could be a slip, such as `12.505`, `0,500` or `12€50`, is refused.
-- A shift's opening amount is fixed when the shift is added. If what was left is more than a cell can take, it's the amount that was meant to be left. If the shift before is changed later, a mismatch that would help explain a difference shows up as a clue.
+- A shift's opening amount is fixed when the shift is added. If what was left is past 9,999,999.99, it's the amount that was meant to be left. If the shift before is changed later, a mismatch that would help explain a difference shows up as a clue.
 - A pile is ordered when it's under two thirds of its usual number, or of as many as the amount to leave has room for. The order is paid for apart from the deposit.
-- A shop has one currency. To change it, erase everything from the Backup dialog and start again.
+- A shop has one currency. To change it, erase everything from the Backup dialog and start again. There's no row for €500.
 - A backup leaves out saved shifts that can't be read. Restoring one erases them with the rest, and counts them in its warning.
 - A cell takes up to 99,999 pieces, or 9,999,999.99.
 
 ## The code
 
-Everything is in `site/src`, and a file's tests and styles are beside it. `proofs/found`, at the top, has the proofs that `stet prove` saved.
+Everything is in `site/src`, and a file's tests and styles are beside it. `proofs/found`, at the top, has the proofs that `stet prove` saved, and `test` has the scripts.
 
 | Part | Files |
 |-|-|
 | Sharing out the cash | `money`, `cash`, `search` (with `proofs/search`), `split`, `mix` (with `proofs/mix`), `change_order` |
-| Checking a shift | `shift`, `cash_up`, `mistakes`, `clues`, `explain`, `ledger` |
+| Checking a shift | `shift`, `cash_up`, `mistakes`, `clues`, `explain`, `ledger`, `courier` |
 | Text in and out | `typed`, `field`, `tally`, `history`, `backup` |
 | State | `book`, which starts with `example` |
 | Views | `app`, and the rest |
