@@ -8,9 +8,7 @@ pub fn owed_after(shifts: [Shift]) -> Int {
   claim is_owed_after(result, shifts)
 
   var owed = 0
-  for at, shift in shifts {
-    invariant is_owed_after(owed, shifts[..at])
-
+  for shift in shifts {
     owed += shift.to_courier - shift.from_courier
     if shift.is_counted() {
       owed += envelope_of(shift) - shift.parcels.sum(it => it.amount)

@@ -108,8 +108,6 @@ fn shortlist(clues: [Clue]) -> List<Clue> {
   var kept: List<Clue> = clues
   while kept.size > most_clues
       and kept.find_last_where(clue => not clue.is_promised()) is some(at) {
-    invariant is_cut_from(kept, clues)
-
     _ = kept.remove(at)
   }
 

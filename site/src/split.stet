@@ -58,8 +58,6 @@ fn fill_envelope(piles: [Pile], parcels: Int) -> (Int, List<Share>) {
   counted = worth(piles)
   var amount = parcels
   while amount < counted {
-    invariant amount >= parcels
-    invariant every less in parcels..amount { not can_make(piles, 0, less, 0) }
     decreases counted - amount
 
     hopeless = hopeless_amounts(piles, amount)

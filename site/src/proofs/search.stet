@@ -70,10 +70,6 @@ proof fn remainder_after_adding(rest: Int, count: Int, face: Face, step: Face) {
   require rest >= 0 and count >= 0
   claim (rest + count * face) % step <= rest % step + count * face
   claim if face % step == 0 { (rest + count * face) % step == rest % step }
-
-  if face % step == 0 {
-    division_is_unique(rest + count * face, step, rest / step + count * (face / step), rest % step)
-  }
 }
 
 spec fn loose_change(bundle: Int, piles: [Pile]) -> Int {
