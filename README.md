@@ -48,7 +48,7 @@ Income, in `cash_up.stet`, `ledger.stet` and `history.stet`:
 
 The courier, in `courier.stet`:
 
-- **Every envelope is accounted for.** Over any run of shifts, the envelopes and the cash to the courier, less the cash from the courier, equal the counted shifts' parcels plus what the courier owes. Below zero, the shop owes. Those envelopes are the ones that the cash is shared into. That the page adds up the open shift and all before it is only tested.
+- **Every envelope is accounted for.** Over any run of shifts, the envelopes and the cash to the courier, less the cash from the courier, equal the counted shifts' parcels plus what the courier owes. Below zero, the shop owes. Those envelopes are the ones that the cash is shared into, and one that's remembered for speed is never out of date. That the page adds up the open shift and all before it is only tested.
 
 Clues, in `ledger.stet`, `clues.stet` and `mistakes.stet`:
 
@@ -77,7 +77,7 @@ No proof reaches what the page draws, or which values a view passes to a rule. S
 
 The amounts and the mix are also compared with trying every possibility on small drawers, and sharing out is run on tills at the cells' limits. Reading an amount is compared with a list of the ways to write it. Most kinds of mistake are planted in a shift that balances, to see that they're found and corrected.
 
-Two scripts drive the built site in Chromium, and need Python. One checks the colors of every printed text in both modes, and the other times typing with 4,000 shifts.
+Two scripts drive the built site in Chromium, and need Python. One checks the colors of every printed text in both modes, and the other times typing with 9,000 shifts.
 
 ### Checked at run time
 

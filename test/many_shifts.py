@@ -61,15 +61,13 @@ def try_shop(count):
         expect_debt(tab, count, count * 10)
         cost = work_per_key(tab)
         expect_debt(tab, count, count * 10 - 21)
-        for number in range(count - 1, count - 4, -1):
-            tab.click("Earlier shift")
-            expect_debt(tab, number, number * 10)
+        tab.click("Earlier shift")
+        expect_debt(tab, count - 1, (count - 1) * 10)
         print(f"{count} shifts: {cost * 1000:.0f} ms for each key")
         return cost
 
 
-# Stepping back from shift 4,002 crosses one of the hundreds that the debt is added up in.
-few, many = try_shop(8), try_shop(4002)
+few, many = try_shop(8), try_shop(9000)
 
-# Searching for every envelope at each key would take about ten times as long.
+# Searching for every envelope at each key would take some twenty times as long.
 assert many < 4 * few

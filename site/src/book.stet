@@ -3,7 +3,7 @@ import locale
 import page
 import storage
 import time
-import ./courier
+import ./courier { Envelopes, owed_after }
 import ./example { example_shifts }
 import ./ledger
 import ./money { Amount, Currency }
@@ -26,12 +26,18 @@ pub live shifts = ledger.in_order(if @is_example { @example } else { @saved.all.
 pub live open_at = @shifts.find_where(shift => shift.id == @open_id) else (@shifts.size - 1)
 pub live open_shift = @shifts[@open_at]
 
-// What the courier owes takes a search for each shift's envelope. Typing, or opening a shift
-// nearby, leaves the whole hundreds before it as they were, so their part isn't worked out again.
-live long_ago = @shifts[..@open_at / 100 * 100]
-live owed_long_ago = courier.owed_after(@long_ago)
-pub live owed_earlier = @owed_long_ago + courier.owed_after(@shifts[@long_ago.size..@open_at])
-pub live owed = @owed_earlier + courier.owed_after([@open_shift])
+var envelopes = Envelopes()
+
+// What the courier owed when the open shift began, and owes now that it's over.
+pub live owed_earlier = owed_after(@shifts[..@open_at], @envelopes)
+pub live owed = @owed_earlier + owed_after([@open_shift], @envelopes)
+
+// Only the open shift is typed in, so there's no need to do this at each key.
+task remember_envelopes {
+  restart on @shifts.size, @open_shift.id
+
+  @envelopes.remember(@shifts)
+}
 
 pub fn today() -> time.Date { locale.local_date(Clock.now()) else time.date(Clock.now()) }
 

@@ -3,25 +3,50 @@
 import ./cash_up { envelope_of, paid }
 import ./shift { Shift }
 
-// What's owed once all of these shifts are over.
-pub fn owed_after(shifts: [Shift]) -> Int {
+// The envelopes that have been found so far, by shift. Each takes a search, which is too slow to
+// repeat for thousands of shifts at each key.
+pub type Envelopes { found: Map<Text, Found> = Map() }
+
+type Found { shift: Shift, envelope: Int }
+  claim @envelope == envelope_of(@shift)
+
+pub fn Envelopes.new() -> Envelopes { Envelopes {} }
+
+pub fn Envelopes.remember(edit self, shifts: [Shift]) {
+  for shift in shifts {
+    if @recall(shift) is none {
+      @found[shift.id] = Found { shift, envelope: envelope_of(shift) }
+    }
+  }
+}
+
+fn Envelopes.recall(self, shift: Shift) -> Int? {
+  claim if result is some(envelope) { envelope == envelope_of(shift) }
+
+  found = try @found.get(shift.id)
+  is_alike = found.shift.currency == shift.currency
+    and found.shift.counts == shift.counts
+    and found.shift.parcels == shift.parcels
+  if is_alike { found.envelope } else { none }
+}
+
+// What's owed once all of these shifts are over. `known` only saves work.
+pub fn owed_after(shifts: [Shift], known: Envelopes) -> Int {
   claim is_owed_after(result, shifts)
 
   var owed = 0
-  for shift in shifts {
+  for at, shift in shifts {
+    invariant is_owed_after(owed, shifts[..at])
+
     owed += shift.to_courier - shift.from_courier
     if shift.is_counted() {
-      owed += envelope_of(shift) - shift.parcels.sum(it => it.amount)
+      envelope = known.recall(shift) else envelope_of(shift)
+      prove envelope == envelope_of(shift)
+      owed += envelope - shift.parcels.sum(it => it.amount)
     }
   }
 
   owed
-}
-
-// So a long history can be added up in parts.
-pub proof fn debts_add_up(shifts: [Shift], cut: Size) {
-  require cut <= shifts.size
-  claim owed_after(shifts) == owed_after(shifts[..cut]) + owed_after(shifts[cut..])
 }
 
 // All that the courier has been handed is either parcel money or owed back. A shift has no envelope

@@ -21,7 +21,11 @@ pub fn split(piles: [Pile], parcels: Int, to_leave: Amount) -> List<Share> {
 }
 
 // The envelope's amount alone, which is much less work than a whole split.
-pub fn envelope_for(piles: [Pile], parcels: Int) -> Int { fill_envelope(piles, parcels).0 }
+pub fn envelope_for(piles: [Pile], parcels: Int) -> Int {
+  require parcels >= 0
+
+  fill_envelope(piles, parcels).0
+}
 
 // No other split covers the parcels with less.
 pub spec fn has_least_envelope(shares: [Share], piles: [Pile], parcels: Int) -> Bool {
