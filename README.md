@@ -42,9 +42,9 @@ Sharing out the cash, in `cash_up.stet` and the files that it calls:
 Income, in `cash_up.stet`, `ledger.stet` and `history.stet`:
 
 - **Parcel money is never income.** Income is the count, less the opening amount, the parcels and cash from the courier, plus payouts, cash to the courier and card slips. More parcels, with their cash, change neither the income nor the difference.
-- **Nor is settling up.** Cash from or to the courier, once it's recorded, changes neither the income nor the differences. The envelope still has only the parcels to cover.
 - **It isn't carried to the next shift.** That opens with what was left in the drawer, and never with more than the count less the parcels.
 - **It isn't income in the history or the CSV.** Each row of a shift that's filled in has that same income, and the total adds up those rows. The CSV has a line for each row, with each figure under its own heading. Its quoting, the choice of a month, and the totals other than income and parcels are only tested.
+- **Settling up isn't income either.** Cash from or to the courier, once it's recorded, changes neither the income nor the differences. The envelope still has only the parcels to cover.
 
 The courier, in `courier.stet`:
 
