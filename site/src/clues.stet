@@ -173,9 +173,11 @@ fn guesses(shift: Shift, figures: Figures, clues: [Clue]) -> List<Mistake> {
 
 // A clue accounts for all of the card difference or leaves it alone, and likewise shrinks the cash
 // difference or leaves it alone. It does at least one, and owns up to the cash that remains.
+// Settling up is only suspected when none does.
 pub spec fn is_honest(clue: Clue, figures: Figures) -> Bool {
   effect = clue.mistake.effect()
   (effect.cash != 0 or effect.card != 0)
+    and (clue.mistake is not :settled_with_courier(_) or clue.unexplained == 0)
     and (effect.card == 0 or effect.card == figures.card_difference)
     and (effect.cash == 0
       or (clue.unexplained == figures.cash_difference - effect.cash

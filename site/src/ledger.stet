@@ -87,9 +87,9 @@ pub fn clues_to_show(shifts: [Shift], at: Size, owed_earlier: Int) -> List<Clue>
       and (card != 0 or result[0].mistake == :settled_with_courier(cash))
   }
 
-  // Recording it can't leave anyone owing for the earlier shifts.
+  // Recording it balances the cash, and leaves nobody owing for the earlier shifts.
   claim every clue in result {
-    if clue.mistake is :settled_with_courier(amount) { amount == unsettled }
+    if clue.mistake is :settled_with_courier(amount) { amount == unsettled and amount == cash }
   }
 
   // No clue points away from the difference, or blames a shift for something that it didn't do.
