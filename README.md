@@ -9,11 +9,6 @@ It knows US and Canadian dollars, euros and pounds. There's no server, and shift
     stet prove          # proves the claims
     stet release        # writes the site to site/dist
 
-## Questions for the owner
-
-1. **How should a debt that was settled outside the drawer be cleared?** The courier's debt counts every saved envelope, so change that was banked apart still shows as owed. Only cash that goes through the drawer can be recorded.
-2. **Should a new shift follow one that's already dated in the future?** It does, since a new shift always comes last. The grid shows the year if it's another, and the dates can be put right by hand.
-
 ## Using it
 
 It opens on an example shop that you can type over. **Start my own till** begins a real one.
@@ -24,6 +19,8 @@ It opens on an example shop that you can type over. **Start my own till** begins
 4. At the next cash-up, press **New shift**. It opens with what was left.
 
 If an envelope is rounded up or short, that shift and the later ones say what the courier owes you, or you owe the courier. When you settle up through the drawer, type the amount in **From the courier** or **To the courier**.
+
+**Bank** shows what's in the safe, and plans the next trip. Print the plan as your paying-in slip, and press **Record trip**. Put the change in the latest shift's drawer, where it shows as **Change put in**. Past slips can be reopened, and the latest trip can be undone.
 
 **History** has totals, a chart and a CSV download. The buttons at the top print the open shift, dark on white in either mode, and save or restore a backup.
 
@@ -83,18 +80,30 @@ Two scripts drive the built site in Chromium, and need Python. One checks the co
 
 A count or an amount is checked against its limits when it's typed, and when it's read from storage or a backup.
 
+## The safe and the bank
+
+- A counted shift's bag waits until a trip covers it, even if it's empty. The safe holds all the bags, less what trips took out.
+- The plan fills the latest waiting shift's change order from the safe, in bills and whole rolls, and hands over all other bills and whole rolls. That money buys the rest of the order, from the smallest piece up, and what remains is paid in. Without **Get change** there's no order. With **Bank the loose coins too**, those are handed over as well.
+- A trip is dated today, and covers every waiting bag. It's refused while a waiting shift isn't filled in, or if it would take nothing.
+- Its change goes in the latest shift's drawer, and isn't income. If that shift has been counted, a trip with change starts a new one. If the cash is short by exactly the change, a clue with no button asks about it.
+- A covered shift is closed: its count, parcels, amount to leave and usual mix can't be changed. Neither it nor a shift with change put in can be deleted.
+- Only the latest trip can be undone, after a yes. Its bags wait again, their shifts reopen and its change comes off. A shift that it started stays.
+- Trips are saved, backed up, restored and erased with the shifts, but the example's are never saved. A backup is refused if its trips take more of a kind than their bags held.
+
 ## Other rules and limits
 
 - Parcels are paid for in cash only.
 - Card income comes from the slips, so a lost slip is typed in from the terminal's report.
 - The envelope is filled before the drawer. If it can't be exact it's rounded up. It says that the courier owes the extra when that's the whole debt, and otherwise only that it has extra.
+- The courier is settled with only through the drawer. The debt counts every saved envelope, so change that was banked apart still shows as owed.
 - The courier's two cells are blank for zero, as in shifts and backups from before there were any, and refuse a negative amount.
 - An exact drawer always beats a more useful one. Of two amounts that are equally near, the drawer gets the higher.
 - A clue about a slip in the wrong pile has no button. A slip that was never rung up may still be suggested below it.
 - A date after today, by the device's clock, is refused when it's typed. A saved or restored shift that has one still opens, and can be renamed. A shift's heading and title have its year whenever that isn't this year.
+- A new shift always comes last, even after one that's dated in the future. The dates can be put right by hand.
 - An amount's cents follow a point or a comma, and its symbol goes at either end. Text that could be a slip, such as `12.505`, `0,500` or `12€50`, is refused.
 - A shift's opening amount is fixed when the shift is added. If what was left is past 9,999,999.99, it's the amount that was meant to be left. If the shift before is changed later, a mismatch that would help explain a difference shows up as a clue.
-- A pile is ordered when it's under two thirds of its usual number, or of as many as the amount to leave has room for. The order is paid for apart from the deposit.
+- A pile is ordered when it's under two thirds of its usual number, or of as many as the amount to leave has room for.
 - A shop has one currency. To change it, erase everything from the Backup dialog and start again. There's no row for €500.
 - A backup leaves out saved shifts that can't be read. Restoring one erases them with the rest, and counts them in its warning.
 - A cell takes up to 99,999 pieces, or 9,999,999.99.
