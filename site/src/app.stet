@@ -5,6 +5,7 @@ import widgets/tabs
 import widgets/toasts
 import widgets/tooltips
 import ./backup_dialog { BackupDialog }
+import ./bank_view { Bank }
 import ./book
 import ./cell { focus_first_cell }
 import ./grid { Grid }
@@ -19,6 +20,7 @@ claim before book.replace_all(_) { dialog.confirm returned true }
 
 table Screen | label: Str {
   cash_up    | "Cash-up"
+  bank       | "Bank"
   history    | "History"
 }
 
@@ -45,8 +47,11 @@ view Page() {
       <tabs.Panel id="screens">
         match @screen {
           :cash_up => <div class="desk">
-            <Grid/><Results shift={book.open_shift}/><Note shift={book.open_shift}/>
+            <Grid/>
+            <Results shift={book.open_shift} on.bank={show_bank()}/>
+            <Note shift={book.open_shift}/>
           </div>
+          :bank => <Bank/>
           :history => <History on.open={show_shift(value)}/>
         }
       </tabs.Panel>
@@ -92,6 +97,11 @@ fn show_count() {
 fn show_shift(id: Str) {
   book.open(id)
   @screen = :cash_up
+  Window.scroll_to("top")
+}
+
+fn show_bank() {
+  @screen = :bank
   Window.scroll_to("top")
 }
 

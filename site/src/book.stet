@@ -7,6 +7,7 @@ import ./courier { Envelopes, owed_after }
 import ./example { example_shifts }
 import ./ledger
 import ./money { Amount, Currency }
+import ./safe { safe_of }
 import ./shift { Shift }
 
 live saved = storage.records<Shift>("shifts")
@@ -26,6 +27,9 @@ pub live shifts = ledger.in_order(if @is_example { @example } else { @saved.all.
 pub live open_at = @shifts.find_where(shift => shift.id == @open_id) else (@shifts.size - 1)
 pub live open_shift = @shifts[@open_at]
 
+// Only the Bank screen reads this, so the bags aren't shared out again at each key.
+pub live safe = safe_of(@shifts)
+
 var envelopes = Envelopes()
 
 // What the courier owed when the open shift began, and owes now that it's over.
@@ -42,12 +46,12 @@ task remember_envelopes {
 pub fn today() -> time.Date { locale.local_date(Clock.now()) else time.date(Clock.now()) }
 
 // A till's page may stay open for months.
-pub var this_year = today().year
+pub var current_day = today()
 
-task follow_the_year {
+task follow_the_day {
   loop {
     await sleep(1m)
-    @this_year = today().year
+    @current_day = today()
   }
 }
 

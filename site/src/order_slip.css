@@ -21,12 +21,13 @@ b {
 
 footer {
   display: flex;
-  gap: 1rem;
+  flex-wrap: wrap;
+  gap: 0.5rem;
   align-items: center;
-  justify-content: space-between;
 }
 
 footer p {
+  flex: 1 1 14rem;
   font-size: 0.85rem;
 }
 

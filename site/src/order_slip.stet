@@ -7,7 +7,7 @@ import ./money { digits }
 import ./shift { Shift }
 import ./wording { title_of }
 
-pub view OrderSlip(shift: Shift, shares: List<Share>) {
+pub view OrderSlip(shift: Shift, shares: List<Share>, on.bank) {
   live lines = change_order(piles_in(shares, :drawer), shift.usual, shift.to_leave)
 
   <section class="panel order" aria-label="Change order">
@@ -29,8 +29,11 @@ pub view OrderSlip(shift: Shift, shares: List<Share>) {
       </ul>
       <footer>
         <p class="muted">
-          "Pay for this apart from the deposit, and swap it into the drawer for larger bills as you need it."
+          "The Bank screen fills the latest waiting shift's order from the safe, and buys the rest."
         </p>
+        <button class="small" on.click={on.bank()}>
+          <Icon name={icons.landmark}/>"Go to Bank"
+        </button>
         <button class="small" on.click={copy_order(as_text(shift, @lines))}>
           <Icon name={icons.clipboard_copy}/>"Copy order"
         </button>

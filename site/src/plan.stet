@@ -8,6 +8,8 @@ pub type Stock = Map<Piece, Size>
 
 pub fn count_in(stock: Stock, piece: Piece) -> Size { stock.get(piece) else 0 }
 
+pub fn worth_of(stock: Stock) -> Int { stock.map((piece, count) => count * piece.face).sum() }
+
 pub data Choices { gets_change: Bool = true, banks_loose_coins: Bool = false }
 
 // `handed` counts single pieces. The others are the parts of the change order, and count rolls of a

@@ -6,7 +6,7 @@ import ./places { BankBag, Drawer, Envelope, UsualDrawer }
 import ./shift { Shift }
 import ./verdict { Verdict }
 
-pub view Results(shift: Shift) {
+pub view Results(shift: Shift, on.bank) {
   live shares = share_out(shift)
 
   <div class="results">
@@ -17,7 +17,7 @@ pub view Results(shift: Shift) {
         <BankBag shift={shift} shares={@shares}/>
         <Envelope shift={shift} shares={@shares} debt={book.owed}/>
       </div>
-      <OrderSlip shift={shift} shares={@shares}/>
+      <OrderSlip shift={shift} shares={@shares} on.bank={on.bank()}/>
     } else {
       <UsualDrawer shift={shift}/>
     }

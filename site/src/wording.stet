@@ -5,7 +5,7 @@ import ./shift { Shift }
 
 // Such as "Thu, Jan 7", or "Thu, Dec 31, 2026" if that isn't this year.
 pub fn day_of(shift: Shift) -> Text {
-  is_this_year = shift.date.year == book.this_year
+  is_this_year = shift.date.year == book.current_day.year
   date = locale.date(shift.date, if is_this_year { :month_and_day } else { :medium })
   "{locale.weekday_name(shift.date.weekday(), short: true)}, {date}"
 }

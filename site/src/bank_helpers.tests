@@ -1,0 +1,53 @@
+// The ticket's shop, which banks on Monday, March 1.
+import test_tabs { BrowserTab, css }
+import ./page_helpers { fill_in, own_shop }
+
+const usual: List<(Str, Str)> = [
+  ("$20 bills", "2"), ("$10 bills", "4"), ("$5 bills", "10"), ("$1 bills", "45"),
+  ("25¢ coins", "60"), ("10¢ coins", "70"), ("5¢ coins", "50"), ("1¢ coins", "50"),
+]
+
+// Counts the usual mix, apart from what's in `cells`.
+pub fn count_usual_mix(tab: BrowserTab, number: Int, cells: [(Str, Str)]) {
+  fill_in(tab, number, usual.filter(row => not cells.any(cell => cell.0 == row.0)) + cells)
+}
+
+pub fn shop_with_two_bags() -> BrowserTab {
+  tab = own_shop()
+  count_usual_mix(tab, 1, [
+    ("$20 bills", "2+5"),
+    ("25¢ coins", "60+30"),
+    ("Register cash sales", "107.50"),
+  ])
+  tab.click("New shift")
+  count_usual_mix(tab, 2, [
+    ("$50 bills", "1"), ("$20 bills", "2+3"), ("25¢ coins", "60+25"), ("1¢ coins", "50+7"),
+    ("Register cash sales", "66.32"), ("Parcel cash", "50"),
+  ])
+  tab
+}
+
+// The third shift orders twenty-five $1 bills and a roll of 25¢.
+pub fn shop_with_three_bags() -> BrowserTab {
+  tab = shop_with_two_bags()
+  tab.click("New shift")
+  count_usual_mix(tab, 3, [
+    ("$100 bills", "1"),
+    ("$5 bills", "17"),
+    ("$1 bills", "20"),
+    ("25¢ coins", "20"),
+    ("Register cash sales", "100"),
+  ])
+  tab
+}
+
+// The total of the safe, or of a part of a slip, and then what it has of each kind.
+pub fn part(tab: BrowserTab, selector: Str) -> List<Text> {
+  tab.texts(css("{selector} strong, {selector} li b"))
+}
+
+pub fn waiting_and_total(tab: BrowserTab) -> List<Text> {
+  tab.texts(css(".safe .waiting")) + tab.texts(css(".safe strong"))
+}
+
+pub fn paid_in_and_change(tab: BrowserTab) -> List<Text> { tab.texts(css(".next dd")) }

@@ -1,0 +1,22 @@
+.banking {
+  display: grid;
+  grid-template-columns: minmax(0, 1fr);
+  gap: 0.9rem 1.25rem;
+  align-items: start;
+}
+
+.next > header {
+  row-gap: 0.5rem;
+  padding-bottom: 0.75rem;
+  border-bottom: 1px solid var(--border);
+}
+
+.next .row {
+  gap: 0.25rem 1.25rem;
+}
+
+@media screen and (width >= 60rem) {
+  .banking {
+    grid-template-columns: 26rem minmax(0, 1fr);
+  }
+}
