@@ -17,7 +17,7 @@ test "a file that isn't one shop's shifts is refused" {
 }
 
 test "any shift reads back as it was written" (drawn: Shift) {
-  var shift = Shift { ..drawn, id: "a" }
+  var shift = Shift { ..drawn, id: "a", change_put_in: 0 }
   shift.counts.retain((piece, _) => piece.currency == drawn.currency)
   shift.usual.retain((piece, _) => piece.currency == drawn.currency)
   expect read_backup(write_backup([shift])) == [shift]

@@ -28,6 +28,7 @@ pub spec fn takings(shift: Shift) -> Int {
     + paid(shift.payouts)
     - shift.from_courier
     + shift.to_courier
+    - shift.change_put_in
     + shift.slips.sum()
 }
 
@@ -42,6 +43,7 @@ pub fn figures_of(shift: Shift) -> Figures {
       - result.payouts
       + shift.from_courier
       - shift.to_courier
+      + shift.change_put_in
   claim result.cash_difference == result.counted - result.expected
   claim result.card_difference == result.slips - (shift.register_card else 0)
   claim result.income
@@ -56,14 +58,14 @@ pub fn figures_of(shift: Shift) -> Figures {
   parcels = shift.parcels.sum(payment => payment.amount)
   payouts = shift.payouts.sum(payment => payment.amount)
   settled = shift.from_courier - shift.to_courier
-  cash_taken = counted - shift.opening - parcels + payouts - settled
+  cash_taken = counted - shift.opening - parcels + payouts - settled - shift.change_put_in
   cash_sales = shift.register_cash else 0
   Figures {
     counted,
     slips,
     parcels,
     payouts,
-    expected: shift.opening + cash_sales + parcels - payouts + settled,
+    expected: shift.opening + cash_sales + parcels - payouts + settled + shift.change_put_in,
     cash_difference: cash_taken - cash_sales,
     card_difference: slips - (shift.register_card else 0),
     income: cash_taken + slips,
@@ -94,6 +96,20 @@ pub proof fn settling_up_is_not_income(one: Shift, other: Shift) {
 
   require total(other.piles()) - total(one.piles())
     == (other.from_courier - one.from_courier) - (other.to_courier - one.to_courier)
+  claim figures_of(other).income == figures_of(one).income
+  claim figures_of(other).cash_difference == figures_of(one).cash_difference
+  claim figures_of(other).card_difference == figures_of(one).card_difference
+}
+
+// Change that's put in the drawer changes neither the income nor the differences.
+pub proof fn change_is_not_income(one: Shift, other: Shift) {
+  require identical(other, Shift {
+    ..one,
+    counts: other.counts,
+    change_put_in: other.change_put_in,
+  })
+
+  require total(other.piles()) - total(one.piles()) == other.change_put_in - one.change_put_in
   claim figures_of(other).income == figures_of(one).income
   claim figures_of(other).cash_difference == figures_of(one).cash_difference
   claim figures_of(other).card_difference == figures_of(one).card_difference

@@ -57,3 +57,11 @@ test "a till at the cells' limits is shared out, whatever small change it lacks"
   expect amounts_of(share_out(shift))
     == if has_pennies { (199_999_999, round_amount + 1) } else { (200_000_000, round_amount) }
 }
+
+test "change that's put in should be there, but isn't income" {
+  var shift = Shift { ..balanced_shift(), change_put_in: 3500 }
+  shift.set_count(:usd_5_bill, 23)
+
+  figures = figures_of(shift)
+  expect (figures.expected, figures.cash_difference, figures.income) == (54_775, 0, 37_275)
+}

@@ -14,6 +14,8 @@ pub data Neighbors {
   next_card_difference: Int? = none,
   // What the courier owes from all the earlier shifts, after any settling up that this one records.
   unsettled: Int = 0,
+  // The change that should have come in since the shift before.
+  change_put_in: Size = 0,
 }
 
 // `unexplained` is the cash difference that the mistake doesn't account for.
@@ -48,6 +50,10 @@ pub fn clues_for(shift: Shift, figures: Figures, neighbors: Neighbors) -> List<C
     )
   }
 
+  claim if neighbors.change_put_in > 0 and neighbors.change_put_in == -figures.cash_difference {
+    is_in_first(result.size, result, :change_left_out(neighbors.change_put_in))
+  }
+
   claim every at, mistake in mixed_slips(figures, neighbors) {
     is_in_first(if figures.cash_difference == 0 { at + 1 } else { result.size }, result, mistake)
   }
@@ -73,6 +79,7 @@ pub spec fn is_in_first(count: Int, clues: [Clue], mistake: Mistake) -> Bool {
 pub spec fn is_true_to(mistake: Mistake, neighbors: Neighbors) -> Bool {
   match mistake {
     :settled_with_courier(amount) => neighbors.unsettled == amount
+    :change_left_out(amount) => neighbors.change_put_in == amount
     :opposite_next(difference) => neighbors.next_difference == difference
     :opposite_previous(difference) => neighbors.previous_difference == difference
     :slip_mixed_with_next(difference) => neighbors.next_card_difference == difference
@@ -107,6 +114,8 @@ fn suspects_for(shift: Shift, figures: Figures, neighbors: Neighbors) -> List<Mi
     }
   }
 
+  claim if figures.cash_difference != 0 { result.has(:change_left_out(neighbors.change_put_in)) }
+
   claim every place, slip in mixed_slips(figures, neighbors) {
     any at, mistake in result {
       at < (if figures.cash_difference == 0 { place + 1 } else { result.size }) and mistake == slip
@@ -129,6 +138,7 @@ pub fn Clue.is_promised(self) -> Bool {
     and @mistake is (:card_rung_as_cash(_)
       | :cash_rung_as_card(_)
       | :settled_with_courier(_)
+      | :change_left_out(_)
       | :opposite_next(_)
       | :opposite_previous(_)
       | :slip_mixed_with_next(_)
@@ -173,11 +183,12 @@ fn guesses(shift: Shift, figures: Figures, clues: [Clue]) -> List<Mistake> {
 
 // A clue accounts for all of the card difference or leaves it alone, and likewise shrinks the cash
 // difference or leaves it alone. It does at least one, and owns up to the cash that remains.
-// Settling up is only suspected when none does.
+// Settling up, and change that was left out, are only suspected when none does.
 pub spec fn is_honest(clue: Clue, figures: Figures) -> Bool {
   effect = clue.mistake.effect()
   (effect.cash != 0 or effect.card != 0)
-    and (clue.mistake is not :settled_with_courier(_) or clue.unexplained == 0)
+    and (clue.mistake is not (:settled_with_courier(_) | :change_left_out(_))
+      or clue.unexplained == 0)
     and (effect.card == 0 or effect.card == figures.card_difference)
     and (effect.cash == 0
       or (clue.unexplained == figures.cash_difference - effect.cash
@@ -246,6 +257,7 @@ fn handovers(shift: Shift, neighbors: Neighbors) -> List<Mistake> {
   if neighbors.left_before is some(left) { suspects.push(:wrong_opening(shift.opening, left)) }
   if neighbors.next_difference is some(next) { suspects.push(:opposite_next(next)) }
   if neighbors.previous_difference is some(previous) { suspects.push(:opposite_previous(previous)) }
+  suspects.push(:change_left_out(neighbors.change_put_in))
   suspects
 }
 

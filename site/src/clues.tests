@@ -166,3 +166,10 @@ test "an exact match for the cash doesn't hide a clue that explains the cards" {
     (Mistake.slip_not_rung(1840), 0),
   ]
 }
+
+test "change is only suspected when the cash is short by exactly that, and has no correction" {
+  neighbors = Neighbors { change_put_in: 3517 }
+  expect clues(rung(3517), neighbors: neighbors) == [(Mistake.change_left_out(3517), 0)]
+  expect clues(rung(each(3516, 3518, -3517)), neighbors: neighbors) == []
+  expect corrected(rung(3517), :change_left_out(3517)) is none
+}

@@ -21,6 +21,10 @@ pub fn explain(mistake: Mistake, shift: Shift, previous: Str, next: Str) -> Expl
       fix: "Move {currency.show(amount)} to cash sales",
     }
     :settled_with_courier(amount) => settling_up(amount, currency)
+    :change_left_out(amount) => Explanation {
+      question: "Did the change reach the drawer?",
+      detail: "The cash is short by exactly the {currency.show(amount)} of change from the trip to the bank. Look for it in the safe.",
+    }
     :opposite_next(difference) => Explanation {
       question: "Did it even out on the next shift?",
       detail: "The next shift is {currency.show_difference(difference)}. The drawer may have been miscounted at the handover, or a sale rung up on one shift and paid for on the other.",

@@ -71,6 +71,12 @@ view Paperwork(first_row: Int) {
     <TallyRow tally={:payouts} row={first_row + 3} sign="−"/>
     <FieldRow field={:from_courier} row={first_row + 4} sign="+"/>
     <FieldRow field={:to_courier} row={first_row + 5} sign="−"/>
+    <tr class="change">
+      <th scope="row"><i>"+"</i>"Change put in"</th>
+      for column in @columns {
+        <td class.open={column.is_open}>{digits(column.shift.change_put_in)}</td>
+      }
+    </tr>
     <tr class="expected">
       <th scope="row"><i>"="</i>"Should be there"</th>
       for column in @columns {

@@ -95,3 +95,9 @@ test "the courier's cells start blank, and refuse a negative amount" {
   expect tab.texts(css(".expected td.open")) == ["624.81"]
   expect tab.is_focused("{next_row}, Evening, Sun, Feb 28")
 }
+
+test "the row for change can't be typed in" {
+  tab = open_tab("/")
+  expect tab.texts(css(".change td")) == ["0.00", "0.00", "0.00"]
+  expect tab.count(css(".change :is(input, button)")) == 0
+}

@@ -45,6 +45,7 @@ fn neighbors_of(shifts: [Shift], at: Size, owed_earlier: Int) -> Neighbors {
     previous_card_difference: previous?.card_difference,
     next_card_difference: next?.card_difference,
     unsettled: owed_earlier - shifts[at].from_courier + shifts[at].to_courier,
+    change_put_in: shifts[at].change_put_in,
   }
 }
 
@@ -90,6 +91,17 @@ pub fn clues_to_show(shifts: [Shift], at: Size, owed_earlier: Int) -> List<Clue>
   // Recording it balances the cash, and leaves nobody owing for the earlier shifts.
   claim every clue in result {
     if clue.mistake is :settled_with_courier(amount) { amount == unsettled and amount == cash }
+  }
+
+  // It asks about the change if, and only if, the cash is short by just that.
+  claim if cash < 0 and -cash == shifts[at].change_put_in {
+    result.has(Clue { mistake: :change_left_out(-cash), unexplained: 0 })
+  }
+
+  claim every clue in result {
+    if clue.mistake is :change_left_out(amount) {
+      amount == shifts[at].change_put_in and amount == -cash
+    }
   }
 
   // No clue points away from the difference, or blames a shift for something that it didn't do.
@@ -163,7 +175,7 @@ pub fn next_shift(shifts: [Shift], id: Str, today: time.Date) -> Shift {
   }
 
   claim result.parcels.is_empty() and not result.is_counted()
-  claim result.from_courier == 0 and result.to_courier == 0
+  claim result.from_courier == 0 and result.to_courier == 0 and result.change_put_in == 0
 
   claim result.currency == before.currency
     and result.to_leave == before.to_leave

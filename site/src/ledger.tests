@@ -110,6 +110,17 @@ test "every promised clue is shown, even if there are more than four" {
   ]
 }
 
+test "the clue about the change is shown, however many others there are" {
+  short = Shift { ..balanced_shift(), opening: 21_800, register_cash: 29_475, change_put_in: 1800 }
+  over = Shift { ..balanced_shift(), register_cash: 29_475 }
+  expect clues_to_show([over, short, over], 1, -1800).map(clue => clue.mistake) == [
+    Mistake.settled_with_courier(-1800),
+    :opposite_next(1800),
+    :opposite_previous(1800),
+    :change_left_out(1800),
+  ]
+}
+
 test "a slip isn't traced to a shift that isn't filled in, or isn't next to it" {
   short = Shift { ..balanced_shift(), slips: [4160] }
   over = Shift { ..balanced_shift(), slips: [1840, 4160, 1840] }

@@ -9,6 +9,8 @@ pub type Mistake =
   | cash_rung_as_card(Int)
   // The cash that came from the courier, or below zero, that went to the courier.
   | settled_with_courier(Int)
+  // The change from a trip to the bank never reached the drawer.
+  | change_left_out(Int)
   // These two hold the other shift's cash difference.
   | opposite_next(Int)
   | opposite_previous(Int)
@@ -39,6 +41,7 @@ pub fn Mistake.effect(self) -> Effect {
     :card_rung_as_cash(amount) => Effect { cash: -amount, card: amount }
     :cash_rung_as_card(amount) => Effect { cash: amount, card: -amount }
     :settled_with_courier(amount) => Effect { cash: amount }
+    :change_left_out(amount) => Effect { cash: -amount }
     :opposite_next(difference) | :opposite_previous(difference) => Effect { cash: -difference }
     :slip_mixed_with_next(other) | :slip_mixed_with_previous(other) => Effect { card: -other }
     :wrong_opening(typed, left) => Effect { cash: left - typed }
@@ -144,6 +147,7 @@ spec data Sums {
   payouts: Int,
   // Cash from the courier, less cash to the courier.
   settled: Int,
+  change: Int,
 }
 
 spec fn sums_of(shift: Shift) -> Sums {
@@ -156,6 +160,7 @@ spec fn sums_of(shift: Shift) -> Sums {
     parcels: paid(shift.parcels),
     payouts: paid(shift.payouts),
     settled: shift.from_courier - shift.to_courier,
+    change: shift.change_put_in,
   }
 }
 
@@ -165,6 +170,7 @@ spec fn Sums.after(self, mistake: Mistake) -> Sums {
     :card_rung_as_cash(sale) => Sums { ..self, cash: @cash + sale, card: @card - sale }
     :cash_rung_as_card(sale) => Sums { ..self, cash: @cash - sale, card: @card + sale }
     :settled_with_courier(amount) => Sums { ..self, settled: @settled - amount }
+    :change_left_out(amount) => Sums { ..self, counted: @counted - amount }
     // The other shift was paid for a sale that's rung up on this one.
     :opposite_next(sale) | :opposite_previous(sale) => Sums { ..self, cash: @cash + sale }
     // A slip of this shift's is in the other's pile, or below zero, the other way round.

@@ -28,11 +28,13 @@ pub data Shift {
   // Cash that was put in the drawer, or taken from it, to settle up with the courier.
   from_courier: Amount = 0,
   to_courier: Amount = 0,
+  // The change that trips to the bank put in the drawer. It's saved with them, and not here.
+  change_put_in: Size = 0,
   note: Text = "",
 }
 
 pub Payment is Json
-pub Shift is Json
+pub Shift is Json { skip change_put_in }
 
 pub fn Shift.first(id: Str, date: time.Date, currency: Currency, opening: Amount) -> Shift {
   Shift {
