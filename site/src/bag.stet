@@ -1,4 +1,5 @@
 // A shift's bank bag, which goes in the safe.
+import json { Json }
 import ./cash { Pile, piles_in, total }
 import ./cash_up { paid, share_out }
 import ./money { Piece }
@@ -7,6 +8,8 @@ import ./shift { Shift }
 
 // `piles` leaves out the kinds that it has none of.
 pub data Bag { shift: Shift, piles: List<Pile> }
+
+pub Bag is Json
 
 pub fn bag_of(shift: Shift) -> Bag {
   claim identical(result.shift, shift)

@@ -4,7 +4,6 @@ import ./book
 import ./money { Currency }
 import ./paying_in_slip { Kinds, PayingInSlip }
 import ./plan { Choices, worth_of }
-import ./safe { left_after }
 
 pub view Bank() {
   live currency = book.open_shift.currency
@@ -54,7 +53,7 @@ view NextTrip(currency: Currency) {
       date={book.current_day}
       currency={currency}
       moves={@moves}
-      left={left_after(book.safe.stock, @moves)}
+      left={book.safe.after(@moves)}
     />
   </section>
 }

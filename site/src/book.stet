@@ -9,6 +9,7 @@ import ./ledger
 import ./money { Amount, Currency }
 import ./safe { safe_of }
 import ./shift { Shift }
+import ./trips { Trips }
 
 live saved = storage.records<Shift>("shifts")
 
@@ -28,7 +29,7 @@ pub live open_at = @shifts.find_where(shift => shift.id == @open_id) else (@shif
 pub live open_shift = @shifts[@open_at]
 
 // Only the Bank screen reads this, so the bags aren't shared out again at each key.
-pub live safe = safe_of(@shifts)
+pub live safe = safe_of(@shifts, Trips.of([]))
 
 var envelopes = Envelopes()
 

@@ -1,7 +1,10 @@
 // Piles of counted cash, and the ways of sharing them out.
+import json { Json }
 import ./money { Count, Piece }
 
 pub data Pile { piece: Piece, count: Count }
+
+pub Pile is Json
 
 // Where the coins or bills of one pile go.
 pub data Share { piece: Piece, envelope: Count, drawer: Count, bank: Count }

@@ -1,7 +1,10 @@
 import time
 import ./cash { Pile, Share }
 import ./money { Count, Currency, Piece }
+import ./plan { Choices }
+import ./safe { safe_of }
 import ./shift { Shift }
+import ./trips { Trip, Trips }
 
 // Small enough that a test can try every way of sharing out a drawer.
 pub type Few = Int where 0 <= it <= 4
@@ -51,4 +54,11 @@ pub fn balanced_shift() -> Shift {
     register_card: 6000,
     slips: [1840, 4160],
   }
+}
+
+// The trip that follows the others, with change. If it's the first, it may start shift "after-1".
+pub fn trip_after(shifts: [Shift], trips: Trips) -> Trip {
+  number = trips.all.size + 1
+  safe_of(shifts, trips).next_trip(shifts, Choices {}, number, day("2027-01-09"), "after-{number}")
+    else panic("that trip was refused")
 }

@@ -14,9 +14,15 @@ pub data Choices { gets_change: Bool = true, banks_loose_coins: Bool = false }
 
 // `handed` counts single pieces. The others are the parts of the change order, and count rolls of a
 // coin, or single bills.
-pub data Move { piece: Piece, from_safe: Count, handed: Size, bought: Count, unbought: Count }
+pub data Move {
+  piece: Piece,
+  from_safe: Count = 0,
+  handed: Size = 0,
+  bought: Count = 0,
+  unbought: Count = 0,
+}
 
-pub Move is Json
+pub Move is Json { omits_defaults = true }
 
 // The pieces that leave the safe, whether for the drawer or for the bank.
 pub fn Move.taken(self) -> Int { @from_safe * @piece.pack_size() + @handed }
@@ -32,6 +38,28 @@ pub fn change_of(moves: [Move]) -> Int {
 }
 
 fn pack_worth(piece: Piece) -> Int { piece.pack_size() * piece.face }
+
+// Returns none if the moves take more of a kind than there is.
+pub fn left_after(take stock: Stock, moves: [Move]) -> Stock? {
+  claim if result is some(left) {
+    every piece: Piece {
+      count_in(left, piece) + taken(moves, piece) == count_in(old stock, piece)
+    }
+  }
+
+  for move in moves {
+    stock[move.piece] = try Size.of(count_in(stock, move.piece) - move.taken())
+  }
+
+  stock
+}
+
+// What leaves the safe is worth exactly what's paid in plus the change.
+pub proof fn moves_add_up(moves: [Move]) {
+  claim moves.sum(move => move.taken() * move.piece.face) == paid_in(moves) + change_of(moves)
+
+  if moves.size > 0 { moves_add_up(moves[..moves.size - 1]) }
+}
 
 // Has a move for each of the pieces, which run from large to small.
 pub fn plan(pieces: [Piece], safe: Stock, order: [OrderLine], choices: Choices) -> List<Move> {
@@ -65,7 +93,7 @@ fn sort_out(piece: Piece, held: Size, order: [OrderLine], choices: Choices) -> M
   from_safe = min(wanted, held / piece.pack_size())
   rest = held - from_safe * piece.pack_size()
   loose = if choices.banks_loose_coins { 0 } else { rest % piece.pack_size() }
-  Move { piece, from_safe, handed: rest - loose, bought: 0, unbought: wanted - from_safe }
+  Move { piece, from_safe, handed: rest - loose, unbought: wanted - from_safe }
 }
 
 fn packs_ordered(order: [OrderLine], piece: Piece) -> Count {
@@ -73,6 +101,10 @@ fn packs_ordered(order: [OrderLine], piece: Piece) -> Count {
 }
 
 // The rest of this file is the vocabulary of the claims.
+
+pub spec fn taken(moves: [Move], piece: Piece) -> Int {
+  moves.sum(move => if move.piece == piece { move.taken() } else { 0 })
+}
 
 spec fn is_sorted_out(move: Move, safe: Stock, order: [OrderLine], choices: Choices) -> Bool {
   size = move.piece.pack_size()

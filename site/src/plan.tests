@@ -50,7 +50,7 @@ test "a roll that's too dear is passed over for the bills that the money still c
 fn by_hand(pieces: [Piece], safe: Stock, order: [OrderLine], choices: Choices) -> List<Move> {
   var moves = List<Move>(), money = 0
   for piece in pieces {
-    var move = Move { piece, from_safe: 0, handed: 0, bought: 0, unbought: 0 }
+    var move = Move { piece }
     var left = count_in(safe, piece)
     for line in order {
       if choices.gets_change and line.piece == piece { move.unbought = line.packs }
