@@ -51,7 +51,7 @@ view Page() {
             <Results shift={book.open_shift} on.bank={show_bank()}/>
             <Note shift={book.open_shift}/>
           </div>
-          :bank => <Bank/>
+          :bank => <Bank on.open={show_shift(value)}/>
           :history => <History on.open={show_shift(value)}/>
         }
       </tabs.Panel>
@@ -114,6 +114,11 @@ view StorageProblems() {
   if book.unreadable > 0 {
     <p class="alert danger" role="alert">
       "{book.unreadable.with_noun("saved shift", "saved shifts")} couldn't be read, and won't be shown."
+    </p>
+  }
+  if book.unreadable_trips > 0 {
+    <p class="alert danger" role="alert">
+      "{book.unreadable_trips.with_noun("saved trip", "saved trips")} couldn't be read, so the safe may show cash that has been banked."
     </p>
   }
 }

@@ -41,6 +41,22 @@ pub fn shop_with_three_bags() -> BrowserTab {
   tab
 }
 
+// The trip pays in $235, and starts Shift 4 with $35 of change. The Bank screen is showing.
+pub fn shop_after_trip() -> BrowserTab {
+  tab = shop_with_three_bags()
+  tab.click("Bank")
+  tab.double_click("Record trip")
+  tab
+}
+
+// Shift 4 has been counted too, with its change, and is open.
+pub fn shop_with_change_counted() -> BrowserTab {
+  tab = shop_after_trip()
+  tab.click("Cash-up")
+  count_usual_mix(tab, 4, [("$5 bills", "17"), ("Register cash sales", "0")])
+  tab
+}
+
 // The total of the safe, or of a part of a slip, and then what it has of each kind.
 pub fn part(tab: BrowserTab, selector: Str) -> List<Text> {
   tab.texts(css("{selector} strong, {selector} li b"))

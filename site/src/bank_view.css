@@ -15,6 +15,23 @@
   gap: 0.25rem 1.25rem;
 }
 
+footer {
+  display: flex;
+  flex-wrap: wrap;
+  gap: 0.75rem;
+  align-items: center;
+  justify-content: end;
+}
+
+.reason {
+  display: block;
+  flex: 1 1 18rem;
+}
+
+.reason ul {
+  margin: 0.25rem 0 0;
+}
+
 @media screen and (width >= 60rem) {
   .banking {
     grid-template-columns: 26rem minmax(0, 1fr);

@@ -1,16 +1,23 @@
 // The Bank screen, which has the safe and the plan for the next trip.
 import icons { Icon }
+import widgets/toasts
 import ./book
 import ./money { Currency }
 import ./paying_in_slip { Kinds, PayingInSlip }
-import ./plan { Choices, worth_of }
+import ./plan { Choices, change_of, worth_of }
+import ./safe { Refusal }
+import ./wording { title_of }
 
-pub view Bank() {
+// The rest of the shifts that aren't filled in are only counted.
+const most_named = 5
+
+// `on.open` has the id of a shift that was picked.
+pub view Bank(on.open: Text) {
   live currency = book.open_shift.currency
 
   <div class="banking">
     <InTheSafe currency={@currency}/>
-    <NextTrip currency={@currency}/>
+    <NextTrip currency={@currency} on.open={on.open(value)}/>
   </div>
 }
 
@@ -33,10 +40,20 @@ view InTheSafe(currency: Currency) {
   </section>
 }
 
-view NextTrip(currency: Currency) {
+view NextTrip(currency: Currency, on.open: Text) {
   var choices = Choices {}
 
   live moves = book.safe.next_moves(currency, @choices)
+  live refusal = book.safe.refusal(@moves)
+
+  fn record() {
+    trip = book.record_trip(@choices) else return
+    @choices = Choices {}
+    reminder = trip.change_for.map(
+      shift => " Put {currency.show(change_of(trip.moves))} of change in the drawer for {title_of(shift)}."
+    )
+    toasts.show("The trip is recorded.{reminder else ""}", kind: :success)
+  }
 
   <section class="panel next" aria-label="Next trip">
     <header>
@@ -55,5 +72,34 @@ view NextTrip(currency: Currency) {
       moves={@moves}
       left={book.safe.after(@moves)}
     />
+    <footer>
+      if @refusal is some(reason) { <Reason reason={reason} on.open={on.open(value)}/> }
+      <button
+        class.primary={not book.is_example}
+        disabled={@refusal is not none}
+        on.click={record()}
+      >
+        "Record trip"
+      </button>
+    </footer>
   </section>
+}
+
+view Reason(reason: Refusal, on.open: Text) {
+  match reason {
+    :takes_nothing => <p class="reason muted">
+      "There's no trip to record, since it would take nothing from the safe."
+    </p>
+    :not_filled_in(shifts) => <div class="reason alert warning">
+      <p>
+        "A trip can't be recorded until every waiting shift is filled in. Type the register's totals for:"
+      </p>
+      <ul>
+        for shift in shifts[..min(shifts.size, most_named)] key shift.id {
+          <li><button class="link" on.click={on.open(shift.id)}>{title_of(shift)}</button></li>
+        }
+        if shifts.size > most_named { <li>"and {shifts.size - most_named} more"</li> }
+      </ul>
+    </div>
+  }
 }

@@ -1,6 +1,7 @@
-import test_tabs { css, open_tab }
+import test_tabs { css, open_tab, wait }
 import ./bank_helpers {
-  paid_in_and_change, part, shop_with_three_bags, shop_with_two_bags, waiting_and_total,
+  count_usual_mix, paid_in_and_change, part, shop_after_trip, shop_with_three_bags,
+  shop_with_two_bags, waiting_and_total,
 }
 import ./page_helpers { fill_in, own_shop }
 
@@ -63,4 +64,88 @@ test "a shift that isn't counted has no bag" {
   tab = own_shop()
   tab.click("Bank")
   expect waiting_and_total(tab) == ["No bag is waiting.", "$0.00"]
+}
+
+test "a recorded trip covers the bags, and its change is expected in a new shift but isn't income" {
+  tab = shop_after_trip()
+  expect tab.texts(css(".toast"))
+      .count(it => it.contains("Put $35.00 of change in the drawer for Shift 4"))
+    == 1
+  expect tab.is_visible("No bag is waiting.")
+  expect part(tab, ".safe") == ["$3.82", "15 × 25¢ coins", "7 × 1¢ coins"]
+
+  tab.click("Cash-up")
+  expect tab.texts(css("thead th span")) == ["Shift 2", "Shift 3", "Shift 4"]
+  expect tab.value("Opened with, Shift 4, Mon, Mar 1") == "200.00"
+  expect tab.texts(css(".change td")) == ["0.00", "0.00", "35.00"]
+  count_usual_mix(tab, 4, [("Register cash sales", "0")])
+  expect tab.is_visible("Cash is $35.00 short") and tab.texts(css(".expected .open")) == ["235.00"]
+  expect tab.texts(css(".clues h3")) == ["Did the change reach the drawer?"]
+  expect tab.count(css(".clues button")) == 0
+
+  fill_in(tab, 4, [("$5 bills", "10+7")])
+  expect tab.is_visible("It all balances") and tab.texts(css(".verdict dd"))[0] == "$0.00"
+  wait(1s)
+  tab.reload()
+  tab.click("Bank")
+  expect waiting_and_total(tab) == ["1 bag is waiting.", "$38.82"]
+  tab.click("History")
+  expect tab.texts(css(".stats dd"))[0] == "$273.82"
+}
+
+test "no shift is started if there's one to count, or if there's no change" {
+  tab = open_tab("/")
+  has_new_shift = each(true, false)
+  if has_new_shift { tab.click("New shift") }
+  tab.click("Bank")
+  if not has_new_shift { tab.click("Get change") }
+  for button in ["Record trip", "Cash-up"] { tab.click(button) }
+  expect tab.texts(css(".counted td"))[1] == if has_new_shift { "606.41" } else { "460.34" }
+  expect tab.texts(css(".change td.open")) == [if has_new_shift { "41.00" } else { "0.00" }]
+}
+
+test "a trip is refused while a shift isn't filled in, and when it would take nothing" {
+  tab = own_shop()
+  fill_in(tab, 1, [("$20 bills", "11")])
+  tab.click("Bank")
+  expect tab.is_disabled("Record trip") and tab.has_text(css(".reason"), "is filled in")
+  tab.click("Shift 1, Mon, Mar 1")
+  fill_in(tab, 1, [("Register cash sales", "20")])
+  for button in ["Bank", "Record trip"] { tab.click(button) }
+  expect waiting_and_total(tab) == ["No bag is waiting.", "$0.00"]
+  expect tab.is_disabled("Record trip") and tab.has_text(css(".reason"), "it would take nothing")
+}
+
+test "the loose coins can go on a trip of their own, with no bag" {
+  tab = shop_with_two_bags()
+  for button in ["Bank", "Record trip", "Bank the loose coins too"] { tab.click(button) }
+  expect paid_in_and_change(tab) == ["$3.82", "$0.00"]
+  tab.click("Record trip")
+  expect waiting_and_total(tab) == ["No bag is waiting.", "$0.00"]
+}
+
+test "the example's trip is gone after a reload, and doesn't follow into a real till" {
+  tab = open_tab("/")
+  for button in ["Bank", "Record trip"] { tab.click(button) }
+  expect waiting_and_total(tab) == ["No bag is waiting.", "$6.71"]
+  wait(1s)
+  is_reloaded = each(true, false)
+  if is_reloaded {
+    tab.reload()
+  } else {
+    for button in ["Start my own till", "Start counting"] { tab.click(button) }
+  }
+
+  tab.click("Bank")
+  expect waiting_and_total(tab)[1] == if is_reloaded { "$2,433.21" } else { "$0.00" }
+}
+
+test "a saved trip that can't be read is reported, and isn't saved over" {
+  tab = shop_with_two_bags()
+  tab.store_file("trips/1", "\{".bytes)
+  wait(1s)
+  for button in ["Bank", "Record trip"] { tab.click(button) }
+  wait(1s)
+  expect tab.has_text(css(".alert.danger"), "1 saved trip couldn't be read")
+  expect waiting_and_total(tab) == ["No bag is waiting.", "$3.82"]
 }

@@ -1,4 +1,4 @@
-// The shop's shifts, which are saved in the browser, and which of them is open.
+// The shop's shifts and its trips to the bank, which are saved in the browser, and which shift is open.
 import locale
 import page
 import storage
@@ -7,29 +7,38 @@ import ./courier { Envelopes, owed_after }
 import ./example { example_shifts }
 import ./ledger
 import ./money { Amount, Currency }
+import ./plan { Choices }
 import ./safe { safe_of }
 import ./shift { Shift }
-import ./trips { Trips }
+import ./trips { Trip, Trips }
 
 live saved = storage.records<Shift>("shifts")
 
+// A trip's key is its number, so two tabs that record one at the same moment save just one.
+live saved_trips = storage.records<Trip>("trips")
+live own_trips = Trips.of(@saved_trips.all.values().sorted_by(trip => trip.number))
+
 // The example can be typed over like a real shop, but it's never saved.
-var example = example_shifts(today())
+var example = example_shop()
+var example_trips = List<Trip>()
 
 // With none, or the id of a shift that has gone, the latest shift is open.
 var open_id: Text? = none
 
-pub live is_loading = @saved.is_loading
-pub live is_unavailable = @saved.is_unavailable
+pub live is_loading = @saved.is_loading or @saved_trips.is_loading
+pub live is_unavailable = @saved.is_unavailable or @saved_trips.is_unavailable
 pub live unreadable = @saved.unreadable.size
 pub live saved_count = @saved.all.size + @unreadable
-pub live is_example = @saved.all.is_empty()
-pub live shifts = ledger.in_order(if @is_example { @example } else { @saved.all.values() })
+pub live saved_trip_count = @saved_trips.all.size + @saved_trips.unreadable.size
+pub live unreadable_trips = @saved_trip_count - @own_trips.all.size
+pub live is_example = @saved.all.is_empty() and @own_trips.all.is_empty()
+pub live trips = if @is_example { Trips.of(@example_trips) } else { @own_trips }
+pub live shifts = ledger.in_order(@trips.shifts_from(if @is_example { @example } else { @saved.all }))
 pub live open_at = @shifts.find_where(shift => shift.id == @open_id) else (@shifts.size - 1)
 pub live open_shift = @shifts[@open_at]
 
 // Only the Bank screen reads this, so the bags aren't shared out again at each key.
-pub live safe = safe_of(@shifts, Trips.of([]))
+pub live safe = safe_of(@shifts, @trips)
 
 var envelopes = Envelopes()
 
@@ -61,12 +70,16 @@ pub fn open(id: Str) { @open_id = id }
 
 // Does nothing if the shift has gone, as it may have in another tab.
 pub fn change(id: Str, make_change: fn(edit Shift)) {
-  if not @is_example {
-    @saved.change(id, make_change)
-  } else if @example.find_where(shift => shift.id == id) is some(at) {
-    make_change(edit @example[at])
-  }
+  var shift = @shifts.first_where(it => it.id == id) else return
+  make_change(edit shift)
+  keep(@trips.settle(shift))
 }
+
+fn keep(shift: Shift) {
+  if @is_example { @example[shift.id] = shift } else { @saved.set(shift.id, shift) }
+}
+
+fn example_shop() -> Map<Text, Shift> { Map.of(example_shifts(today()), shift => (shift.id, shift)) }
 
 // Returns false, and does nothing, if the shift is no longer as it was in `before`.
 pub fn replace(before: Shift, after: Shift) -> Bool {
@@ -88,21 +101,40 @@ pub fn add_shift() -> Bool {
   if not @open_shift.is_counted() { return false }
 
   shift = ledger.next_shift(@shifts, page.uuid(), today())
-  if @is_example { @example.push(shift) } else { @saved.set(shift.id, shift) }
+  keep(shift)
   open(shift.id)
   true
+}
+
+// Returns none, and does nothing, if the trip is refused.
+pub fn record_trip(choices: Choices) -> Trip? {
+  trip = try @safe.next_trip(@shifts, choices, last_trip_number() + 1, today(), page.uuid())
+  if trip.change_for is some(shift) {
+    if not @shifts.any(it => it.id == shift.id) { keep(shift) }
+    open(shift.id)
+  }
+
+  if @is_example { @example_trips.push(trip) } else { @saved_trips.set("{trip.number}", trip) }
+  trip
+}
+
+// A trip that can't be read isn't saved over.
+fn last_trip_number() -> Int {
+  if @is_example { return @example_trips.size }
+  (@saved_trips.all.keys() + @saved_trips.unreadable).filter_map(key => key.to_int()).max() else 0
 }
 
 // The example comes back whole when there's nothing else to show.
 pub fn remove(id: Str) {
   @saved.remove(id)
-  @example.retain(shift => shift.id != id)
-  if @example.is_empty() { @example = example_shifts(today()) }
+  _ = @example.swap_remove(id)
+  if @example.is_empty() { @example = example_shop() }
 }
 
 // With no shifts, the page goes back to the example.
 pub fn replace_all(shifts: [Shift]) {
   for id in @saved.all.keys() + @saved.unreadable { @saved.remove(id) }
+  for key in @saved_trips.all.keys() + @saved_trips.unreadable { @saved_trips.remove(key) }
 
   // Only the order of a file's numbers is kept, since they may leave no room for another.
   for at, shift in shifts.sorted_by(it => (it.number, it.id[..])) {
