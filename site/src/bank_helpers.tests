@@ -67,3 +67,28 @@ pub fn waiting_and_total(tab: BrowserTab) -> List<Text> {
 }
 
 pub fn paid_in_and_change(tab: BrowserTab) -> List<Text> { tab.texts(css(".next dd")) }
+
+// The trip has closed shifts 1 to 3, and Shift 2's cash sales have since been changed to 60.
+pub fn expect_case_four(tab: BrowserTab) {
+  tab.click("Open Shift 2, Mon, Mar 1")
+  expect tab.is_visible("Cash is $6.32 over")
+    and tab.has_text(css(".closed"), "This shift is closed")
+  expect tab.count(css("td.open input[readonly]")) == 14
+  expect tab.attribute("Leave in the drawer, Shift 2, Mon, Mar 1", "readonly") is not none
+  tab.click("Parcel cash, Shift 2, Mon, Mar 1")
+  expect not tab.is_visible("Amount") and tab.is_disabled("Remove parcel 1")
+  for button in ["Done", "Usual mix"] { tab.click(button) }
+  expect tab.is_disabled("Save") and tab.count(css("dialog .closed")) == 1
+  for button in ["Cancel", "Earlier shift"] { tab.click(button) }
+  for number in 1..=4 {
+    if number > 1 { tab.click("Later shift") }
+    tab.click("Edit shift")
+    expect tab.is_disabled("Delete shift")
+    expect tab.has_text(css(".kept"), if number < 4 { "covered its bag" } else { "put change in" })
+    tab.click("Cancel")
+  }
+
+  expect tab.is_visible("It all balances") and tab.count(css("td.open input[readonly]")) == 0
+  tab.click("Bank")
+  expect waiting_and_total(tab) == ["1 bag is waiting.", "$38.82"]
+}

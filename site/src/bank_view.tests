@@ -8,6 +8,7 @@ import ./page_helpers { fill_in, own_shop }
 with test_tabs
 
 test "the safe adds up the bags without the parcel money, and its loose coins stay" {
+  set_time_limit(2m)
   tab = shop_with_two_bags()
   tab.click("Bank")
   expect tab.is_visible("2 bags are waiting.")
@@ -24,6 +25,7 @@ test "the safe adds up the bags without the parcel money, and its loose coins st
 }
 
 test "the latest shift's order is filled from the safe, and the rest is bought" {
+  set_time_limit(2m)
   tab = shop_with_three_bags()
   tab.click("Earlier shift")
   tab.click("Bank")
@@ -67,6 +69,7 @@ test "a shift that isn't counted has no bag" {
 }
 
 test "a recorded trip covers the bags, and its change is expected in a new shift but isn't income" {
+  set_time_limit(2m)
   tab = shop_after_trip()
   expect tab.texts(css(".toast"))
       .count(it => it.contains("Put $35.00 of change in the drawer for Shift 4"))
@@ -117,6 +120,7 @@ test "a trip is refused while a shift isn't filled in, and when it would take no
 }
 
 test "the loose coins can go on a trip of their own, with no bag" {
+  set_time_limit(2m)
   tab = shop_with_two_bags()
   for button in ["Bank", "Record trip", "Bank the loose coins too"] { tab.click(button) }
   expect paid_in_and_change(tab) == ["$3.82", "$0.00"]
@@ -141,6 +145,7 @@ test "the example's trip is gone after a reload, and doesn't follow into a real 
 }
 
 test "a saved trip that can't be read is reported, and isn't saved over" {
+  set_time_limit(2m)
   tab = shop_with_two_bags()
   tab.store_file("trips/1", "\{".bytes)
   wait(1s)

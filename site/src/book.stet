@@ -1,4 +1,5 @@
-// The shop's shifts and its trips to the bank, which are saved in the browser, and which shift is open.
+// The shop's shifts and its trips to the bank, which are saved in the browser, and which shift is
+// open.
 import locale
 import page
 import storage
@@ -33,7 +34,10 @@ pub live saved_trip_count = @saved_trips.all.size + @saved_trips.unreadable.size
 pub live unreadable_trips = @saved_trip_count - @own_trips.all.size
 pub live is_example = @saved.all.is_empty() and @own_trips.all.is_empty()
 pub live trips = if @is_example { Trips.of(@example_trips) } else { @own_trips }
-pub live shifts = ledger.in_order(@trips.shifts_from(if @is_example { @example } else { @saved.all }))
+
+pub live shifts =
+  ledger.in_order(@trips.shifts_from(if @is_example { @example } else { @saved.all }))
+
 pub live open_at = @shifts.find_where(shift => shift.id == @open_id) else (@shifts.size - 1)
 pub live open_shift = @shifts[@open_at]
 
@@ -68,7 +72,8 @@ task follow_the_day {
 // Whatever edits a shift opens it first, so that it stays open if it moves or a later one is added.
 pub fn open(id: Str) { @open_id = id }
 
-// Does nothing if the shift has gone, as it may have in another tab.
+// Does nothing if the shift has gone, as it may have in another tab. What a trip has closed stays
+// as it was.
 pub fn change(id: Str, make_change: fn(edit Shift)) {
   var shift = @shifts.first_where(it => it.id == id) else return
   make_change(edit shift)
@@ -79,7 +84,9 @@ fn keep(shift: Shift) {
   if @is_example { @example[shift.id] = shift } else { @saved.set(shift.id, shift) }
 }
 
-fn example_shop() -> Map<Text, Shift> { Map.of(example_shifts(today()), shift => (shift.id, shift)) }
+fn example_shop() -> Map<Text, Shift> {
+  Map.of(example_shifts(today()), shift => (shift.id, shift))
+}
 
 // Returns false, and does nothing, if the shift is no longer as it was in `before`.
 pub fn replace(before: Shift, after: Shift) -> Bool {
@@ -124,11 +131,16 @@ fn last_trip_number() -> Int {
   (@saved_trips.all.keys() + @saved_trips.unreadable).filter_map(key => key.to_int()).max() else 0
 }
 
-// The example comes back whole when there's nothing else to show.
-pub fn remove(id: Str) {
+pub fn is_closed(shift: Shift) -> Bool { @trips.is_closed(shift.id) }
+
+// Returns false, and does nothing, if a trip needs the shift. The example comes back whole when
+// there's nothing else to show.
+pub fn remove(id: Str) -> Bool {
+  if @trips.needs(id) { return false }
   @saved.remove(id)
   _ = @example.swap_remove(id)
   if @example.is_empty() { @example = example_shop() }
+  true
 }
 
 // With no shifts, the page goes back to the example.

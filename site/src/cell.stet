@@ -11,6 +11,7 @@ pub view Cell(shift: Shift, field: Field, row: Int, is_open: Bool) {
   var draft: Text? = none
   var before = ""
 
+  live is_locked = field.decides_the_bag() and book.is_closed(shift)
   live is_wrong = @draft is some(text) and field.entered(shift, text) is none
 
   fn enter(text: Str) {
@@ -40,7 +41,11 @@ pub view Cell(shift: Shift, field: Field, row: Int, is_open: Bool) {
     enterkeyhint="next"
     autocomplete="off"
     tabindex={if is_open { 0 } else { -1 }}
-    value={@draft else field.text_in(shift)}
+    readonly={@is_locked}
+    data-tip={
+      if @is_locked { "Closed, since a trip to the bank has covered its bag" } else { none }
+    }
+    value={if @is_locked { field.text_in(shift) } else { @draft else field.text_in(shift) }}
     on.input={enter(value)}
     on.focus={
       book.open(shift.id)

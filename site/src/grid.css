@@ -92,6 +92,13 @@ thead th span {
   font-weight: 650;
 }
 
+thead th span > :global(svg) {
+  width: 0.8em;
+  height: 0.8em;
+  margin-right: 0.25em;
+  vertical-align: baseline;
+}
+
 thead th.open {
   background: var(--primary);
 }
@@ -151,6 +158,12 @@ thead th.open button {
 :is(.count, .entry) > :global(input:hover) {
   border-color: color-mix(in srgb, var(--input) 70%, transparent);
   background: var(--card);
+}
+
+.sheet :is(.count, .entry) > :global(input[readonly]) {
+  border-color: transparent;
+  background: none;
+  color: inherit;
 }
 
 :is(.count, .entry) > :global(input:focus) {

@@ -138,7 +138,10 @@ view Heading(column: Column) {
       on.click={book.open(column.id)}
     >
       <small>{day_of(column.shift)}</small>
-      <span>{column.shift.name}</span>
+      <span>
+        if book.is_closed(column.shift) { <Icon name={icons.lock}/> }
+        {column.shift.name}
+      </span>
     </button>
   </th>
 }

@@ -2,6 +2,7 @@
 import icons { Icon }
 import widgets/dialog
 import ./book
+import ./closed_note { ClosedNote }
 import ./mix { Mix, usual_mix }
 import ./money { Count, Piece }
 import ./piece_view { PieceView }
@@ -30,6 +31,7 @@ view MixDialog(shift: Shift, on.close) {
   var rows = rows_for(shift, shift.usual)
 
   live mix = read_mix(@rows)
+  live is_closed = book.is_closed(shift)
 
   fn save() {
     chosen = @mix else return
@@ -39,9 +41,13 @@ view MixDialog(shift: Shift, on.close) {
 
   <dialog.AlertDialog aria-label="Your usual mix" on.close={on.close()}>
     <h2>"Your usual mix"</h2>
-    <p class="muted">
-      "How many of each do you like to open with? New shifts keep this, and earlier ones don't change."
-    </p>
+    if @is_closed {
+      <ClosedNote what="usual mix"/>
+    } else {
+      <p class="muted">
+        "How many of each do you like to open with? New shifts keep this, and earlier ones don't change."
+      </p>
+    }
     <form on.submit={save()}>
       <div class="wanted">
         for at, row in @rows {
@@ -52,6 +58,7 @@ view MixDialog(shift: Shift, on.close) {
               autocomplete="off"
               aria-label="Usual {row.piece.title()}s"
               aria-invalid={row.count() is none}
+              readonly={@is_closed}
               value={edit @rows[at].text}
             />
           </div>
@@ -63,12 +70,13 @@ view MixDialog(shift: Shift, on.close) {
           type="button"
           class="ghost"
           style.margin-inline-end="auto"
+          disabled={@is_closed}
           on.click={@rows = rows_for(shift, usual_mix(shift.currency))}
         >
           "Reset"
         </button>
         <button type="button" on.click={on.close()}>"Cancel"</button>
-        <button class="primary" disabled={@mix is none}>"Save"</button>
+        <button class="primary" disabled={@mix is none or @is_closed}>"Save"</button>
       </footer>
     </form>
   </dialog.AlertDialog>

@@ -1,6 +1,7 @@
 // Everything that the page works out for the open shift.
 import ./book
 import ./cash_up { share_out }
+import ./closed_note { ClosedNote }
 import ./order_slip { OrderSlip }
 import ./places { BankBag, Drawer, Envelope, UsualDrawer }
 import ./shift { Shift }
@@ -10,6 +11,9 @@ pub view Results(shift: Shift, on.bank) {
   live shares = share_out(shift)
 
   <div class="results">
+    if book.is_closed(shift) {
+      <ClosedNote what="count, parcels, amount to leave and usual mix"/>
+    }
     <Verdict shift={shift}/>
     if shift.is_counted() {
       <Drawer shift={shift} shares={@shares}/>

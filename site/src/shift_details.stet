@@ -3,6 +3,7 @@ import icons { Icon }
 import locale
 import time
 import widgets/dialog
+import widgets/toasts
 import ./book
 import ./shift { Shift }
 import ./wording { title_of }
@@ -65,11 +66,13 @@ view ShiftDialog(shift: Shift, on.close) {
         />
       </label>
       if @problem != "" { <p class="danger" role="alert">{@problem}</p> }
+      if book.trips.needs(shift.id) { <p class="muted kept">{why_kept(shift)}</p> }
       <footer>
         <button
           type="button"
           class="ghost danger"
           style.margin-inline-end="auto"
+          disabled={book.trips.needs(shift.id)}
           on.click={
             ask_to_delete(shift)
             on.close()
@@ -84,6 +87,11 @@ view ShiftDialog(shift: Shift, on.close) {
   </dialog.AlertDialog>
 }
 
+fn why_kept(shift: Shift) -> Text {
+  deed = if book.is_closed(shift) { "covered its bag" } else { "put change in its drawer" }
+  "This shift can't be deleted, since a trip to the bank has {deed}."
+}
+
 action ask_to_delete(shift: Shift) {
   skip if running
 
@@ -93,7 +101,8 @@ action ask_to_delete(shift: Shift) {
     accept: "Delete",
     is_destructive: true,
   ) {
-    book.remove(shift.id)
+    // Another tab may have recorded a trip while the question was open.
+    if not book.remove(shift.id) { toasts.show(why_kept(shift), kind: :warning) }
   }
 }
 

@@ -3,6 +3,7 @@ import widgets/dialog
 import widgets/toasts
 import ./book
 import ./cell { cell_id }
+import ./closed_note { ClosedNote }
 import ./money { digits }
 import ./shift { Shift }
 import ./tally { Line, Tally }
@@ -30,7 +31,11 @@ pub view TallyCell(shift: Shift, tally: Tally, row: Int, is_open: Bool) {
     on.keydown.up.prevent={Window.focus(cell_id(shift.id, row - 1))}
   >
     if @size == 0 {
-      <small><Icon name={icons.plus}/>"Add"</small>
+      if is_locked_in(shift, tally) {
+        <small>"None"</small>
+      } else {
+        <small><Icon name={icons.plus}/>"Add"</small>
+      }
     } else {
       <small><Icon name={icons.list}/>"{@size}"</small>
       <span>{digits(tally.total(shift))}</span>
@@ -41,10 +46,14 @@ pub view TallyCell(shift: Shift, tally: Tally, row: Int, is_open: Bool) {
   }
 }
 
+fn is_locked_in(shift: Shift, tally: Tally) -> Bool { tally == :parcels and book.is_closed(shift) }
+
 view TallyDialog(shift: Shift, tally: Tally, on.close) {
   var amount = ""
   var label = ""
   var has_problem = false
+
+  live is_locked = is_locked_in(shift, tally)
 
   // Returns false if what's typed isn't an amount that this list takes.
   fn add(is_refund: Bool = false) -> Bool {
@@ -65,7 +74,11 @@ view TallyDialog(shift: Shift, tally: Tally, on.close) {
 
   // Someone who types the last amount and presses Done means it to be added.
   fn finish() {
-    if (@amount.is_blank() and @label.is_blank()) or add() { on.close() }
+    if @is_locked {
+      dismiss()
+    } else if (@amount.is_blank() and @label.is_blank()) or add() {
+      on.close()
+    }
   }
 
   fn dismiss() {
@@ -80,29 +93,33 @@ view TallyDialog(shift: Shift, tally: Tally, on.close) {
   <dialog.Dialog class="tally" aria-label={tally.title} on.close={dismiss()}>
     <h2>{tally.title}</h2>
     <p class="muted">{tally.help}</p>
-    <form on.submit={add_and_go_on()}>
-      <label>
-        "Amount"
-        <input
-          id="tally-amount"
-          inputmode="decimal"
-          autocomplete="off"
-          autofocus
-          aria-invalid={@has_problem}
-          value={edit @amount}
-          on.input={@has_problem = false}
-        />
-      </label>
-      if tally.label_name is some(name) {
-        <label>{name} <input autocomplete="off" maxlength="60" value={edit @label}/></label>
+    if @is_locked {
+      <ClosedNote what="parcels"/>
+    } else {
+      <form on.submit={add_and_go_on()}>
+        <label>
+          "Amount"
+          <input
+            id="tally-amount"
+            inputmode="decimal"
+            autocomplete="off"
+            autofocus
+            aria-invalid={@has_problem}
+            value={edit @amount}
+            on.input={@has_problem = false}
+          />
+        </label>
+        if tally.label_name is some(name) {
+          <label>{name} <input autocomplete="off" maxlength="60" value={edit @label}/></label>
+        }
+        <button>"Add {tally.noun}"</button>
+        if tally == :slips {
+          <button type="button" on.click={add_and_go_on(is_refund: true)}>"Add refund"</button>
+        }
+      </form>
+      if @has_problem {
+        <p class="danger" role="alert">"Type an amount above zero, such as 12.50."</p>
       }
-      <button>"Add {tally.noun}"</button>
-      if tally == :slips {
-        <button type="button" on.click={add_and_go_on(is_refund: true)}>"Add refund"</button>
-      }
-    </form>
-    if @has_problem {
-      <p class="danger" role="alert">"Type an amount above zero, such as 12.50."</p>
     }
     <Lines shift={shift} tally={tally}/>
     <footer>
@@ -127,6 +144,7 @@ view Lines(shift: Shift, tally: Tally) {
           key={@lines.size}
           class="icon ghost small"
           aria-label="Remove {tally.noun} {at + 1}"
+          disabled={is_locked_in(shift, tally)}
           on.click={book.change(shift.id, it => tally.remove(edit it, at, line))}
         >
           <Icon name={icons.x}/>

@@ -71,6 +71,9 @@ fn Trip.makes_sense(self) -> Bool {
 
 pub fn Trips.is_closed(self, shift_id: Str) -> Bool { @closed.has(shift_id) }
 
+// Such a shift can't be deleted.
+pub fn Trips.needs(self, shift_id: Str) -> Bool { @is_closed(shift_id) or @filled.has(shift_id) }
+
 fn Trips.change_for(self, shift_id: Str) -> Size { @filled.get(shift_id)?.change_put_in else 0 }
 
 // The shift with its change and, if it's closed, with all that decides its bag as that was.
