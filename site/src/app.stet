@@ -14,9 +14,10 @@ import ./results { Results }
 import ./shift_details { Note }
 import ./welcome { Welcome }
 
-// No shift is deleted without a yes.
+// No shift is deleted, and no trip is undone, without a yes.
 claim before book.remove(_) { dialog.confirm returned true }
 claim before book.replace_all(_) { dialog.confirm returned true }
+claim before book.undo_trip(_) { dialog.confirm returned true }
 
 table Screen | label: Str {
   cash_up    | "Cash-up"

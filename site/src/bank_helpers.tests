@@ -91,4 +91,5 @@ pub fn expect_case_four(tab: BrowserTab) {
   expect tab.is_visible("It all balances") and tab.count(css("td.open input[readonly]")) == 0
   tab.click("Bank")
   expect waiting_and_total(tab) == ["1 bag is waiting.", "$38.82"]
+  expect tab.texts(css(".past tbody td")) == ["Mar 1, 2027", "$235.00", "$35.00"]
 }

@@ -34,6 +34,11 @@ footer {
 
 @media screen and (width >= 60rem) {
   .banking {
+    grid-template-rows: auto 1fr;
     grid-template-columns: 26rem minmax(0, 1fr);
+  }
+
+  .next {
+    grid-area: 1 / 2 / span 2;
   }
 }

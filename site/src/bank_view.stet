@@ -1,8 +1,9 @@
-// The Bank screen, which has the safe and the plan for the next trip.
+// The Bank screen, which has the safe, the plan for the next trip and the past ones.
 import icons { Icon }
 import widgets/toasts
 import ./book
 import ./money { Currency }
+import ./past_trips { PastTrips }
 import ./paying_in_slip { Kinds, PayingInSlip }
 import ./plan { Choices, change_of, worth_of }
 import ./safe { Refusal }
@@ -18,6 +19,7 @@ pub view Bank(on.open: Text) {
   <div class="banking">
     <InTheSafe currency={@currency}/>
     <NextTrip currency={@currency} on.open={on.open(value)}/>
+    <PastTrips currency={@currency}/>
   </div>
 }
 

@@ -81,8 +81,10 @@ pub fn change(id: Str, make_change: fn(edit Shift)) {
 }
 
 fn keep(shift: Shift) {
-  if @is_example { @example[shift.id] = shift } else { @saved.set(shift.id, shift) }
+  if @is_example { @example[shift.id] = shift } else { @saved.set(shift.id, as_saved(shift)) }
 }
+
+fn as_saved(shift: Shift) -> Shift { Shift { ..shift, change_put_in: 0 } }
 
 fn example_shop() -> Map<Text, Shift> {
   Map.of(example_shifts(today()), shift => (shift.id, shift))
@@ -123,6 +125,23 @@ pub fn record_trip(choices: Choices) -> Trip? {
 
   if @is_example { @example_trips.push(trip) } else { @saved_trips.set("{trip.number}", trip) }
   trip
+}
+
+// Returns false, and does nothing, unless this is still the latest trip.
+pub fn undo_trip(trip: Trip) -> Bool {
+  if @trips.all.last() != trip { return false }
+  if @is_example {
+    _ = @example_trips.pop()
+    return true
+  }
+
+  // The trip's copies go with it, so any that stand in for what's saved are saved first.
+  for shift in copy @shifts {
+    if @saved.all.get(shift.id) != as_saved(shift) { keep(shift) }
+  }
+
+  @saved_trips.remove("{trip.number}")
+  true
 }
 
 // A trip that can't be read isn't saved over.

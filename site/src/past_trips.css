@@ -1,0 +1,7 @@
+.past {
+  --background: var(--card);
+}
+
+.old-slip {
+  width: 48rem;
+}
