@@ -16,7 +16,7 @@ import ./welcome { Welcome }
 
 // No shift is deleted, and no trip is undone, without a yes.
 claim before book.remove(_) { dialog.confirm returned true }
-claim before book.replace_all(_) { dialog.confirm returned true }
+claim before book.replace_all(_, _) { dialog.confirm returned true }
 claim before book.undo_trip(_) { dialog.confirm returned true }
 
 table Screen | label: Str {

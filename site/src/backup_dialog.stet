@@ -11,7 +11,7 @@ pub view BackupDialog(on.close) {
   <dialog.Dialog aria-label="Backup" on.close={on.close()}>
     <h2>"Backup"</h2>
     <p>
-      "Your shifts are kept only in this browser, so clearing its data would erase them. A backup file keeps them safe, and moves them to another device."
+      "Your shifts and trips are kept only in this browser, so clearing its data would erase them. A backup file keeps them safe, and moves them to another device."
     </p>
     <div class="row">
       <button disabled={book.is_example} on.click={download()}>
@@ -29,7 +29,7 @@ pub view BackupDialog(on.close) {
       <button
         class="ghost danger"
         style.margin-inline-end="auto"
-        disabled={book.saved_count == 0}
+        disabled={book.saved_count + book.saved_trip_count == 0}
         on.click={ask_to_erase()}
       >
         "Erase everything"
@@ -40,18 +40,24 @@ pub view BackupDialog(on.close) {
 }
 
 fn download() {
-  Files.download(File([write_backup(book.shifts)], "till-backup-{book.today()}.json"))
+  Files.download(
+    File([write_backup(book.shifts, trips: book.trips.all)], "till-backup-{book.today()}.json")
+  )
 }
 
 action restore(file: File) {
   skip if running
 
-  shifts = read_backup((await Files.read_text(file)) else "") else {
+  backup = read_backup((await Files.read_text(file)) else "") else {
     toasts.show("That isn't a backup from this page, so nothing has changed.", kind: :error)
     return
   }
 
-  how_many = shifts.size.with_noun("shift", "shifts")
+  var how_many = backup.till_shifts.size.with_noun("shift", "shifts")
+  if not backup.trips.is_empty() {
+    how_many += " and {backup.trips.size.with_noun("trip", "trips")}"
+  }
+
   detail = if book.saved_count == 0 {
     "This takes the place of the example."
   } else {
@@ -60,13 +66,18 @@ action restore(file: File) {
 
   if await dialog.confirm(
     "Restore {how_many}?",
-    detail: detail,
+    detail: detail + trips_warning(),
     accept: "Restore",
-    is_destructive: book.saved_count > 0,
+    is_destructive: book.saved_count + book.saved_trip_count > 0,
   ) {
-    book.replace_all(shifts)
+    book.replace_all(backup.till_shifts, backup.trips)
     toasts.show("Restored {how_many}.", kind: :success)
   }
+}
+
+fn trips_warning() -> Text {
+  if book.saved_trip_count == 0 { return "" }
+  " Your {book.saved_trip_count.with_noun("trip", "trips")} to the bank will go too."
 }
 
 action ask_to_erase() {
@@ -74,10 +85,10 @@ action ask_to_erase() {
 
   if await dialog.confirm(
     "Erase every shift?",
-    detail: "Only a backup could bring them back.",
+    detail: "Only a backup could bring them back.{trips_warning()}",
     accept: "Erase",
     is_destructive: true,
   ) {
-    book.replace_all([])
+    book.replace_all([], [])
   }
 }

@@ -1,6 +1,7 @@
 import test_tabs { BrowserTab, css, open_tab, wait }
+import ./bank_helpers { expect_case_four, shop_with_change_counted, waiting_and_total }
 import ./helpers { balanced_shift }
-import ./page_helpers { own_shop, shop_with_three_shifts }
+import ./page_helpers { fill_in, own_shop, shop_with_three_shifts }
 import ./shift { Shift }
 
 with test_tabs
@@ -123,4 +124,38 @@ test "a day's shifts keep their order in a restore, and a new one follows, whate
   choose_file(tab, write_backup(shifts).bytes)
   for button in ["Restore", "Close", "New shift"] { tab.click(button) }
   expect tab.texts(css("thead th span")) == ["Early", "Late", "Early"]
+}
+
+test "a backup takes the trips to another device, with the shifts that they closed" {
+  set_time_limit(2m)
+  tab = shop_with_change_counted()
+  fill_in(tab, 2, [("Register cash sales", "60")])
+  for button in ["Backup", "Save a backup"] { tab.click(button) }
+  phone = open_tab("/", browser: "phone")
+  choose_file(phone, tab.downloads()[0].body)
+  expect phone.is_visible("Restore 4 shifts and 1 trip?")
+  for button in ["Restore", "Close"] { phone.click(button) }
+  wait(1s)
+  phone.reload()
+  expect_case_four(phone)
+}
+
+test "the trips go when everything is erased, or when a backup from before them is restored" {
+  tab = own_shop()
+  fill_in(tab, 1, [("$20 bills", "11"), ("Register cash sales", "20")])
+  for button in ["Bank", "Record trip"] { tab.click(button) }
+  is_erased = each(true, false)
+  if is_erased {
+    for button in ["Backup", "Erase everything"] { tab.click(button) }
+  } else {
+    choose_file(tab, write_backup([balanced_shift()]).replace(",\"trips\":[]", "").bytes)
+  }
+
+  expect tab.screen().contains("Your 1 trip to the bank will go too.")
+  tab.click(if is_erased { "Erase" } else { "Restore" })
+  wait(1s)
+  tab.reload()
+  tab.click("Bank")
+  expect tab.is_visible("No trip has been recorded yet.") and tab.count(css(".alert.danger")) == 0
+  expect waiting_and_total(tab)[1] == if is_erased { "$2,433.21" } else { "$312.75" }
 }

@@ -81,10 +81,8 @@ pub fn change(id: Str, make_change: fn(edit Shift)) {
 }
 
 fn keep(shift: Shift) {
-  if @is_example { @example[shift.id] = shift } else { @saved.set(shift.id, as_saved(shift)) }
+  if @is_example { @example[shift.id] = shift } else { @saved.set(shift.id, shift.as_saved()) }
 }
-
-fn as_saved(shift: Shift) -> Shift { Shift { ..shift, change_put_in: 0 } }
 
 fn example_shop() -> Map<Text, Shift> {
   Map.of(example_shifts(today()), shift => (shift.id, shift))
@@ -137,7 +135,7 @@ pub fn undo_trip(trip: Trip) -> Bool {
 
   // The trip's copies go with it, so any that stand in for what's saved are saved first.
   for shift in copy @shifts {
-    if @saved.all.get(shift.id) != as_saved(shift) { keep(shift) }
+    if @saved.all.get(shift.id) != shift.as_saved() { keep(shift) }
   }
 
   @saved_trips.remove("{trip.number}")
@@ -163,7 +161,7 @@ pub fn remove(id: Str) -> Bool {
 }
 
 // With no shifts, the page goes back to the example.
-pub fn replace_all(shifts: [Shift]) {
+pub fn replace_all(shifts: [Shift], trips: [Trip]) {
   for id in @saved.all.keys() + @saved.unreadable { @saved.remove(id) }
   for key in @saved_trips.all.keys() + @saved_trips.unreadable { @saved_trips.remove(key) }
 
@@ -171,4 +169,6 @@ pub fn replace_all(shifts: [Shift]) {
   for at, shift in shifts.sorted_by(it => (it.number, it.id[..])) {
     @saved.set(shift.id, Shift { ..shift, number: at + 1 })
   }
+
+  for at, trip in trips { @saved_trips.set("{at + 1}", Trip { ..trip, number: at + 1 }) }
 }

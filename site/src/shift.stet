@@ -49,6 +49,8 @@ pub fn Shift.first(id: Str, date: time.Date, currency: Currency, opening: Amount
   }
 }
 
+pub fn Shift.as_saved(self) -> Shift { Shift { ..self, change_put_in: 0 } }
+
 pub fn Shift.count_of(self, piece: Piece) -> Count { @counts.get(piece) else 0 }
 
 // A count of none makes the cell blank again, which isn't the same as having counted zero.
