@@ -1,8 +1,6 @@
 #!/usr/bin/env python3
 """With thousands of shifts, the courier's debt is right and typing stays as quick."""
 import datetime
-import json
-import tempfile
 import time
 
 from lib.chromium import open_site
@@ -17,20 +15,6 @@ def shift(number):
         "counts": [["usd_50_bill", 1], ["usd_20_bill", 3], ["usd_1_cent", 40]],
         "parcels": [{"amount": 3000}],
     }
-
-
-def restore(tab, count):
-    with tempfile.NamedTemporaryFile("w", suffix=".json") as backup:
-        json.dump({"till_shifts": [shift(number) for number in range(1, count + 1)]}, backup)
-        backup.flush()
-        tab.click("Backup")
-        chooser = 'document.querySelector("input[type=file]")'
-        tab.wait_for(chooser)
-        found = tab.send("Runtime.evaluate", expression=chooser)["result"]
-        tab.send("DOM.setFileInputFiles", files=[backup.name], objectId=found["objectId"])
-        tab.click("Restore")
-    tab.wait_for('!document.querySelector(".welcome")')
-    tab.click("Close")
 
 
 def expect_debt(tab, shift_number, dollars):
@@ -57,7 +41,7 @@ def work_per_key(tab):
 
 def try_shop(count):
     with open_site() as tab:
-        restore(tab, count)
+        tab.restore({"till_shifts": [shift(number) for number in range(1, count + 1)]})
         expect_debt(tab, count, count * 10)
         cost = work_per_key(tab)
         expect_debt(tab, count, count * 10 - 21)

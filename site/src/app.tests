@@ -144,8 +144,10 @@ test "a phone shows just the open shift, and nothing runs off its screen" {
   expect tab.texts(css(".counted td")) == ["606.41"] and not tab.overflows_horizontally(css("html"))
   tab.click("Earlier shift")
   expect tab.texts(css(".counted td")) == ["460.34"]
-  tab.click("History")
-  expect not tab.overflows_horizontally(css("html"))
+  for button in ["History", "Bank", "Record trip"] {
+    tab.click(button)
+    expect not tab.overflows_horizontally(css("html"))
+  }
 }
 
 test "a printout has the open shift and its results, without the buttons" {

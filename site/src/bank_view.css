@@ -42,3 +42,18 @@ footer {
     grid-area: 1 / 2 / span 2;
   }
 }
+
+/* On paper there's only the slip, which is a past trip's if that's open. */
+@media print {
+  .banking > :global(.past),
+  .banking:has(> :global(dialog)) > .next,
+  .safe,
+  .next > :is(header, footer) {
+    display: none;
+  }
+
+  .next {
+    padding: 0;
+    border: 0;
+  }
+}

@@ -154,3 +154,17 @@ test "a saved trip that can't be read is reported, and isn't saved over" {
   expect tab.has_text(css(".alert.danger"), "1 saved trip couldn't be read")
   expect waiting_and_total(tab) == ["No bag is waiting.", "$3.82"]
 }
+
+test "a printout has only the slip, whether it's the next trip's or a past one's" {
+  tab = open_tab("/")
+  tab.click("Bank")
+  if each(true, false) {
+    for button in ["Record trip", "Open the slip of trip 1, Mar 1, 2027"] { tab.click(button) }
+  }
+
+  screen_only = css(".safe, .past, button, input")
+  expect tab.is_visible(screen_only)
+  tab.set_printing(true)
+  expect tab.texts(css(".slip dd")) == ["$2,385.50", "$41.00"]
+  expect not tab.is_visible(screen_only)
+}

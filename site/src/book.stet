@@ -161,7 +161,7 @@ pub fn remove(id: Str) -> Bool {
 }
 
 // With no shifts, the page goes back to the example.
-pub fn replace_all(shifts: [Shift], trips: [Trip]) {
+pub fn replace_all(shifts: [Shift], take trips: List<Trip>) {
   for id in @saved.all.keys() + @saved.unreadable { @saved.remove(id) }
   for key in @saved_trips.all.keys() + @saved_trips.unreadable { @saved_trips.remove(key) }
 
@@ -170,5 +170,5 @@ pub fn replace_all(shifts: [Shift], trips: [Trip]) {
     @saved.set(shift.id, Shift { ..shift, number: at + 1 })
   }
 
-  for at, trip in trips { @saved_trips.set("{at + 1}", Trip { ..trip, number: at + 1 }) }
+  for at, trip in take trips { @saved_trips.set("{at + 1}", Trip { ..trip, number: at + 1 }) }
 }

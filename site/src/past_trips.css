@@ -5,3 +5,13 @@
 .old-slip {
   width: 48rem;
 }
+
+@media print {
+  .old-slip {
+    width: auto;
+  }
+
+  footer {
+    display: none;
+  }
+}

@@ -49,6 +49,20 @@ class Tab:
         self.wait_for(button)
         self.run(f"{button}.click()")
 
+    def restore(self, backup):
+        """Restores a backup, which is given as its JSON's value, in place of the example."""
+        with tempfile.NamedTemporaryFile("w", suffix=".json") as file:
+            json.dump(backup, file)
+            file.flush()
+            self.click("Backup")
+            chooser = 'document.querySelector("input[type=file]")'
+            self.wait_for(chooser)
+            found = self.send("Runtime.evaluate", expression=chooser)["result"]
+            self.send("DOM.setFileInputFiles", files=[file.name], objectId=found["objectId"])
+            self.click("Restore")
+        self.wait_for('!document.querySelector(".welcome")')
+        self.click("Close")
+
     def type(self, row, text):
         """Replaces what's in one of the open shift's cells."""
         self.run(f"""document.querySelector('.open input[aria-label^="{row},"]').focus();
