@@ -1,5 +1,5 @@
 #!/usr/bin/env python3
-"""With thousands of shifts, the courier's debt is right and typing stays as quick."""
+"""With thousands of shifts and trips, the debt and the safe are right and typing stays as quick."""
 import datetime
 import time
 
@@ -15,6 +15,30 @@ def shift(number):
         "counts": [["usd_50_bill", 1], ["usd_20_bill", 3], ["usd_1_cent", 40]],
         "parcels": [{"amount": 3000}],
     }
+
+
+KINDS = [f"usd_{face}_bill" for face in (100, 50, 20, 10, 5, 2, 1)] + ["usd_1_coin"]
+KINDS += [f"usd_{face}_cent" for face in (50, 25, 10, 5, 1)]
+
+
+def trip(number):
+    """It covers three shifts, whose bags each have a $20 bill and 40 pennies.
+
+    It pays in the bills, less the price of a roll of pennies for the next shift.
+    """
+    piles = [{"piece": "usd_20_bill", "count": 1}, {"piece": "usd_1_cent", "count": 40}]
+    moves = {"usd_20_bill": {"handed": 3}, "usd_1_cent": {"bought": 1}}
+    return {
+        "number": number, "date": shift(3 * number)["date"], "currency": "usd",
+        "bags": [{"shift": shift(3 * number - back), "piles": piles} for back in (2, 1, 0)],
+        "moves": [{"piece": kind, **moves.get(kind, {})} for kind in KINDS],
+        "change_for": {**shift(3 * number + 1), "counts": []},
+    }
+
+
+def expect_safe(tab, cents):
+    total = f"${cents / 100:,.2f}"
+    tab.wait_for(f'document.querySelector(".safe strong")?.textContent == "{total}"')
 
 
 def expect_debt(tab, shift_number, dollars):
@@ -39,19 +63,29 @@ def work_per_key(tab):
     return sorted(costs)[len(costs) // 2]
 
 
-def try_shop(count):
+def try_shop(count, trips):
     with open_site() as tab:
-        tab.restore({"till_shifts": [shift(number) for number in range(1, count + 1)]})
+        tab.restore({
+            "till_shifts": [shift(number) for number in range(1, count + 1)],
+            "trips": [trip(number) for number in range(1, trips + 1)],
+        })
         expect_debt(tab, count, count * 10)
         cost = work_per_key(tab)
         expect_debt(tab, count, count * 10 - 21)
         tab.click("Earlier shift")
         expect_debt(tab, count - 1, (count - 1) * 10)
-        print(f"{count} shifts: {cost * 1000:.0f} ms for each key")
+        tab.click("Bank")
+        expect_safe(tab, count * 2040 - trips * 6000)
+        tab.click("Record trip")
+        expect_safe(tab, count * 40 % 50)
+        tab.click("Undo trip")
+        tab.click("Undo")
+        expect_safe(tab, count * 2040 - trips * 6000)
+        print(f"{count} shifts and {trips} trips: {cost * 1000:.0f} ms for each key")
         return cost
 
 
-few, many = try_shop(8), try_shop(9000)
+few, many, banked = try_shop(8, 0), try_shop(9000, 0), try_shop(9000, 2999)
 
 # Searching for every envelope at each key would take some twenty times as long.
-assert many < 4 * few
+assert many < 4 * few and banked < 4 * few

@@ -1,6 +1,5 @@
 import ./example { example_shifts }
 import ./helpers { balanced_shift, day, trip_after }
-import ./plan { Move }
 
 test "a backup reads back as it was written" {
   shifts = example_shifts(day("2027-01-08"))

@@ -11,7 +11,7 @@ import ./money { Amount, Currency }
 import ./plan { Choices }
 import ./safe { safe_of }
 import ./shift { Shift }
-import ./trips { Trip, Trips }
+import ./trips { Trip, Trips, has_same_bag }
 
 live saved = storage.records<Shift>("shifts")
 
@@ -72,16 +72,17 @@ task follow_the_day {
 // Whatever edits a shift opens it first, so that it stays open if it moves or a later one is added.
 pub fn open(id: Str) { @open_id = id }
 
-// Does nothing if the shift has gone, as it may have in another tab. What a trip has closed stays
-// as it was.
+// Does nothing if the shift has gone, as it may have in another tab, or if the change would touch a
+// bag that a trip has covered.
 pub fn change(id: Str, make_change: fn(edit Shift)) {
-  var shift = @shifts.first_where(it => it.id == id) else return
+  before = @shifts.first_where(it => it.id == id) else return
+  var shift = copy before
   make_change(edit shift)
-  keep(@trips.settle(shift))
+  if not is_closed(before) or has_same_bag(shift, before) { keep(shift) }
 }
 
 fn keep(shift: Shift) {
-  if @is_example { @example[shift.id] = shift } else { @saved.set(shift.id, shift.as_saved()) }
+  if @is_example { @example[shift.id] = shift } else { @saved.set(shift.id, shift) }
 }
 
 fn example_shop() -> Map<Text, Shift> {
@@ -135,7 +136,7 @@ pub fn undo_trip(trip: Trip) -> Bool {
 
   // The trip's copies go with it, so any that stand in for what's saved are saved first.
   for shift in copy @shifts {
-    if @saved.all.get(shift.id) != shift.as_saved() { keep(shift) }
+    if @saved.all.get(shift.id)?.as_saved() != shift.as_saved() { keep(shift) }
   }
 
   @saved_trips.remove("{trip.number}")
@@ -170,5 +171,7 @@ pub fn replace_all(shifts: [Shift], take trips: List<Trip>) {
     @saved.set(shift.id, Shift { ..shift, number: at + 1 })
   }
 
-  for at, trip in take trips { @saved_trips.set("{at + 1}", Trip { ..trip, number: at + 1 }) }
+  for at, trip in take trips {
+    @saved_trips.set("{at + 1}", Trip { ..trip, number: at + 1 })
+  }
 }

@@ -20,13 +20,15 @@ pub data Trip {
 
 pub Trip is Json
 
-// `left` is what the trips have left of the bags that they covered. `closed` has those bags'
-// shifts, and `filled` has the shifts that got change, each with all that it got.
+// A shift that a trip has covered or given change to, as it was then, and all the change that it
+// got.
+data Hold { shift: Shift, is_closed: Bool = false, change: Size = 0 }
+
+// `left` is what the trips have left of the bags that they covered.
 pub type Trips {
   pub readonly all: List<Trip> = [],
   pub readonly left: Stock = Map(),
-  closed: Map<Text, Shift> = Map(),
-  filled: Map<Text, Shift> = Map(),
+  holds: Map<Text, Hold> = Map(),
 }
   // Every piece of every covered bag has been taken out or is still there.
   claim every piece: Piece {
@@ -52,10 +54,13 @@ fn Trips.add(edit self, trip: Trip) -> Bool {
   if not trip.makes_sense() { return false }
 
   @left = left
-  for bag in trip.bags { @closed[bag.shift.id] = bag.shift }
+  for bag in trip.bags {
+    change = @change_for(bag.shift.id)
+    @holds[bag.shift.id] = Hold { shift: bag.shift, is_closed: true, change }
+  }
+
   if trip.change_for is some(shift) {
-    change_put_in = @change_for(shift.id) + change_of(trip.moves)
-    @filled[shift.id] = Shift { ..shift, change_put_in }
+    @holds.get_or_insert(shift.id, Hold { shift }).change += change_of(trip.moves)
   }
 
   @all.push(trip)
@@ -69,37 +74,46 @@ fn Trip.makes_sense(self) -> Bool {
     and (change_of(@moves) > 0) == (@change_for is not none)
 }
 
-pub fn Trips.is_closed(self, shift_id: Str) -> Bool { @closed.has(shift_id) }
+pub fn Trips.is_closed(self, shift_id: Str) -> Bool { @holds.get(shift_id)?.is_closed else false }
 
 // Such a shift can't be deleted.
-pub fn Trips.needs(self, shift_id: Str) -> Bool { @is_closed(shift_id) or @filled.has(shift_id) }
+pub fn Trips.needs(self, shift_id: Str) -> Bool { @holds.has(shift_id) }
 
-fn Trips.change_for(self, shift_id: Str) -> Size { @filled.get(shift_id)?.change_put_in else 0 }
+fn Trips.change_for(self, shift_id: Str) -> Size { @holds.get(shift_id)?.change else 0 }
 
-// The shift with its change and, if it's closed, with all that decides its bag as that was.
-pub fn Trips.settle(self, take shift: Shift) -> Shift {
-  shift.change_put_in = @change_for(shift.id)
-  was = @closed.get(shift.id) else return shift
-  Shift {
-    ..shift,
-    currency: was.currency,
-    counts: was.counts,
-    parcels: was.parcels,
-    to_leave: was.to_leave,
-    usual: was.usual,
+// The shop's shifts, from those that are saved by id. Each gets its change, and whatever has been
+// changed or deleted in spite of a trip is put back.
+pub fn Trips.shifts_from(self, saved: Map<Text, Shift>) -> List<Shift> {
+  var shifts = saved.values()
+  for id, hold in @holds {
+    if not saved.has(id) { shifts.push(hold.shift) }
+  }
+
+  for edit shift in shifts {
+    if @holds.get(shift.id) is some(hold) {
+      hold.apply(edit shift)
+    } else if shift.change_put_in != 0 {
+      shift.change_put_in = 0
+    }
+  }
+
+  shifts
+}
+
+// This runs for thousands of shifts at each key, so it only writes what differs.
+fn Hold.apply(self, edit shift: Shift) {
+  if shift.change_put_in != @change { shift.change_put_in = @change }
+  if @is_closed and not has_same_bag(shift, @shift) {
+    (shift.currency, shift.counts, shift.parcels) = (@shift.currency, @shift.counts, @shift.parcels)
+    (shift.to_leave, shift.usual) = (@shift.to_leave, @shift.usual)
   }
 }
 
-// The shop's shifts, from those that are saved by id. Any that a trip needs are put back.
-pub fn Trips.shifts_from(self, saved: Map<Text, Shift>) -> List<Shift> {
-  var shifts = saved.values()
-  for id, shift in @closed {
-    if not saved.has(id) { shifts.push(shift) }
-  }
-
-  for id, shift in @filled {
-    if not saved.has(id) and not @is_closed(id) { shifts.push(shift) }
-  }
-
-  shifts.map(shift => @settle(shift))
+// They agree in all that decides what goes in the bag.
+pub fn has_same_bag(one: Shift, other: Shift) -> Bool {
+  one.currency == other.currency
+    and one.counts == other.counts
+    and one.parcels == other.parcels
+    and one.to_leave == other.to_leave
+    and one.usual == other.usual
 }

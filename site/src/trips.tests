@@ -42,7 +42,8 @@ test "a bag is only covered once, and a trip can't take what an earlier one took
 }
 
 test "a closed shift keeps its bag, whatever is saved over it" (drawn: Shift) {
-  settled = Trips.of([first_trip()]).settle(Shift { ..drawn, id: "a" })
+  settled =
+    Trips.of([first_trip()]).shifts_from(Map.of([drawn], it => ("a", Shift { ..it, id: "a" })))[0]
   expect bag_of(settled).piles == first_trip().bags[0].piles and settled.change_put_in == 0
   expect (settled.name, settled.register_cash, settled.slips)
     == (drawn.name, drawn.register_cash, drawn.slips)
@@ -59,4 +60,9 @@ test "two trips' change for one drawer adds up" {
   trip = first_trip()
   again = Trip { ..trip, bags: [bag_of(Shift { ..balanced_shift(), id: "b" })] }
   expect Trips.of([trip, again]).change_for("after-1") == 2 * change_of(trip.moves)
+}
+
+test "a shift that was edited while it had change has none once the trip is undone" {
+  saved = Map.of(Trips.of([first_trip()]).shifts_from(Map()), shift => (shift.id, shift))
+  expect Trips.of([]).shifts_from(saved).map(shift => Int(shift.change_put_in)) == [0, 0]
 }
