@@ -1,8 +1,8 @@
 .chart {
   display: grid;
   grid-template-columns: auto minmax(0, 1fr);
-  gap: 0.75rem;
-  height: 10rem;
+  grid-template-rows: 10rem auto;
+  column-gap: 0.75rem;
 }
 
 .axis {
@@ -53,4 +53,40 @@
 .bars .short {
   top: 50%;
   background: var(--destructive);
+}
+
+.dates {
+  display: flex;
+  grid-column: 2;
+  margin-top: -0.55rem;
+}
+
+.dates > * {
+  flex-basis: 0;
+  min-width: 0;
+}
+
+/* A tick joins each date to its bar. */
+.dates small {
+  padding-top: 0.45rem;
+  background: linear-gradient(var(--input), var(--input)) top / 1px 0.35rem no-repeat;
+  color: var(--muted-foreground);
+  font-size: 0.75rem;
+  line-height: 1.2;
+  text-align: center;
+  print-color-adjust: exact;
+}
+
+.dates.narrow {
+  display: none;
+}
+
+@media (width < 40rem) {
+  .dates.wide {
+    display: none;
+  }
+
+  .dates.narrow {
+    display: flex;
+  }
 }

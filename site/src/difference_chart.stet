@@ -1,11 +1,13 @@
 // A bar for each shift's cash difference, so that opposite pairs and steady losses stand out.
 import locale
+import time
 import ./history { Summary }
 import ./money { Currency }
+import ./wording { short_date }
 
 const most_bars = 62
 
-data Bar { key id: Text, title: Text, cents: Int }
+data Bar { key id: Text, title: Text, date: time.Date, cents: Int }
 
 pub view DifferenceChart(rows: List<Summary>, currency: Currency, on.open: Text) {
   live bars = latest_bars(rows)
@@ -43,15 +45,31 @@ pub view DifferenceChart(rows: List<Summary>, currency: Currency, on.open: Text)
             </button>
           }
         </div>
+        <Dates class="wide" bars={@bars} most={12}/>
+        <Dates class="narrow" bars={@bars} most={4}/>
       </div>
     </section>
   }
+}
+
+// If there isn't room for every bar's date, the bars go in equal runs, and the middle one of each
+// has its date. The oldest few may be left over.
+view Dates(bars: List<Bar>, most: Int, ...div) {
+  live run = bars.size.ceil_div(most) / 2 * 2 + 1
+
+  <div class="dates" aria-hidden="true" ...>
+    <span style.flex-grow="{bars.size % @run}"></span>
+    for first in bars.size % @run..bars.size by @run {
+      <small style.flex-grow="{@run}">{short_date(bars[first + @run / 2].date)}</small>
+    }
+  </div>
 }
 
 fn latest_bars(rows: [Summary]) -> List<Bar> {
   bars = rows.filter_map(row => Bar {
     id: row.id,
     title: "{row.name}, {locale.date(row.date, :month_and_day)}",
+    date: row.date,
     cents: (try row.cash_difference).units,
   })
 

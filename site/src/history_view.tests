@@ -1,5 +1,7 @@
 import test_tabs { BrowserTab, css, open_tab, wait }
-import ./page_helpers { own_shop, shop_with_three_shifts }
+import ./helpers { balanced_shift, day }
+import ./shift { Shift }
+import ./page_helpers { own_shop, restore, shop_with_three_shifts }
 
 with test_tabs
 
@@ -18,6 +20,43 @@ test "the chart draws each difference to scale, on its side of the line" {
   expect tab.count(css(".bars .over")) == 2 and tab.count(css(".bars .short")) == 4
   bar = css("[aria-label='Evening, Feb 26: $10.00 short'] .short")
   expect (tab.attribute(bar, "style") else "").contains("height: 25%")
+}
+
+test "each of the example's bars has its date under it" {
+  tab = open_tab("/")
+  tab.click("History")
+  expect tab.texts(css(".dates small"))
+    == ["Feb 25", "Feb 25", "Feb 26", "Feb 26", "Feb 27", "Feb 27", "Feb 28", "Feb 28"]
+}
+
+test "in a full chart, the dates that there's room for are each under their own bar" {
+  set_time_limit(2m)
+  tab = open_tab("/")
+  restore(tab, List.filled_by(70, at => Shift {
+    ..balanced_shift(),
+    id: "s{at}",
+    date: day("2026-11-20").plus_days(at) else panic("that's in range"),
+  }))
+
+  tab.click("History")
+  width = each(320, 1280)
+  tab.resize(width, 800)
+  dates = tab.texts(css(".dates small"))
+  expect if width == 320 {
+    dates == ["Dec 17, 2026", "Jan 3", "Jan 20"]
+  } else {
+    dates.size == 8 and dates[0] == "Dec 7, 2026" and dates[7] == "Jan 25"
+  }
+
+  for date in dates {
+    label = tab.bounding_box(
+      css(".dates.{if width == 320 { "narrow" } else { "wide" }} small", text: date)
+    )
+    bar = tab.bounding_box("Shift 1, {date.cut(',').0}: Balanced")
+    expect (label.x + label.width / 2.0 - bar.x - bar.width / 2.0).abs() < 1.0
+  }
+
+  expect not tab.overflows_horizontally(css("html"))
 }
 
 test "a row or a bar opens its shift" {

@@ -1,13 +1,16 @@
 // Words that several views share.
 import locale
+import time
 import ./book
 import ./shift { Shift }
 
 // Such as "Thu, Jan 7", or "Thu, Dec 31, 2026" if that isn't this year.
 pub fn day_of(shift: Shift) -> Text {
-  is_this_year = shift.date.year == book.current_day.year
-  date = locale.date(shift.date, if is_this_year { :month_and_day } else { :medium })
-  "{locale.weekday_name(shift.date.weekday(), short: true)}, {date}"
+  "{locale.weekday_name(shift.date.weekday(), short: true)}, {short_date(shift.date)}"
+}
+
+pub fn short_date(date: time.Date) -> Text {
+  locale.date(date, if date.year == book.current_day.year { :month_and_day } else { :medium })
 }
 
 // Such as "Evening, Thu, Jan 7".
