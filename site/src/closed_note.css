@@ -1,0 +1,5 @@
+.closed {
+  margin: 0;
+  border: 1px solid var(--border);
+  background: var(--card);
+}
