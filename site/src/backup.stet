@@ -45,8 +45,11 @@ pub fn read_backup(text: Str) -> Backup? {
   }
 
   trips = Trips.of(backup.trips)
-  if trips.all != backup.trips or not are_trips_of(trips, shifts, currency) { return none }
-  backup
+  if trips.all.size != backup.trips.size or not are_trips_of(trips, shifts, currency) {
+    return none
+  }
+
+  Backup { till_shifts: shifts, trips: trips.all }
 }
 
 // The trips' copies of the shifts and their bags agree with the shifts themselves.

@@ -36,9 +36,16 @@ pub type Trips {
       == count_in(@left, piece) + @all.sum(trip => taken(trip.moves, piece))
   }
   claim every trip in @all { paid_in(trip.moves) >= 0 }
+  // A covered shift is closed as its trip saw it.
+  claim every trip in @all {
+    every bag in trip.bags { closes(@holds, bag.shift) }
+  }
+  claim every id: Text { change_held(@holds, id) == change_given(@all, id) }
 
 // Leaves out any trip that doesn't fit those before it.
 pub fn Trips.of(trips: [Trip]) -> Trips {
+  claim every trip in result.all { trips.has(trip) }
+
   var made = Trips {}
   for trip in trips { _ = made.add(trip) }
   made
@@ -48,23 +55,52 @@ pub fn Trips.of(trips: [Trip]) -> Trips {
 fn Trips.add(edit self, trip: Trip) -> Bool {
   claim if result { @all == old @all + [trip] } else { identical(self, old self) }
 
+  // No bag is covered twice.
+  claim if result {
+    every at, bag in trip.bags {
+      not old @is_closed(bag.shift.id)
+        and every other in trip.bags[..at] { other.shift.id != bag.shift.id }
+    }
+  }
+
   ids = Set.of(trip.bags.map(bag => bag.shift.id))
   if ids.size != trip.bags.size or trip.bags.any(bag => @is_closed(bag.shift.id)) { return false }
   left = left_after(with_bags(@left, trip.bags), trip.moves) else return false
   if not trip.makes_sense() { return false }
 
+  trip.hold_its_shifts(edit @holds)
   @left = left
-  for bag in trip.bags {
-    change = @change_for(bag.shift.id)
-    @holds[bag.shift.id] = Hold { shift: bag.shift, is_closed: true, change }
-  }
-
-  if trip.change_for is some(shift) {
-    @holds.get_or_insert(shift.id, Hold { shift }).change += change_of(trip.moves)
-  }
-
   @all.push(trip)
   true
+}
+
+fn Trip.hold_its_shifts(self, edit holds: Map<Text, Hold>) {
+  proved require every at, bag in @bags {
+    every other in @bags[..at] { other.shift.id != bag.shift.id }
+  }
+
+  claim every bag in @bags { closes(holds, bag.shift) }
+  claim every shift: Shift {
+    if closes(old holds, shift) and (every bag in @bags { bag.shift.id != shift.id }) {
+      closes(holds, shift)
+    }
+  }
+
+  claim every id: Text {
+    change_held(holds, id) == change_held(old holds, id) + @change_to(id)
+  }
+
+  for at, bag in @bags {
+    invariant every id: Text { change_held(holds, id) == change_held(old holds, id) }
+    invariant every done in @bags[..at] { closes(holds, done.shift) }
+
+    change = holds.get(bag.shift.id)?.change else 0
+    holds[bag.shift.id] = Hold { shift: bag.shift, is_closed: true, change }
+  }
+
+  if @change_for is some(shift) {
+    holds.get_or_insert(shift.id, Hold { shift }).change += change_of(@moves)
+  }
 }
 
 fn Trip.makes_sense(self) -> Bool {
@@ -79,17 +115,28 @@ pub fn Trips.is_closed(self, shift_id: Str) -> Bool { @holds.get(shift_id)?.is_c
 // Such a shift can't be deleted.
 pub fn Trips.needs(self, shift_id: Str) -> Bool { @holds.has(shift_id) }
 
-fn Trips.change_for(self, shift_id: Str) -> Size { @holds.get(shift_id)?.change else 0 }
-
 // The shop's shifts, from those that are saved by id. Each gets its change, and whatever has been
 // changed or deleted in spite of a trip is put back.
 pub fn Trips.shifts_from(self, saved: Map<Text, Shift>) -> List<Shift> {
+  // Whatever has been saved since, a covered shift still has all that decided its bag.
+  claim every trip in @all {
+    every bag in trip.bags {
+      every shift in result {
+        if shift.id == bag.shift.id { has_same_bag(shift, bag.shift) }
+      }
+    }
+  }
+
+  claim every shift in result { shift.change_put_in == change_given(@all, shift.id) }
+
   var shifts = saved.values()
   for id, hold in @holds {
     if not saved.has(id) { shifts.push(hold.shift) }
   }
 
-  for edit shift in shifts {
+  for at, edit shift in shifts {
+    invariant every done in shifts[..at] { @agrees_with(done) }
+
     if @holds.get(shift.id) is some(hold) {
       hold.apply(edit shift)
     } else if shift.change_put_in != 0 {
@@ -116,4 +163,27 @@ pub fn has_same_bag(one: Shift, other: Shift) -> Bool {
     and one.parcels == other.parcels
     and one.to_leave == other.to_leave
     and one.usual == other.usual
+}
+
+// The rest of this file is the vocabulary of the claims.
+
+spec fn closes(holds: Map<Text, Hold>, shift: Shift) -> Bool {
+  holds.get(shift.id) is some(hold) and hold.is_closed and identical(hold.shift, shift)
+}
+
+spec fn Trips.agrees_with(self, shift: Shift) -> Bool {
+  hold = @holds.get(shift.id) else return shift.change_put_in == 0
+  shift.change_put_in == hold.change and (not hold.is_closed or has_same_bag(shift, hold.shift))
+}
+
+spec fn change_held(holds: Map<Text, Hold>, shift_id: Str) -> Int {
+  holds.get(shift_id)?.change else 0
+}
+
+spec fn change_given(trips: [Trip], shift_id: Str) -> Int {
+  trips.sum(trip => trip.change_to(shift_id))
+}
+
+spec fn Trip.change_to(self, shift_id: Str) -> Int {
+  if @change_for is some(shift) and shift.id == shift_id { change_of(@moves) } else { 0 }
 }

@@ -59,7 +59,8 @@ test "the shifts that a trip needs come back if they've gone" {
 test "two trips' change for one drawer adds up" {
   trip = first_trip()
   again = Trip { ..trip, bags: [bag_of(Shift { ..balanced_shift(), id: "b" })] }
-  expect Trips.of([trip, again]).change_for("after-1") == 2 * change_of(trip.moves)
+  expect Trips.of([trip, again]).shifts_from(Map()).map(shift => Int(shift.change_put_in))
+    == [0, 2 * change_of(trip.moves), 0]
 }
 
 test "a shift that was edited while it had change has none once the trip is undone" {
