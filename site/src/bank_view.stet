@@ -12,6 +12,9 @@ import ./wording { title_of }
 // The rest of the shifts that aren't filled in are only counted.
 const most_named = 5
 
+// These outlast a visit to another screen, so that what's recorded is the slip that was printed.
+var choices = Choices {}
+
 // `on.open` has the id of a shift that was picked.
 pub view Bank(on.open: Text) {
   live currency = book.open_shift.currency
@@ -43,8 +46,6 @@ view InTheSafe(currency: Currency) {
 }
 
 view NextTrip(currency: Currency, on.open: Text) {
-  var choices = Choices {}
-
   live moves = book.safe.next_moves(currency, @choices)
   live refusal = book.safe.refusal(@moves)
 

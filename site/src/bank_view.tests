@@ -168,3 +168,14 @@ test "a printout has only the slip, whether it's the next trip's or a past one's
   expect tab.texts(css(".slip dd")) == ["$2,385.50", "$41.00"]
   expect not tab.is_visible(screen_only)
 }
+
+test "the two choices are kept until the trip is recorded" {
+  tab = open_tab("/")
+  for button in ["Bank", "Get change", "Bank the loose coins too", "History", "Bank"] {
+    tab.click(button)
+  }
+
+  expect paid_in_and_change(tab) == ["$2,433.21", "$0.00"]
+  tab.click("Record trip")
+  expect tab.is_checked("Get change") and not tab.is_checked("Bank the loose coins too")
+}
