@@ -42,7 +42,7 @@ def expect_safe(tab, cents):
 
 
 def expect_debt(tab, shift_number, dollars):
-    tab.wait_for(f'document.querySelector("thead .open span").textContent == "Shift {shift_number}"')
+    tab.wait_for(f'document.querySelector("thead .open span")?.textContent == "Shift {shift_number}"')
     debt = tab.run('document.querySelector(".debt").textContent')
     assert debt == f"The courier owes you ${dollars:,}.00.", debt
 
@@ -69,13 +69,15 @@ def try_shop(count, trips):
             "till_shifts": [shift(number) for number in range(1, count + 1)],
             "trips": [trip(number) for number in range(1, trips + 1)],
         })
+        tab.click("Bank")
+        expect_safe(tab, count * 2040 - trips * 6000)
+        tab.click("Cash-up")
         expect_debt(tab, count, count * 10)
         cost = work_per_key(tab)
         expect_debt(tab, count, count * 10 - 21)
         tab.click("Earlier shift")
         expect_debt(tab, count - 1, (count - 1) * 10)
         tab.click("Bank")
-        expect_safe(tab, count * 2040 - trips * 6000)
         tab.click("Record trip")
         expect_safe(tab, count * 40 % 50)
         tab.click("Undo trip")

@@ -116,7 +116,8 @@ pub fn add_shift() -> Bool {
 
 // Returns none, and does nothing, if the trip is refused.
 pub fn record_trip(choices: Choices) -> Trip? {
-  trip = try @safe.next_trip(@shifts, choices, last_trip_number() + 1, today(), page.uuid())
+  number = last_trip_number() + 1
+  trip = try @safe.next_trip(@shifts, choices, number, today(), id_for_shift_after(number))
   if trip.change_for is some(shift) {
     if not @shifts.any(it => it.id == shift.id) { keep(shift) }
     open(shift.id)
@@ -141,6 +142,13 @@ pub fn undo_trip(trip: Trip) -> Bool {
 
   @saved_trips.remove("{trip.number}")
   true
+}
+
+// Two tabs that record a trip at the same moment start the same shift, unless its id was taken by
+// a trip that's been undone.
+fn id_for_shift_after(trip_number: Int) -> Text {
+  id = "after-trip-{trip_number}"
+  if @shifts.any(shift => shift.id == id) or @saved.unreadable.has(id) { page.uuid() } else { id }
 }
 
 // A trip that can't be read isn't saved over.

@@ -49,6 +49,11 @@ test "after a yes, a trip's bags wait again, its shifts reopen and its change co
   expect tab.texts(css(".change td.open")) == ["0.00"]
   fill_in(tab, 2, [("$20 bills", "6")])
   expect tab.texts(css(".counted td.open")) == ["336.32"] and tab.count(css(".closed")) == 0
+
+  // Another trip with the same number starts a shift of its own.
+  fill_in(tab, 4, [("$1 bills", "20")])
+  for button in ["Bank", "Record trip", "Cash-up"] { tab.click(button) }
+  expect tab.texts(css(".counted td")) == ["300.00", "210.00", "0.00"]
 }
 
 test "a yes undoes nothing if another tab has since recorded or undone a trip" {

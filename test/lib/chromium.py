@@ -43,6 +43,13 @@ class Tab:
           while (!({expression})) await new Promise(done => setTimeout(done, 10))
         }})()""")
 
+    def open_another(self):
+        """Opens this page in a second tab, which shares its storage."""
+        url = self.run("location.href")
+        other = Tab(self.browser)
+        other.send("Page.navigate", url=url)
+        return other
+
     def click(self, label):
         button = f"""[...document.querySelectorAll("button")]
           .find(it => (it.ariaLabel ?? it.textContent.trim()) == {json.dumps(label)})"""

@@ -1,0 +1,65 @@
+#!/usr/bin/env python3
+"""Two tabs act at the same moment, before either hears of the other. A page test takes turns."""
+import contextlib
+import time
+
+from lib.chromium import open_site
+
+# Its bag has five $20 bills, and it orders ten $5 bills.
+SHIFT = {
+    "id": "a", "number": 1, "name": "Shift 1", "date": "2020-01-01", "currency": "usd",
+    "opening": 20000, "to_leave": 20000, "usual": [["usd_5_bill", 10]], "register_cash": 10000,
+    "counts": [["usd_20_bill", 15]],
+}
+RECORD = '[...document.querySelectorAll("button")].find(it => it.textContent == "Record trip").click()'
+RECOUNT = """const cell = document.querySelector('input[aria-label^="$20 bills"]')
+  cell.value = "11"
+  cell.dispatchEvent(new Event("input", { bubbles: true }))"""
+
+
+def texts(tab, selector):
+    return tab.run(f'[...document.querySelectorAll("{selector}")].map(it => it.textContent)')
+
+
+@contextlib.contextmanager
+def two_tabs():
+    with open_site() as first:
+        first.restore({"till_shifts": [SHIFT]})
+        second = first.open_another()
+        second.wait_for('document.querySelector(".sheet") && !document.querySelector(".welcome")')
+        yield first, second
+
+
+def at_once(*steps):
+    """Each tab spins until the same moment, so it can't take in the other's save first."""
+    moment = time.time() * 1000 + 1000
+    for tab, script in steps:
+        # A hidden tab's timer could start late, but a message doesn't.
+        tab.run(f"""{{
+          const channel = new MessageChannel()
+          channel.port1.onmessage = () => {{ while (Date.now() < {moment}); {script} }}
+          channel.port2.postMessage(0)
+        }}""")
+    time.sleep(3)
+
+
+def expect_one_trip(tab):
+    """It took all five bills, and there's one new shift, which has its change."""
+    tab.click("Bank")
+    tab.wait_for('document.querySelector(".past tbody td")')
+    assert texts(tab, ".past tbody td")[1:] == ["$50.00", "$50.00"], texts(tab, ".past tbody td")
+    assert texts(tab, ".safe strong, .alert.danger") == ["$0.00"], texts(tab, ".safe strong, .alert")
+    tab.click("Cash-up")
+    tab.wait_for('document.querySelector(".sheet")')
+    assert texts(tab, ".counted td") == ["300.00", "0.00"], texts(tab, ".counted td")
+    assert texts(tab, ".change td") == ["0.00", "50.00"], texts(tab, ".change td")
+
+
+for other_step in (RECORD, RECOUNT):
+    with two_tabs() as (first, second):
+        for tab in (first, second) if other_step == RECORD else (first,):
+            tab.click("Bank")
+            tab.wait_for('document.querySelector(".safe")')
+        at_once((first, RECORD), (second, other_step))
+        expect_one_trip(first)
+        expect_one_trip(second)
