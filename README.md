@@ -1,8 +1,8 @@
 # Till Cash-Up
 
-A page for cashing up a corner shop's till. Type how many of each coin and bill are in the drawer, with the register's totals, the card slips and any cash that was collected for parcels. The page finds the difference, looks for a mistake that would explain it, shares the cash between tomorrow's drawer, the bank bag and the parcel envelope, and writes a change order.
+A page for cashing up a corner shop's till. Type how many of each coin and bill are in the drawer, with the register's totals, the card slips and any cash that was collected for parcels. The page finds the difference, looks for a mistake that would explain it, shares the cash between tomorrow's drawer, the bank bag and the parcel envelope, and writes a change order. It keeps count of the bags in the safe, and plans the trip to the bank.
 
-It knows US and Canadian dollars, euros and pounds. There's no server, and shifts are saved in the browser. It's written in Stet, whose pages are experimental, and it has only been tried in Chromium.
+It knows US and Canadian dollars, euros and pounds. There's no server, and shifts and trips are saved in the browser. It's written in Stet, whose pages are experimental, and it has only been tried in Chromium.
 
     stet run --watch    # serves it at http://127.0.0.1:8080
     stet test           # runs the tests, and with --scripts those in test/ too
@@ -14,7 +14,7 @@ It knows US and Canadian dollars, euros and pounds. There's no server, and shift
 It opens on an example shop that you can type over. **Start my own till** begins a real one.
 
 1. Fill in a shift's column. Enter moves down, and Escape puts a cell back. A cell takes sums, such as `40+13`, or `2r+5` for two rolls and five loose coins.
-2. If it doesn't balance, read the clues. They cover a sale on the wrong key, settling up with the courier, an opposite difference on the shift before or after, a slip in that shift's pile, a wrong opening amount, a parcel that was also rung up, a payout that wasn't made, swapped digits, a slip that's doubled, lost or never rung up, and miscounts. A clue is a match and not a finding, so check it. Where the mistake is only paperwork, a button corrects it and says so in the shift's note.
+2. If it doesn't balance, read the clues. They cover a sale on the wrong key, settling up with the courier, change that never reached the drawer, an opposite difference on the shift before or after, a slip in that shift's pile, a wrong opening amount, a parcel that was also rung up, a payout that wasn't made, swapped digits, a slip that's doubled, lost or never rung up, and miscounts. A clue is a match and not a finding, so check it. Where the mistake is only paperwork, a button corrects it and says so in the shift's note.
 3. Fill the drawer, the bag and the envelope as they're shown. **Usual mix** sets what you like to open with.
 4. At the next cash-up, press **New shift**. It opens with what was left.
 
@@ -22,7 +22,9 @@ If an envelope is rounded up or short, that shift and the later ones say what th
 
 **Bank** shows what's in the safe, and plans the next trip. Print the plan as your paying-in slip, and press **Record trip**. Put the change in the latest shift's drawer, where it shows as **Change put in**. Past slips can be reopened, and the latest trip can be undone.
 
-**History** has totals, a chart and a CSV download. The buttons at the top print the open shift, dark on white in either mode, and save or restore a backup.
+Bags from before there was a Bank screen are all waiting. If they've been banked already, record one trip with **Get change** cleared and the loose coins ticked, which empties the safe.
+
+**History** has totals, a chart and a CSV download. The buttons at the top print the open shift or the slip, dark on white in either mode, and save or restore a backup.
 
 ## Its rules
 
@@ -38,10 +40,20 @@ Sharing out the cash, in `cash_up.stet` and the files that it calls:
 
 Income, in `cash_up.stet`, `ledger.stet` and `history.stet`:
 
-- **Parcel money is never income.** Income is the count, less the opening amount, the parcels and cash from the courier, plus payouts, cash to the courier and card slips. More parcels, with their cash, change neither the income nor the difference.
+- **Parcel money is never income.** Income is the count, less the opening amount, the parcels, cash from the courier and change put in, plus payouts, cash to the courier and card slips. More parcels, with their cash, change neither the income nor the difference.
 - **It isn't carried to the next shift.** That opens with what was left in the drawer, and never with more than the count less the parcels.
 - **It isn't income in the history or the CSV.** Each row of a shift that's filled in has that same income, and the total adds up those rows. The CSV has a line for each row, with each figure under its own heading. Its quoting, the choice of a month, and the totals other than income and parcels are only tested.
 - **Settling up isn't income either.** Cash from or to the courier, once it's recorded, changes neither the income nor the differences. The envelope still has only the parcels to cover.
+- **Nor is change that's put in.** With its cash, it changes neither the income nor the differences.
+
+The safe, in `bag.stet`, `plan.stet`, `safe.stet` and `trips.stet`:
+
+- **Every piece is accounted for.** For each coin and bill, the waiting bags and the covered ones equal the safe plus what trips took out, and the safe never has fewer than none. A bag waits if, and only if, its shift is counted and isn't closed. A covered bag's shift is closed, and no bag is covered twice.
+- **Parcel money never enters the safe.** A bag is the bank's share of its shift's count, and is never worth more than the count less the parcels.
+- **A trip adds up.** What it takes out is worth exactly what's paid in plus its change, and it never pays in less than nothing.
+- **The plan follows its four steps,** for any safe and order, and never takes what isn't there. That it's given the latest waiting shift's order is only tested.
+- **A trip is refused just when it should be.** Otherwise it has the plan, the day that it's given and every waiting bag, and its change goes to a shift that hasn't been counted. A shift's change is the sum of what trips gave it.
+- **A covered shift stays as it was.** Whatever has been saved over it, it has the count, parcels, amount to leave and usual mix that its trip saw. It's only tested that those give the same bag again, that it comes back if it's deleted, that a trip which was planned is always accepted, and that a saved trip never changes.
 
 The courier, in `courier.stet`:
 
@@ -53,6 +65,7 @@ Clues, in `ledger.stet`, `clues.stet` and `mistakes.stet`:
 - If the next shift, or the one before, is filled in and has the exact opposite cash difference, a clue says so. Shifts go by date, and then in the order that they were started.
 - If it has the exact opposite card difference, a clue asks about a slip in the wrong pile. Such a clue is first if the cash balances. That it gives the other shift's name is only tested.
 - A clue asks about the courier if, and only if, the cash is over by just what the courier owed from earlier shifts, or short by just what the shop owed, allowing for what this shift records. It's first if the cards balance. That it's given the right earlier debt is only tested.
+- A clue asks about the change if, and only if, the cash is short by just the change put in.
 - Those clues are always shown. Any others only fill the list up to four, and finding them is only tested.
 - What a clue says of a neighboring shift's difference, or of what it left, is true of that shift.
 - Every clue's mistake would account for the whole card difference, or shrink the cash difference, or both. What each kind of mistake does to the differences follows from what it does to the typed totals.
@@ -63,32 +76,32 @@ The rest, in `change_order.stet`, `field.stet`, `tally.stet`, `backup.stet` and 
 - A change order has one line for each pile in the drawer that's under two thirds full, and no other lines. Each has the fewest rolls or bills that fill its pile. A full pile has its usual number, unless the usual mix is worth more than the amount to leave. Then the largest pieces are cut back until it fits. The size of a roll and the order's cost are only tested.
 - A cell holds the number that was read from its text, and refuses only text that can't be read. The reading itself is only tested.
 - Typing in a cell, or adding to a list or removing from it, changes nothing else in the shift. A list's total is the one that the cash-up uses.
-- A backup is only read if its shifts have different ids, and they and their counts are all in one currency. That a good one reads back is only tested.
-- The two functions that delete a shift, or replace them all, run only after a yes. The proof reaches no further than those two. That they delete the right shifts, and that nothing else does, is only tested.
+- A backup is only read if its shifts have different ids, and they and their counts are all in one currency, and its trips take no more of any kind than their bags held. That those bags match its shifts, and that a good one reads back, are only tested.
+- The three functions that delete a shift, replace them all or undo a trip run only after a yes. The proof reaches no further than those three. That they delete the right things, and that nothing else does, is only tested.
 
 Apart from sharing out, the proofs cover calls that return, and don't say that one always does.
 
 ### Only tested
 
-No proof reaches what the page draws, or which values a view passes to a rule. So page tests read back the three places, the warning that an amount can't be made, the clues, the courier's debt, the change order and the history. Also only tested are what each coin and bill is worth, reading what's typed, when a shift counts as filled in, the wording of the clues, refusing a future date, showing the year, and saving.
+No proof reaches what the page draws, or which values a view passes to a rule. So page tests read back the three places, the warning that an amount can't be made, the clues, the courier's debt, the change order, the safe, the slips, the past trips, closed shifts and the history. Also only tested are what each coin and bill is worth, reading what's typed, when a shift counts as filled in, the wording of the clues, refusing a future date, showing the year, and saving.
 
-The amounts and the mix are also compared with trying every possibility on small drawers, and sharing out is run on tills at the cells' limits. Reading an amount is compared with a list of the ways to write it. Most kinds of mistake are planted in a shift that balances, to see that they're found and corrected.
+The amounts and the mix are also compared with trying every possibility on small drawers, and sharing out is run on tills at the cells' limits. Reading an amount is compared with a list of the ways to write it. Most kinds of mistake are planted in a shift that balances, to see that they're found and corrected. The plan is compared with one that's made a roll at a time, and the safe is added up afresh after random counts, trips, deletions and undos.
 
-Two scripts drive the built site in Chromium, and need Python. One checks the colors of every printed text in both modes, and the other times typing with 9,000 shifts.
+Three scripts drive the built site in Chromium, and need Python. One checks the colors of every printed text in both modes, and that a slip fits one sheet. One times typing with 9,000 shifts and 2,999 trips. The last has two tabs act at the same moment.
 
 ### Checked at run time
 
-A count or an amount is checked against its limits when it's typed, and when it's read from storage or a backup.
+A count or an amount is checked against its limits when it's typed, and when it's read from storage or a backup. A saved trip is checked against the ones before it. If it takes what wasn't there, covers a bag again or can't be read, it's left out, and the page says so.
 
 ## The safe and the bank
 
 - A counted shift's bag waits until a trip covers it, even if it's empty. The safe holds all the bags, less what trips took out.
-- The plan fills the latest waiting shift's change order from the safe, in bills and whole rolls, and hands over all other bills and whole rolls. That money buys the rest of the order, from the smallest piece up, and what remains is paid in. Without **Get change** there's no order. With **Bank the loose coins too**, those are handed over as well.
-- A trip is dated today, and covers every waiting bag. It's refused while a waiting shift isn't filled in, or if it would take nothing.
+- The plan fills the latest waiting shift's change order from the safe, in bills and whole rolls, and hands over all other bills and whole rolls. That money buys the rest of the order, from the smallest piece up, and what remains is paid in. Without **Get change** there's no order. With **Bank the loose coins too**, those are handed over as well. The two choices are kept until the trip is recorded or the page is reloaded.
+- A trip is dated today, and covers every waiting bag. It's refused while a waiting shift isn't filled in, or if it would take nothing. The page names up to five such shifts, and counts the rest. Loose coins can go on a trip that has no bag.
 - Its change goes in the latest shift's drawer, and isn't income. If that shift has been counted, a trip with change starts a new one. If the cash is short by exactly the change, a clue with no button asks about it.
-- A covered shift is closed: its count, parcels, amount to leave and usual mix can't be changed. Neither it nor a shift with change put in can be deleted.
+- A covered shift is closed: its count, parcels, amount to leave and usual mix can't be changed. Neither it nor a shift with change put in can be deleted. A trip keeps a copy of those shifts, so this holds even against a tab that hasn't heard of it.
 - Only the latest trip can be undone, after a yes. Its bags wait again, their shifts reopen and its change comes off. A shift that it started stays.
-- Trips are saved, backed up, restored and erased with the shifts, but the example's are never saved. A backup is refused if its trips take more of a kind than their bags held.
+- Trips are saved, backed up, restored and erased with the shifts, but the example's are never saved. A backup is refused if its trips take more of a kind than their bags held, or if a covered shift is missing or has another count, parcels, amount to leave or usual mix.
 
 ## Other rules and limits
 
@@ -104,8 +117,9 @@ A count or an amount is checked against its limits when it's typed, and when it'
 - An amount's cents follow a point or a comma, and its symbol goes at either end. Text that could be a slip, such as `12.505`, `0,500` or `12€50`, is refused.
 - A shift's opening amount is fixed when the shift is added. If what was left is past 9,999,999.99, it's the amount that was meant to be left. If the shift before is changed later, a mismatch that would help explain a difference shows up as a clue.
 - A pile is ordered when it's under two thirds of its usual number, or of as many as the amount to leave has room for.
+- The history's chart has a date under every bar if there's room, and otherwise under evenly spaced ones.
 - A shop has one currency. To change it, erase everything from the Backup dialog and start again. There's no row for €500.
-- A backup leaves out saved shifts that can't be read. Restoring one erases them with the rest, and counts them in its warning.
+- A backup leaves out saved shifts and trips that can't be read. Restoring one erases them with the rest, and counts them in its warning.
 - A cell takes up to 99,999 pieces, or 9,999,999.99.
 
 ## The code
@@ -116,11 +130,12 @@ Everything is in `site/src`, and a file's tests and styles are beside it. `proof
 |-|-|
 | Sharing out the cash | `money`, `cash`, `search` (with `proofs/search`), `split`, `mix` (with `proofs/mix`), `change_order` |
 | Checking a shift | `shift`, `cash_up`, `mistakes`, `clues`, `explain`, `ledger`, `courier` |
+| The safe and the bank | `bag`, `plan`, `safe`, `trips` |
 | Text in and out | `typed`, `field`, `tally`, `history`, `backup` |
 | State | `book`, which starts with `example` |
 | Views | `app`, and the rest |
 
-The page uses Stet's look, icons, dialogs, toasts, tabs, tooltips and file button, and `extra/data_table` for the history. It leaves two parts:
+The page uses Stet's look, icons, dialogs, toasts, tabs, tooltips and file button, and `extra/data_table` for the history and the past trips. It leaves two parts:
 
 - `extra/data_table/grid`, for the count. Its rows are records of one type and its columns are their fields, while here each column is a shift and the rows hold counts, amounts, lists and sums. It also keeps an edit only when the cell is left, and these totals follow each key.
-- `extra/undo`. Only a correction can be undone, from its toast, so there's no history to keep.
+- `extra/undo`. A correction is undone from its toast, and a trip by removing it, so there's no history of edits to keep.
