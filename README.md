@@ -48,7 +48,7 @@ Income, in `cash_up.stet`, `ledger.stet` and `history.stet`:
 
 The safe, in `bag.stet`, `plan.stet`, `safe.stet` and `trips.stet`:
 
-- **Every piece is accounted for.** For each coin and bill, the waiting bags and the covered ones equal the safe plus what trips took out, and the safe never has fewer than none. A bag waits if, and only if, its shift is counted and isn't closed. A covered bag's shift is closed, and no bag is covered twice.
+- **Every piece is accounted for.** For each coin and bill, the waiting bags and the covered ones equal the safe plus what trips took out, and the safe never has fewer than none. A bag waits if, and only if, its shift is counted and isn't closed. A shift is closed just when a trip covers its bag, and no bag is covered twice.
 - **Parcel money never enters the safe.** A bag is the bank's share of its shift's count, and is never worth more than the count less the parcels.
 - **A trip adds up.** What it takes out is worth exactly what's paid in plus its change, and it never pays in less than nothing.
 - **The plan follows its four steps,** for any safe and order, and never takes what isn't there. That it's given the latest waiting shift's order is only tested.

@@ -40,6 +40,12 @@ pub type Trips {
   claim every trip in @all {
     every bag in trip.bags { closes(@holds, bag.shift) }
   }
+  // No other shift is closed, so every bag is either waiting or covered.
+  claim every id: Text {
+    if is_closed_in(@holds, id) {
+      any trip in @all { trip.covers(id) }
+    }
+  }
   claim every id: Text { change_held(@holds, id) == change_given(@all, id) }
 
 // Leaves out any trip that doesn't fit those before it.
@@ -84,6 +90,10 @@ fn Trip.hold_its_shifts(self, edit holds: Map<Text, Hold>) {
     if closes(old holds, shift) and (every bag in @bags { bag.shift.id != shift.id }) {
       closes(holds, shift)
     }
+  }
+
+  claim every id: Text {
+    if is_closed_in(holds, id) { is_closed_in(old holds, id) or @covers(id) }
   }
 
   claim every id: Text {
@@ -166,6 +176,14 @@ pub fn has_same_bag(one: Shift, other: Shift) -> Bool {
 }
 
 // The rest of this file is the vocabulary of the claims.
+
+spec fn Trip.covers(self, shift_id: Str) -> Bool {
+  any bag in @bags { bag.shift.id == shift_id }
+}
+
+spec fn is_closed_in(holds: Map<Text, Hold>, shift_id: Str) -> Bool {
+  holds.get(shift_id)?.is_closed else false
+}
 
 spec fn closes(holds: Map<Text, Hold>, shift: Shift) -> Bool {
   holds.get(shift.id) is some(hold) and hold.is_closed and identical(hold.shift, shift)
