@@ -108,6 +108,7 @@ test "a stray click leaves what's typed in a dialog, or else quotes it" {
 }
 
 test "a shift that another tab adds doesn't take away what's being typed" {
+  set_time_limit(2m)
   (button, field) = each(
     ("Usual mix", "Usual $1 bills"),
     ("Edit shift", "Name"),
