@@ -18,6 +18,8 @@ It opens on an example shop that you can type over. **Start my own till** begins
 3. Fill the drawer, the bag and the envelope as they're shown. **Usual mix** sets what you like to open with.
 4. At the next cash-up, press **New shift**. It opens with what was left.
 
+If a parcel, a payout or a slip was typed in the wrong shift, open its list, and press the arrow that moves it to the shift before or after.
+
 If an envelope is rounded up or short, that shift and the later ones say what the courier owes you, or you owe the courier. When you settle up through the drawer, type the amount in **From the courier** or **To the courier**.
 
 **Bank** shows what's in the safe, and plans the next trip. Print the plan as your paying-in slip, and press **Record trip**. Put the change in the latest shift's drawer, where it shows as **Change put in**. Past slips can be reopened, and the latest trip can be undone.
@@ -102,6 +104,13 @@ A count or an amount is checked against its limits when it's typed, and when it'
 - A covered shift is closed: its count, parcels, amount to leave and usual mix can't be changed. Neither it nor a shift with change put in can be deleted. A trip keeps a copy of those shifts, so this holds even against a tab that hasn't heard of it.
 - Only the latest trip can be undone, after a yes. Its bags wait again, their shifts reopen and its change comes off. A shift that it started stays.
 - Trips are saved, backed up, restored and erased with the shifts, but the example's are never saved. A backup is refused if its trips take more of a kind than their bags held, or if a covered shift is missing or has another count, parcels, amount to leave or usual mix.
+
+## Moving a line
+
+- A parcel, a payout or a slip can move to the neighboring column of the grid, whatever its date. It goes to the end of the same list there, with its amount and its name. Where there's no such shift the button is disabled.
+- Moving a line, or undoing that, never loses or doubles it, and changes nothing else that's typed in any shift. So it isn't written in the note, as a correction is.
+- A closed shift's parcels stay as they are, so no parcel moves into it or out of it, even by Undo. Its payouts and slips can move.
+- **Undo**, in the move's message, puts the line back in its old place, and keeps whatever else has been typed since. It does nothing, and says so, if either list is no longer as the move left it, or either shift has gone. So several moves can be undone, from the latest back.
 
 ## Other rules and limits
 
