@@ -2,6 +2,7 @@
 import ./cash_up { paid }
 import ./money { NetAmount }
 import ./shift { Payment, Shift }
+import ./trips { Trips }
 
 pub table Tally | title: Str    | noun: Str | label_name: Str? | help: Str {
   parcels       | "Parcel cash" | "parcel"  | "Name or number" | "Cash that you collected for a courier. It goes in the envelope, and is never shop income."
@@ -38,6 +39,11 @@ pub fn Tally.accepts(self, amount: NetAmount) -> Bool {
   amount > 0 or (amount < 0 and self == :slips)
 }
 
+// Of the three lists, only the parcels decide what goes in the bag.
+pub fn Tally.is_locked_in(self, shift: Shift, trips: Trips) -> Bool {
+  self == :parcels and trips.is_closed(shift.id)
+}
+
 pub fn Tally.add(self, edit shift: Shift, line: Line) {
   require @accepts(line.amount)
   claim @total(shift) == @total(old shift) + line.amount
@@ -61,6 +67,17 @@ pub fn Tally.remove(self, edit shift: Shift, at: Size, line: Line) {
     :parcels => _ = shift.parcels.remove(at)
     :payouts => _ = shift.payouts.remove(at)
     :slips => _ = shift.slips.remove(at)
+  }
+}
+
+// Takes the line at `at` out of one shift, and puts it at `place` in the other.
+pub fn Tally.transfer(self, edit from: Shift, at: Size, edit to: Shift, place: Size) {
+  require at < @lines(from).size and place <= @lines(to).size
+
+  match self {
+    :parcels => to.parcels.insert(place, from.parcels.remove(at))
+    :payouts => to.payouts.insert(place, from.payouts.remove(at))
+    :slips => to.slips.insert(place, from.slips.remove(at))
   }
 }
 

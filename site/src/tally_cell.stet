@@ -31,7 +31,7 @@ pub view TallyCell(shift: Shift, tally: Tally, row: Int, is_open: Bool) {
     on.keydown.up.prevent={Window.focus(cell_id(shift.id, row - 1))}
   >
     if @size == 0 {
-      if is_locked_in(shift, tally) {
+      if tally.is_locked_in(shift, book.trips) {
         <small>"None"</small>
       } else {
         <small><Icon name={icons.plus}/>"Add"</small>
@@ -46,14 +46,12 @@ pub view TallyCell(shift: Shift, tally: Tally, row: Int, is_open: Bool) {
   }
 }
 
-fn is_locked_in(shift: Shift, tally: Tally) -> Bool { tally == :parcels and book.is_closed(shift) }
-
 view TallyDialog(shift: Shift, tally: Tally, on.close) {
   var amount = ""
   var label = ""
   var has_problem = false
 
-  live is_locked = is_locked_in(shift, tally)
+  live is_locked = tally.is_locked_in(shift, book.trips)
 
   // Returns false if what's typed isn't an amount that this list takes.
   fn add(is_refund: Bool = false) -> Bool {
@@ -144,7 +142,7 @@ view Lines(shift: Shift, tally: Tally) {
           key={@lines.size}
           class="icon ghost small"
           aria-label="Remove {tally.noun} {at + 1}"
-          disabled={is_locked_in(shift, tally)}
+          disabled={tally.is_locked_in(shift, book.trips)}
           on.click={book.change(shift.id, it => tally.remove(edit it, at, line))}
         >
           <Icon name={icons.x}/>
