@@ -7,6 +7,7 @@ import time
 import ./courier { Envelopes, owed_after }
 import ./example { example_shifts }
 import ./ledger
+import ./line_move { LineMove }
 import ./money { Amount, Currency }
 import ./plan { Choices }
 import ./safe { safe_of }
@@ -94,6 +95,13 @@ pub fn replace(before: Shift, after: Shift) -> Bool {
   if not @shifts.has(before) { return false }
   change(before.id, shift => shift = after)
   true
+}
+
+// Both shifts are saved in one turn, so they're stored together or not at all.
+pub fn move_line(move: LineMove) {
+  (from, to) = move.made_in(@shifts, @trips)
+  keep(from)
+  keep(to)
 }
 
 pub fn start_shop(currency: Currency, opening: Amount) {

@@ -69,6 +69,10 @@ form label {
   overflow-wrap: anywhere;
 }
 
+.lines div {
+  display: flex;
+}
+
 footer {
   display: flex;
   align-items: center;

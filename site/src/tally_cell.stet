@@ -4,7 +4,9 @@ import widgets/toasts
 import ./book
 import ./cell { cell_id }
 import ./closed_note { ClosedNote }
+import ./line_move { Side }
 import ./money { digits }
+import ./move_button { MoveButton }
 import ./shift { Shift }
 import ./tally { Line, Tally }
 import ./typed { read_net_amount }
@@ -129,6 +131,8 @@ view TallyDialog(shift: Shift, tally: Tally, on.close) {
 
 view Lines(shift: Shift, tally: Tally) {
   live lines = tally.lines(shift)
+  live before = Side.before.neighbor(book.shifts, shift.id)
+  live after = Side.after.neighbor(book.shifts, shift.id)
 
   <ol class="lines" tabindex="-1" follow={@lines.size}>
     for at, line in @lines key at {
@@ -137,16 +141,19 @@ view Lines(shift: Shift, tally: Tally) {
           if line.label.is_empty() { "No. {at + 1}" } else { {line.label} }
         </span>
         <b>{digits(line.amount)}</b>
-        // The buttons are new after each change, so a second press can't remove the next line.
-        <button
-          key={@lines.size}
-          class="icon ghost small"
-          aria-label="Remove {tally.noun} {at + 1}"
-          disabled={tally.is_locked_in(shift, book.trips)}
-          on.click={book.change(shift.id, it => tally.remove(edit it, at, line))}
-        >
-          <Icon name={icons.x}/>
-        </button>
+        // The buttons are new after each change, so a second press can't take the next line.
+        <div key={@lines.size}>
+          <MoveButton shift={shift} tally={tally} at={at} side={:before} neighbor={@before}/>
+          <MoveButton shift={shift} tally={tally} at={at} side={:after} neighbor={@after}/>
+          <button
+            class="icon ghost small"
+            aria-label="Remove {tally.noun} {at + 1}"
+            disabled={tally.is_locked_in(shift, book.trips)}
+            on.click={book.change(shift.id, it => tally.remove(edit it, at, line))}
+          >
+            <Icon name={icons.x}/>
+          </button>
+        </div>
       </li>
     }
     if @lines.is_empty() { <li class="muted">"No {tally.noun}s yet."</li> }

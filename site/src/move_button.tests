@@ -1,0 +1,165 @@
+import test_tabs { BrowserTab, css, open_tab, wait }
+import ./bank_helpers { count_usual_mix }
+import ./page_helpers { own_shop }
+
+with test_tabs
+
+fn open_list(tab: BrowserTab, title: Str, number: Int) {
+  tab.click("{title}, Shift {number}, Mon, Mar 1")
+}
+
+fn add_named(tab: BrowserTab, title: Str, number: Int, amount: Str, name: Str) {
+  open_list(tab, title, number)
+  tab.type("Amount", amount)
+  tab.type(if title == "Paid out" { "What for" } else { "Name or number" }, name)
+  tab.click("Done")
+}
+
+// The name and then the amount of each line in the list that's open.
+fn lines(tab: BrowserTab) -> List<Text> { tab.texts(css(".lines span, .lines b")) }
+
+// This leaves that shift open.
+fn lines_of(tab: BrowserTab, title: Str, number: Int) -> List<Text> {
+  open_list(tab, title, number)
+  found = lines(tab)
+  tab.click("Done")
+  found
+}
+
+fn cash_differences(tab: BrowserTab) -> List<Text> { tab.texts(css(".cash-difference td")) }
+
+fn expect_balanced(tab: BrowserTab, income: Str) {
+  expect tab.is_visible("It all balances") and tab.texts(css(".summary dd"))[0] == income
+}
+
+// Shift 1's slip of 8.25 belongs to Shift 2.
+fn shop_with_stray_slip() -> BrowserTab {
+  tab = own_shop()
+  count_usual_mix(tab, 1, [
+    ("Register cash sales", "0"), ("Register card sales", "30"),
+    ("Card slips", "12.50"), ("Card slips", "8.25"), ("Card slips", "17.50"),
+  ])
+  tab.click("New shift")
+  count_usual_mix(tab, 2, [
+    ("Register cash sales", "0"),
+    ("Register card sales", "28.25"),
+    ("Card slips", "20"),
+  ])
+  open_list(tab, "Card slips", 1)
+  tab
+}
+
+test "a double click moves one slip to the shift after, and it's there after a reload" {
+  set_time_limit(2m)
+  tab = shop_with_stray_slip()
+  expect tab.has_text(css(".clues"), "Is a card slip in the wrong shift's pile?")
+  tab.double_click("Move slip 2 to the shift after")
+  expect tab.texts(css(".lines b")) == ["12.50", "17.50"] and tab.count(css(".clues")) == 0
+  expect tab.texts(css(".card-difference td")) == ["Balanced", "Balanced"]
+  expect tab.is_visible("Moved the $8.25 slip to Shift 2, Mon, Mar 1.")
+  tab.click("Done")
+  for _ in 0..2 {
+    expect lines_of(tab, "Card slips", 1) == ["No. 1", "12.50", "No. 2", "17.50"]
+    expect_balanced(tab, "$30.00")
+    expect lines_of(tab, "Card slips", 2) == ["No. 1", "20.00", "No. 2", "8.25"]
+    expect_balanced(tab, "$28.25")
+    wait(1s)
+    tab.reload()
+  }
+}
+
+test "a move never starts a shift or counts one, and a refund stays a refund" {
+  set_time_limit(2m)
+  tab = shop_with_stray_slip()
+  tab.click("Move slip 2 to the shift after")
+  for at in 1..=2 { expect tab.is_disabled("Move slip {at} to the shift before") }
+  tab.click("Done")
+  open_list(tab, "Card slips", 2)
+  for at in 1..=2 { expect tab.is_disabled("Move slip {at} to the shift after") }
+  for button in ["Done", "New shift"] { tab.click(button) }
+  open_list(tab, "Card slips", 2)
+  tab.type("Amount", "5")
+  for button in ["Add refund", "Move slip 3 to the shift after", "Done"] { tab.click(button) }
+  expect tab.is_visible("Moved the $5.00 refund to Shift 3, Mon, Mar 1.")
+  expect_balanced(tab, "$28.25")
+  expect lines_of(tab, "Card slips", 3) == ["Refund", "−5.00"]
+  expect tab.is_visible("Count the drawer")
+}
+
+test "a parcel moves to the shift before with its name, and the bags and envelopes follow" {
+  set_time_limit(2m)
+  tab = own_shop()
+  count_usual_mix(tab, 1, [("$20 bills", "2+5"), ("Register cash sales", "60")])
+  tab.click("New shift")
+  count_usual_mix(tab, 2, [("$20 bills", "2+3"), ("Register cash sales", "60")])
+  add_named(tab, "Parcel cash", 2, "40", "No. 117")
+  expect cash_differences(tab) == ["$40.00 over", "$40.00 short"]
+  open_list(tab, "Parcel cash", 2)
+  for button in ["Move parcel 1 to the shift before", "Done"] { tab.click(button) }
+  expect tab.is_visible("Moved the $40.00 parcel “No. 117” to Shift 1, Mon, Mar 1.")
+  expect_balanced(tab, "$60.00")
+  expect tab.texts(css(".bank strong, .envelope strong")) == ["$60.00", "$0.00"]
+  expect lines_of(tab, "Parcel cash", 1) == ["No. 117", "40.00"]
+  expect_balanced(tab, "$60.00")
+  expect tab.texts(css(".bank strong, .envelope strong")) == ["$60.00", "$40.00"]
+}
+
+fn open_example_list(title: Str) -> BrowserTab {
+  tab = open_tab("/")
+  tab.click("{title}, Evening, Sun, Feb 28")
+  tab
+}
+
+test "a move in the example leaves the history's totals, and isn't saved" {
+  tab = open_example_list("Parcel cash")
+  as_it_was: List<Text> = ["$20.00 short", "$20.00 over", "$18.40 short"]
+  expect cash_differences(tab) == as_it_was
+  for button in ["Move parcel 2 to the shift before", "Done"] { tab.click(button) }
+  expect cash_differences(tab) == ["$20.00 short", "$18.00 short", "$19.60 over"]
+  tab.click("History")
+  expect tab.texts(css(".stats dd"))[..2] == ["$3,042.87", "$159.49"]
+  wait(1s)
+  tab.reload()
+  expect cash_differences(tab) == as_it_was and tab.is_visible("Start my own till")
+}
+
+test "what's half typed stays in its boxes, and isn't added" {
+  tab = open_example_list("Parcel cash")
+  tab.type("Amount", "12.")
+  tab.type("Name or number", "It")
+  tab.click("Move parcel 1 to the shift before")
+  expect tab.value("Amount") == "12." and tab.value("Name or number") == "It"
+  expect lines(tab) == ["Lindqvist", "38.00"]
+}
+
+test "each tooltip names the neighboring shift, even one that's on another day or out of sight" {
+  tab = open_tab("/")
+  tab.click("Paid out, Evening, Sat, Feb 27")
+  tab.type("Amount", "1")
+  tab.click("Add payout")
+  for (side, name) in [("before", "Morning, Sat, Feb 27"), ("after", "Morning, Sun, Feb 28")] {
+    tab.hover("Move payout 1 to the shift {side}")
+    wait(1s)
+    expect tab.texts(css("[role=tooltip]")) == ["Move to {name}"]
+  }
+}
+
+test "no parcel moves out of a closed shift or into one, but a slip does" {
+  tab = open_tab("/")
+  for button in ["Bank", "Record trip", "Cash-up", "Parcel cash, Morning, Mon, Mar 1"] {
+    tab.click(button)
+  }
+
+  tab.type("Amount", "5")
+  tab.click("Add parcel")
+  expect tab.is_disabled("Move parcel 1 to the shift before")
+  expect tab.attribute("Move parcel 1 to the shift before", "data-tip")
+    == "Evening, Sun, Feb 28 is closed, since a trip to the bank has covered its bag"
+  for button in ["Done", "Parcel cash, Evening, Sun, Feb 28"] { tab.click(button) }
+  for side in ["before", "after"] { expect tab.is_disabled("Move parcel 1 to the shift {side}") }
+  for button in ["Done", "Card slips, Evening, Sun, Feb 28", "Move slip 2 to the shift before"] {
+    tab.click(button)
+  }
+
+  expect tab.texts(css(".card-difference td")) == ["$18.40 over", "Balanced", "–"]
+}
