@@ -36,6 +36,13 @@ pub fn LineMove.new(tally: Tally, from: Shift, at: Size, to: Shift) -> LineMove 
 
 pub fn LineMove.line(self) -> Line { @from.lines[@from.at] }
 
+// Puts the line back in its old place, so long as both lists are as this move leaves them.
+pub fn LineMove.reversed(self) -> LineMove {
+  var from = @to, to = @from
+  from.lines.insert(from.at, to.lines.remove(to.at))
+  LineMove { tally: @tally, from, to }
+}
+
 // The shift that gives the line and the one that gets it, once it has moved. It fails as a whole,
 // so that neither is saved without the other.
 pub fn LineMove.made_in(self, shifts: [Shift], trips: Trips) -> (Shift, Shift) {

@@ -32,13 +32,19 @@ fn tip(tally: Tally, side: Side, neighbor: Shift?) -> Text {
   }
 }
 
-fn move_line(move: LineMove, to: Shift) {
+action move_line(move: LineMove, to: Shift) {
+  overlap if running
+
   book.move_line(move) catch refusal {
     toasts.show("{reason_for(refusal)}, so that wasn't moved.", kind: :warning)
     return
   }
 
-  toasts.show("Moved {describe(move, to)} to {title_of(to)}.")
+  if await toasts.show_with_button("Moved {describe(move, to)} to {title_of(to)}.", "Undo") {
+    book.move_line(move.reversed()) catch refusal {
+      toasts.show("{reason_for(refusal)} since, so that wasn't undone.", kind: :warning)
+    }
+  }
 }
 
 // Such as "the $15.00 payout “Milk”".

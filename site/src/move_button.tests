@@ -1,8 +1,10 @@
 import test_tabs { BrowserTab, css, open_tab, wait }
 import ./bank_helpers { count_usual_mix }
-import ./page_helpers { own_shop }
+import ./page_helpers { own_shop, shop_with_three_shifts }
 
 with test_tabs
+
+const not_undone = "One of the two lists has changed since, so that wasn't undone."
 
 fn open_list(tab: BrowserTab, title: Str, number: Int) {
   tab.click("{title}, Shift {number}, Mon, Mar 1")
@@ -162,4 +164,88 @@ test "no parcel moves out of a closed shift or into one, but a slip does" {
   }
 
   expect tab.texts(css(".card-difference td")) == ["$18.40 over", "Balanced", "–"]
+}
+
+test "Undo puts a payout back in its old place, unless its list has changed since" {
+  set_time_limit(2m)
+  tab = own_shop()
+  count_usual_mix(tab, 1, [("$20 bills", "2+2"), ("Register cash sales", "60")])
+  add_named(tab, "Paid out", 1, "15", "Milk")
+  add_named(tab, "Paid out", 1, "20", "Windows")
+  tab.click("New shift")
+  count_usual_mix(tab, 2, [("$5 bills", "10+1"), ("Register cash sales", "20")])
+  open_list(tab, "Paid out", 1)
+  tab.click("Move payout 1 to the shift after")
+  expect cash_differences(tab) == ["Balanced", "Balanced"]
+  expect tab.is_visible("Moved the $15.00 payout “Milk” to Shift 2, Mon, Mar 1.")
+  tab.click("Undo")
+  expect lines(tab) == ["Milk", "15.00", "Windows", "20.00"]
+  expect cash_differences(tab) == ["$15.00 over", "$15.00 short"]
+
+  for button in ["Move payout 1 to the shift after", "Remove payout 1", "Undo"] {
+    wait(1s)
+    tab.click(button)
+  }
+
+  expect tab.is_visible(not_undone) and lines(tab) == [] and tab.is_visible("No payouts yet.")
+  tab.click("Done")
+  expect lines_of(tab, "Paid out", 2) == ["Milk", "15.00"]
+}
+
+test "Undo works once the list is closed, and keeps what was typed since in either shift" {
+  tab = open_example_list("Parcel cash")
+  for button in ["Move parcel 1 to the shift before", "Done"] { tab.click(button) }
+  tab.type("Opened with, Morning, Sun, Feb 28", "201")
+  tab.type("Opened with, Evening, Sun, Feb 28", "202")
+  tab.click("Undo")
+  expect cash_differences(tab) == ["$20.00 short", "$19.00 over", "$20.40 short"]
+  tab.click("Parcel cash, Evening, Sun, Feb 28")
+  expect lines(tab) == ["Okafor", "24.50", "Lindqvist", "38.00"]
+}
+
+test "Undo does nothing once the line's new list has changed, or its shift has been deleted" {
+  tab = open_example_list("Paid out")
+  for button in ["Move payout 1 to the shift before", "Done", "Open Morning, Sun, Feb 28"] {
+    tab.click(button)
+  }
+
+  if each(true, false) {
+    for button in ["Edit shift", "Delete shift", "Delete"] { tab.click(button) }
+  } else {
+    tab.click("Paid out, Morning, Sun, Feb 28")
+    tab.type("Amount", "22")
+    tab.click("Done")
+  }
+
+  differences = cash_differences(tab)
+  tab.click("Undo")
+  expect tab.is_visible(not_undone) and cash_differences(tab) == differences
+  expect differences.last() == "$40.40 short"
+}
+
+test "Undo doesn't take a parcel from a shift that a trip has closed since, or give it one" {
+  tab = open_example_list("Parcel cash")
+  tab.click("Move parcel 2 to the shift before")
+  for button in ["Done", "Bank", "Record trip", "Cash-up", "Undo"] { tab.click(button) }
+  expect tab.is_visible(
+    "A trip to the bank has closed one of the two shifts since, so that wasn't undone."
+  )
+  expect cash_differences(tab) == ["$18.00 short", "$19.60 over", "–"]
+}
+
+test "Undo hears of a change that another tab has made to a list" {
+  set_time_limit(2m)
+  tab = shop_with_three_shifts()
+  add_named(tab, "Paid out", 2, "15", "Milk")
+  open_list(tab, "Paid out", 2)
+  tab.click("Move payout 1 to the shift after")
+  wait(1s)
+  other = open_tab("/")
+  open_list(other, "Paid out", 3)
+  other.click("Move payout 1 to the shift before")
+  wait(1s)
+  tab.click("Undo")
+  expect tab.is_visible(not_undone) and lines(tab) == ["Milk", "15.00"]
+  wait(1s)
+  expect lines(other) == []
 }
