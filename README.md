@@ -110,7 +110,7 @@ A count or an amount is checked against its limits when it's typed, and when it'
 - A parcel, a payout or a slip can move to the neighboring column of the grid, whatever its date. It goes to the end of the same list there, with its amount and its name. Where there's no such shift the button is disabled.
 - Moving a line, or undoing that, never loses or doubles it, and changes nothing else that's typed in any shift. So it isn't written in the note, as a correction is.
 - A closed shift's parcels stay as they are, so no parcel moves into it or out of it, even by Undo. Its payouts and slips can move.
-- **Undo**, in the move's message, puts the line back in its old place, and keeps whatever else has been typed since. It does nothing, and says so, if either list is no longer as the move left it, or either shift has gone. So several moves can be undone, from the latest back.
+- **Undo**, in the move's message, puts the line back in its old place, and keeps whatever else has been typed since. It does nothing, and says so, if either list is no longer as the move left it, or either shift has gone. The next move's message replaces it.
 
 ## Other rules and limits
 

@@ -50,6 +50,11 @@ body > .alert {
   margin-bottom: 0.9rem;
 }
 
+/* A long name with no spaces mustn't push Undo out of its message. */
+.toast {
+  overflow-wrap: anywhere;
+}
+
 main,
 main > [role="tabpanel"] {
   margin: 0;
@@ -153,6 +158,11 @@ h2 {
 
   .top .actions {
     gap: 0;
+  }
+
+  /* At the bottom, a move's message would put its Undo over the list's Done. */
+  body:has(dialog.tally) .toasts {
+    --toasts-inset: 1rem 1rem auto auto;
   }
 }
 

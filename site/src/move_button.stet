@@ -32,8 +32,9 @@ fn tip(tally: Tally, side: Side, neighbor: Shift?) -> Text {
   }
 }
 
+// Each move's message replaces the last, since a pile of them would cover the list on a phone.
 action move_line(move: LineMove, to: Shift) {
-  overlap if running
+  restart if running
 
   book.move_line(move) catch refusal {
     toasts.show("{reason_for(refusal)}, so that wasn't moved.", kind: :warning)

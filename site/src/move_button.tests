@@ -1,4 +1,4 @@
-import test_tabs { BrowserTab, css, open_tab, wait }
+import test_tabs { BrowserTab, css, open_blank_tab, open_tab, wait }
 import ./bank_helpers { count_usual_mix }
 import ./page_helpers { own_shop, shop_with_three_shifts }
 
@@ -248,4 +248,54 @@ test "Undo hears of a change that another tab has made to a list" {
   expect tab.is_visible(not_undone) and lines(tab) == ["Milk", "15.00"]
   wait(1s)
   expect lines(other) == []
+}
+
+test "only the latest move has a message, and its Undo leaves the move before" {
+  tab = open_example_list("Card slips")
+  for at in [1, 2] { tab.click("Move slip {at} to the shift before") }
+  expect tab.count(css(".toast")) == 1 and tab.has_text(css(".toast"), "the $31.20 slip")
+  tab.click("Undo")
+  expect tab.texts(css(".lines b")) == ["18.40", "31.20", "8.99", "46.05"]
+}
+
+test "a line is moved and put back by keyboard, and a second press doesn't move the next" {
+  tab = open_example_list("Parcel cash")
+  tab.type("Amount", "7")
+  for _ in 0..3 { tab.press("tab") }
+  expect tab.is_focused("Move parcel 1 to the shift before")
+  key = each("enter", "space")
+  for _ in 0..2 { tab.press(key) }
+  expect lines(tab) == ["Lindqvist", "38.00"]
+  tab.press("tab")
+  expect tab.is_focused("Move parcel 1 to the shift before")
+  for next_key in ["F8", "enter"] { tab.press(next_key) }
+  expect lines(tab) == ["Okafor", "24.50", "Lindqvist", "38.00"] and tab.value("Amount") == "7"
+}
+
+test "on a phone the buttons fit beside a long name, and the message covers none of the list" {
+  set_time_limit(2m)
+  tab = open_blank_tab()
+  tab.add_touch_screen()
+  tab.resize(each(320, 390), 700)
+  tab.visit("/")
+  tab.click("Paid out, Evening, Sun, Feb 28")
+  tab.type("Amount", "9999999.99")
+  tab.type("What for", "W".repeat(60))
+  tab.click("Add payout")
+  tab.tap("Move payout 1 to the shift before")
+  (list, name) = (tab.bounding_box(css(".lines")), tab.bounding_box(css(".lines span")))
+  expect name.width >= 100.0 and name.height < list.height
+  expect not tab.overflows_horizontally(css(".lines"))
+  buttons = tab.bounding_boxes(css(".lines button"))
+  expect buttons.size == 3
+  for button in buttons {
+    expect button.width >= 24.0 and button.x >= name.x + name.width
+    expect button.x + button.width <= list.x + list.width
+  }
+
+  message = tab.bounding_box(css(".toast"))
+  expect not message.overlaps(list) and not message.overlaps(tab.bounding_box("Done"))
+  wait(1s)
+  tab.tap("Move payout 1 to the shift before")
+  expect tab.is_visible("No payouts yet.") and not tab.overflows_horizontally(css(".toast"))
 }

@@ -69,7 +69,15 @@ form label {
   overflow-wrap: anywhere;
 }
 
-.lines div {
+.words {
+  display: flex;
+  flex: 1;
+  gap: 0 0.75rem;
+  align-items: center;
+  justify-content: end;
+}
+
+.buttons {
   display: flex;
 }
 
@@ -83,5 +91,20 @@ footer {
   .total {
     height: 2.25rem;
     font-size: 1rem;
+  }
+
+  .lines li {
+    gap: 0.25rem;
+    font-size: 0.875rem;
+  }
+
+  /* A long name gets all the room beside the buttons, and its amount goes below it. */
+  .words {
+    flex-wrap: wrap;
+    padding-block: 0.25rem;
+  }
+
+  .words span {
+    flex-basis: auto;
   }
 }

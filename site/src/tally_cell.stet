@@ -137,12 +137,14 @@ view Lines(shift: Shift, tally: Tally) {
   <ol class="lines" tabindex="-1" follow={@lines.size}>
     for at, line in @lines key at {
       <li>
-        <span>
-          if line.label.is_empty() { "No. {at + 1}" } else { {line.label} }
-        </span>
-        <b>{digits(line.amount)}</b>
+        <div class="words">
+          <span>
+            if line.label.is_empty() { "No. {at + 1}" } else { {line.label} }
+          </span>
+          <b>{digits(line.amount)}</b>
+        </div>
         // The buttons are new after each change, so a second press can't take the next line.
-        <div key={@lines.size}>
+        <div key={@lines.size} class="buttons">
           <MoveButton shift={shift} tally={tally} at={at} side={:before} neighbor={@before}/>
           <MoveButton shift={shift} tally={tally} at={at} side={:after} neighbor={@after}/>
           <button
