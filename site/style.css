@@ -161,7 +161,7 @@ h2 {
   }
 
   /* At the bottom, a move's message would put its Undo over the list's Done. */
-  body:has(dialog.tally) .toasts {
+  .tally .toasts {
     --toasts-inset: 1rem 1rem auto auto;
   }
 }
