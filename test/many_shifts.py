@@ -63,6 +63,16 @@ def work_per_key(tab):
     return sorted(costs)[len(costs) // 2]
 
 
+def move_parcel_and_undo(tab, count):
+    """The last shift then needs no envelope, and the one before needs exactly $60."""
+    tab.run("""document.querySelector('.open [aria-label^="Parcel cash,"]').click()""")
+    tab.click("Move parcel 1 to the shift before")
+    expect_debt(tab, count, (count - 2) * 10)
+    tab.click("Undo")
+    expect_debt(tab, count, count * 10)
+    tab.click("Done")
+
+
 def try_shop(count, trips):
     with open_site() as tab:
         tab.restore({
@@ -73,6 +83,7 @@ def try_shop(count, trips):
         expect_safe(tab, count * 2040 - trips * 6000)
         tab.click("Cash-up")
         expect_debt(tab, count, count * 10)
+        move_parcel_and_undo(tab, count)
         cost = work_per_key(tab)
         expect_debt(tab, count, count * 10 - 21)
         tab.click("Earlier shift")

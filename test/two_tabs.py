@@ -22,9 +22,9 @@ def texts(tab, selector):
 
 
 @contextlib.contextmanager
-def two_tabs():
+def two_tabs(shifts):
     with open_site() as first:
-        first.restore({"till_shifts": [SHIFT]})
+        first.restore({"till_shifts": shifts})
         second = first.open_another()
         second.wait_for('document.querySelector(".sheet") && !document.querySelector(".welcome")')
         yield first, second
@@ -56,10 +56,38 @@ def expect_one_trip(tab):
 
 
 for other_step in (RECORD, RECOUNT):
-    with two_tabs() as (first, second):
+    with two_tabs([SHIFT]) as (first, second):
         for tab in (first, second) if other_step == RECORD else (first,):
             tab.click("Bank")
             tab.wait_for('document.querySelector(".safe")')
         at_once((first, RECORD), (second, other_step))
         expect_one_trip(first)
         expect_one_trip(second)
+
+
+def move_slip(number):
+    return f"""document.querySelector('[aria-label="Move slip {number} to the shift before"]').click()"""
+
+
+def slips_of(tab, name):
+    tab.click(f"Card slips, {name}, Wed, Jan 1, 2020")
+    tab.wait_for('document.querySelector(".lines")')
+    slips = texts(tab, ".lines b")
+    tab.click("Done")
+    tab.wait_for('!document.querySelector(".lines")')
+    return slips
+
+
+# Both move the same slip, or each moves its own. The later move wins as a whole.
+for other_slip in (1, 2):
+    later = {**SHIFT, "id": "b", "number": 2, "name": "Shift 2", "slips": [100, 200]}
+    with two_tabs([SHIFT, later]) as tabs:
+        for tab in tabs:
+            tab.click("Card slips, Shift 2, Wed, Jan 1, 2020")
+            tab.wait_for('document.querySelector(".lines")')
+        at_once(*zip(tabs, (move_slip(1), move_slip(other_slip))))
+        for tab in tabs:
+            tab.click("Done")
+        seen = [(slips_of(tab, "Shift 1"), slips_of(tab, "Shift 2")) for tab in tabs]
+        possible = [(["1.00"], ["2.00"]), (["2.00"], ["1.00"])][:other_slip]
+        assert seen[0] == seen[1] and seen[0] in possible, seen

@@ -299,3 +299,16 @@ test "on a phone the buttons fit beside a long name, and the message covers none
   tab.tap("Move payout 1 to the shift before")
   expect tab.is_visible("No payouts yet.") and not tab.overflows_horizontally(css(".toast"))
 }
+
+test "a move that can't be saved leaves the line in just one shift after a reload" {
+  set_time_limit(2m)
+  tab = shop_with_three_shifts()
+  add_named(tab, "Paid out", 2, "15", "Milk")
+  wait(1s)
+  tab.set_storage_full(true)
+  open_list(tab, "Paid out", 2)
+  tab.click("Move payout 1 to the shift after")
+  wait(1s)
+  tab.reload()
+  expect lines_of(tab, "Paid out", 2) == ["Milk", "15.00"] and lines_of(tab, "Paid out", 3) == []
+}
