@@ -1,5 +1,5 @@
 // The lists that a shift keeps, seen in one way so that one dialog can edit them all.
-import ./cash_up { paid }
+import ./cash_up { paid, takings }
 import ./money { NetAmount }
 import ./shift { Payment, Shift }
 import ./trips { Trips }
@@ -73,6 +73,9 @@ pub fn Tally.remove(self, edit shift: Shift, at: Size, line: Line) {
 // Takes the line at `at` out of one shift, and puts it at `place` in the other.
 pub fn Tally.transfer(self, edit from: Shift, at: Size, edit to: Shift, place: Size) {
   require at < @lines(from).size and place <= @lines(to).size
+  claim identical(@cleared(from), @cleared(old from))
+  claim identical(@cleared(to), @cleared(old to))
+  claim takings(from) + takings(to) == takings(old from) + takings(old to)
 
   match self {
     :parcels => to.parcels.insert(place, from.parcels.remove(at))
@@ -82,7 +85,7 @@ pub fn Tally.transfer(self, edit from: Shift, at: Size, edit to: Shift, place: S
 }
 
 // All of a shift apart from this list, so that a claim can say that nothing else changes.
-spec fn Tally.cleared(self, shift: Shift) -> Shift {
+pub spec fn Tally.cleared(self, shift: Shift) -> Shift {
   match self {
     :parcels => Shift { ..shift, parcels: [] }
     :payouts => Shift { ..shift, payouts: [] }
