@@ -73,6 +73,13 @@ Clues, in `ledger.stet`, `clues.stet` and `mistakes.stet`:
 - Every clue's mistake would account for the whole card difference, or shrink the cash difference, or both. What each kind of mistake does to the differences follows from what it does to the typed totals.
 - A correction moves the differences by just that much, and changes nothing but the register totals, the opening amount, the courier's cell or the slips that it's about. One that only mends the register's totals leaves the income as it was. Which clues offer one is only tested.
 
+Moving a line, in `line_move.stet` and `tally.stet`:
+
+- **No line is lost or doubled.** After a move or its undo, the two shifts have the same parcels, payouts and slips between them, with the same amounts and names, and the same income between them. Nothing else in either changes, and a closed shift keeps all that decided its bag.
+- **It goes to the end, and Undo puts it back.** The other lines keep their order, and an undo leaves both lists as they were before the move.
+- **It's refused just when it should be:** if either shift has gone, either list isn't as it expects, or it would change a closed shift's parcels.
+- A shift's neighbors are the ones just before and after it in order. It's only tested that a button passes its own line and neighbor, and that those two shifts are saved together, and no others.
+
 The rest, in `change_order.stet`, `field.stet`, `tally.stet`, `backup.stet` and `app.stet`:
 
 - A change order has one line for each pile in the drawer that's under two thirds full, and no other lines. Each has the fewest rolls or bills that fill its pile. A full pile has its usual number, unless the usual mix is worth more than the amount to leave. Then the largest pieces are cut back until it fits. The size of a roll and the order's cost are only tested.
@@ -85,11 +92,11 @@ Apart from sharing out, the proofs cover calls that return, and don't say that o
 
 ### Only tested
 
-No proof reaches what the page draws, or which values a view passes to a rule. So page tests read back the three places, the warning that an amount can't be made, the clues, the courier's debt, the change order, the safe, the slips, the past trips, closed shifts and the history. Also only tested are what each coin and bill is worth, reading what's typed, when a shift counts as filled in, the wording of the clues, refusing a future date, showing the year, and saving.
+No proof reaches what the page draws, or which values a view passes to a rule. So page tests read back the three places, the warning that an amount can't be made, the clues, the courier's debt, the change order, the safe, the slips, the past trips, closed shifts, moved lines with their messages, and the history. Also only tested are what each coin and bill is worth, reading what's typed, when a shift counts as filled in, the wording of the clues, refusing a future date, showing the year, and saving.
 
-The amounts and the mix are also compared with trying every possibility on small drawers, and sharing out is run on tills at the cells' limits. Reading an amount is compared with a list of the ways to write it. Most kinds of mistake are planted in a shift that balances, to see that they're found and corrected. The plan is compared with one that's made a roll at a time, and the safe is added up afresh after random counts, trips, deletions and undos.
+The amounts and the mix are also compared with trying every possibility on small drawers, and sharing out is run on tills at the cells' limits. Reading an amount is compared with a list of the ways to write it. Most kinds of mistake are planted in a shift that balances, to see that they're found and corrected. The plan is compared with one that's made a roll at a time, and the safe is added up afresh after random counts, trips, deletions and undos. Random moves and undos are compared with plain piles of slips.
 
-Three scripts drive the built site in Chromium, and need Python. One checks the colors of every printed text in both modes, and that a slip fits one sheet. One times typing with 9,000 shifts and 2,999 trips. The last has two tabs act at the same moment.
+Three scripts drive the built site in Chromium, and need Python. One checks the colors of every printed text in both modes, and that a slip fits one sheet. One moves a parcel and times typing with 9,000 shifts and 2,999 trips. The last has two tabs record a trip, or move a slip, at the same moment.
 
 ### Checked at run time
 
@@ -109,8 +116,9 @@ A count or an amount is checked against its limits when it's typed, and when it'
 
 - A parcel, a payout or a slip can move to the neighboring column of the grid, whatever its date. It goes to the end of the same list there, with its amount and its name. Where there's no such shift the button is disabled.
 - Moving a line, or undoing that, never loses or doubles it, and changes nothing else that's typed in any shift. So it isn't written in the note, as a correction is.
-- A closed shift's parcels stay as they are, so no parcel moves into it or out of it, even by Undo. Its payouts and slips can move.
-- **Undo**, in the move's message, puts the line back in its old place, and keeps whatever else has been typed since. It does nothing, and says so, if either list is no longer as the move left it, or either shift has gone. The next move's message replaces it.
+- A closed shift's parcels stay as they are, so no parcel moves into it or out of it, even by Undo. Such a button is disabled. Its payouts and slips can move.
+- **Undo**, in the move's message, puts the line back in its old place, and keeps whatever else has been typed since. It does nothing, and says so, if either list is no longer as the move left it, or either shift has gone. The message lasts ten seconds, or until the next move, and F8 takes the focus to it.
+- Tabs can't lock what they save, so the later save of a shift wins. If a second tab saves just one of a move's two shifts, or covers its parcels with a trip, in the moment before it hears of the move, the line can end up in both shifts or neither.
 
 ## Other rules and limits
 
@@ -138,7 +146,7 @@ Everything is in `site/src`, and a file's tests and styles are beside it. `proof
 | Part | Files |
 |-|-|
 | Sharing out the cash | `money`, `cash`, `search` (with `proofs/search`), `split`, `mix` (with `proofs/mix`), `change_order` |
-| Checking a shift | `shift`, `cash_up`, `mistakes`, `clues`, `explain`, `ledger`, `courier` |
+| Checking a shift | `shift`, `cash_up`, `mistakes`, `clues`, `explain`, `ledger`, `courier`, `line_move` |
 | The safe and the bank | `bag`, `plan`, `safe`, `trips` |
 | Text in and out | `typed`, `field`, `tally`, `history`, `backup` |
 | State | `book`, which starts with `example` |
@@ -147,4 +155,4 @@ Everything is in `site/src`, and a file's tests and styles are beside it. `proof
 The page uses Stet's look, icons, dialogs, toasts, tabs, tooltips and file button, and `extra/data_table` for the history and the past trips. It leaves two parts:
 
 - `extra/data_table/grid`, for the count. Its rows are records of one type and its columns are their fields, while here each column is a shift and the rows hold counts, amounts, lists and sums. It also keeps an edit only when the cell is left, and these totals follow each key.
-- `extra/undo`. A correction is undone from its toast, and a trip by removing it, so there's no history of edits to keep.
+- `extra/undo`. A correction or a move is undone from its toast, and a trip by removing it, so there's no history of edits to keep.
