@@ -78,13 +78,25 @@ def slips_of(tab, name):
     return slips
 
 
-# Both move the same slip, or each moves its own. The later move wins as a whole.
-for other_slip in (1, 2):
+# A tab tells the others of a save by setting an item in localStorage and then removing it. A busy
+# machine may pause it in between, so that two tabs' notices overlap.
+PAUSE_IN_NOTICE = """{
+  const remove = Storage.prototype.removeItem
+  Storage.prototype.removeItem = function (key) {
+    for (const end = Date.now() + 300; Date.now() < end;);
+    remove.call(this, key)
+  }
+}"""
+
+# Both move the same slip, or each moves its own. The later move wins as a whole, in both tabs.
+for other_slip, is_paused in ((1, False), (2, False), (2, True)):
     later = {**SHIFT, "id": "b", "number": 2, "name": "Shift 2", "slips": [100, 200]}
     with two_tabs([SHIFT, later]) as tabs:
         for tab in tabs:
             tab.click("Card slips, Shift 2, Wed, Jan 1, 2020")
             tab.wait_for('document.querySelector(".lines")')
+            if is_paused:
+                tab.run(PAUSE_IN_NOTICE)
         at_once(*zip(tabs, (move_slip(1), move_slip(other_slip))))
         for tab in tabs:
             tab.click("Done")

@@ -102,6 +102,10 @@ pub fn move_line(move: LineMove) {
   (from, to) = move.made_in(@shifts, @trips)
   keep(from)
   keep(to)
+
+  // Two saves of just the same keys, at the same moment, can be announced as one, and then the tab
+  // that lost goes on showing its own move. So this save also names a key that no other has.
+  if not @is_example { @saved.remove(page.uuid()) }
 }
 
 pub fn start_shop(currency: Currency, opening: Amount) {
