@@ -15,6 +15,8 @@ RECORD = '[...document.querySelectorAll("button")].find(it => it.textContent == 
 RECOUNT = """const cell = document.querySelector('input[aria-label^="$20 bills"]')
   cell.value = "11"
   cell.dispatchEvent(new Event("input", { bubbles: true }))"""
+# The tab stays busy until the other's save has been announced.
+LATE_RECOUNT = "for (const end = Date.now() + 500; Date.now() < end;);" + RECOUNT
 
 
 def texts(tab, selector):
@@ -55,7 +57,7 @@ def expect_one_trip(tab):
     assert texts(tab, ".change td") == ["0.00", "50.00"], texts(tab, ".change td")
 
 
-for other_step in (RECORD, RECOUNT):
+for other_step in (RECORD, RECOUNT, LATE_RECOUNT):
     with two_tabs([SHIFT]) as (first, second):
         for tab in (first, second) if other_step == RECORD else (first,):
             tab.click("Bank")

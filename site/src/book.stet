@@ -20,6 +20,12 @@ live saved = storage.records<Shift>("shifts")
 live saved_trips = storage.records<Trip>("trips")
 live own_trips = Trips.of(@saved_trips.all.values().sorted_by(trip => trip.number))
 
+// When a tab first reads this area, Chromium drops any notices of other tabs' saves that are still
+// waiting for it. So that's done as the page opens, and not by its first save.
+task start_hearing_other_tabs {
+  _ = Storage.get(:local, "shifts")
+}
+
 // The example can be typed over like a real shop, but it's never saved.
 var example = example_shop()
 var example_trips = List<Trip>()
