@@ -96,7 +96,7 @@ No proof reaches what the page draws, or which values a view passes to a rule. S
 
 The amounts and the mix are also compared with trying every possibility on small drawers, and sharing out is run on tills at the cells' limits. Reading an amount is compared with a list of the ways to write it. Most kinds of mistake are planted in a shift that balances, to see that they're found and corrected. The plan is compared with one that's made a roll at a time, and the safe is added up afresh after random counts, trips, deletions and undos. Random moves and undos are compared with plain piles of slips.
 
-Three scripts drive the built site in Chromium, and need Python. One checks the colors of every printed text in both modes, and that a slip fits one sheet. One moves a parcel and times typing with 9,000 shifts and 2,999 trips. The last has two tabs record a trip, or move a slip, at the same moment.
+Three scripts drive the built site in Chromium, and need Python. One checks the colors of every printed text in both modes, and that a slip fits one sheet. One moves a parcel and times typing with 9,000 shifts and 2,999 trips. The last has two tabs record a trip, or move a slip, at the same moment, and also with the tabs held up as on a busy machine.
 
 ### Checked at run time
 
@@ -118,7 +118,7 @@ A count or an amount is checked against its limits when it's typed, and when it'
 - Moving a line, or undoing that, never loses or doubles it, and changes nothing else that's typed in any shift. So it isn't written in the note, as a correction is.
 - A closed shift's parcels stay as they are, so no parcel moves into it or out of it, even by Undo. Such a button is disabled. Its payouts and slips can move.
 - **Undo**, in the move's message, puts the line back in its old place, and keeps whatever else has been typed since. It does nothing, and says so, if either list is no longer as the move left it, or either shift has gone. The message lasts ten seconds, or until the next move, and F8 takes the focus to it.
-- Tabs can't lock what they save, so the later save of a shift wins. If a second tab saves just one of a move's two shifts, or covers its parcels with a trip, in the moment before it hears of the move, the line can end up in both shifts or neither.
+- Tabs can't lock what they save, so the later save of a shift wins. If two tabs move lines between the same two shifts at the same moment, both end up showing the later move. If a second tab saves just one of a move's two shifts, or covers its parcels with a trip, in the moment before it hears of the move, the line can end up in both shifts or neither.
 
 ## Other rules and limits
 
@@ -137,6 +137,7 @@ A count or an amount is checked against its limits when it's typed, and when it'
 - The history's chart has a date under every bar if there's room, and otherwise under evenly spaced ones.
 - A shop has one currency. To change it, erase everything from the Backup dialog and start again. There's no row for €500.
 - A backup leaves out saved shifts and trips that can't be read. Restoring one erases them with the rest, and counts them in its warning.
+- If two tabs type in the same shift, or record different trips, at the same moment, the later save wins. Rarely, the other tab goes on showing its own until it's reloaded.
 - A cell takes up to 99,999 pieces, or 9,999,999.99.
 
 ## The code
