@@ -32,6 +32,8 @@ Bags from before there was a Bank screen are all waiting. If they've been banked
 
 ### Proved, for any count
 
+Each rule here is proved for the code that works it out. That the page gives that code the right shifts and amounts, and then shows and saves its answers, is only tested. Only sharing out is proved always to finish.
+
 Sharing out the cash, in `cash_up.stet` and the files that it calls:
 
 - **Nothing is lost or made up.** For each kind of coin and bill, the drawer, the bank bag and the envelope add up to the number counted.
@@ -43,56 +45,55 @@ Sharing out the cash, in `cash_up.stet` and the files that it calls:
 Income, in `cash_up.stet`, `ledger.stet` and `history.stet`:
 
 - **Parcel money is never income.** Income is the count, less the opening amount, the parcels, cash from the courier and change put in, plus payouts, cash to the courier and card slips. More parcels, with their cash, change neither the income nor the difference.
-- **It isn't carried to the next shift.** That opens with what was left in the drawer, and never with more than the count less the parcels.
+- **It isn't carried to the next shift.** A new shift opens with what was left in the drawer, and never with more than the count less the parcels. That's as they stood when it was started, so a parcel that's added or moved later doesn't change its opening amount.
 - **It isn't income in the history or the CSV.** Each row of a shift that's filled in has that same income, and the total adds up those rows. The CSV has a line for each row, with each figure under its own heading. Its quoting, the choice of a month, and the totals other than income and parcels are only tested.
 - **Settling up isn't income either.** Cash from or to the courier, once it's recorded, changes neither the income nor the differences. The envelope still has only the parcels to cover.
-- **Nor is change that's put in.** With its cash, it changes neither the income nor the differences.
+- **Nor is change that's put in.** With its cash, it changes neither the income nor the differences. If its trip is undone, any of that cash that stays in the count does show as income.
 
 The safe, in `bag.stet`, `plan.stet`, `safe.stet` and `trips.stet`:
 
 - **Every piece is accounted for.** For each coin and bill, the waiting bags and the covered ones equal the safe plus what trips took out, and the safe never has fewer than none. A bag waits if, and only if, its shift is counted and isn't closed. A shift is closed just when a trip covers its bag, and no bag is covered twice.
 - **Parcel money never enters the safe.** A bag is the bank's share of its shift's count, and is never worth more than the count less the parcels.
 - **A trip adds up.** What it takes out is worth exactly what's paid in plus its change, and it never pays in less than nothing.
-- **The plan follows its four steps,** for any safe and order, and never takes what isn't there. That it's given the latest waiting shift's order is only tested.
-- **A trip is refused just when it should be.** Otherwise it has the plan, the day that it's given and every waiting bag, and its change goes to a shift that hasn't been counted. A shift's change is the sum of what trips gave it.
-- **A covered shift stays as it was.** Whatever has been saved over it, it has the count, parcels, amount to leave and usual mix that its trip saw. It's only tested that those give the same bag again, that it comes back if it's deleted, that a trip which was planned is always accepted, and that a saved trip never changes.
+- **The plan never takes what isn't there.** It fills the change order from the safe, hands over the other bills and whole rolls, buys what it can of the rest from the smallest piece up, and pays in what remains. That it's given the whole safe, and the latest waiting shift's order, is only tested.
+- **A trip is refused just when** a waiting shift isn't filled in, or it would take nothing. Otherwise it follows the plan and covers every waiting bag, and its change goes to a shift that hasn't been counted. A shift's change is the sum of what trips gave it.
+- **A closed shift keeps its count, parcels, amount to leave and usual mix,** whatever has been saved over it. It's only tested that those give the same bag again, that it comes back if it's deleted, that a trip which was planned is always accepted, and that a saved trip never changes.
 
 The courier, in `courier.stet`:
 
-- **Every envelope is accounted for.** Over any run of shifts, the envelopes and the cash to the courier, less the cash from the courier, equal the counted shifts' parcels plus what the courier owes. Below zero, the shop owes. Those envelopes are the ones that the cash is shared into, and one that's remembered for speed is never out of date. That the page adds up the open shift and all before it is only tested.
+- **Every envelope is accounted for.** Over any run of shifts, the envelopes and the cash to the courier, less the cash from the courier, equal the counted shifts' parcels plus what the courier owes. Below zero, the shop owes. The debt always uses the envelopes that the cash is shared into.
 
 Clues, in `ledger.stet`, `clues.stet` and `mistakes.stet`:
 
 - If the card slips are over by just what the cash is short, the first clue is a card sale rung up as cash. The other way round, it's a cash sale rung up as a card.
 - If the next shift, or the one before, is filled in and has the exact opposite cash difference, a clue says so. Shifts go by date, and then in the order that they were started.
-- If it has the exact opposite card difference, a clue asks about a slip in the wrong pile. Such a clue is first if the cash balances. That it gives the other shift's name is only tested.
-- A clue asks about the courier if, and only if, the cash is over by just what the courier owed from earlier shifts, or short by just what the shop owed, allowing for what this shift records. It's first if the cards balance. That it's given the right earlier debt is only tested.
+- If it has the exact opposite card difference, a clue asks about a slip in the wrong pile. Such a clue is first if the cash balances.
+- A clue asks about the courier if, and only if, the cash is over by just what the courier owed from earlier shifts, or short by just what the shop owed, allowing for what this shift records. It's first if the cards balance.
 - A clue asks about the change if, and only if, the cash is short by just the change put in.
 - Those clues are always shown. Any others only fill the list up to four, and finding them is only tested.
 - What a clue says of a neighboring shift's difference, or of what it left, is true of that shift.
 - Every clue's mistake would account for the whole card difference, or shrink the cash difference, or both. What each kind of mistake does to the differences follows from what it does to the typed totals.
-- A correction moves the differences by just that much, and changes nothing but the register totals, the opening amount, the courier's cell or the slips that it's about. One that only mends the register's totals leaves the income as it was. Which clues offer one is only tested.
+- A correction moves the differences by just that much, and changes no figure but the register totals, the opening amount, the courier's cell or the slips that it's about. One that only mends the register's totals leaves the income as it was. Which clues offer one, its line in the note and its Undo are only tested.
 
 Moving a line, in `line_move.stet` and `tally.stet`:
 
-- **No line is lost or doubled.** After a move or its undo, the two shifts have the same parcels, payouts and slips between them, with the same amounts and names, and the same income between them. Nothing else in either changes, and a closed shift keeps all that decided its bag.
-- **It goes to the end, and Undo puts it back.** The other lines keep their order, and an undo leaves both lists as they were before the move.
-- **It's refused just when it should be:** if either shift has gone, either list isn't as it expects, or it would change a closed shift's parcels.
-- A shift's neighbors are the ones just before and after it in order. It's only tested that a button passes its own line and neighbor, and that those two shifts are saved together, and no others.
+- **No line is lost or doubled.** After a move or its undo, the two shifts have the same parcels, payouts and slips between them, with the same amounts and names. Nothing else that's typed in either changes. Saving them isn't proved, and a second tab that saves at the same moment [can lose or double the line](#moving-a-line).
+- **The two shifts have the same income between them.** History's total can still change, since it leaves out a shift that isn't filled in. A shift with blank card sales becomes one of those when it gets a slip.
+- **The line goes to the end, and Undo puts it back.** The other lines keep their order, and an undo leaves both lists as they were before the move.
+- **A move or its undo is refused just when** either shift has gone, either list has changed in the meantime, or it would change a closed shift's parcels.
+- A shift's neighbors are the ones just before and after it.
 
 The rest, in `change_order.stet`, `field.stet`, `tally.stet`, `backup.stet` and `app.stet`:
 
 - A change order has one line for each pile in the drawer that's under two thirds full, and no other lines. Each has the fewest rolls or bills that fill its pile. A full pile has its usual number, unless the usual mix is worth more than the amount to leave. Then the largest pieces are cut back until it fits. The size of a roll and the order's cost are only tested.
 - A cell holds the number that was read from its text, and refuses only text that can't be read. The reading itself is only tested.
-- Typing in a cell, or adding to a list or removing from it, changes nothing else in the shift. A list's total is the one that the cash-up uses.
+- Typing in a cell, or removing a line from a list, changes nothing else in the shift. Adding a line changes that list's total by its amount, and nothing outside the list. That it keeps its name, and leaves the other lines alone, is only tested. A list's total is the one that the cash-up uses.
 - A backup is only read if its shifts have different ids, and they and their counts are all in one currency, and its trips take no more of any kind than their bags held. That those bags match its shifts, and that a good one reads back, are only tested.
-- The three functions that delete a shift, replace them all or undo a trip run only after a yes. The proof reaches no further than those three. That they delete the right things, and that nothing else does, is only tested.
-
-Apart from sharing out, the proofs cover calls that return, and don't say that one always does.
+- Deleting a shift, erasing everything, restoring a backup and undoing a trip each happen only after a yes. That they delete the right things, and that nothing else deletes anything, is only tested.
 
 ### Only tested
 
-No proof reaches what the page draws, or which values a view passes to a rule. So page tests read back the three places, the warning that an amount can't be made, the clues, the courier's debt, the change order, the safe, the slips, the past trips, closed shifts, moved lines with their messages, and the history. Also only tested are what each coin and bill is worth, reading what's typed, when a shift counts as filled in, the wording of the clues, refusing a future date, showing the year, and saving.
+Page tests read back the three places, the warning that an amount can't be made, the clues, the courier's debt, the change order, the safe, the slips, the past trips, closed shifts, moved lines with their messages, and the history. Also only tested are what each coin and bill is worth, reading what's typed, when a shift counts as filled in, the wording of the clues, refusing a future date, showing the year, and saving.
 
 The amounts and the mix are also compared with trying every possibility on small drawers, and sharing out is run on tills at the cells' limits. Reading an amount is compared with a list of the ways to write it. Most kinds of mistake are planted in a shift that balances, to see that they're found and corrected. The plan is compared with one that's made a roll at a time, and the safe is added up afresh after random counts, trips, deletions and undos. Random moves and undos are compared with plain piles of slips.
 
