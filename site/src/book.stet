@@ -22,9 +22,7 @@ live own_trips = Trips.of(@saved_trips.all.values().sorted_by(trip => trip.numbe
 
 // When a tab first reads this area, Chromium drops any notices of other tabs' saves that are still
 // waiting for it. So that's done as the page opens, and not by its first save.
-task start_hearing_other_tabs {
-  _ = Storage.get(:local, "shifts")
-}
+task start_hearing_other_tabs { _ = Storage.get(:local, "shifts") }
 
 // The example can be typed over like a real shop, but it's never saved.
 var example = example_shop()
