@@ -19,10 +19,6 @@ RECOUNT = """const cell = document.querySelector('input[aria-label^="$20 bills"]
 LATE_RECOUNT = "for (const end = Date.now() + 500; Date.now() < end;);" + RECOUNT
 
 
-def texts(tab, selector):
-    return tab.run(f'[...document.querySelectorAll("{selector}")].map(it => it.textContent)')
-
-
 @contextlib.contextmanager
 def two_tabs(shifts):
     with open_site() as first:
@@ -49,12 +45,12 @@ def expect_one_trip(tab):
     """It took all five bills, and there's one new shift, which has its change."""
     tab.click("Bank")
     tab.wait_for('document.querySelector(".past tbody td")')
-    assert texts(tab, ".past tbody td")[1:] == ["$50.00", "$50.00"], texts(tab, ".past tbody td")
-    assert texts(tab, ".safe strong, .alert.danger") == ["$0.00"], texts(tab, ".safe strong, .alert")
+    assert tab.texts(".past tbody td")[1:] == ["$50.00", "$50.00"], tab.texts(".past tbody td")
+    assert tab.texts(".safe strong, .alert.danger") == ["$0.00"], tab.texts(".safe strong, .alert")
     tab.click("Cash-up")
     tab.wait_for('document.querySelector(".sheet")')
-    assert texts(tab, ".counted td") == ["300.00", "0.00"], texts(tab, ".counted td")
-    assert texts(tab, ".change td") == ["0.00", "50.00"], texts(tab, ".change td")
+    assert tab.texts(".counted td") == ["300.00", "0.00"], tab.texts(".counted td")
+    assert tab.texts(".change td") == ["0.00", "50.00"], tab.texts(".change td")
 
 
 for other_step in (RECORD, RECOUNT, LATE_RECOUNT):
@@ -74,7 +70,7 @@ def move_slip(number):
 def slips_of(tab, name):
     tab.click(f"Card slips, {name}, Wed, Jan 1, 2020")
     tab.wait_for('document.querySelector(".lines")')
-    slips = texts(tab, ".lines b")
+    slips = tab.texts(".lines b")
     tab.click("Done")
     tab.wait_for('!document.querySelector(".lines")')
     return slips

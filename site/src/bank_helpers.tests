@@ -93,3 +93,33 @@ pub fn expect_case_four(tab: BrowserTab) {
   expect waiting_and_total(tab) == ["1 bag is waiting.", "$38.82"]
   expect tab.texts(css(".past tbody td")) == ["Mar 1, 2027", "$235.00", "$35.00"]
 }
+
+// Its bag has five $20 bills. Its trip would pay in $0.50, and start Shift 2 with $99.50 of change.
+pub fn small_shop() -> BrowserTab {
+  tab = own_shop()
+  fill_in(tab, 1, [("$20 bills", "15"), ("Register cash sales", "100")])
+  tab
+}
+
+pub fn go_to_the_bank(tab: BrowserTab) {
+  for button in ["Bank", "Record trip", "Cash-up"] { tab.click(button) }
+}
+
+// The small shop's $200 and its trip's change.
+pub const with_the_change: List<(Str, Str)> = [
+  ("$20 bills", "14"), ("$10 bills", "1"), ("$5 bills", "1"), ("$1 bills", "4"), ("25¢ coins", "2"),
+]
+
+pub fn count_the_change(tab: BrowserTab) {
+  fill_in(tab, 2, with_the_change + [("Register cash sales", "0")])
+}
+
+// This leaves the Bank screen showing.
+pub fn income_and_safe(tab: BrowserTab) -> (Text, Text) {
+  tab.click("History")
+  income = tab.texts(css(".stats dd"))[0]
+  tab.click("Bank")
+  (income, tab.texts(css(".safe strong"))[0])
+}
+
+pub fn past_trips(tab: BrowserTab) -> List<Text> { tab.texts(css(".past tbody td")) }

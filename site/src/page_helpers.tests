@@ -1,6 +1,7 @@
-import test_tabs { BrowserTab, css, open_tab }
+import test_tabs { BrowserTab, css, open_tab, wait }
 import ./backup { write_backup }
 import ./shift { Shift }
+import ./trips { Trip }
 
 // Starts a shop on Monday, March 1, whose first column is "Shift 1".
 pub fn own_shop(currency: Str = "usd", opening: Str = "") -> BrowserTab {
@@ -50,9 +51,15 @@ pub fn shop_with_rounded_envelope() -> BrowserTab {
   tab
 }
 
-pub fn restore(tab: BrowserTab, shifts: List<Shift>) {
-  tab.add_file("backup.json", "application/json", write_backup(shifts).bytes)
+pub fn restore(tab: BrowserTab, shifts: List<Shift>, trips: List<Trip> = []) {
+  tab.add_file("backup.json", "application/json", write_backup(shifts, trips: trips).bytes)
   tab.click("Backup")
   tab.type(css("input[type=file]"), "backup.json")
   for button in ["Restore", "Close"] { tab.click(button) }
+}
+
+// A second tab, which has only what has been saved.
+pub fn new_tab() -> BrowserTab {
+  wait(1s)
+  open_tab("/")
 }

@@ -1,17 +1,15 @@
-import test_tabs { BrowserTab, css, open_tab, wait }
+import test_tabs { css, open_tab, wait }
 import ./bank_helpers {
-  part, shop_after_trip, shop_with_change_counted, shop_with_two_bags, waiting_and_total,
+  part, past_trips, shop_after_trip, shop_with_change_counted, shop_with_two_bags, waiting_and_total,
 }
 import ./page_helpers { fill_in }
 
 with test_tabs
 
-fn listed(tab: BrowserTab) -> List<Text> { tab.texts(css(".past tbody td")) }
-
 test "a double click records one trip, whose slip can be reopened" {
   set_time_limit(2m)
   tab = shop_after_trip()
-  expect listed(tab) == ["Mar 1, 2027", "$235.00", "$35.00"]
+  expect past_trips(tab) == ["Mar 1, 2027", "$235.00", "$35.00"]
   tab.click("Open the slip of trip 1, Mar 1, 2027")
   expect tab.texts(css("dialog dd")) == ["$235.00", "$35.00"]
   expect part(tab, "dialog .from-safe") == ["$10.00", "40 × 25¢ coins"]
@@ -26,12 +24,12 @@ test "trips are listed newest first, and an old slip is as it was" {
   tab.click("Record trip")
   wait(24h)
   for button in ["Bank the loose coins too", "Record trip"] { tab.click(button) }
-  expect listed(tab) == ["Mar 2, 2027", "$6.71", "$0.00", "Mar 1, 2027", "$2,385.50", "$41.00"]
+  expect past_trips(tab) == ["Mar 2, 2027", "$6.71", "$0.00", "Mar 1, 2027", "$2,385.50", "$41.00"]
   tab.click("Open the slip of trip 1, Mar 1, 2027")
   expect tab.texts(css("dialog .slip :is(p, dd, strong, li)")) == planned
 
   for button in ["Close", "Undo trip", "Undo"] { tab.click(button) }
-  expect listed(tab) == ["Mar 1, 2027", "$2,385.50", "$41.00"]
+  expect past_trips(tab) == ["Mar 1, 2027", "$2,385.50", "$41.00"]
   expect waiting_and_total(tab) == ["No bag is waiting.", "$6.71"]
 }
 
@@ -41,7 +39,7 @@ test "after a yes, a trip's bags wait again, its shifts reopen and its change co
   for button in ["Bank", "Undo trip", "Cancel"] { tab.click(button) }
   expect waiting_and_total(tab) == ["1 bag is waiting.", "$38.82"]
   for button in ["Undo trip", "Undo"] { tab.click(button) }
-  expect waiting_and_total(tab) == ["4 bags are waiting.", "$308.82"] and listed(tab) == []
+  expect waiting_and_total(tab) == ["4 bags are waiting.", "$308.82"] and past_trips(tab) == []
 
   wait(1s)
   tab.reload()

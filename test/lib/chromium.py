@@ -56,8 +56,9 @@ class Tab:
         self.wait_for(button)
         self.run(f"{button}.click()")
 
-    def restore(self, backup):
-        """Restores a backup, which is given as its JSON's value, in place of the example."""
+    @contextlib.contextmanager
+    def choosing(self, backup):
+        """Chooses a backup, which is given as its JSON's value, so that the page asks about it."""
         with tempfile.NamedTemporaryFile("w", suffix=".json") as file:
             json.dump(backup, file)
             file.flush()
@@ -66,9 +67,16 @@ class Tab:
             self.wait_for(chooser)
             found = self.send("Runtime.evaluate", expression=chooser)["result"]
             self.send("DOM.setFileInputFiles", files=[file.name], objectId=found["objectId"])
+            yield
+
+    def restore(self, backup):
+        with self.choosing(backup):
             self.click("Restore")
         self.wait_for('!document.querySelector(".welcome")')
         self.click("Close")
+
+    def texts(self, selector):
+        return self.run(f'[...document.querySelectorAll("{selector}")].map(it => it.textContent)')
 
     def type(self, row, text):
         """Replaces what's in one of the open shift's cells."""
@@ -83,28 +91,44 @@ class QuietFiles(http.server.SimpleHTTPRequestHandler):
 
 
 @contextlib.contextmanager
-def open_site(seconds_allowed=180):
+def device():
+    """Gives the site's address, and a folder where a browser keeps what it saves."""
     files = functools.partial(QuietFiles, directory=os.environ["SITE"])
     server = http.server.ThreadingHTTPServer(("127.0.0.1", 0), files)
     threading.Thread(target=server.serve_forever, daemon=True).start()
+    with tempfile.TemporaryDirectory(ignore_cleanup_errors=True) as profile:
+        yield f"http://127.0.0.1:{server.server_port}", profile
+
+
+@contextlib.contextmanager
+def open_browser(address, profile, bytes_allowed=None, seconds_allowed=180):
+    """The browser is killed at the end, with no time to finish what it's saving."""
     program = os.environ.get("CHROME_PATH") or shutil.which("chromium") or shutil.which("google-chrome")
     assert program, "Put Chromium on PATH, or name it in CHROME_PATH."
-    with tempfile.TemporaryDirectory(ignore_cleanup_errors=True) as profile:
-        # Chromium takes its calls on descriptor 3, and replies on 4.
-        browser = subprocess.Popen(
-            ["sh", "-c", 'exec "$@" 3<&0 4>&1 >/dev/null 2>&1', "sh", program, "--headless",
-             "--no-sandbox", "--disable-background-networking", "--remote-debugging-pipe",
-             f"--user-data-dir={profile}"],
-            stdin=subprocess.PIPE, stdout=subprocess.PIPE)
-        deadline = threading.Timer(seconds_allowed, browser.kill)
-        deadline.start()
-        try:
-            tab = Tab(browser)
-            tab.send("Emulation.setDeviceMetricsOverride", width=1280, height=800, deviceScaleFactor=1, mobile=False)
-            tab.send("Page.navigate", url=f"http://127.0.0.1:{server.server_port}/")
-            tab.wait_for('document.querySelector(".sheet")')
-            yield tab
-        finally:
-            deadline.cancel()
-            browser.terminate()
-            browser.wait()
+
+    # Chromium takes its calls on descriptor 3, and replies on 4.
+    browser = subprocess.Popen(
+        ["sh", "-c", 'exec "$@" 3<&0 4>&1 >/dev/null 2>&1', "sh", program, "--headless",
+         "--no-sandbox", "--disable-background-networking", "--remote-debugging-pipe",
+         f"--user-data-dir={profile}"],
+        stdin=subprocess.PIPE, stdout=subprocess.PIPE)
+    deadline = threading.Timer(seconds_allowed, browser.kill)
+    deadline.start()
+    try:
+        tab = Tab(browser)
+        tab.send("Emulation.setDeviceMetricsOverride", width=1280, height=800, deviceScaleFactor=1, mobile=False)
+        if bytes_allowed:
+            tab.send("Storage.overrideQuotaForOrigin", origin=address, quotaSize=bytes_allowed)
+        tab.send("Page.navigate", url=address)
+        tab.wait_for('document.querySelector(".sheet")')
+        yield tab
+    finally:
+        deadline.cancel()
+        browser.kill()
+        browser.wait()
+
+
+@contextlib.contextmanager
+def open_site():
+    with device() as (address, profile), open_browser(address, profile) as tab:
+        yield tab
