@@ -59,3 +59,55 @@ test "a restore that couldn't be saved leaves the old shop, until a key stores a
   expect income_and_safe(reopened) == ("€60.00", "€0.00")
   expect past_trips(reopened) == ["Jan 9, 2027", "€4.00", "€56.00"]
 }
+
+type Step = count | bank | undo | restore | erase | fill_storage | make_room
+
+// A step that the page doesn't allow just now does nothing. No two turns count the same.
+fn take_step(tab: BrowserTab, step: Step, turn: Int) {
+  match step {
+    :count => {
+      tab.click("New shift")
+      tab.type(css("td.open input[aria-label*='20 bills']"), "{20 + turn}")
+      tab.type(css("td.open input[aria-label^='Register cash sales']"), "0")
+    }
+    :bank => click_if_allowed(tab, ["Bank", "Record trip"])
+    :undo => click_if_allowed(tab, ["Bank", "Undo trip", "Undo"])
+    :restore => restore_euro_shop(tab)
+    :erase => {
+      click_if_allowed(tab, ["Backup", "Erase everything", "Erase"])
+      tab.click("Close")
+    }
+    :fill_storage => set_storage_full(tab, true)
+    :make_room => set_storage_full(tab, false)
+  }
+}
+
+fn click_if_allowed(tab: BrowserTab, buttons: [Str]) {
+  for button in buttons {
+    if tab.is_visible(button) and tab.is_enabled(button) { tab.click(button) }
+  }
+}
+
+// `shown` has each shop that the page has shown since its last change while there was room.
+test "what's saved is always a whole shop that was shown, and the latest once there's room" (
+  steps: [Step; 6],
+) {
+  set_time_limit(5m)
+  tab = small_shop()
+  go_to_the_bank(tab)
+  var shown: List<Text> = [shop_in(tab)], has_room = false
+  set_storage_full(tab, true)
+  for turn, step in steps {
+    take_step(tab, step, turn)
+    if step is (:fill_storage | :make_room) { has_room = step == :make_room }
+    shop = shop_in(tab)
+    if shop != shown.last() {
+      if has_room { shown.clear() }
+      shown.push(shop)
+    }
+
+    other = new_tab()
+    expect shown.has(shop_in(other))
+    other.close()
+  }
+}
