@@ -95,9 +95,9 @@ The rest, in `change_order.stet`, `field.stet`, `tally.stet`, `backup.stet` and 
 
 Page tests read back the three places, the warning that an amount can't be made, the clues, the courier's debt, the change order, the safe, the slips, the past trips, closed shifts, moved lines with their messages, and the history. Also only tested are what each coin and bill is worth, reading what's typed, when a shift counts as filled in, the wording of the clues, refusing a future date, showing the year, and saving.
 
-The amounts and the mix are also compared with trying every possibility on small drawers, and sharing out is run on tills at the cells' limits. Reading an amount is compared with a list of the ways to write it. Most kinds of mistake are planted in a shift that balances, to see that they're found and corrected. The plan is compared with one that's made a roll at a time, and the safe is added up afresh after random counts, trips, deletions and undos. Random moves and undos are compared with plain piles of slips.
+The amounts and the mix are also compared with trying every possibility on small drawers, and sharing out is run on tills at the cells' limits. Reading an amount is compared with a list of the ways to write it. Most kinds of mistake are planted in a shift that balances, to see that they're found and corrected. The plan is compared with one that's made a roll at a time, and the safe is added up afresh after random counts, trips, deletions and undos. Random moves and undos are compared with plain piles of slips. After random counts, trips, undos, restores and erases, with the storage filled and freed, a new tab is compared with the shops that were shown.
 
-Three scripts drive the built site in Chromium, and need Python. One checks the colors of every printed text in both modes, and that a slip fits one sheet. One moves a parcel and times typing with 9,000 shifts and 2,999 trips. The last has two tabs record a trip, or move a slip, at the same moment, and also with the tabs held up as on a busy machine.
+Four scripts drive the built site in Chromium, and need Python. One checks the colors of every printed text in both modes, and that a slip fits one sheet. One moves a parcel and times typing with 9,000 shifts and 2,999 trips. One restores a backup with too little room, or kills the browser while it's being saved. The last has two tabs record a trip, or move a slip, at the same moment, and also with the tabs held up as on a busy machine.
 
 ### Checked at run time
 
@@ -112,6 +112,12 @@ A count or an amount is checked against its limits when it's typed, and when it'
 - A covered shift is closed: its count, parcels, amount to leave and usual mix can't be changed. Neither it nor a shift with change put in can be deleted. A trip keeps a copy of those shifts, so this holds even against a tab that hasn't heard of it.
 - Only the latest trip can be undone, after a yes. Its bags wait again, their shifts reopen and its change comes off. A shift that it started stays.
 - Trips are saved, backed up, restored and erased with the shifts, but the example's are never saved. A backup is refused if its trips take more of a kind than their bags held, or if a covered shift is missing or has another count, parcels, amount to leave or usual mix.
+
+## Saving
+
+- What's saved is one whole shop, as the page showed it at some moment. After a crash, or with the storage full, the page reopens with all of a trip, its undo, a restore or an erase, or with none of it. Two tabs that save at the same moment are the exception.
+- If a save fails, the page says so. Once there's room, the next save stores all that the page shows.
+- Tills and backups from earlier versions open with the same figures. An earlier version can't read what this one saves, so reload any tab that's still on one.
 
 ## Moving a line
 
@@ -151,7 +157,7 @@ Everything is in `site/src`, and a file's tests and styles are beside it. `proof
 | Checking a shift | `shift`, `cash_up`, `mistakes`, `clues`, `explain`, `ledger`, `courier`, `line_move` |
 | The safe and the bank | `bag`, `plan`, `safe`, `trips` |
 | Text in and out | `typed`, `field`, `tally`, `history`, `backup` |
-| State | `book`, which starts with `example` |
+| State | `book`, which starts with `example`, and `saved`, which has all that the browser keeps |
 | Views | `app`, and the rest |
 
 The page uses Stet's look, icons, dialogs, toasts, tabs, tooltips and file button, and `extra/data_table` for the history and the past trips. It leaves two parts:

@@ -2,7 +2,6 @@
 // open.
 import locale
 import page
-import storage
 import time
 import ./courier { Envelopes, owed_after }
 import ./example { example_shifts }
@@ -11,18 +10,11 @@ import ./line_move { LineMove }
 import ./money { Amount, Currency }
 import ./plan { Choices }
 import ./safe { safe_of }
+import ./saved
 import ./shift { Shift }
 import ./trips { Trip, Trips, has_same_bag }
 
-live saved = storage.records<Shift>("shifts")
-
-// A trip's key is its number, so two tabs that record one at the same moment save just one.
-live saved_trips = storage.records<Trip>("trips")
-live own_trips = Trips.of(@saved_trips.all.values().sorted_by(trip => trip.number))
-
-// When a tab first reads this area, Chromium drops any notices of other tabs' saves that are still
-// waiting for it. So that's done as the page opens, and not by its first save.
-task start_hearing_other_tabs { _ = Storage.get(:local, "shifts") }
+live own_trips = Trips.of(saved.trips)
 
 // The example can be typed over like a real shop, but it's never saved.
 var example = example_shop()
@@ -31,17 +23,17 @@ var example_trips = List<Trip>()
 // With none, or the id of a shift that has gone, the latest shift is open.
 var open_id: Text? = none
 
-pub live is_loading = @saved.is_loading or @saved_trips.is_loading
-pub live is_unavailable = @saved.is_unavailable or @saved_trips.is_unavailable
-pub live unreadable = @saved.unreadable.size
-pub live saved_count = @saved.all.size + @unreadable
-pub live saved_trip_count = @saved_trips.all.size + @saved_trips.unreadable.size
+pub live is_loading = saved.is_loading
+pub live is_unavailable = saved.is_unavailable
+pub live unreadable = saved.unreadable_shifts.size
+pub live saved_count = saved.shifts.size + @unreadable
+pub live saved_trip_count = saved.trips.size + saved.unreadable_trips.size
 pub live unreadable_trips = @saved_trip_count - @own_trips.all.size
-pub live is_example = @saved.all.is_empty() and @own_trips.all.is_empty()
+pub live is_example = saved.shifts.is_empty() and @own_trips.all.is_empty()
 pub live trips = if @is_example { Trips.of(@example_trips) } else { @own_trips }
 
 pub live shifts =
-  ledger.in_order(@trips.shifts_from(if @is_example { @example } else { @saved.all }))
+  ledger.in_order(@trips.shifts_from(if @is_example { @example } else { saved.shifts }))
 
 pub live open_at = @shifts.find_where(shift => shift.id == @open_id) else (@shifts.size - 1)
 pub live open_shift = @shifts[@open_at]
@@ -87,7 +79,7 @@ pub fn change(id: Str, make_change: fn(edit Shift)) {
 }
 
 fn keep(shift: Shift) {
-  if @is_example { @example[shift.id] = shift } else { @saved.set(shift.id, shift) }
+  if @is_example { @example[shift.id] = shift } else { saved.keep_shift(shift) }
 }
 
 fn example_shop() -> Map<Text, Shift> {
@@ -106,15 +98,12 @@ pub fn move_line(move: LineMove) {
   (from, to) = move.made_in(@shifts, @trips)
   keep(from)
   keep(to)
-
-  // Two saves of just the same keys, at the same moment, can be announced as one, and then the tab
-  // that lost goes on showing its own move. So this save also names a key that no other has.
-  if not @is_example { @saved.remove(page.uuid()) }
+  if not @is_example { saved.announce_apart() }
 }
 
 pub fn start_shop(currency: Currency, opening: Amount) {
   shift = Shift.first(page.uuid(), today(), currency, opening)
-  @saved.set(shift.id, shift)
+  saved.keep_shift(shift)
   open(shift.id)
 }
 
@@ -139,7 +128,7 @@ pub fn record_trip(choices: Choices) -> Trip? {
     open(shift.id)
   }
 
-  if @is_example { @example_trips.push(trip) } else { @saved_trips.set("{trip.number}", trip) }
+  if @is_example { @example_trips.push(trip) } else { saved.keep_trip(trip) }
   trip
 }
 
@@ -152,11 +141,12 @@ pub fn undo_trip(trip: Trip) -> Bool {
   }
 
   // The trip's copies go with it, so any that stand in for what's saved are saved first.
+  stored = saved.shifts
   for shift in copy @shifts {
-    if @saved.all.get(shift.id)?.as_saved() != shift.as_saved() { keep(shift) }
+    if stored.get(shift.id)?.as_saved() != shift.as_saved() { keep(shift) }
   }
 
-  @saved_trips.remove("{trip.number}")
+  saved.remove_trip(trip)
   true
 }
 
@@ -164,13 +154,18 @@ pub fn undo_trip(trip: Trip) -> Bool {
 // a trip that's been undone.
 fn id_for_shift_after(trip_number: Int) -> Text {
   id = "after-trip-{trip_number}"
-  if @shifts.any(shift => shift.id == id) or @saved.unreadable.has(id) { page.uuid() } else { id }
+  if @shifts.any(shift => shift.id == id) or saved.unreadable_shifts.has(id) {
+    page.uuid()
+  } else {
+    id
+  }
 }
 
 // A trip that can't be read isn't saved over.
 fn last_trip_number() -> Int {
   if @is_example { return @example_trips.size }
-  (@saved_trips.all.keys() + @saved_trips.unreadable).filter_map(key => key.to_int()).max() else 0
+  unreadable_numbers = saved.unreadable_trips.filter_map(number => number.to_int())
+  (saved.trips.map(trip => trip.number) + unreadable_numbers).max() else 0
 }
 
 pub fn is_closed(shift: Shift) -> Bool { @trips.is_closed(shift.id) }
@@ -179,7 +174,7 @@ pub fn is_closed(shift: Shift) -> Bool { @trips.is_closed(shift.id) }
 // there's nothing else to show.
 pub fn remove(id: Str) -> Bool {
   if @trips.needs(id) { return false }
-  @saved.remove(id)
+  saved.remove_shift(id)
   _ = @example.swap_remove(id)
   if @example.is_empty() { @example = example_shop() }
   true
@@ -187,15 +182,12 @@ pub fn remove(id: Str) -> Bool {
 
 // With no shifts, the page goes back to the example.
 pub fn replace_all(shifts: [Shift], take trips: List<Trip>) {
-  for id in @saved.all.keys() + @saved.unreadable { @saved.remove(id) }
-  for key in @saved_trips.all.keys() + @saved_trips.unreadable { @saved_trips.remove(key) }
+  saved.remove_all()
 
   // Only the order of a file's numbers is kept, since they may leave no room for another.
   for at, shift in shifts.sorted_by(it => (it.number, it.id[..])) {
-    @saved.set(shift.id, Shift { ..shift, number: at + 1 })
+    saved.keep_shift(Shift { ..shift, number: at + 1 })
   }
 
-  for at, trip in take trips {
-    @saved_trips.set("{at + 1}", Trip { ..trip, number: at + 1 })
-  }
+  for at, trip in take trips { saved.keep_trip(Trip { ..trip, number: at + 1 }) }
 }

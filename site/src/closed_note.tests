@@ -104,7 +104,7 @@ test "a save from a tab that hadn't heard of the trip changes its note, but not 
   id = (tab.attribute("$100 bills, Shift 2, Mon, Mar 1", "id") else "")[5..41]
   record_in_another_tab()
   file = tab.stored_file("shifts/{id}") else panic("that shift is saved")
-  saved = json.decode<Shift>(file.body.utf8_lossy())
+  saved = json.decode<Shift>(file.text().replace(`"stet_version":2,`, ""))
   late = Shift { ..saved, counts: Map(), parcels: [], to_leave: 0, usual: Map(), note: "Late" }
   tab.store_file("shifts/{id}", json.encode(late).bytes)
   wait(1s)

@@ -1,6 +1,7 @@
 import test_tabs { css, open_tab, wait }
 import ./bank_helpers {
-  part, past_trips, shop_after_trip, shop_with_change_counted, shop_with_two_bags, waiting_and_total,
+  part, past_trips, shop_after_trip, shop_with_change_counted, shop_with_two_bags,
+  waiting_and_total,
 }
 import ./page_helpers { fill_in }
 
