@@ -1,9 +1,9 @@
-import test_tabs { css, open_tab, wait }
+import test_tabs { BrowserTab, css, open_tab, wait }
 import ./bank_helpers {
-  part, past_trips, shop_after_trip, shop_with_change_counted, shop_with_two_bags,
-  waiting_and_total,
+  count_the_change, go_to_the_bank, income_and_safe, part, past_trips, shop_after_trip,
+  shop_with_change_counted, shop_with_two_bags, small_shop, waiting_and_total, with_the_change,
 }
-import ./page_helpers { fill_in }
+import ./page_helpers { fill_in, new_tab }
 
 with test_tabs
 
@@ -84,4 +84,58 @@ test "an undone trip gives back the bag that it covered, even if another tab sav
   wait(1s)
   for button in ["Undo trip", "Undo"] { tab.click(button) }
   expect waiting_and_total(tab) == ["2 bags are waiting.", "$173.82"]
+}
+
+fn expect_refusal(tab: BrowserTab, income: Str) {
+  expect income_and_safe(tab).0 == income and tab.is_disabled("Undo trip")
+  expect tab.has_text(css(".past .kept"), "Shift 2, Mon, Mar 1")
+  expect past_trips(tab) == ["Mar 1, 2027", "$0.50", "$99.50"]
+}
+
+test "a trip can't be undone once its change has been counted, until that count is cleared" {
+  tab = small_shop()
+  go_to_the_bank(tab)
+  fill_in(tab, 2, with_the_change + [("Register cash sales", each("0", "", "5"))])
+  expect_refusal(tab, "$100.00")
+
+  tab.click("Cash-up")
+  fill_in(tab, 2, with_the_change.map(((row, _)) => (row, Str(""))))
+  for button in ["Bank", "Undo trip", "Undo"] { tab.click(button) }
+  expect past_trips(tab) == [] and tab.count(css(".past .kept")) == 0
+}
+
+test "a yes undoes nothing if another tab has since counted the change" {
+  tab = small_shop()
+  for button in ["Bank", "Record trip", "Undo trip"] { tab.click(button) }
+  count_the_change(new_tab())
+  wait(1s)
+  tab.click("Undo")
+  expect tab.has_text(
+    css(".toasts"),
+    "can't be undone, since its change went to Shift 2, Mon, Mar 1",
+  )
+  expect_refusal(tab, "$100.00")
+}
+
+test "a trip can be undone if the count is short by just its change" {
+  tab = small_shop()
+  go_to_the_bank(tab)
+  fill_in(tab, 2, [("$20 bills", "10")])
+
+  // Until the cash sales are typed, it isn't short of anything.
+  expect_refusal(tab, "$100.00")
+  tab.click("Cash-up")
+  fill_in(tab, 2, [("Register cash sales", "0")])
+  expect tab.is_visible("Cash is $99.50 short")
+  for button in ["Bank", "Undo trip", "Undo", "Cash-up"] { tab.click(button) }
+  expect tab.texts(css(".cash-difference td")) == ["Balanced", "Balanced"]
+  expect income_and_safe(tab) == ("$100.00", "$100.00") and tab.is_visible("2 bags are waiting.")
+}
+
+test "a trip without change can be undone after the next shift has been counted" {
+  tab = small_shop()
+  for button in ["Bank", "Get change", "Record trip", "New shift"] { tab.click(button) }
+  fill_in(tab, 2, [("$20 bills", "13"), ("Register cash sales", "60")])
+  for button in ["Bank", "Undo trip", "Undo"] { tab.click(button) }
+  expect income_and_safe(tab) == ("$160.00", "$160.00")
 }
