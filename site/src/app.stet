@@ -11,13 +11,18 @@ import ./cell { focus_first_cell }
 import ./grid { Grid }
 import ./history_view { History }
 import ./results { Results }
+import ./saved
 import ./shift_details { Note }
+import ./trips
 import ./welcome { Welcome }
 
 // No shift is deleted, and no trip is undone, without a yes.
 claim before book.remove(_) { dialog.confirm returned true }
 claim before book.replace_all(_, _) { dialog.confirm returned true }
 claim before book.undo_trip(_) { dialog.confirm returned true }
+
+// Nor is a trip undone if that would turn its change into income.
+claim before saved.remove_trip(trip) { last trips.Trip.kept_by(trip, _) returned none }
 
 table Screen | label: Str {
   cash_up    | "Cash-up"

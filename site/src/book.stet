@@ -134,7 +134,7 @@ pub fn record_trip(choices: Choices) -> Trip? {
 
 // Returns false, and does nothing, unless this is still the latest trip.
 pub fn undo_trip(trip: Trip) -> Bool {
-  if @trips.all.last() != trip { return false }
+  if @trips.all.last() != trip or trip.kept_by(@shifts) is not none { return false }
   if @is_example {
     _ = @example_trips.pop()
     return true

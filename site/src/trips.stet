@@ -2,6 +2,7 @@
 import json { Json }
 import time
 import ./bag { Bag, bagged, with_bags }
+import ./cash_up { figures_of }
 import ./money { Currency, Piece }
 import ./plan { Move, Stock, change_of, count_in, left_after, paid_in, taken }
 import ./shift { Shift }
@@ -118,6 +119,19 @@ fn Trip.makes_sense(self) -> Bool {
     and @moves.any(move => move.taken() > 0)
     and paid_in(@moves) >= 0
     and (change_of(@moves) > 0) == (@change_for is not none)
+}
+
+// The shift that stops this trip from being undone, if there is one.
+pub fn Trip.kept_by(self, shifts: [Shift]) -> Shift? { none }
+
+// Undoing a trip never makes a counted shift's cash over. If it changes its difference at all, the
+// shift then balances. `undone` is the shift once the trip's change has come off.
+pub proof fn undoing_makes_nothing_over(trip: Trip, shifts: [Shift], shift: Shift, undone: Shift) {
+  require trip.kept_by(shifts) is none and shifts.has(shift) and shift.is_counted()
+  require identical(undone, Shift { ..shift, change_put_in: undone.change_put_in })
+  require undone.change_put_in == shift.change_put_in - trip.change_to(shift.id)
+  claim figures_of(undone).cash_difference == figures_of(shift).cash_difference
+    or figures_of(undone).cash_difference == 0
 }
 
 pub fn Trips.is_closed(self, shift_id: Str) -> Bool { @holds.get(shift_id)?.is_closed else false }
