@@ -22,7 +22,7 @@ If a parcel, a payout or a slip was typed in the wrong shift, open its list, and
 
 If an envelope is rounded up or short, that shift and the later ones say what the courier owes you, or you owe the courier. When you settle up through the drawer, type the amount in **From the courier** or **To the courier**.
 
-**Bank** shows what's in the safe, and plans the next trip. Print the plan as your paying-in slip, and press **Record trip**. Put the change in the latest shift's drawer, where it shows as **Change put in**. Past slips can be reopened, and the latest trip can be undone.
+**Bank** shows what's in the safe, and plans the next trip. Print the plan as your paying-in slip, and press **Record trip**. Put the change in the latest shift's drawer, where it shows as **Change put in**. Past slips can be reopened, and the latest trip can be undone until its change has been counted.
 
 Bags from before there was a Bank screen are all waiting. If they've been banked already, record one trip with **Get change** cleared and the loose coins ticked, which empties the safe.
 
@@ -48,7 +48,8 @@ Income, in `cash_up.stet`, `ledger.stet` and `history.stet`:
 - **It isn't carried to the next shift.** A new shift opens with what was left in the drawer, and never with more than the count less the parcels. That's as they stood when it was started, so a parcel that's added or moved later doesn't change its opening amount.
 - **It isn't income in the history or the CSV.** Each row of a shift that's filled in has that same income, and the total adds up those rows. The CSV has a line for each row, with each figure under its own heading. Its quoting, the choice of a month, and the totals other than income and parcels are only tested.
 - **Settling up isn't income either.** Cash from or to the courier, once it's recorded, changes neither the income nor the differences. The envelope still has only the parcels to cover.
-- **Nor is change that's put in.** With its cash, it changes neither the income nor the differences. If its trip is undone, any of that cash that stays in the count does show as income.
+- **Nor is change that's put in.** With its cash, it changes neither the income nor the differences.
+- **Undoing a trip never makes a counted shift's cash over.** A saved trip is only undone if each counted shift's difference stays as it was, or goes to zero. A shift only stops the undo if it got the change, is counted and isn't short by just that. Change that's counted after its trip was undone does show as income.
 
 The safe, in `bag.stet`, `plan.stet`, `safe.stet` and `trips.stet`:
 
@@ -111,6 +112,7 @@ A count or an amount is checked against its limits when it's typed, and when it'
 - Its change goes in the latest shift's drawer, and isn't income. If that shift has been counted, a trip with change starts a new one. If the cash is short by exactly the change, a clue with no button asks about it.
 - A covered shift is closed: its count, parcels, amount to leave and usual mix can't be changed. Neither it nor a shift with change put in can be deleted. A trip keeps a copy of those shifts, so this holds even against a tab that hasn't heard of it.
 - Only the latest trip can be undone, after a yes. Its bags wait again, their shifts reopen and its change comes off. A shift that it started stays.
+- A trip with change can't be undone while the shift that got it is counted, and the page names that shift. Clear its count to undo the trip. The one exception is a shift that's filled in and whose cash is short by just that trip's change, which then never went in.
 - Trips are saved, backed up, restored and erased with the shifts, but the example's are never saved. A backup is refused if its trips take more of a kind than their bags held, or if a covered shift is missing or has another count, parcels, amount to leave or usual mix.
 
 ## Saving

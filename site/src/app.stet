@@ -22,7 +22,7 @@ claim before book.replace_all(_, _) { dialog.confirm returned true }
 claim before book.undo_trip(_) { dialog.confirm returned true }
 
 // Nor is a trip undone if that would turn its change into income.
-claim before saved.remove_trip(trip) { last trips.Trip.kept_by(trip, _) returned none }
+claim before saved.remove_trip(trip) { trips.Trip.kept_by(trip, _) returned none }
 
 table Screen | label: Str {
   cash_up    | "Cash-up"

@@ -132,12 +132,15 @@ pub fn record_trip(choices: Choices) -> Trip? {
   trip
 }
 
-// Returns false, and does nothing, unless this is still the latest trip.
-pub fn undo_trip(trip: Trip) -> Bool {
-  if @trips.all.last() != trip or trip.kept_by(@shifts) is not none { return false }
+pub type UndoRefusal = not_latest | kept_by(Shift)
+
+// Does nothing if it fails.
+pub fn undo_trip(trip: Trip) {
+  if @trips.all.last() != trip { fail UndoRefusal.not_latest }
+  if trip.kept_by(@shifts) is some(shift) { fail UndoRefusal.kept_by(shift) }
   if @is_example {
     _ = @example_trips.pop()
-    return true
+    return
   }
 
   // The trip's copies go with it, so any that stand in for what's saved are saved first.
@@ -147,7 +150,6 @@ pub fn undo_trip(trip: Trip) -> Bool {
   }
 
   saved.remove_trip(trip)
-  true
 }
 
 // Two tabs that record a trip at the same moment start the same shift, unless its id was taken by

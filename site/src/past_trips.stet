@@ -10,7 +10,9 @@ import ./book
 import ./money { Currency }
 import ./paying_in_slip { PayingInSlip }
 import ./plan { change_of, paid_in }
+import ./shift { Shift }
 import ./trips { Trip, Trips }
+import ./wording { title_of }
 
 // `order` is the trip's place in the list, which sorts the trips of one day as well.
 data Row { order: Int, date: time.Date, paid_in: Int, change: Int }
@@ -27,16 +29,18 @@ pub view PastTrips(currency: Currency) {
     data_table.column("change", "Change", numeric: true),
   ]
   live table = data_table.table(@rows, row => "{row.order}", @columns, default_sort: "-order")
+  live kept_by = book.trips.all.last()?.kept_by(book.shifts)
 
   <section class="panel past" aria-label="Past trips">
     <header>
       <h2><Icon name={icons.history}/>"Past trips"</h2>
       if book.trips.all.last() is some(latest) {
-        <button class="ghost small" on.click={ask_to_undo(latest)}>
+        <button class="ghost small" disabled={@kept_by is not none} on.click={ask_to_undo(latest)}>
           <Icon name={icons.undo_2}/>"Undo trip"
         </button>
       }
     </header>
+    if @kept_by is some(shift) { <p class="muted kept">{why_kept(shift)}</p> }
     if @rows.is_empty() {
       <p class="muted">"No trip has been recorded yet."</p>
     } else {
@@ -81,6 +85,10 @@ view SlipDialog(trip: Trip, at: Size, on.close) {
   </dialog.Dialog>
 }
 
+fn why_kept(shift: Shift) -> Text {
+  "The latest trip can't be undone, since its change went to {title_of(shift)}, which has been counted. That change would become income."
+}
+
 action ask_to_undo(trip: Trip) {
   skip if running
 
@@ -90,8 +98,14 @@ action ask_to_undo(trip: Trip) {
     accept: "Undo",
     is_destructive: true,
   ) {
-    if not book.undo_trip(trip) {
-      toasts.show("That's no longer the latest trip, so nothing was undone.", kind: :warning)
+    // Another tab may have recorded a trip, or counted its change, while the question was open.
+    book.undo_trip(trip) catch refusal {
+      reason = match refusal {
+        :not_latest => "That's no longer the latest trip, so nothing was undone."
+        :kept_by(shift) => why_kept(shift)
+      }
+
+      toasts.show(reason, kind: :warning)
     }
   }
 }

@@ -37,14 +37,15 @@ test "trips are listed newest first, and an old slip is as it was" {
 test "after a yes, a trip's bags wait again, its shifts reopen and its change comes off" {
   set_time_limit(2m)
   tab = shop_with_change_counted()
+  fill_in(tab, 4, [("$5 bills", "10")])
   for button in ["Bank", "Undo trip", "Cancel"] { tab.click(button) }
-  expect waiting_and_total(tab) == ["1 bag is waiting.", "$38.82"]
+  expect waiting_and_total(tab) == ["1 bag is waiting.", "$3.82"]
   for button in ["Undo trip", "Undo"] { tab.click(button) }
-  expect waiting_and_total(tab) == ["4 bags are waiting.", "$308.82"] and past_trips(tab) == []
+  expect waiting_and_total(tab) == ["4 bags are waiting.", "$273.82"] and past_trips(tab) == []
 
   wait(1s)
   tab.reload()
-  expect tab.texts(css("thead .open span")) == ["Shift 4"] and tab.is_visible("Cash is $35.00 over")
+  expect tab.texts(css("thead .open span")) == ["Shift 4"] and tab.is_visible("It all balances")
   expect tab.texts(css(".change td.open")) == ["0.00"]
   fill_in(tab, 2, [("$20 bills", "6")])
   expect tab.texts(css(".counted td.open")) == ["336.32"] and tab.count(css(".closed")) == 0
@@ -52,7 +53,7 @@ test "after a yes, a trip's bags wait again, its shifts reopen and its change co
   // Another trip with the same number starts a shift of its own.
   fill_in(tab, 4, [("$1 bills", "20")])
   for button in ["Bank", "Record trip", "Cash-up"] { tab.click(button) }
-  expect tab.texts(css(".counted td")) == ["300.00", "210.00", "0.00"]
+  expect tab.texts(css(".counted td")) == ["300.00", "175.00", "0.00"]
 }
 
 test "a yes undoes nothing if another tab has since recorded or undone a trip" {

@@ -121,8 +121,33 @@ fn Trip.makes_sense(self) -> Bool {
     and (change_of(@moves) > 0) == (@change_for is not none)
 }
 
-// The shift that stops this trip from being undone, if there is one.
-pub fn Trip.kept_by(self, shifts: [Shift]) -> Shift? { none }
+// The shift that stops this trip from being undone, since the change may be in its count. If it's
+// short by just that much, the change never went in.
+pub fn Trip.kept_by(self, shifts: [Shift]) -> Shift? {
+  claim if result is some(shift) {
+    shifts.has(shift)
+      and shift.id == @change_for?.id
+      and shift.is_counted()
+      and not (shift.can_be_checked() and figures_of(shift).cash_difference == -change_of(@moves))
+  }
+
+  claim if result is none {
+    every shift in shifts {
+      if shift.id == @change_for?.id and shift.is_counted() {
+        shift.can_be_checked() and figures_of(shift).cash_difference == -change_of(@moves)
+      }
+    }
+  }
+
+  id = (try @change_for).id
+  shifts.first_where(
+    shift => shift.id == id and shift.is_counted() and not is_short_by(shift, change_of(@moves))
+  )
+}
+
+fn is_short_by(shift: Shift, amount: Int) -> Bool {
+  shift.can_be_checked() and figures_of(shift).cash_difference == -amount
+}
 
 // Undoing a trip never makes a counted shift's cash over. If it changes its difference at all, the
 // shift then balances. `undone` is the shift once the trip's change has come off.
@@ -132,6 +157,10 @@ pub proof fn undoing_makes_nothing_over(trip: Trip, shifts: [Shift], shift: Shif
   require undone.change_put_in == shift.change_put_in - trip.change_to(shift.id)
   claim figures_of(undone).cash_difference == figures_of(shift).cash_difference
     or figures_of(undone).cash_difference == 0
+
+  prove undone.piles() == shift.piles()
+  prove figures_of(undone).cash_difference
+    == figures_of(shift).cash_difference + trip.change_to(shift.id)
 }
 
 pub fn Trips.is_closed(self, shift_id: Str) -> Bool { @holds.get(shift_id)?.is_closed else false }

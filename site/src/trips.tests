@@ -67,3 +67,18 @@ test "a shift that was edited while it had change has none once the trip is undo
   saved = Map.of(Trips.of([first_trip()]).shifts_from(Map()), shift => (shift.id, shift))
   expect Trips.of([]).shifts_from(saved).map(shift => Int(shift.change_put_in)) == [0, 0]
 }
+
+test "of two trips' change for one drawer, a count may be short by just the latest's" {
+  trip = first_trip()
+  change = change_of(trip.moves)
+  short_by = each(0, change - 1, change, change + 1, 2 * change)
+  shift = Shift {
+    ..balanced_shift(),
+    id: "after-1",
+    change_put_in: 2 * change,
+    register_cash: 31_275 - 2 * change + short_by,
+  }
+
+  expect trip.kept_by([balanced_shift(), shift])
+    == if short_by == change { none } else { some(shift) }
+}
