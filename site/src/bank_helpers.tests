@@ -122,4 +122,4 @@ pub fn income_and_safe(tab: BrowserTab) -> (Text, Text) {
   (income, tab.texts(css(".safe strong"))[0])
 }
 
-pub fn past_trips(tab: BrowserTab) -> List<Text> { tab.texts(css(".past tbody td")) }
+pub fn listed_trips(tab: BrowserTab) -> List<Text> { tab.texts(css(".past tbody td")) }

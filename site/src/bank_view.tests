@@ -1,7 +1,7 @@
-import test_tabs { css, open_tab, wait }
+import test_tabs { BrowserTab, css, open_tab, wait }
 import ./bank_helpers {
-  count_usual_mix, paid_in_and_change, part, shop_after_trip, shop_with_three_bags,
-  shop_with_two_bags, waiting_and_total,
+  count_usual_mix, listed_trips, paid_in_and_change, part, shop_after_trip, shop_with_three_bags,
+  shop_with_two_bags, small_shop, waiting_and_total,
 }
 import ./page_helpers { fill_in, own_shop }
 
@@ -178,4 +178,30 @@ test "the two choices are kept until the trip is recorded" {
   expect paid_in_and_change(tab) == ["$2,433.21", "$0.00"]
   tab.click("Record trip")
   expect tab.is_checked("Get change") and not tab.is_checked("Bank the loose coins too")
+}
+
+fn covered(tab: BrowserTab) -> Text { tab.texts(css(".next .covers")).join("") }
+
+test "Get change stays cleared through a reload, and the plan says which bags it covers" {
+  set_time_limit(2m)
+  tab = small_shop()
+  for button in ["Bank", "Get change"] { tab.click(button) }
+  wait(1s)
+  tab.reload()
+  tab.click("Bank")
+  expect not tab.is_checked("Get change") and paid_in_and_change(tab) == ["$100.00", "$0.00"]
+  expect covered(tab)
+    == "This trip covers 1 bag, up to Shift 1, Mon, Mar 1. Record it before you go, or it will also cover any bag that's cashed up in the meantime."
+
+  tab.click("New shift")
+  fill_in(tab, 2, [("$20 bills", "13"), ("Register cash sales", "60")])
+  tab.click("Bank")
+  expect paid_in_and_change(tab) == ["$160.00", "$0.00"]
+  expect covered(tab).starts_with("This trip covers 2 bags, up to Shift 2, Mon, Mar 1.")
+  tab.click("Record trip")
+  expect tab.is_checked("Get change") and listed_trips(tab) == ["Mar 1, 2027", "$160.00", "$0.00"]
+  wait(1s)
+  tab.reload()
+  tab.click("Bank")
+  expect tab.is_checked("Get change")
 }

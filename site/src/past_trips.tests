@@ -1,6 +1,6 @@
 import test_tabs { BrowserTab, css, open_tab, wait }
 import ./bank_helpers {
-  count_the_change, go_to_the_bank, income_and_safe, part, past_trips, shop_after_trip,
+  count_the_change, go_to_the_bank, income_and_safe, part, listed_trips, shop_after_trip,
   shop_with_change_counted, shop_with_two_bags, small_shop, waiting_and_total, with_the_change,
 }
 import ./page_helpers { fill_in, new_tab }
@@ -10,7 +10,7 @@ with test_tabs
 test "a double click records one trip, whose slip can be reopened" {
   set_time_limit(2m)
   tab = shop_after_trip()
-  expect past_trips(tab) == ["Mar 1, 2027", "$235.00", "$35.00"]
+  expect listed_trips(tab) == ["Mar 1, 2027", "$235.00", "$35.00"]
   tab.click("Open the slip of trip 1, Mar 1, 2027")
   expect tab.texts(css("dialog dd")) == ["$235.00", "$35.00"]
   expect part(tab, "dialog .from-safe") == ["$10.00", "40 × 25¢ coins"]
@@ -25,12 +25,13 @@ test "trips are listed newest first, and an old slip is as it was" {
   tab.click("Record trip")
   wait(24h)
   for button in ["Bank the loose coins too", "Record trip"] { tab.click(button) }
-  expect past_trips(tab) == ["Mar 2, 2027", "$6.71", "$0.00", "Mar 1, 2027", "$2,385.50", "$41.00"]
+  expect listed_trips(tab)
+    == ["Mar 2, 2027", "$6.71", "$0.00", "Mar 1, 2027", "$2,385.50", "$41.00"]
   tab.click("Open the slip of trip 1, Mar 1, 2027")
   expect tab.texts(css("dialog .slip :is(p, dd, strong, li)")) == planned
 
   for button in ["Close", "Undo trip", "Undo"] { tab.click(button) }
-  expect past_trips(tab) == ["Mar 1, 2027", "$2,385.50", "$41.00"]
+  expect listed_trips(tab) == ["Mar 1, 2027", "$2,385.50", "$41.00"]
   expect waiting_and_total(tab) == ["No bag is waiting.", "$6.71"]
 }
 
@@ -41,7 +42,7 @@ test "after a yes, a trip's bags wait again, its shifts reopen and its change co
   for button in ["Bank", "Undo trip", "Cancel"] { tab.click(button) }
   expect waiting_and_total(tab) == ["1 bag is waiting.", "$3.82"]
   for button in ["Undo trip", "Undo"] { tab.click(button) }
-  expect waiting_and_total(tab) == ["4 bags are waiting.", "$273.82"] and past_trips(tab) == []
+  expect waiting_and_total(tab) == ["4 bags are waiting.", "$273.82"] and listed_trips(tab) == []
 
   wait(1s)
   tab.reload()
@@ -90,7 +91,7 @@ test "an undone trip gives back the bag that it covered, even if another tab sav
 fn expect_refusal(tab: BrowserTab, income: Str) {
   expect income_and_safe(tab).0 == income and tab.is_disabled("Undo trip")
   expect tab.has_text(css(".past .kept"), "Shift 2, Mon, Mar 1")
-  expect past_trips(tab) == ["Mar 1, 2027", "$0.50", "$99.50"]
+  expect listed_trips(tab) == ["Mar 1, 2027", "$0.50", "$99.50"]
 }
 
 test "a trip can't be undone once its change has been counted, until that count is cleared" {
@@ -102,7 +103,7 @@ test "a trip can't be undone once its change has been counted, until that count 
   tab.click("Cash-up")
   fill_in(tab, 2, with_the_change.map(((row, _)) => (row, Str(""))))
   for button in ["Bank", "Undo trip", "Undo"] { tab.click(button) }
-  expect past_trips(tab) == [] and tab.count(css(".past .kept")) == 0
+  expect listed_trips(tab) == [] and tab.count(css(".past .kept")) == 0
 }
 
 test "a yes undoes nothing if another tab has since counted the change" {

@@ -1,7 +1,9 @@
 import random
 import test_tabs { BrowserTab, css, role, wait }
 import ./backup { read_backup }
-import ./bank_helpers { count_the_change, income_and_safe, past_trips, go_to_the_bank, small_shop }
+import ./bank_helpers {
+  count_the_change, income_and_safe, listed_trips, go_to_the_bank, small_shop,
+}
 import ./helpers { day, trip_after }
 import ./old_shop_helpers { old_small_shop }
 import ./page_helpers { new_tab, restore }
@@ -44,7 +46,7 @@ test "a trip that couldn't be saved is stored with the next count" {
   other = new_tab()
   expect other.texts(css(".cash-difference td")) == ["Balanced", "Balanced"]
   expect income_and_safe(other) == ("$100.00", "$99.50")
-  expect past_trips(other) == ["Mar 1, 2027", "$0.50", "$99.50"]
+  expect listed_trips(other) == ["Mar 1, 2027", "$0.50", "$99.50"]
 }
 
 test "a restore that couldn't be saved leaves the old shop, until a key stores all of the new one" {
@@ -63,7 +65,7 @@ test "a restore that couldn't be saved leaves the old shop, until a key stores a
   reopened = new_tab()
   expect shop_in(reopened) == shop_in(tab) and read_backup(shop_in(reopened)) is not none
   expect income_and_safe(reopened) == ("€60.00", "€0.00")
-  expect past_trips(reopened) == ["Jan 9, 2027", "€4.00", "€56.00"]
+  expect listed_trips(reopened) == ["Jan 9, 2027", "€4.00", "€56.00"]
 }
 
 test "an undo or an erase that follows a failed restore isn't saved without it" {
@@ -85,7 +87,7 @@ test "a till that an earlier version saved opens with the same figures, and take
   go_to_the_bank(tab)
   other = new_tab()
   expect income_and_safe(other) == ("$200.50", "$0.00")
-  expect past_trips(other)
+  expect listed_trips(other)
     == ["Mar 1, 2027", "$30.50", "$169.50", "Feb 27, 2027", "$0.50", "$99.50"]
 }
 
