@@ -3,7 +3,7 @@ import ./bank_helpers {
   count_usual_mix, listed_trips, paid_in_and_change, part, shop_after_trip, shop_with_three_bags,
   shop_with_two_bags, small_shop, waiting_and_total,
 }
-import ./page_helpers { fill_in, own_shop }
+import ./page_helpers { fill_in, new_tab, own_shop }
 
 with test_tabs
 
@@ -204,4 +204,29 @@ test "Get change stays cleared through a reload, and the plan says which bags it
   tab.reload()
   tab.click("Bank")
   expect tab.is_checked("Get change")
+}
+
+fn slip_in(tab: BrowserTab, place: Str) -> List<Text> {
+  tab.texts(css("{place} .slip :is(p, dd, strong, li)"))
+}
+
+// Each pair of choices gives this shop another slip.
+test "the trip that's recorded is the slip that was shown, wherever and however it's chosen" {
+  set_time_limit(2m)
+  tab = small_shop()
+  fill_in(tab, 1, [("1¢ coins", "107")])
+  tab.click("Bank")
+  for choice in ["Get change", "Bank the loose coins too"] {
+    if each(false, true) { tab.click(choice) }
+  }
+
+  taken = slip_in(tab, ".next")
+  later = if each(false, true) { new_tab() } else { tab }
+  wait(1s)
+  later.reload()
+  for button in ["Bank", "Record trip", "Open the slip of trip 1, Mar 1, 2027"] {
+    later.click(button)
+  }
+
+  expect slip_in(later, "dialog") == taken
 }
