@@ -22,7 +22,7 @@ If a parcel, a payout or a slip was typed in the wrong shift, open its list, and
 
 If an envelope is rounded up or short, that shift and the later ones say what the courier owes you, or you owe the courier. When you settle up through the drawer, type the amount in **From the courier** or **To the courier**.
 
-**Bank** shows what's in the safe, and plans the next trip. Print the plan as your paying-in slip, and press **Record trip**. Put the change in the latest shift's drawer, where it shows as **Change put in**. Past slips can be reopened, and the latest trip can be undone until its change has been counted.
+**Bank** shows what's in the safe, and plans the next trip. Print the plan as your paying-in slip, and press **Record trip** before you go. Put the change in the latest shift's drawer, where it shows as **Change put in**. Past slips can be reopened, and the latest trip can be undone until its change has been counted.
 
 Bags from before there was a Bank screen are all waiting. If they've been banked already, record one trip with **Get change** cleared and the loose coins ticked, which empties the safe.
 
@@ -107,8 +107,9 @@ A count or an amount is checked against its limits when it's typed, and when it'
 ## The safe and the bank
 
 - A counted shift's bag waits until a trip covers it, even if it's empty. The safe holds all the bags, less what trips took out.
-- The plan fills the latest waiting shift's change order from the safe, in bills and whole rolls, and hands over all other bills and whole rolls. That money buys the rest of the order, from the smallest piece up, and what remains is paid in. Without **Get change** there's no order. With **Bank the loose coins too**, those are handed over as well. The two choices are kept until the trip is recorded or the page is reloaded.
+- The plan fills the latest waiting shift's change order from the safe, in bills and whole rolls, and hands over all other bills and whole rolls. That money buys the rest of the order, from the smallest piece up, and what remains is paid in. Without **Get change** there's no order. With **Bank the loose coins too**, those are handed over as well. The two choices are saved, and kept until the trip is recorded. A restore or a new till starts with them afresh.
 - A trip is dated today, and covers every waiting bag. It's refused while a waiting shift isn't filled in, or if it would take nothing. The page names up to five such shifts, and counts the rest. Loose coins can go on a trip that has no bag.
+- The page can't know which bags went to the bank, and no bag can be left out of a trip. One that's cashed up between printing the slip and recording the trip is recorded as banked too. So beside **Record trip** the page says how many bags it covers, names the latest one's shift, and tells you to record it before you go.
 - Its change goes in the latest shift's drawer, and isn't income. If that shift has been counted, a trip with change starts a new one. If the cash is short by exactly the change, a clue with no button asks about it.
 - A covered shift is closed: its count, parcels, amount to leave and usual mix can't be changed. Neither it nor a shift with change put in can be deleted. A trip keeps a copy of those shifts, so this holds even against a tab that hasn't heard of it.
 - Only the latest trip can be undone, after a yes. Its bags wait again, their shifts reopen and its change comes off. A shift that it started stays.

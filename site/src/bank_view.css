@@ -23,7 +23,8 @@ footer {
   justify-content: end;
 }
 
-.reason {
+.reason,
+.covers {
   display: block;
   flex: 1 1 18rem;
 }

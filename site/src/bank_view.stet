@@ -12,9 +12,6 @@ import ./wording { title_of }
 // The rest of the shifts that aren't filled in are only counted.
 const most_named = 5
 
-// These outlast a visit to another screen, so that what's recorded is the slip that was printed.
-var choices = Choices {}
-
 // `on.open` has the id of a shift that was picked.
 pub view Bank(on.open: Text) {
   live currency = book.open_shift.currency
@@ -46,12 +43,11 @@ view InTheSafe(currency: Currency) {
 }
 
 view NextTrip(currency: Currency, on.open: Text) {
-  live moves = book.safe.next_moves(currency, @choices)
+  live moves = book.safe.next_moves(currency, book.choices)
   live refusal = book.safe.refusal(@moves)
 
   fn record() {
-    trip = book.record_trip(@choices) else return
-    @choices = Choices {}
+    trip = book.record_trip() else return
     reminder = trip.change_for.map(
       shift => " Put {currency.show(change_of(trip.moves))} of change in the drawer for {title_of(shift)}."
     )
@@ -62,9 +58,20 @@ view NextTrip(currency: Currency, on.open: Text) {
     <header>
       <h2><Icon name={icons.landmark}/>"Next trip"</h2>
       <div class="row">
-        <label><input type="checkbox" checked={edit @choices.gets_change}/>"Get change"</label>
         <label>
-          <input type="checkbox" checked={edit @choices.banks_loose_coins}/>
+          <input
+            type="checkbox"
+            checked={book.choices.gets_change}
+            on.change={book.choose(Choices { ..book.choices, gets_change: checked })}
+          />
+          "Get change"
+        </label>
+        <label>
+          <input
+            type="checkbox"
+            checked={book.choices.banks_loose_coins}
+            on.change={book.choose(Choices { ..book.choices, banks_loose_coins: checked })}
+          />
           "Bank the loose coins too"
         </label>
       </div>
@@ -77,6 +84,7 @@ view NextTrip(currency: Currency, on.open: Text) {
     />
     <footer>
       if @refusal is some(reason) { <Reason reason={reason} on.open={on.open(value)}/> }
+      if @refusal is not some(:takes_nothing) { <Covers/> }
       <button
         class.primary={not book.is_example}
         disabled={@refusal is not none}
@@ -86,6 +94,19 @@ view NextTrip(currency: Currency, on.open: Text) {
       </button>
     </footer>
   </section>
+}
+
+// The page can't know which bags went to the bank, so a trip covers all that wait when it's
+// recorded.
+view Covers() {
+  live bags = book.safe.waiting.last().map(
+    latest => "{book.safe.waiting.size.with_noun("bag", "bags")}, up to {title_of(latest.shift)}"
+  )
+
+  <p class="covers">
+    <strong>"This trip covers {@bags else "no bags"}. "</strong>
+    "Record it before you go, or it will also cover any bag that's cashed up in the meantime."
+  </p>
 }
 
 view Reason(reason: Refusal, on.open: Text) {

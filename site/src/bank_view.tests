@@ -3,7 +3,8 @@ import ./bank_helpers {
   count_usual_mix, listed_trips, paid_in_and_change, part, shop_after_trip, shop_with_three_bags,
   shop_with_two_bags, small_shop, waiting_and_total,
 }
-import ./page_helpers { fill_in, new_tab, own_shop }
+import ./helpers { balanced_shift }
+import ./page_helpers { restore, fill_in, new_tab, own_shop }
 
 with test_tabs
 
@@ -117,6 +118,7 @@ test "a trip is refused while a shift isn't filled in, and when it would take no
   for button in ["Bank", "Record trip"] { tab.click(button) }
   expect waiting_and_total(tab) == ["No bag is waiting.", "$0.00"]
   expect tab.is_disabled("Record trip") and tab.has_text(css(".reason"), "it would take nothing")
+  expect covered(tab) == ""
 }
 
 test "the loose coins can go on a trip of their own, with no bag" {
@@ -124,6 +126,7 @@ test "the loose coins can go on a trip of their own, with no bag" {
   tab = shop_with_two_bags()
   for button in ["Bank", "Record trip", "Bank the loose coins too"] { tab.click(button) }
   expect paid_in_and_change(tab) == ["$3.82", "$0.00"]
+  expect covered(tab).starts_with("This trip covers no bags.")
   tab.click("Record trip")
   expect waiting_and_total(tab) == ["No bag is waiting.", "$0.00"]
 }
@@ -229,4 +232,24 @@ test "the trip that's recorded is the slip that was shown, wherever and however 
   }
 
   expect slip_in(later, "dialog") == taken
+}
+
+test "the choices aren't carried into another shop" {
+  tab = small_shop()
+  for button in ["Bank", "Get change"] { tab.click(button) }
+  match each("restore", "erase", "delete") {
+    "restore" => restore(tab, [balanced_shift()])
+    "erase" => for button in ["Backup", "Erase everything", "Erase", "Close"] { tab.click(button) }
+    else => for button in ["Cash-up", "Edit shift", "Delete shift", "Delete"] { tab.click(button) }
+  }
+
+  if tab.is_visible("Start my own till") {
+    for button in ["Bank", "Bank the loose coins too", "Start my own till", "Start counting"] {
+      tab.click(button)
+    }
+  }
+
+  other = new_tab()
+  other.click("Bank")
+  expect other.is_checked("Get change") and not other.is_checked("Bank the loose coins too")
 }

@@ -19,6 +19,7 @@ live own_trips = Trips.of(saved.trips)
 // The example can be typed over like a real shop, but it's never saved.
 var example = example_shop()
 var example_trips = List<Trip>()
+var example_choices = Choices {}
 
 // With none, or the id of a shift that has gone, the latest shift is open.
 var open_id: Text? = none
@@ -31,6 +32,9 @@ pub live saved_trip_count = saved.trips.size + saved.unreadable_trips.size
 pub live unreadable_trips = @saved_trip_count - @own_trips.all.size
 pub live is_example = saved.shifts.is_empty() and @own_trips.all.is_empty()
 pub live trips = if @is_example { Trips.of(@example_trips) } else { @own_trips }
+
+// These are kept until the next trip is recorded, so that it follows the slip that was printed.
+pub live choices = if @is_example { @example_choices } else { saved.choices }
 
 pub live shifts =
   ledger.in_order(@trips.shifts_from(if @is_example { @example } else { saved.shifts }))
@@ -104,6 +108,7 @@ pub fn move_line(move: LineMove) {
 pub fn start_shop(currency: Currency, opening: Amount) {
   shift = Shift.first(page.uuid(), today(), currency, opening)
   saved.keep_shift(shift)
+  choose(Choices {})
   open(shift.id)
 }
 
@@ -119,16 +124,21 @@ pub fn add_shift() -> Bool {
   true
 }
 
+pub fn choose(choices: Choices) {
+  if @is_example { @example_choices = choices } else { saved.keep_choices(choices) }
+}
+
 // Returns none, and does nothing, if the trip is refused.
-pub fn record_trip(choices: Choices) -> Trip? {
+pub fn record_trip() -> Trip? {
   number = last_trip_number() + 1
-  trip = try @safe.next_trip(@shifts, choices, number, today(), id_for_shift_after(number))
+  trip = try @safe.next_trip(@shifts, @choices, number, today(), id_for_shift_after(number))
   if trip.change_for is some(shift) {
     if not @shifts.any(it => it.id == shift.id) { keep(shift) }
     open(shift.id)
   }
 
   if @is_example { @example_trips.push(trip) } else { saved.keep_trip(trip) }
+  choose(Choices {})
   trip
 }
 

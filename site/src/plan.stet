@@ -12,6 +12,8 @@ pub fn worth_of(stock: Stock) -> Int { stock.map((piece, count) => count * piece
 
 pub data Choices { gets_change: Bool = true, banks_loose_coins: Bool = false }
 
+pub Choices is Json
+
 // `handed` counts single pieces. The others are the parts of the change order, and count rolls of a
 // coin, or single bills.
 pub data Move {

@@ -4,11 +4,12 @@ import format
 import json { Json }
 import page
 import storage
+import ./plan { Choices }
 import ./shift { Shift }
 import ./trips { Trip }
 
 // `no_trip` takes the place of an old trip that has been undone or erased.
-type Item = shift(Shift) | trip(Trip) | no_trip
+type Item = shift(Shift) | trip(Trip) | no_trip | choices(Choices)
 
 data Entry { item: format.Flat<Item> }
 
@@ -24,6 +25,7 @@ Entry is Json {
 // A shift's key is its id, which has no colon. A trip's is this and its number, so two tabs that
 // record one at the same moment save just one.
 const trip_prefix = "trip:"
+const choices_key = "next:choices"
 
 live entries = storage.records<Entry>("shifts")
 
@@ -48,7 +50,7 @@ pub live is_loading = @entries.is_loading or @old_trips.is_loading
 pub live is_unavailable = @entries.is_unavailable or @old_trips.is_unavailable
 
 pub live shifts = shifts_in(@entries.all.values())
-pub live unreadable_shifts = @entries.unreadable.filter(key => not key.starts_with(trip_prefix))
+pub live unreadable_shifts = @entries.unreadable.filter(key => not key.has(':'))
 
 live new_trips = trips_in(@entries.all.values())
 
@@ -60,6 +62,12 @@ pub live trips = (
 pub live unreadable_trips: List<Text> = @old_trips.unreadable.filter(
   number => not @replaced.has(number)
 ) + @entries.unreadable.filter_map(key => key.strip_prefix(trip_prefix))
+
+pub live choices = if @entries.all.get(choices_key)?.item.value is some(:choices(chosen)) {
+  chosen
+} else {
+  Choices {}
+}
 
 // These two run for thousands of entries at each key, so they move what they find, and don't copy
 // it.
@@ -86,6 +94,8 @@ fn keep(key: Str, take item: Item) { @entries.set(key, Entry { item: format.Flat
 pub fn keep_shift(shift: Shift) { keep(shift.id, :shift(shift)) }
 
 pub fn keep_trip(trip: Trip) { keep("{trip_prefix}{trip.number}", :trip(trip)) }
+
+pub fn keep_choices(choices: Choices) { keep(choices_key, :choices(choices)) }
 
 pub fn remove_shift(id: Str) { @entries.remove(id) }
 

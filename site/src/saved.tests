@@ -79,6 +79,16 @@ test "an undo or an erase that follows a failed restore isn't saved without it" 
   expect [small, shop_in(tab)].has(shop_in(new_tab()))
 }
 
+test "a trip that couldn't be saved leaves its choices, to be recorded again" {
+  set_time_limit(2m)
+  tab = small_shop()
+  for button in ["Bank", "Get change"] { tab.click(button) }
+  set_storage_full(tab, true)
+  go_to_the_bank(tab)
+  other = new_tab()
+  expect income_and_safe(other) == ("$100.00", "$100.00") and not other.is_checked("Get change")
+}
+
 test "a till that an earlier version saved opens with the same figures, and takes another trip" {
   set_time_limit(2m)
   tab = old_small_shop()
