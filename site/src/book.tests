@@ -59,3 +59,53 @@ test "a shift that was renamed keeps its date" {
   wait(36h)
   expect tab.is_visible("Open Late, Sat, Feb 27")
 }
+
+type Step = next_day | reload | note | count | clear | rename | redate | save_unchanged | undo
+
+// The model is the heading that the trip's shift should have. The first shift's never changes.
+test "a trip's shift is today's until it's first counted, renamed or redated" (steps: [Step; 5]) {
+  set_time_limit(5m)
+  tab = small_shop_after_trip()
+  days = ["Sun, Feb 28", "Mon, Mar 1", "Tue, Mar 2", "Wed, Mar 3", "Thu, Mar 4", "Fri, Mar 5"]
+  var date = "Sat, Feb 27", name = "Shift 2", note = "", change = "99.50"
+  var days_passed = 0, is_fixed = false, is_counted = false
+  for step in steps[..] + [Step.next_day] {
+    match step {
+      :next_day => {
+        wait(24h)
+        if not is_fixed { (date, name) = (days[days_passed], "Shift 1") }
+        days_passed += 1
+      }
+      :reload => {
+        wait(1s)
+        tab.reload()
+      }
+      :note => {
+        note += "x"
+        tab.type("Note", note)
+      }
+      :count | :clear => {
+        is_counted = step == :count
+        type_in_open_shift(tab, [("$20 bills", if is_counted { "3" } else { "" })])
+        is_fixed = is_fixed or is_counted
+      }
+      :rename => {
+        (name, is_fixed) = ("Late", true)
+        edit_shift(tab, "Name", name)
+      }
+      :redate => {
+        is_fixed = is_fixed or date != "Sat, Feb 27"
+        date = "Sat, Feb 27"
+        edit_shift(tab, "Date", "2027-02-27")
+      }
+      :save_unchanged => edit_shift(tab, "Name", name)
+      :undo => if not is_counted and change != "0.00" {
+        for button in ["Bank", "Undo trip", "Undo", "Cash-up"] { tab.click(button) }
+        change = "0.00"
+      }
+    }
+
+    expect headings(tab) == ["Sat, Feb 27 Shift 1", "{date} {name}"]
+    expect tab.value("Note") == note and tab.texts(css(".change td")) == ["0.00", change]
+  }
+}
