@@ -60,6 +60,10 @@ The safe, in `bag.stet`, `plan.stet`, `safe.stet` and `trips.stet`:
 - **A trip is refused just when** a waiting shift isn't filled in, or it would take nothing. Otherwise it follows the plan and covers every waiting bag, and its change goes to a shift that hasn't been counted. A shift's change is the sum of what trips gave it.
 - **A closed shift keeps its count, parcels, amount to leave and usual mix,** whatever has been saved over it. It's only tested that those give the same bag again, that it comes back if it's deleted, that a trip which was planned is always accepted, and that a saved trip never changes.
 
+Dates, in `dating.stet`:
+
+- **A counted shift's date never moves by itself.** Only a shift that's marked as following today moves, and then forward to today, with nothing else changed but its name. Which shifts are marked, when the mark comes off, and the new name are only tested.
+
 The courier, in `courier.stet`:
 
 - **Every envelope is accounted for.** Over any run of shifts, the envelopes and the cash to the courier, less the cash from the courier, equal the counted shifts' parcels plus what the courier owes. Below zero, the shop owes. The debt always uses the envelopes that the cash is shared into.
@@ -96,7 +100,7 @@ The rest, in `change_order.stet`, `field.stet`, `tally.stet`, `backup.stet` and 
 
 Page tests read back the three places, the warning that an amount can't be made, the clues, the courier's debt, the change order, the safe, the slips, the past trips, closed shifts, moved lines with their messages, and the history. Also only tested are what each coin and bill is worth, reading what's typed, when a shift counts as filled in, the wording of the clues, refusing a future date, showing the year, and saving.
 
-The amounts and the mix are also compared with trying every possibility on small drawers, and sharing out is run on tills at the cells' limits. Reading an amount is compared with a list of the ways to write it. Most kinds of mistake are planted in a shift that balances, to see that they're found and corrected. The plan is compared with one that's made a roll at a time, and the safe is added up afresh after random counts, trips, deletions and undos. Random moves and undos are compared with plain piles of slips. After random counts, trips, undos, restores and erases, with the storage filled and freed, a new tab is compared with the shops that were shown.
+The amounts and the mix are also compared with trying every possibility on small drawers, and sharing out is run on tills at the cells' limits. Reading an amount is compared with a list of the ways to write it. Most kinds of mistake are planted in a shift that balances, to see that they're found and corrected. The plan is compared with one that's made a roll at a time, and the safe is added up afresh after random counts, trips, deletions and undos. Random moves and undos are compared with plain piles of slips. After random counts, trips, undos, restores and erases, with the storage filled and freed, a new tab is compared with the shops that were shown. A trip's shift is compared with a model of its name and date, after random days and edits.
 
 Four scripts drive the built site in Chromium, and need Python. One checks the colors of every printed text in both modes, and that a slip fits one sheet. One moves a parcel and times typing with 9,000 shifts and 2,999 trips. One restores a backup with too little room, or kills the browser while it's being saved. The last has two tabs record a trip, or move a slip, at the same moment, and also with the tabs held up as on a busy machine.
 
@@ -111,6 +115,7 @@ A count or an amount is checked against its limits when it's typed, and when it'
 - A trip is dated today, and covers every waiting bag. It's refused while a waiting shift isn't filled in, or if it would take nothing. The page names up to five such shifts, and counts the rest. Loose coins can go on a trip that has no bag.
 - The page can't know which bags went to the bank, and no bag can be left out of a trip. One that's cashed up between printing the slip and recording the trip is recorded as banked too. So beside **Record trip** the page says how many bags it covers, names the latest one's shift, and tells you to record it before you go.
 - Its change goes in the latest shift's drawer, and isn't income. If that shift has been counted, a trip with change starts a new one. If the cash is short by exactly the change, a clue with no button asks about it.
+- Until it's first counted, a shift that a trip started moves forward to today, with the name that **New shift** would give it today. Changing its name or date stops that, and neither clearing its count nor undoing the trip changes whether it moves. It keeps its change and all that's typed in it, and the trip keeps its own date. No other shift's date moves by itself. One that an earlier version's trip started moves if that trip stands, and it's uncounted and has the name and date that the trip gave it.
 - A covered shift is closed: its count, parcels, amount to leave and usual mix can't be changed. Neither it nor a shift with change put in can be deleted. A trip keeps a copy of those shifts, so this holds even against a tab that hasn't heard of it.
 - Only the latest trip can be undone, after a yes. Its bags wait again, their shifts reopen and its change comes off. A shift that it started stays.
 - A trip with change can't be undone while the shift that got it is counted, and the page names that shift. Clear its count to undo the trip. The one exception is a shift that's filled in and whose cash is short by just that trip's change, which then never went in.
@@ -158,7 +163,7 @@ Everything is in `site/src`, and a file's tests and styles are beside it. `proof
 |-|-|
 | Sharing out the cash | `money`, `cash`, `search` (with `proofs/search`), `split`, `mix` (with `proofs/mix`), `change_order` |
 | Checking a shift | `shift`, `cash_up`, `mistakes`, `clues`, `explain`, `ledger`, `courier`, `line_move` |
-| The safe and the bank | `bag`, `plan`, `safe`, `trips` |
+| The safe and the bank | `bag`, `plan`, `safe`, `trips`, `dating` |
 | Text in and out | `typed`, `field`, `tally`, `history`, `backup` |
 | State | `book`, which starts with `example`, and `saved`, which has all that the browser keeps |
 | Views | `app`, and the rest |

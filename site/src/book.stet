@@ -4,6 +4,7 @@ import locale
 import page
 import time
 import ./courier { Envelopes, owed_after }
+import ./dating
 import ./example { example_shifts }
 import ./ledger
 import ./line_move { LineMove }
@@ -12,7 +13,7 @@ import ./plan { Choices }
 import ./safe { safe_of }
 import ./saved
 import ./shift { Shift }
-import ./trips { Trip, Trips, has_same_bag }
+import ./trips { Trip, Trips, has_same_bag, started_id_prefix }
 
 live own_trips = Trips.of(saved.trips)
 
@@ -36,8 +37,13 @@ pub live trips = if @is_example { Trips.of(@example_trips) } else { @own_trips }
 // These are kept until the next trip is recorded, so that it follows the slip that was printed.
 pub live choices = if @is_example { @example_choices } else { saved.choices }
 
-pub live shifts =
-  ledger.in_order(@trips.shifts_from(if @is_example { @example } else { saved.shifts }))
+pub live shifts = ledger.in_order(
+  dating.as_of(
+    @trips.shifts_from(if @is_example { @example } else { saved.shifts }),
+    @trips,
+    @current_day,
+  )
+)
 
 pub live open_at = @shifts.find_where(shift => shift.id == @open_id) else (@shifts.size - 1)
 pub live open_shift = @shifts[@open_at]
@@ -76,10 +82,12 @@ pub fn open(id: Str) { @open_id = id }
 // Does nothing if the shift has gone, as it may have in another tab, or if the change would touch a
 // bag that a trip has covered.
 pub fn change(id: Str, make_change: fn(edit Shift)) {
+  // A first count fixes the date, and may come just after midnight, or as the device wakes.
+  @current_day = today()
   before = @shifts.first_where(it => it.id == id) else return
   var shift = copy before
   make_change(edit shift)
-  if not is_closed(before) or has_same_bag(shift, before) { keep(shift) }
+  if not is_closed(before) or has_same_bag(shift, before) { keep(dating.edited(before, shift)) }
 }
 
 fn keep(shift: Shift) {
@@ -165,7 +173,7 @@ pub fn undo_trip(trip: Trip) {
 // Two tabs that record a trip at the same moment start the same shift, unless its id was taken by
 // a trip that's been undone.
 fn id_for_shift_after(trip_number: Int) -> Text {
-  id = "after-trip-{trip_number}"
+  id = "{started_id_prefix}{trip_number}"
   if @shifts.any(shift => shift.id == id) or saved.unreadable_shifts.has(id) {
     page.uuid()
   } else {

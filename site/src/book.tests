@@ -1,8 +1,10 @@
 import clock { FakeClock }
 import test_tabs { BrowserTab, css, open_tab, wait }
+import ./backup { read_backup }
 import ./bank_helpers { go_to_the_bank, listed_trips, with_the_change }
 import ./helpers { day }
-import ./page_helpers { own_shop }
+import ./old_shop_helpers { old_small_shop }
+import ./page_helpers { own_shop, restore }
 
 const saturday = (day("2027-02-27").start_of_day() + 21h).ms()
 
@@ -60,19 +62,77 @@ test "a shift that was renamed keeps its date" {
   expect tab.is_visible("Open Late, Sat, Feb 27")
 }
 
+test "a count that's begun just after midnight has the new date" {
+  // The page then looks at the clock on each half minute.
+  wait(30s)
+  tab = small_shop_after_trip()
+  wait(3h - 20s)
+  type_in_open_shift(tab, [("$20 bills", "3")])
+  expect headings(tab)[1] == "Sun, Feb 28 Shift 1"
+}
+
+test "a dialog that was left open, and is saved as it was, doesn't take the shift back" {
+  tab = small_shop_after_trip()
+  tab.click("Edit shift")
+  wait(36h)
+  tab.click("Save")
+  expect headings(tab)[1] == "Mon, Mar 1 Shift 1"
+}
+
+test "a shift that New shift started stays where it is, even with a trip's change" {
+  tab = own_shop()
+  type_in_open_shift(tab, [("$20 bills", "15"), ("Register cash sales", "100")])
+  tab.click("New shift")
+  go_to_the_bank(tab)
+  wait(36h)
+  expect headings(tab)[1] == "Sat, Feb 27 Shift 2" and tab.texts(css(".change td"))[1] == "99.50"
+}
+
+test "a backup's shift goes on moving" {
+  tab = small_shop_after_trip()
+  for button in ["Backup", "Save a backup"] { tab.click(button) }
+  phone = open_tab("/", browser: "phone")
+  backup = read_backup(tab.downloads()[0].text()) else panic("that can be read")
+  restore(phone, backup.till_shifts, trips: backup.trips)
+  wait(36h)
+  expect headings(phone) == ["Sat, Feb 27 Shift 1", "Mon, Mar 1 Shift 1"]
+}
+
+test "a shift that an earlier version's trip started moves too, unless it was edited or counted" {
+  (was, now, heading) = each(
+    ("", "", "Mon, Mar 1 Shift 1"),
+    ("Shift 2", "Late", "Sat, Feb 27 Late"),
+    ("02-27", "02-28", "Sun, Feb 28 Shift 2"),
+    (`"counts":[]`, `"counts":[["usd_20_bill",3]]`, "Sat, Feb 27 Shift 2"),
+  )
+  tab = old_small_shop()
+  file = tab.stored_file("shifts/after-trip-1") else panic("that shift is saved")
+  if was != "" {
+    tab.store_file("shifts/after-trip-1", file.text().replace(was, now).bytes)
+  }
+
+  wait(36h)
+  type_in_open_shift(tab, [("$20 bills", "")])
+  expect headings(tab)[1] == heading
+}
+
 type Step = next_day | reload | note | count | clear | rename | redate | save_unchanged | undo
 
-// The model is the heading that the trip's shift should have. The first shift's never changes.
-test "a trip's shift is today's until it's first counted, renamed or redated" (steps: [Step; 5]) {
+// The model is the heading that the trip's shift should have. The first shift's never changes. The
+// page is closed overnight, since a day with it open takes a second to simulate.
+test "a trip's shift is today's until it's first counted, renamed or redated" (steps: [Step; 4]) {
   set_time_limit(5m)
-  tab = small_shop_after_trip()
-  days = ["Sun, Feb 28", "Mon, Mar 1", "Tue, Mar 2", "Wed, Mar 3", "Thu, Mar 4", "Fri, Mar 5"]
+  var tab = small_shop_after_trip()
+  days = ["Sun, Feb 28", "Mon, Mar 1", "Tue, Mar 2", "Wed, Mar 3", "Thu, Mar 4"]
   var date = "Sat, Feb 27", name = "Shift 2", note = "", change = "99.50"
   var days_passed = 0, is_fixed = false, is_counted = false
   for step in steps[..] + [Step.next_day] {
     match step {
       :next_day => {
+        wait(1s)
+        tab.close()
         wait(24h)
+        tab = open_tab("/")
         if not is_fixed { (date, name) = (days[days_passed], "Shift 1") }
         days_passed += 1
       }

@@ -190,7 +190,7 @@ pub fn next_shift(shifts: [Shift], id: Str, today: time.Date) -> Shift {
     id,
     date,
     number: (shifts.map(shift => shift.number).max() else 0) + 1,
-    name: name_for(shifts, shifts.count(shift => shift.date == date)),
+    name: name_for(shifts, date),
     currency: last.currency,
     opening: Amount.of(left_by(last) else last.to_leave) else last.to_leave,
     to_leave: last.to_leave,
@@ -199,7 +199,8 @@ pub fn next_shift(shifts: [Shift], id: Str, today: time.Date) -> Shift {
 }
 
 // A day's second shift is named after the latest shift that was the second of its day, and so on.
-fn name_for(shifts: [Shift], place_in_day: Size) -> Text {
+pub fn name_for(shifts: [Shift], date: time.Date) -> Text {
+  place_in_day = shifts.count(shift => shift.date == date)
   var name = "Shift {place_in_day + 1}", place = 0
   for at, shift in shifts {
     place = if at > 0 and shifts[at - 1].date == shift.date { place + 1 } else { 0 }

@@ -84,7 +84,11 @@ pub fn Safe.next_trip(
 
   var change_for: Shift? = none
   if change_of(moves) != 0 {
-    change_for = if latest.is_counted() { next_shift(shifts, new_id, today) } else { latest }
+    change_for = if latest.is_counted() {
+      Shift { ..next_shift(shifts, new_id, today), follows_today: true }
+    } else {
+      latest
+    }
   }
 
   Trip { number, date: today, currency: latest.currency, bags: @waiting, moves, change_for }

@@ -15,6 +15,8 @@ pub data Shift {
   // Puts the shifts of one day in order.
   number: Int,
   name: Text,
+  // A trip sets this in a shift that it starts. If it's none, nothing has said either way.
+  follows_today: Bool? = none,
   currency: Currency,
   opening: Amount,
   to_leave: Amount,

@@ -28,6 +28,7 @@ view ShiftDialog(shift: Shift, on.close) {
   var name = shift.name
   var date: time.Date? = shift.date
   var problem = ""
+  var opened_with = (shift.name, shift.date)
 
   fn save() {
     (new_name, new_date) = (@name.trim(), @date else return)
@@ -39,7 +40,11 @@ view ShiftDialog(shift: Shift, on.close) {
       return
     }
 
-    book.change(shift.id, it => (it.name, it.date) = (new_name, new_date))
+    // A trip's shift may have moved on to today since the dialog opened.
+    if new_name != @opened_with.0 or new_date != @opened_with.1 {
+      book.change(shift.id, it => (it.name, it.date) = (new_name, new_date))
+    }
+
     on.close()
   }
 
