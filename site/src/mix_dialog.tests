@@ -1,5 +1,6 @@
-import test_tabs { css, open_tab }
-import ./page_helpers { click_outside_dialog }
+import test_tabs { BrowserTab, css, open_tab }
+import ./bank_helpers { small_shop }
+import ./page_helpers { click_outside_dialog, fill_in }
 
 with test_tabs
 
@@ -46,4 +47,41 @@ test "a stray click doesn't throw away a mix that's being typed" {
   tab.type("Usual $1 bills", "30")
   click_outside_dialog(tab)
   expect tab.is_visible("Your usual mix") and tab.value("Usual $1 bills") == "30"
+}
+
+fn open_mix(tab: BrowserTab, number: Int) {
+  for button in ["Open Shift {number}, Mon, Mar 1", "Usual mix"] { tab.click(button) }
+}
+
+fn save_ones(tab: BrowserTab, count: Int) {
+  tab.type("Usual $1 bills", "{count}")
+  tab.click("Save")
+}
+
+// The usual number of $1 bills in one of the shifts.
+fn ones_in(tab: BrowserTab, number: Int) -> Text {
+  open_mix(tab, number)
+  ones = tab.value("Usual $1 bills")
+  tab.click("Cancel")
+  ones
+}
+
+test "an earlier shift's mix goes to the later ones, unless one of them has been counted" {
+  set_time_limit(2m)
+  tab = small_shop()
+  tab.click("New shift")
+  open_mix(tab, 1)
+  expect tab.has_text(css("dialog"), "New shifts keep this")
+  save_ones(tab, 25)
+  expect ones_in(tab, 2) == "25"
+  fill_in(tab, 2, [("$20 bills", "10")])
+  tab.click("New shift")
+  expect ones_in(tab, 3) == "25"
+
+  open_mix(tab, 1)
+  expect tab.texts(css("dialog p.muted")) == [
+    "How many of each do you like to open with? Only this shift changes, since a later one has been counted. New shifts follow the latest one.",
+  ]
+  save_ones(tab, 30)
+  expect [ones_in(tab, 1), ones_in(tab, 2), ones_in(tab, 3)] == ["30", "25", "25"]
 }
