@@ -1,6 +1,7 @@
 import test_tabs { BrowserTab, css, open_tab }
 import ./bank_helpers { small_shop }
-import ./page_helpers { click_outside_dialog, fill_in }
+import ./helpers { balanced_shift, day }
+import ./page_helpers { click_outside_dialog, fill_in, restore }
 
 with test_tabs
 
@@ -84,4 +85,33 @@ test "an earlier shift's mix goes to the later ones, unless one of them has been
   ]
   save_ones(tab, 30)
   expect [ones_in(tab, 1), ones_in(tab, 2), ones_in(tab, 3)] == ["30", "25", "25"]
+}
+
+// Each of three shifts is counted or not, and the mix is saved on any of them.
+test "a mix goes to just the shifts that its dialog says, and a new shift keeps it if it says so" {
+  set_time_limit(2m)
+  is_counted = [each(true, false), each(true, false), each(true, false)]
+  changed = each(0..3)
+  tab = open_tab("/")
+  restore(tab, List.filled_by(3, at => Shift {
+    ..balanced_shift(),
+    id: "s{at}",
+    date: day("2027-03-01"),
+    number: at,
+    name: "Shift {at + 1}",
+    counts: if is_counted[at] { balanced_shift().counts } else { Map() },
+  }))
+
+  open_mix(tab, changed + 1)
+  is_promised = tab.has_text(css("dialog"), "New shifts keep this")
+  is_alone = tab.has_text(css("dialog"), "Only this shift changes")
+  save_ones(tab, 25)
+  for at in 0..3 {
+    expect (ones_in(tab, at + 1) == "25") == (at == changed or (at > changed and is_promised))
+  }
+
+  fill_in(tab, 3, [("$20 bills", "10")])
+  tab.click("New shift")
+  expect (ones_in(tab, 4) == "25") == is_promised
+  expect is_alone == is_counted[changed + 1..].has(true) and is_promised != is_alone
 }
