@@ -148,6 +148,7 @@ A count or an amount is checked against its limits when it's typed, and when it'
 - A new shift always comes last, even after one that's dated in the future. The dates can be put right by hand.
 - An amount's cents follow a point or a comma, and its symbol goes at either end. Text that could be a slip, such as `12.505`, `0,500` or `12€50`, is refused.
 - A shift's opening amount is fixed when the shift is added. If what was left is past 9,999,999.99, it's the amount that was meant to be left. If the shift before is changed later, a mismatch that would help explain a difference shows up as a clue.
+- A usual mix that's saved on a shift goes to the later shifts too, if none of them has been counted. Otherwise only that shift changes, and the dialog says so. A new shift takes the latest one's mix.
 - A pile is ordered when it's under two thirds of its usual number, or of as many as the amount to leave has room for.
 - The history's chart has a date under every bar if there's room, and otherwise under evenly spaced ones.
 - A shop has one currency. To change it, erase everything from the Backup dialog and start again. There's no row for €500.

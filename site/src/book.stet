@@ -8,6 +8,7 @@ import ./dating
 import ./example { example_shifts }
 import ./ledger
 import ./line_move { LineMove }
+import ./mix { Mix }
 import ./money { Amount, Currency }
 import ./plan { Choices }
 import ./safe { safe_of }
@@ -31,7 +32,7 @@ pub live unreadable = saved.unreadable_shifts.size
 pub live saved_count = saved.shifts.size + @unreadable
 pub live saved_trip_count = saved.trips.size + saved.unreadable_trips.size
 pub live unreadable_trips = @saved_trip_count - @own_trips.all.size
-pub live is_example = saved.shifts.is_empty() and @own_trips.all.is_empty()
+pub live is_example = not saved.has_shifts and @own_trips.all.is_empty()
 pub live trips = if @is_example { Trips.of(@example_trips) } else { @own_trips }
 
 // These are kept until the next trip is recorded, so that it follows the slip that was printed.
@@ -88,6 +89,20 @@ pub fn change(id: Str, make_change: fn(edit Shift)) {
   var shift = copy before
   make_change(edit shift)
   if not is_closed(before) or has_same_bag(shift, before) { keep(dating.edited(before, shift)) }
+}
+
+// New shifts follow the latest one, so they only keep a mix that reaches it.
+pub fn passes_mix_on(id: Str) -> Bool { not shifts_after(id).any(shift => shift.is_counted()) }
+
+pub fn set_mix(id: Str, mix: Mix) {
+  change(id, shift => shift.usual = mix)
+  if @trips.is_closed(id) or not passes_mix_on(id) { return }
+  for shift in shifts_after(id) { keep(Shift { ..shift, usual: mix }) }
+}
+
+fn shifts_after(id: Str) -> List<Shift> {
+  at = @shifts.find_where(shift => shift.id == id) else return []
+  @shifts[at + 1..]
 }
 
 fn keep(shift: Shift) {

@@ -35,7 +35,7 @@ view MixDialog(shift: Shift, on.close) {
 
   fn save() {
     chosen = @mix else return
-    book.change(shift.id, it => it.usual = chosen)
+    book.set_mix(shift.id, chosen)
     on.close()
   }
 
@@ -45,7 +45,12 @@ view MixDialog(shift: Shift, on.close) {
       <ClosedNote what="usual mix"/>
     } else {
       <p class="muted">
-        "How many of each do you like to open with? New shifts keep this, and earlier ones don't change."
+        "How many of each do you like to open with? "
+        if book.passes_mix_on(shift.id) {
+          "New shifts keep this, and earlier ones don't change."
+        } else {
+          "Only this shift changes, since a later one has been counted. New shifts follow the latest one."
+        }
       </p>
     }
     <form on.submit={save()}>

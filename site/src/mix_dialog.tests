@@ -1,7 +1,7 @@
-import test_tabs { BrowserTab, css, open_tab }
+import test_tabs { BrowserTab, css, open_tab, wait }
 import ./bank_helpers { small_shop }
 import ./helpers { balanced_shift, day }
-import ./page_helpers { click_outside_dialog, fill_in, restore }
+import ./page_helpers { click_outside_dialog, fill_in, new_tab, restore }
 
 with test_tabs
 
@@ -85,6 +85,17 @@ test "an earlier shift's mix goes to the later ones, unless one of them has been
   ]
   save_ones(tab, 30)
   expect [ones_in(tab, 1), ones_in(tab, 2), ones_in(tab, 3)] == ["30", "25", "25"]
+}
+
+test "a dialog that's open when another tab counts a later shift changes only its own" {
+  tab = small_shop()
+  tab.click("New shift")
+  open_mix(tab, 1)
+  fill_in(new_tab(), 2, [("$20 bills", "10")])
+  wait(1s)
+  expect tab.has_text(css("dialog"), "Only this shift changes")
+  save_ones(tab, 25)
+  expect [ones_in(tab, 1), ones_in(tab, 2)] == ["25", "45"]
 }
 
 // Each of three shifts is counted or not, and the mix is saved on any of them.

@@ -50,6 +50,9 @@ pub live is_loading = @entries.is_loading or @old_trips.is_loading
 pub live is_unavailable = @entries.is_unavailable or @old_trips.is_unavailable
 
 pub live shifts = shifts_in(@entries.all.values())
+
+// This is asked before each shift is saved, so it doesn't wait for all of them to be gathered.
+pub live has_shifts = @entries.all.any((_, entry) => entry.item.value is :shift(_))
 pub live unreadable_shifts = @entries.unreadable.filter(key => not key.has(':'))
 
 live new_trips = trips_in(@entries.all.values())
