@@ -98,7 +98,7 @@ The rest, in `change_order.stet`, `field.stet`, `tally.stet`, `backup.stet` and 
 
 ### Only tested
 
-Page tests read back the three places, the warning that an amount can't be made, the clues, the courier's debt, the change order, the safe, the slips, the past trips, closed shifts, moved lines with their messages, and the history. Also only tested are what each coin and bill is worth, reading what's typed, when a shift counts as filled in, the wording of the clues, refusing a future date, showing the year, and saving.
+Page tests read back the three places, the warning that an amount can't be made, the clues, the courier's debt, the change order, the safe, the slips, the past trips, the bags that a trip covers, the usual mix, closed shifts, moved lines with their messages, and the history. Also only tested are what each coin and bill is worth, reading what's typed, when a shift counts as filled in, the wording of the clues, refusing a future date, showing the year, and saving.
 
 The amounts and the mix are also compared with trying every possibility on small drawers, and sharing out is run on tills at the cells' limits. Reading an amount is compared with a list of the ways to write it. Most kinds of mistake are planted in a shift that balances, to see that they're found and corrected. The plan is compared with one that's made a roll at a time, and the safe is added up afresh after random counts, trips, deletions and undos. Random moves and undos are compared with plain piles of slips. After random counts, trips, undos, restores and erases, with the storage filled and freed, a new tab is compared with the shops that were shown. A trip's shift is compared with a model of its name and date, after random days and edits.
 
@@ -133,6 +133,8 @@ A count or an amount is checked against its limits when it's typed, and when it'
 - Moving a line, or undoing that, never loses or doubles it, and changes nothing else that's typed in any shift. So it isn't written in the note, as a correction is.
 - A closed shift's parcels stay as they are, so no parcel moves into it or out of it, even by Undo. Such a button is disabled. Its payouts and slips can move.
 - **Undo**, in the move's message, puts the line back in its old place, and keeps whatever else has been typed since. It does nothing, and says so, if either list is no longer as the move left it, or either shift has gone. The message lasts ten seconds, or until the next move, and F8 takes the focus to it.
+- A slip that's moved into a shift with blank card sales leaves that shift unfinished, and so out of History's totals, until they're typed. The move's message doesn't say so.
+- A long list jumps to its end after a line is moved or removed.
 - Tabs can't lock what they save, so the later save of a shift wins. If two tabs move lines between the same two shifts at the same moment, both end up showing the later move. If a second tab saves just one of a move's two shifts, or covers its parcels with a trip, in the moment before it hears of the move, the line can end up in both shifts or neither.
 
 ## Other rules and limits
@@ -140,12 +142,13 @@ A count or an amount is checked against its limits when it's typed, and when it'
 - Parcels are paid for in cash only.
 - Card income comes from the slips, so a lost slip is typed in from the terminal's report.
 - The envelope is filled before the drawer. If it can't be exact it's rounded up. It says that the courier owes the extra when that's the whole debt, and otherwise only that it has extra.
-- The courier is settled with only through the drawer. The debt counts every saved envelope, so change that was banked apart still shows as owed.
+- The courier is settled with only through the drawer. The debt counts every saved envelope, so a debt that's settled outside the drawer still shows, and can't be cleared.
+- Deleting a shift takes its envelope and its settling up out of the debt, so the later shifts can show a debt that isn't real.
 - The courier's two cells are blank for zero, as in shifts and backups from before there were any, and refuse a negative amount.
 - An exact drawer always beats a more useful one. Of two amounts that are equally near, the drawer gets the higher.
 - A clue about a slip in the wrong pile has no button. A slip that was never rung up may still be suggested below it.
 - A date after today, by the device's clock, is refused when it's typed. A saved or restored shift that has one still opens, and can be renamed. A shift's heading and title have its year whenever that isn't this year.
-- A new shift always comes last, even after one that's dated in the future. The dates can be put right by hand.
+- A new shift always comes last, even after one that's dated in the future. So a shift that's started or first counted while the device's clock is ahead misdates the later ones, with no warning. The dates can be put right by hand.
 - An amount's cents follow a point or a comma, and its symbol goes at either end. Text that could be a slip, such as `12.505`, `0,500` or `12€50`, is refused.
 - A shift's opening amount is fixed when the shift is added. If what was left is past 9,999,999.99, it's the amount that was meant to be left. If the shift before is changed later, a mismatch that would help explain a difference shows up as a clue.
 - A usual mix that's saved on a shift goes to the later shifts too, if none of them has been counted. Otherwise only that shift changes, and the dialog says so. A new shift takes the latest one's mix.
