@@ -73,8 +73,13 @@ pub var current_day = today()
 task follow_the_day {
   loop {
     await sleep(1m)
-    @current_day = today()
+    check_the_day()
   }
+}
+
+// Setting it, even to the same day, has every shift worked out again.
+fn check_the_day() {
+  if @current_day != today() { @current_day = today() }
 }
 
 // Whatever edits a shift opens it first, so that it stays open if it moves or a later one is added.
@@ -84,7 +89,7 @@ pub fn open(id: Str) { @open_id = id }
 // bag that a trip has covered.
 pub fn change(id: Str, make_change: fn(edit Shift)) {
   // A first count fixes the date, and may come just after midnight, or as the device wakes.
-  @current_day = today()
+  check_the_day()
   before = @shifts.first_where(it => it.id == id) else return
   var shift = copy before
   make_change(edit shift)
@@ -97,7 +102,7 @@ pub fn passes_mix_on(id: Str) -> Bool { not shifts_after(id).any(shift => shift.
 pub fn set_mix(id: Str, mix: Mix) {
   change(id, shift => shift.usual = mix)
   if @trips.is_closed(id) or not passes_mix_on(id) { return }
-  for shift in shifts_after(id) { keep(Shift { ..shift, usual: mix }) }
+  for shift in shifts_after(id) { keep(Shift { ..shift, usual: copy mix }) }
 }
 
 fn shifts_after(id: Str) -> List<Shift> {
