@@ -62,7 +62,7 @@ The safe, in `bag.stet`, `plan.stet`, `safe.stet` and `trips.stet`:
 
 Dates, in `dating.stet`:
 
-- **A counted shift's date never moves by itself.** Only a shift that's marked as following today moves, and then forward to today, with nothing else changed but its name. Which shifts are marked, when the mark comes off, and the new name are only tested.
+- **A counted shift's date never moves by itself.** A shift that does move goes forward to today, with nothing that's typed in it changed but its name. Which uncounted shifts move, what stops them, and the new name are only tested.
 
 The courier, in `courier.stet`:
 
@@ -123,7 +123,7 @@ A count or an amount is checked against its limits when it's typed, and when it'
 
 ## Saving
 
-- What's saved is one whole shop, as the page showed it at some moment. After a crash, or with the storage full, the page reopens with all of a trip, its undo, a restore or an erase, or with none of it. Two tabs that save at the same moment are the exception.
+- What's saved is one whole shop, as the page showed it at some moment. After a crash, or with the storage full, the page reopens with all of a trip, its undo, a restore or an erase, or with none of it. Two tabs that save at the same moment are the exception, and so is saving in one tab while another still has a save that failed.
 - If a save fails, the page says so. Once there's room, the next save stores all that the page shows.
 - Tills and backups from earlier versions open with the same figures. An earlier version can't read what this one saves, so reload any tab that's still on one.
 
