@@ -1,27 +1,21 @@
-import test_tabs { BrowserTab, css, open_tab, wait }
+import test_tabs { css, open_tab, wait }
 import ./bank_helpers { expect_case_four, shop_with_change_counted, waiting_and_total }
 import ./helpers { balanced_shift }
-import ./page_helpers { fill_in, own_shop, shop_with_three_shifts }
+import ./page_helpers {
+  choose_backup, fill_in, own_shop, restore, save_backup, shop_with_three_shifts,
+}
 import ./shift { Shift }
 
 with test_tabs
 
-fn choose_file(tab: BrowserTab, bytes: [u8]) {
-  tab.add_file("backup.json", "application/json", bytes)
-  tab.click("Backup")
-  tab.type(css("input[type=file]"), "backup.json")
-}
-
 test "a backup brings back the shifts as they were, in place of those that are there" {
   tab = own_shop(currency: "eur")
   tab.type("€2 coins, Shift 1, Mon, Mar 1", "1r")
-  tab.click("Backup")
-  tab.click("Save a backup")
-  tab.click("Close")
+  backup = save_backup(tab)
   tab.type("€2 coins, Shift 1, Mon, Mar 1", "3")
   tab.click("New shift")
 
-  choose_file(tab, tab.downloads()[0].body)
+  choose_backup(tab, backup)
   expect tab.is_visible("This erases the 2 that you have here now.")
   tab.click("Restore")
   wait(1s)
@@ -30,12 +24,9 @@ test "a backup brings back the shifts as they were, in place of those that are t
 }
 
 test "a backup takes every shift to another device, but only after a yes" {
-  tab = shop_with_three_shifts()
-  tab.click("Backup")
-  tab.click("Save a backup")
-
+  backup = save_backup(shop_with_three_shifts())
   phone = open_tab("/", browser: "phone")
-  choose_file(phone, tab.downloads()[0].body)
+  choose_backup(phone, backup)
   is_wanted = each(true, false)
   phone.click(if is_wanted { "Restore" } else { "Cancel" })
   wait(1s)
@@ -46,7 +37,7 @@ test "a backup takes every shift to another device, but only after a yes" {
 
 test "a file that isn't a backup changes nothing" {
   tab = own_shop()
-  choose_file(tab, "[]".bytes)
+  choose_backup(tab, "[]")
   expect tab.has_text(css(".toasts"), "That isn't a backup from this page")
   expect tab.texts(css("thead th span")) == ["Shift 1"]
 }
@@ -75,30 +66,23 @@ test "erasing everything takes a shift that can't be read as well" {
   expect tab.count(css(".alert.danger")) == 0 and tab.is_visible("Start my own till")
 }
 
-fn backup_of_three_shifts() -> List<u8> {
-  tab = shop_with_three_shifts()
-  tab.click("Backup")
-  tab.click("Save a backup")
-  tab.downloads()[0].body
-}
-
 test "restoring warns that it erases a shift that can't be read" {
-  backup = backup_of_three_shifts()
+  backup = save_backup(shop_with_three_shifts())
   phone = open_tab("/", browser: "phone")
   phone.store_file("shifts/broken", "\{".bytes)
   wait(1s)
-  choose_file(phone, backup)
+  choose_backup(phone, backup)
   expect phone.is_visible("This erases the 1 that you have here now.")
 }
 
 test "the Backup dialog counts every saved shift, whether or not it can be read" {
-  backup = backup_of_three_shifts()
+  backup = save_backup(shop_with_three_shifts())
   (readable, unreadable) = (each(0, 3), each(0..=2))
   tab = open_tab("/", browser: if readable == 0 { "phone" } else { "tab" })
   for number in 0..unreadable { tab.store_file("shifts/broken-{number}", "\{".bytes) }
   wait(1s)
   saved = readable + unreadable
-  choose_file(tab, backup)
+  choose_backup(tab, backup)
   expect tab.is_visible("This takes the place of the example.") == (saved == 0)
   expect tab.is_visible("This erases the {saved} that you have here now.") == (saved > 0)
   tab.click("Cancel")
@@ -107,8 +91,8 @@ test "the Backup dialog counts every saved shift, whether or not it can be read"
 
 test "a shift can be added after a backup whose numbering has run out" {
   tab = open_tab("/")
-  choose_file(tab, write_backup([Shift { ..balanced_shift(), number: Int.max_value() }]).bytes)
-  for button in ["Restore", "Close", "New shift"] { tab.click(button) }
+  restore(tab, [Shift { ..balanced_shift(), number: Int.max_value() }])
+  tab.click("New shift")
   expect tab.texts(css(".counted td")) == ["512.75", "0.00"]
 }
 
@@ -121,8 +105,8 @@ test "a day's shifts keep their order in a restore, and a new one follows, whate
     Shift { ..balanced_shift(), id: "b", name: "Early", number: numbers[early] },
   ]
   tab = open_tab("/")
-  choose_file(tab, write_backup(shifts).bytes)
-  for button in ["Restore", "Close", "New shift"] { tab.click(button) }
+  restore(tab, shifts)
+  tab.click("New shift")
   expect tab.texts(css("thead th span")) == ["Early", "Late", "Early"]
 }
 
@@ -130,9 +114,9 @@ test "a backup takes the trips to another device, with the shifts that they clos
   set_time_limit(2m)
   tab = shop_with_change_counted()
   fill_in(tab, 2, [("Register cash sales", "60")])
-  for button in ["Backup", "Save a backup"] { tab.click(button) }
+  backup = save_backup(tab)
   phone = open_tab("/", browser: "phone")
-  choose_file(phone, tab.downloads()[0].body)
+  choose_backup(phone, backup)
   expect phone.is_visible("Restore 4 shifts and 1 trip?")
   for button in ["Restore", "Close"] { phone.click(button) }
   wait(1s)
@@ -148,7 +132,7 @@ test "the trips go when everything is erased, or when a backup from before them 
   if is_erased {
     for button in ["Backup", "Erase everything"] { tab.click(button) }
   } else {
-    choose_file(tab, write_backup([balanced_shift()]).replace(",\"trips\":[]", "").bytes)
+    choose_backup(tab, write_backup([balanced_shift()]).replace(",\"trips\":[]", ""))
   }
 
   expect tab.screen().contains("Your 1 trip to the bank will go too.")

@@ -1,10 +1,9 @@
 import clock { FakeClock }
 import test_tabs { BrowserTab, css, open_tab, wait }
-import ./backup { read_backup }
 import ./bank_helpers { go_to_the_bank, listed_trips, with_the_change }
 import ./helpers { day }
 import ./old_shop_helpers { old_small_shop }
-import ./page_helpers { own_shop, restore }
+import ./page_helpers { edit_shift, own_shop, restore_backup, save_backup }
 
 const saturday = (day("2027-02-27").start_of_day() + 21h).ms()
 
@@ -19,12 +18,6 @@ fn small_shop_after_trip() -> BrowserTab {
   type_in_open_shift(tab, [("$20 bills", "15"), ("Register cash sales", "100")])
   go_to_the_bank(tab)
   tab
-}
-
-fn edit_shift(tab: BrowserTab, field: Str, text: Str) {
-  tab.click("Edit shift")
-  tab.type(field, text)
-  tab.click("Save")
 }
 
 fn headings(tab: BrowserTab) -> List<Text> { tab.texts(css("thead th button")) }
@@ -90,10 +83,8 @@ test "a shift that New shift started stays where it is, even with a trip's chang
 
 test "a backup's shift goes on moving" {
   tab = small_shop_after_trip()
-  for button in ["Backup", "Save a backup"] { tab.click(button) }
   phone = open_tab("/", browser: "phone")
-  backup = read_backup(tab.downloads()[0].text()) else panic("that can be read")
-  restore(phone, backup.till_shifts, trips: backup.trips)
+  restore_backup(phone, save_backup(tab))
   wait(36h)
   expect headings(phone) == ["Sat, Feb 27 Shift 1", "Mon, Mar 1 Shift 1"]
 }

@@ -3,7 +3,7 @@ import test_tabs { BrowserTab, css, open_tab, wait }
 import ./bank_helpers {
   expect_case_four, part, shop_with_change_counted, shop_with_two_bags, waiting_and_total,
 }
-import ./page_helpers { fill_in }
+import ./page_helpers { edit_shift, file_of_shift, fill_in }
 import ./shift { Shift }
 
 with test_tabs
@@ -33,9 +33,7 @@ test "a closed shift can still be corrected, renamed and given payouts and slips
 
   tab.type("Opened with, Evening, Sun, Feb 28", "199")
   tab.type("From the courier, Evening, Sun, Feb 28", "2")
-  tab.click("Edit shift")
-  tab.type("Name", "Sam")
-  tab.click("Save")
+  edit_shift(tab, "Name", "Sam")
   expect tab.is_visible("Cash is $4.00 over") and tab.is_visible("Card slips are $7.00 over.")
   expect tab.texts(css("thead .open span")) == ["Sam"]
 }
@@ -101,12 +99,12 @@ test "Escape doesn't put back a count once another tab has recorded the trip" {
 test "a save from a tab that hadn't heard of the trip changes its note, but not its bag" {
   set_time_limit(2m)
   tab = shop_with_two_bags()
-  id = (tab.attribute("$100 bills, Shift 2, Mon, Mar 1", "id") else "")[5..41]
+  path = file_of_shift(tab, 2)
   record_in_another_tab()
-  file = tab.stored_file("shifts/{id}") else panic("that shift is saved")
+  file = tab.stored_file(path) else panic("that shift is saved")
   saved = json.decode<Shift>(file.text().replace(`"stet_version":2,`, ""))
   late = Shift { ..saved, counts: Map(), parcels: [], to_leave: 0, usual: Map(), note: "Late" }
-  tab.store_file("shifts/{id}", json.encode(late).bytes)
+  tab.store_file(path, json.encode(late).bytes)
   wait(1s)
   expect tab.value("Note") == "Late"
   expect_second_bag_unchanged(tab)

@@ -1,9 +1,5 @@
-import ./helpers { balanced_shift, day }
+import ./helpers { day, named }
 import ./ledger { next_shift }
-
-fn named(name: Str, date: Str, number: Int) -> Shift {
-  Shift { ..balanced_shift(), id: name, name, date: day(date), number }
-}
 
 fn started(date: Str) -> Shift {
   Shift { ..named("Started", date, 9), counts: Map(), follows_today: true }

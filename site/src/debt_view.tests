@@ -1,5 +1,7 @@
 import test_tabs { BrowserTab, css, open_tab, wait }
-import ./page_helpers { fill_in, own_shop, shop_with_rounded_envelope }
+import ./page_helpers {
+  edit_shift, fill_in, own_shop, restore_backup, save_backup, shop_with_rounded_envelope,
+}
 
 with test_tabs
 
@@ -53,12 +55,8 @@ test "what's owed follows a change to an earlier shift, and outlasts a reload an
   tab.reload()
   expect debts(tab) == expected
 
-  for button in ["Backup", "Save a backup"] { tab.click(button) }
   phone = open_tab("/", browser: "phone")
-  phone.add_file("backup.json", "application/json", tab.downloads()[0].body)
-  phone.click("Backup")
-  phone.type(css("input[type=file]"), "backup.json")
-  for button in ["Restore", "Close"] { phone.click(button) }
+  restore_backup(phone, save_backup(tab))
   expect debts(phone) == expected
   expect phone.value("From the courier, Shift 2, Mon, Mar 1") == "5.00"
 }
@@ -67,9 +65,8 @@ test "what's owed follows a shift that another tab moves or deletes" {
   tab = shop_that_was_half_paid()
   wait(1s)
   other = open_tab("/")
-  for button in ["Open Shift 2, Mon, Mar 1", "Edit shift"] { other.click(button) }
-  other.type("Date", "2027-02-28")
-  other.click("Save")
+  other.click("Open Shift 2, Mon, Mar 1")
+  edit_shift(other, "Date", "2027-02-28")
   wait(1s)
   expect debts(tab)
     == ["You owe the courier $5.00.", "The courier owes you $5.00.", "The courier owes you $5.00."]

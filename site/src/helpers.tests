@@ -56,6 +56,11 @@ pub fn balanced_shift() -> Shift {
   }
 }
 
+// A balanced shift whose id is its name.
+pub fn named(name: Str, date: Str, number: Int) -> Shift {
+  Shift { ..balanced_shift(), id: name, name, date: day(date), number }
+}
+
 // The trip that follows the others, with change. If it's the first, it may start shift "after-1".
 pub fn trip_after(shifts: [Shift], trips: Trips) -> Trip {
   number = trips.all.size + 1

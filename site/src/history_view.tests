@@ -1,7 +1,7 @@
-import test_tabs { BrowserTab, css, open_tab, wait }
+import test_tabs { css, open_tab, wait }
 import ./helpers { balanced_shift, day }
 import ./shift { Shift }
-import ./page_helpers { own_shop, restore, shop_with_three_shifts }
+import ./page_helpers { edit_shift, own_shop, restore, shop_with_three_shifts }
 
 with test_tabs
 
@@ -81,9 +81,7 @@ test "a month's totals and its spreadsheet leave out the other months" {
 
 test "a month's totals leave out the same month of another year" {
   tab = open_tab("/")
-  tab.click("Edit shift")
-  tab.type("Date", "2026-02-28")
-  tab.click("Save")
+  edit_shift(tab, "Date", "2026-02-28")
   tab.click("History")
   tab.type("Period", "February 2026")
   expect tab.texts(css(".stats dd")) == ["$483.30", "$62.50", "$18.40 short", "0 of 1"]
@@ -107,12 +105,14 @@ test "when the chosen month is erased, the history shows all that there is" {
 test "the history lists the period that it shows, wherever another tab moves a shift" {
   set_time_limit(2m)
   tab = shop_with_three_shifts()
-  move_open_shift(tab, "2027-02-10")
+  edit_shift(tab, "Date", "2027-02-10")
+  wait(1s)
   other = open_tab("/")
   other.click("History")
   other.type("Period", each("", "February 2027", "March 2027"))
   date = each("2027-01-10", "2027-02-11", "2027-03-01")
-  move_open_shift(tab, date)
+  edit_shift(tab, "Date", date)
+  wait(1s)
 
   dates = [date, "2027-03-01", "2027-03-01"]
   prefix = match other.value("Period") {
@@ -122,11 +122,4 @@ test "the history lists the period that it shows, wherever another tab moves a s
   }
 
   expect other.count(css("tbody button.link")) == dates.count(it => it.starts_with(prefix))
-}
-
-fn move_open_shift(tab: BrowserTab, date: Str) {
-  tab.click("Edit shift")
-  tab.type("Date", date)
-  tab.click("Save")
-  wait(1s)
 }

@@ -1,9 +1,5 @@
-import ./helpers { balanced_shift, day }
+import ./helpers { balanced_shift, day, named }
 import ./shift { Payment }
-
-fn named(name: Str, date: Str, number: Int) -> Shift {
-  Shift { ..balanced_shift(), id: name, name, date: day(date), number }
-}
 
 test "shifts go by date, and then in the order that they were started" {
   shifts = [named("a", "2027-02-01", 1), named("b", "2027-01-31", 3), named("c", "2027-01-31", 2)]

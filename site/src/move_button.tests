@@ -1,6 +1,6 @@
 import test_tabs { BrowserTab, css, open_blank_tab, open_tab, wait }
 import ./bank_helpers { count_usual_mix }
-import ./page_helpers { own_shop, shop_with_three_shifts }
+import ./page_helpers { open_example_list, own_shop, shop_with_three_shifts }
 
 with test_tabs
 
@@ -104,12 +104,6 @@ test "a parcel moves to the shift before with its name, and the bags and envelop
   expect lines_of(tab, "Parcel cash", 1) == ["No. 117", "40.00"]
   expect_balanced(tab, "$60.00")
   expect tab.texts(css(".bank strong, .envelope strong")) == ["$60.00", "$40.00"]
-}
-
-fn open_example_list(title: Str) -> BrowserTab {
-  tab = open_tab("/")
-  tab.click("{title}, Evening, Sun, Feb 28")
-  tab
 }
 
 test "a move in the example leaves the history's totals, and isn't saved" {

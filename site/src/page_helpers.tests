@@ -51,11 +51,47 @@ pub fn shop_with_rounded_envelope() -> BrowserTab {
   tab
 }
 
-pub fn restore(tab: BrowserTab, shifts: List<Shift>, trips: List<Trip> = []) {
-  tab.add_file("backup.json", "application/json", write_backup(shifts, trips: trips).bytes)
+// Opens one of the lists in the example's last shift.
+pub fn open_example_list(title: Str) -> BrowserTab {
+  tab = open_tab("/")
+  tab.click("{title}, Evening, Sun, Feb 28")
+  tab
+}
+
+// Saves another "Name" or "Date" for the open shift.
+pub fn edit_shift(tab: BrowserTab, field: Str, text: Str) {
+  tab.click("Edit shift")
+  tab.type(field, text)
+  tab.click("Save")
+}
+
+// Where one of March 1's shifts is stored. The page only shows a shift's id inside those of its
+// cells, and the first of them is "cell-ID-0".
+pub fn file_of_shift(tab: BrowserTab, number: Int) -> Text {
+  cell_id = tab.attribute("$100 bills, Shift {number}, Mon, Mar 1", "id")
+  id = cell_id?.strip_prefix("cell-")?.strip_suffix("-0") else panic("that's the first cell")
+  "shifts/{id}"
+}
+
+pub fn save_backup(tab: BrowserTab) -> Text {
+  for button in ["Backup", "Save a backup", "Close"] { tab.click(button) }
+  (tab.downloads().last() else panic("one was saved")).text()
+}
+
+// This leaves the question about restoring it unanswered.
+pub fn choose_backup(tab: BrowserTab, backup: Str) {
+  tab.add_file("backup.json", "application/json", backup.bytes)
   tab.click("Backup")
   tab.type(css("input[type=file]"), "backup.json")
+}
+
+pub fn restore_backup(tab: BrowserTab, backup: Str) {
+  choose_backup(tab, backup)
   for button in ["Restore", "Close"] { tab.click(button) }
+}
+
+pub fn restore(tab: BrowserTab, shifts: List<Shift>, trips: List<Trip> = []) {
+  restore_backup(tab, write_backup(shifts, trips: trips))
 }
 
 // A second tab, which has only what has been saved.

@@ -3,7 +3,7 @@ import ./bank_helpers {
   count_the_change, go_to_the_bank, income_and_safe, part, listed_trips, shop_after_trip,
   shop_with_change_counted, shop_with_two_bags, small_shop, waiting_and_total, with_the_change,
 }
-import ./page_helpers { fill_in, new_tab }
+import ./page_helpers { file_of_shift, fill_in, new_tab }
 
 with test_tabs
 
@@ -79,10 +79,10 @@ test "a yes undoes nothing if another tab has since recorded or undone a trip" {
 test "an undone trip gives back the bag that it covered, even if another tab saved over it" {
   set_time_limit(2m)
   tab = shop_with_two_bags()
-  id = (tab.attribute("$100 bills, Shift 2, Mon, Mar 1", "id") else "")[5..41]
+  path = file_of_shift(tab, 2)
   for button in ["Bank", "Record trip"] { tab.click(button) }
   wait(1s)
-  tab.store_file("shifts/{id}", "\{".bytes)
+  tab.store_file(path, "\{".bytes)
   wait(1s)
   for button in ["Undo trip", "Undo"] { tab.click(button) }
   expect waiting_and_total(tab) == ["2 bags are waiting.", "$173.82"]

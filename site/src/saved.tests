@@ -6,16 +6,14 @@ import ./bank_helpers {
 }
 import ./helpers { day, trip_after }
 import ./old_shop_helpers { old_small_shop }
-import ./page_helpers { new_tab, restore }
+import ./page_helpers { new_tab, restore, save_backup }
 import ./trips { Trips }
 
 with test_tabs
 
 // The text of a backup, which has every shift and trip that the tab shows.
 fn shop_in(tab: BrowserTab) -> Text {
-  if tab.is_visible("Start my own till") { return "the example" }
-  for button in ["Backup", "Save a backup", "Close"] { tab.click(button) }
-  (tab.downloads().last() else panic("one was saved")).text()
+  if tab.is_visible("Start my own till") { "the example" } else { save_backup(tab) }
 }
 
 // Its trip pays in €4.00, and starts a shift with €56.00 of change.

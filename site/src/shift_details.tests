@@ -1,7 +1,7 @@
 import clock { FakeClock }
 import test_tabs { BrowserTab, css, open_blank_tab, open_tab, wait }
 import ./helpers { balanced_shift, day }
-import ./page_helpers { own_shop, restore, shop_with_three_shifts }
+import ./page_helpers { edit_shift, own_shop, restore, shop_with_three_shifts }
 
 with test_tabs
 
@@ -67,17 +67,11 @@ test "each shift has its own note, which also records a correction" {
   expect tab.value("Note") == "Busy night\nCorrection: Move $18.40 to card sales."
 }
 
-fn save_date(tab: BrowserTab, date: Str) {
-  tab.click("Edit shift")
-  tab.type("Date", date)
-  tab.click("Save")
-}
-
 fn days(tab: BrowserTab) -> List<Text> { tab.texts(css("thead th small")) }
 
 test "a date after today is refused with the reason, and can then be put right" {
   tab = own_shop()
-  save_date(tab, each("2072-03-01", "2027-03-02"))
+  edit_shift(tab, "Date", each("2072-03-01", "2027-03-02"))
   expect tab.texts(css("dialog [role=alert]"))
     == ["A shift can't be dated after today, which is March 1, 2027."]
   expect days(tab) == ["Mon, Mar 1"]
@@ -85,7 +79,7 @@ test "a date after today is refused with the reason, and can then be put right" 
   expect tab.count(css("dialog [role=alert]")) == 0
   tab.click("Save")
   expect not tab.is_visible("Date") and days(tab) == ["Mon, Mar 1"]
-  save_date(tab, "2026-12-31")
+  edit_shift(tab, "Date", "2026-12-31")
   expect days(tab) == ["Thu, Dec 31, 2026"]
 }
 
@@ -93,9 +87,7 @@ test "a restored shift from 2072 opens, shows its year and can be renamed" {
   tab = open_tab("/")
   restore(tab, [Shift { ..balanced_shift(), date: day("2072-03-01") }])
   expect days(tab) == ["Tue, Mar 1, 2072"] and tab.is_visible("It all balances")
-  tab.click("Edit shift")
-  tab.type("Name", "Sam")
-  tab.click("Save")
+  edit_shift(tab, "Name", "Sam")
   wait(1s)
   tab.reload()
   expect tab.is_visible("Open Sam, Tue, Mar 1, 2072")
@@ -142,7 +134,7 @@ test "the grid shows every year but this one, on a page that's left open over Ne
 
 test "a narrow column doesn't cut off the year" {
   tab = open_tab("/")
-  save_date(tab, "2026-09-30")
+  edit_shift(tab, "Date", "2026-09-30")
   tab.resize(each(320, 640, 1120), 800)
   expect days(tab)[0] == "Wed, Sep 30, 2026" and not tab.overflows_horizontally(css("thead small"))
 }

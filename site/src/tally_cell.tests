@@ -1,15 +1,10 @@
-import test_tabs { BrowserTab, css, open_tab }
+import test_tabs { css, open_tab }
+import ./page_helpers { open_example_list }
 
 with test_tabs
 
-fn open_list(title: Str) -> BrowserTab {
-  tab = open_tab("/")
-  tab.click("{title}, Evening, Sun, Feb 28")
-  tab
-}
-
 test "parcels are added and removed, and the drawer is expected to hold their cash" {
-  tab = open_list("Parcel cash")
+  tab = open_example_list("Parcel cash")
   tab.type("Amount", "10.25")
   tab.type("Name or number", "Ito")
   tab.click("Add parcel")
@@ -21,14 +16,14 @@ test "parcels are added and removed, and the drawer is expected to hold their ca
 }
 
 test "Done adds an amount that's still in the field" {
-  tab = open_list("Paid out")
+  tab = open_example_list("Paid out")
   tab.type("Amount", "18.40")
   tab.click("Done")
   expect tab.texts(css(".cash-difference td.open")) == ["Balanced"]
 }
 
 test "Escape doesn't add it, and says so" {
-  tab = open_list("Paid out")
+  tab = open_example_list("Paid out")
   tab.type("Amount", "18.40")
   tab.press("escape")
   expect tab.texts(css(".cash-difference td.open")) == ["$18.40 short"]
@@ -36,7 +31,7 @@ test "Escape doesn't add it, and says so" {
 }
 
 test "a parcel needs an amount above zero" {
-  tab = open_list("Parcel cash")
+  tab = open_example_list("Parcel cash")
   tab.type("Name or number", "Ito")
   tab.type("Amount", each("", "0", "-5", "ten"))
   tab.click("Done")
@@ -45,7 +40,7 @@ test "a parcel needs an amount above zero" {
 }
 
 test "slips are typed one after another, and a refund comes off their total" {
-  tab = open_list("Card slips")
+  tab = open_example_list("Card slips")
   tab.type("Amount", "1.60")
   tab.press("enter")
   expect tab.is_focused("Amount") and tab.value("Amount") == ""
@@ -57,7 +52,7 @@ test "slips are typed one after another, and a refund comes off their total" {
 }
 
 test "a double click removes one slip, and not the one that takes its place" {
-  tab = open_list("Card slips")
+  tab = open_example_list("Card slips")
   tab.double_click("Remove slip 1")
   expect tab.texts(css(".lines b")) == ["18.40", "31.20", "8.99", "46.05"]
 }
@@ -69,7 +64,7 @@ test "a list's cell shows how many lines it has, and their total" {
 }
 
 test "nor does a second Enter remove the next slip" {
-  tab = open_list("Card slips")
+  tab = open_example_list("Card slips")
   tab.press_in("Remove slip 1", "enter")
   tab.press("enter")
   expect tab.texts(css(".lines b")) == ["18.40", "31.20", "8.99", "46.05"]

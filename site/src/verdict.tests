@@ -1,5 +1,5 @@
 import test_tabs { BrowserTab, css, open_tab }
-import ./page_helpers { fill_in, own_shop, shop_with_rounded_envelope }
+import ./page_helpers { edit_shift, fill_in, own_shop, shop_with_rounded_envelope }
 
 with test_tabs
 
@@ -107,16 +107,12 @@ test "an unfinished shift asks for what's missing" {
 test "a shift that's given another date is compared with its new neighbors" {
   tab = open_tab("/")
   tab.click("Open Evening, Sat, Feb 27")
-  tab.click("Edit shift")
-  tab.type("Date", "2027-03-01")
-  tab.click("Save")
+  edit_shift(tab, "Date", "2027-03-01")
   expect headline(tab) == "Cash is $20.00 short"
   expect questions(tab)[0] == "Was a $20 bill missed?"
 
   // On the same day as the shift that was $20 over, it comes just before that one again.
-  tab.click("Edit shift")
-  tab.type("Date", "2027-02-28")
-  tab.click("Save")
+  edit_shift(tab, "Date", "2027-02-28")
   expect questions(tab) == ["Did it even out on the next shift?"]
 }
 
