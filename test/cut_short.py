@@ -5,9 +5,7 @@ import random
 import time
 
 from lib.chromium import device, open_browser
-
-KINDS = [f"usd_{face}_bill" for face in (100, 50, 20, 10, 5, 2, 1)] + ["usd_1_coin"]
-KINDS += [f"usd_{face}_cent" for face in (50, 25, 10, 5, 1)]
+from lib.money import DOLLAR_KINDS
 
 
 def shift(number, bills_bagged):
@@ -30,7 +28,9 @@ BACKUP = {
     "trips": [{
         "number": 1, "date": BANKED[-1]["date"], "currency": "usd",
         "bags": [{"shift": it, "piles": [{"piece": "usd_20_bill", "count": 3}]} for it in BANKED],
-        "moves": [{"piece": kind, "handed": 2100 if kind == "usd_20_bill" else 0} for kind in KINDS],
+        "moves": [
+            {"piece": kind, "handed": 2100 if kind == "usd_20_bill" else 0} for kind in DOLLAR_KINDS
+        ],
     }],
 }
 

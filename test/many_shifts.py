@@ -4,6 +4,7 @@ import datetime
 import time
 
 from lib.chromium import open_site
+from lib.money import DOLLAR_KINDS
 
 
 def shift(number):
@@ -17,10 +18,6 @@ def shift(number):
     }
 
 
-KINDS = [f"usd_{face}_bill" for face in (100, 50, 20, 10, 5, 2, 1)] + ["usd_1_coin"]
-KINDS += [f"usd_{face}_cent" for face in (50, 25, 10, 5, 1)]
-
-
 def trip(number):
     """It covers three shifts, whose bags each have a $20 bill and 40 pennies.
 
@@ -31,7 +28,7 @@ def trip(number):
     return {
         "number": number, "date": shift(3 * number)["date"], "currency": "usd",
         "bags": [{"shift": shift(3 * number - back), "piles": piles} for back in (2, 1, 0)],
-        "moves": [{"piece": kind, **moves.get(kind, {})} for kind in KINDS],
+        "moves": [{"piece": kind, **moves.get(kind, {})} for kind in DOLLAR_KINDS],
         "change_for": {**shift(3 * number + 1), "counts": []},
     }
 

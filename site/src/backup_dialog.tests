@@ -1,10 +1,11 @@
 import test_tabs { css, open_tab, wait }
-import ./bank_helpers { expect_case_four, shop_with_change_counted, waiting_and_total }
+import ./bank_helpers { waiting_and_total }
 import ./helpers { balanced_shift }
 import ./page_helpers {
   choose_backup, fill_in, own_shop, restore, save_backup, shop_with_three_shifts,
 }
 import ./shift { Shift }
+import ./three_bag_shop_helpers { expect_three_closed_shifts, shop_with_change_counted }
 
 with test_tabs
 
@@ -121,7 +122,7 @@ test "a backup takes the trips to another device, with the shifts that they clos
   for button in ["Restore", "Close"] { phone.click(button) }
   wait(1s)
   phone.reload()
-  expect_case_four(phone)
+  expect_three_closed_shifts(phone)
 }
 
 test "the trips go when everything is erased, or when a backup from before them is restored" {

@@ -1,10 +1,9 @@
 import test_tabs { BrowserTab, css, open_tab, wait }
-import ./bank_helpers {
-  count_usual_mix, listed_trips, paid_in_and_change, part, shop_after_trip, shop_with_three_bags,
-  shop_with_two_bags, small_shop, waiting_and_total,
-}
+import ./bank_helpers { listed_trips, paid_in_and_change, part, waiting_and_total }
 import ./helpers { balanced_shift }
-import ./page_helpers { restore, fill_in, new_tab, own_shop }
+import ./page_helpers { count_usual_mix, fill_in, new_tab, own_shop, restore }
+import ./small_shop_helpers { small_shop }
+import ./three_bag_shop_helpers { shop_after_trip, shop_with_three_bags, shop_with_two_bags }
 
 with test_tabs
 

@@ -1,10 +1,11 @@
 import json
 import test_tabs { BrowserTab, css, open_tab, wait }
-import ./bank_helpers {
-  expect_case_four, part, shop_with_change_counted, shop_with_two_bags, waiting_and_total,
-}
+import ./bank_helpers { part, waiting_and_total }
 import ./page_helpers { edit_shift, file_of_shift, fill_in }
 import ./shift { Shift }
+import ./three_bag_shop_helpers {
+  expect_three_closed_shifts, shop_with_change_counted, shop_with_two_bags,
+}
 
 with test_tabs
 
@@ -12,10 +13,10 @@ test "a covered shift's bag is closed, but its register can be put right, even a
   set_time_limit(2m)
   tab = shop_with_change_counted()
   fill_in(tab, 2, [("Register cash sales", "60")])
-  expect_case_four(tab)
+  expect_three_closed_shifts(tab)
   wait(1s)
   tab.reload()
-  expect_case_four(tab)
+  expect_three_closed_shifts(tab)
 }
 
 test "a closed shift can still be corrected, renamed and given payouts and slips" {

@@ -1,7 +1,7 @@
 import test_tabs { BrowserTab, css, open_tab, wait }
-import ./bank_helpers { small_shop }
 import ./helpers { balanced_shift, day }
 import ./page_helpers { click_outside_dialog, fill_in, new_tab, restore }
+import ./small_shop_helpers { small_shop }
 
 with test_tabs
 

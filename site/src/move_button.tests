@@ -1,6 +1,5 @@
 import test_tabs { BrowserTab, css, open_blank_tab, open_tab, wait }
-import ./bank_helpers { count_usual_mix }
-import ./page_helpers { open_example_list, own_shop, shop_with_three_shifts }
+import ./page_helpers { count_usual_mix, open_example_list, own_shop, shop_with_three_shifts }
 
 with test_tabs
 

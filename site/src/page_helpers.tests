@@ -3,7 +3,8 @@ import ./backup { write_backup }
 import ./shift { Shift }
 import ./trips { Trip }
 
-// Starts a shop on Monday, March 1, whose first column is "Shift 1".
+// Starts a shop whose first column is "Shift 1". Today is Monday, March 1, unless the test sets the
+// clock.
 pub fn own_shop(currency: Str = "usd", opening: Str = "") -> BrowserTab {
   tab = open_tab("/")
   tab.click("Start my own till")
@@ -30,18 +31,35 @@ pub fn click_outside_dialog(tab: BrowserTab) {
   tab.pointer_up()
 }
 
-// Types in the cells of one of March 1's shifts. A list's row gets one more line.
+// Types in the cells of the open shift, whatever its name and date.
+pub fn fill_in_open_shift(tab: BrowserTab, cells: [(Str, Str)]) {
+  for (row, text) in cells { enter(tab, css("td.open [aria-label^='{row},']"), row, text) }
+}
+
+// Types in the cells of one of March 1's shifts, which opens it.
 pub fn fill_in(tab: BrowserTab, number: Int, cells: [(Str, Str)]) {
-  for (row, text) in cells {
-    cell = "{row}, Shift {number}, Mon, Mar 1"
-    if row is ("Parcel cash" | "Paid out" | "Card slips") {
-      tab.click(cell)
-      tab.type("Amount", text)
-      tab.click("Done")
-    } else {
-      tab.type(cell, text)
-    }
+  for (row, text) in cells { enter(tab, "{row}, Shift {number}, Mon, Mar 1", row, text) }
+}
+
+// A list's row gets one more line.
+fn enter(tab: BrowserTab, cell: Str, row: Str, text: Str) {
+  if row is ("Parcel cash" | "Paid out" | "Card slips") {
+    tab.click(cell)
+    tab.type("Amount", text)
+    tab.click("Done")
+  } else {
+    tab.type(cell, text)
   }
+}
+
+const usual_mix: List<(Str, Str)> = [
+  ("$20 bills", "2"), ("$10 bills", "4"), ("$5 bills", "10"), ("$1 bills", "45"),
+  ("25¢ coins", "60"), ("10¢ coins", "70"), ("5¢ coins", "50"), ("1¢ coins", "50"),
+]
+
+// Counts the usual mix, apart from what's in `cells`.
+pub fn count_usual_mix(tab: BrowserTab, number: Int, cells: [(Str, Str)]) {
+  fill_in(tab, number, usual_mix.filter(row => not cells.any(cell => cell.0 == row.0)) + cells)
 }
 
 // $130 of sales and a $70 parcel were all paid in $20 bills, so the envelope got $80.

@@ -1,9 +1,8 @@
 import test_tabs { BrowserTab, css, open_tab, wait }
-import ./bank_helpers {
-  count_the_change, go_to_the_bank, income_and_safe, part, listed_trips, shop_after_trip,
-  shop_with_change_counted, shop_with_two_bags, small_shop, waiting_and_total, with_the_change,
-}
+import ./bank_helpers { go_to_the_bank, income_and_safe, listed_trips, part, waiting_and_total }
 import ./page_helpers { file_of_shift, fill_in, new_tab }
+import ./small_shop_helpers { count_the_change, small_shop, with_the_change }
+import ./three_bag_shop_helpers { shop_after_trip, shop_with_change_counted, shop_with_two_bags }
 
 with test_tabs
 

@@ -46,7 +46,8 @@ test "a roll that's too dear is passed over for the bills that the money still c
   ]
 }
 
-// The slow model: the ticket's four steps, a roll or a bill at a time.
+// The slow model: a roll or a bill at a time, it fills the order from the safe, hands over the
+// rest, and buys what it can from the smallest piece up.
 fn by_hand(pieces: [Piece], safe: Stock, order: [OrderLine], choices: Choices) -> List<Move> {
   var moves = List<Move>(), money = 0
   for piece in pieces {

@@ -1,12 +1,11 @@
 import random
 import test_tabs { BrowserTab, css, role, wait }
 import ./backup { read_backup }
-import ./bank_helpers {
-  count_the_change, income_and_safe, listed_trips, go_to_the_bank, small_shop,
-}
+import ./bank_helpers { go_to_the_bank, income_and_safe, listed_trips }
 import ./helpers { day, trip_after }
 import ./old_shop_helpers { old_small_shop }
-import ./page_helpers { new_tab, restore, save_backup }
+import ./page_helpers { fill_in_open_shift, new_tab, restore, save_backup }
+import ./small_shop_helpers { count_the_change, small_shop }
 import ./trips { Trips }
 
 with test_tabs
@@ -59,7 +58,7 @@ test "a restore that couldn't be saved leaves the old shop, until a key stores a
   other.close()
 
   set_storage_full(tab, false)
-  tab.type(css("td.open input[aria-label^='Register cash sales']"), "1")
+  fill_in_open_shift(tab, [("Register cash sales", "1")])
   reopened = new_tab()
   expect shop_in(reopened) == shop_in(tab) and read_backup(shop_in(reopened)) is not none
   expect income_and_safe(reopened) == ("€60.00", "€0.00")
@@ -137,7 +136,7 @@ fn take_step(tab: BrowserTab, step: Step, turn: Int) {
     :count => {
       tab.click("New shift")
       tab.type(css("td.open input[aria-label*='20 bills']"), "{20 + turn}")
-      tab.type(css("td.open input[aria-label^='Register cash sales']"), "0")
+      fill_in_open_shift(tab, [("Register cash sales", "0")])
     }
     :bank => {
       tab.click("Bank")

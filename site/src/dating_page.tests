@@ -1,21 +1,18 @@
+// How the page dates a shift that a trip started. These tests begin on Saturday night.
 import clock { FakeClock }
 import test_tabs { BrowserTab, css, open_tab, wait }
-import ./bank_helpers { go_to_the_bank, listed_trips, with_the_change }
+import ./bank_helpers { go_to_the_bank, listed_trips }
 import ./helpers { day }
 import ./old_shop_helpers { old_small_shop }
-import ./page_helpers { edit_shift, own_shop, restore_backup, save_backup }
+import ./page_helpers { edit_shift, fill_in_open_shift, restore_backup, save_backup }
+import ./small_shop_helpers { small_shop, with_the_change }
 
 const saturday = (day("2027-02-27").start_of_day() + 21h).ms()
 
 with test_tabs, Clock = FakeClock { ms: saturday }
 
-fn type_in_open_shift(tab: BrowserTab, cells: [(Str, Str)]) {
-  for (row, text) in cells { tab.type(css("td.open input[aria-label^='{row},']"), text) }
-}
-
 fn small_shop_after_trip() -> BrowserTab {
-  tab = own_shop()
-  type_in_open_shift(tab, [("$20 bills", "15"), ("Register cash sales", "100")])
+  tab = small_shop()
   go_to_the_bank(tab)
   tab
 }
@@ -33,7 +30,7 @@ test "Monday's count is dated Monday, in the shift that Saturday's trip started"
   expect tab.is_visible("Open Shift 1, Mon, Mar 1")
   expect tab.texts(css(".change td")) == ["0.00", "99.50"]
 
-  type_in_open_shift(tab, with_the_change + [("$20 bills", "15"), ("Register cash sales", "20")])
+  fill_in_open_shift(tab, with_the_change + [("$20 bills", "15"), ("Register cash sales", "20")])
   expect tab.is_visible("It all balances")
   tab.click("History")
   for (month, income) in [("February 2027", "$100.00"), ("March 2027", "$20.00")] {
@@ -60,7 +57,7 @@ test "a count that's begun just after midnight has the new date" {
   wait(30s)
   tab = small_shop_after_trip()
   wait(3h - 20s)
-  type_in_open_shift(tab, [("$20 bills", "3")])
+  fill_in_open_shift(tab, [("$20 bills", "3")])
   expect headings(tab)[1] == "Sun, Feb 28 Shift 1"
 }
 
@@ -73,8 +70,7 @@ test "a dialog that was left open, and is saved as it was, doesn't take the shif
 }
 
 test "a shift that New shift started stays where it is, even with a trip's change" {
-  tab = own_shop()
-  type_in_open_shift(tab, [("$20 bills", "15"), ("Register cash sales", "100")])
+  tab = small_shop()
   tab.click("New shift")
   go_to_the_bank(tab)
   wait(36h)
@@ -103,7 +99,7 @@ test "a shift that an earlier version's trip started moves too, unless it was ed
   }
 
   wait(36h)
-  type_in_open_shift(tab, [("$20 bills", "")])
+  fill_in_open_shift(tab, [("$20 bills", "")])
   expect headings(tab)[1] == heading
 }
 
@@ -137,7 +133,7 @@ test "a trip's shift is today's until it's first counted, renamed or redated" (s
       }
       :count | :clear => {
         is_counted = step == :count
-        type_in_open_shift(tab, [("$20 bills", if is_counted { "3" } else { "" })])
+        fill_in_open_shift(tab, [("$20 bills", if is_counted { "3" } else { "" })])
         is_fixed = is_fixed or is_counted
       }
       :rename => {
