@@ -120,6 +120,38 @@ test "a trip is refused while a shift isn't filled in, and when it would take no
   expect covered(tab) == ""
 }
 
+test "a refusal names five of the shifts that aren't filled in, and counts the rest" {
+  set_time_limit(2m)
+  tab = own_shop()
+  for number in 1..=7 {
+    if number > 1 { tab.click("New shift") }
+    fill_in(tab, number, [("$20 bills", "11")])
+  }
+
+  tab.click("Bank")
+  expect waiting_and_total(tab) == ["7 bags are waiting.", "$140.00"]
+  expect tab.is_disabled("Record trip")
+  expect tab.texts(css(".reason li"))
+    == List.filled_by(5, at => "Shift {at + 1}, Mon, Mar 1") + ["and 2 more"]
+}
+
+test "pounds come in bags, and money that buys none of the order is all paid in" {
+  set_time_limit(2m)
+  tab = own_shop(currency: "gbp", opening: "150")
+  fill_in(tab, 1, [
+    ("£10 bills", "3"), ("£5 bills", "14"), ("£2 coins", "5"), ("£1 coins", "20"),
+    ("50p coins", "2b+5"), ("20p coins", "30"), ("10p coins", "25"), ("5p coins", "20"),
+    ("2p coins", "15"), ("1p coins", "20"), ("Register cash sales", "12.50"),
+  ])
+  expect tab.is_visible("It all balances")
+  expect tab.texts(css(".order strong, .order li span")) == ["£20.00", "1 bag of £1 coins"]
+  tab.click("Bank")
+  expect part(tab, ".safe") == ["£12.50", "25 × 50p coins"]
+  expect tab.texts(css(".safe small")) == ["1 bag and 5 loose"]
+  expect paid_in_and_change(tab) == ["£10.00", "£0.00"]
+  expect part(tab, ".unbought") == ["£20.00", "20 × £1 coins"]
+}
+
 test "the loose coins can go on a trip of their own, with no bag" {
   set_time_limit(2m)
   tab = shop_with_two_bags()

@@ -1,6 +1,6 @@
 import test_tabs { BrowserTab, css, open_tab, wait }
 import ./helpers { balanced_shift, day }
-import ./page_helpers { click_outside_dialog, fill_in, new_tab, restore }
+import ./page_helpers { click_outside_dialog, fill_in, new_tab, own_shop, restore }
 import ./small_shop_helpers { small_shop }
 
 with test_tabs
@@ -40,6 +40,14 @@ test "a mix with no bills doesn't promise to be made up with bills" {
   for bill in ["$20", "$10", "$5", "$1"] { tab.type("Usual {bill} bills", "") }
   expect tab.texts(css(".mix-total"))
     == ["That comes to $25.00. You leave $200.00, so small change makes up the rest."]
+}
+
+test "a mix that's worth more than is left says that the largest are cut back" {
+  tab = own_shop()
+  tab.click("Usual mix")
+  tab.type("Usual $20 bills", "5")
+  expect tab.texts(css(".mix-total"))
+    == ["That comes to $260.00. You leave $200.00, so the largest are cut back first."]
 }
 
 test "a stray click doesn't throw away a mix that's being typed" {

@@ -3,7 +3,7 @@ import test_tabs { BrowserTab, css, role, wait }
 import ./backup { read_backup }
 import ./bank_helpers { go_to_the_bank, income_and_safe, listed_trips }
 import ./helpers { day, trip_after }
-import ./old_shop_helpers { old_small_shop }
+import ./old_shop_helpers { old_small_shop, small_shop_from_version_2 }
 import ./page_helpers { fill_in_open_shift, new_tab, restore, save_backup }
 import ./small_shop_helpers { count_the_change, small_shop }
 import ./trips { Trips }
@@ -96,6 +96,22 @@ test "a till that an earlier version saved opens with the same figures, and take
   expect income_and_safe(other) == ("$200.50", "$0.00")
   expect listed_trips(other)
     == ["Mar 1, 2027", "$30.50", "$169.50", "Feb 27, 2027", "$0.50", "$99.50"]
+}
+
+test "a till opens from just what version 2 stored" {
+  tab = small_shop_from_version_2()
+  expect tab.texts(css("thead th button")) == ["Sat, Feb 27 Shift 1", "Mon, Mar 1 Shift 1"]
+  expect tab.texts(css(".change td")) == ["0.00", "99.50"] and tab.count(css(".alert.danger")) == 0
+  expect income_and_safe(tab) == ("$100.00", "$0.00") and not tab.is_checked("Get change")
+  expect listed_trips(tab) == ["Feb 27, 2027", "$0.50", "$99.50"]
+}
+
+test "an earlier version's trip stays undone, even if it was never erased" {
+  tab = old_small_shop()
+  tab.store_file("shifts/trip:1", `{"kind":"no_trip","stet_version":2}`.bytes)
+  tab.reload()
+  expect income_and_safe(tab) == ("$100.00", "$100.00") and listed_trips(tab) == []
+  expect tab.count(css(".alert.danger")) == 0
 }
 
 test "an earlier version's trip is erased from the device, but only once that has been saved" {

@@ -1,10 +1,11 @@
 import test_tabs { BrowserTab, css, open_tab }
-import ./page_helpers { edit_shift, fill_in, own_shop, shop_with_rounded_envelope }
+import ./page_helpers { count_usual_mix, edit_shift, fill_in, own_shop, shop_with_rounded_envelope }
 
 with test_tabs
 
 fn headline(tab: BrowserTab) -> Text { tab.texts(css(".verdict h2")).join("") }
 fn questions(tab: BrowserTab) -> List<Text> { tab.texts(css(".clues h3")) }
+fn details(tab: BrowserTab) -> List<Text> { tab.texts(css(".clues p")) }
 fn income_and_parcels(tab: BrowserTab) -> List<Text> { tab.texts(css(".verdict dd")) }
 
 fn type_in(tab: BrowserTab, row: Str, text: Str) { tab.type("{row}, Evening, Sun, Feb 28", text) }
@@ -95,6 +96,40 @@ test "with no paperwork to blame, it suggests miscounts, or admits that nothing 
   ]
   type_in(tab, "1¢ coins", "58")
   expect questions(tab) == ["No single mistake matches"]
+}
+
+test "when no mistake matches, the advice depends on the size and side of the difference" {
+  set_time_limit(2m)
+  tab = own_shop()
+  count_usual_mix(tab, 1, [("Register cash sales", "0.37")])
+  expect questions(tab) == ["No single mistake matches"]
+  expect details(tab) == ["A difference this small is usually wrong change."]
+  fill_in(tab, 1, [("Register cash sales", "7.13")])
+  expect details(tab)
+    == ["Count again, and check for a payout or a refund that wasn't written down."]
+
+  fill_in(tab, 1, [("Register cash sales", "0"), ("Paid out", "7.13")])
+  expect questions(tab) == ["Did a payout really leave the drawer?"]
+  expect tab.count(css(".clues button")) == 0
+  fill_in(tab, 1, [("Paid out", "1")])
+  expect headline(tab) == "Cash is $8.13 over"
+  expect details(tab)
+    == ["Count again, and check for a parcel that isn't on the list or a sale that wasn't rung up."]
+}
+
+test "two digits that changed places are put right, and the note says so" {
+  tab = own_shop()
+  fill_in(tab, 1, [
+    ("$20 bills", "10"),
+    ("$5 bills", "9"),
+    ("Parcel cash", "40"),
+    ("Register cash sales", "50"),
+  ])
+  expect headline(tab) == "Cash is $45.00 short"
+  expect questions(tab) == ["Did two digits change places?"]
+  tab.click("Change cash sales to $5.00")
+  expect headline(tab) == "It all balances"
+  expect tab.value("Note") == "Correction: Change cash sales to $5.00."
 }
 
 test "an unfinished shift asks for what's missing" {
