@@ -6,6 +6,7 @@ import widgets/dialog
 import widgets/toasts
 import ./backup { read_backup, write_backup }
 import ./book
+import ./calendar
 
 pub view BackupDialog(on.close) {
   <dialog.Dialog aria-label="Backup" on.close={on.close()}>
@@ -41,7 +42,7 @@ pub view BackupDialog(on.close) {
 
 fn download() {
   Files.download(
-    File([write_backup(book.shifts, trips: book.trips.all)], "till-backup-{book.today()}.json")
+    File([write_backup(book.shifts, trips: book.trips.all)], "till-backup-{calendar.today()}.json")
   )
 }
 

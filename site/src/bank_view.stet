@@ -2,6 +2,7 @@
 import icons { Icon }
 import widgets/toasts
 import ./book
+import ./calendar
 import ./money { Currency }
 import ./past_trips { PastTrips }
 import ./paying_in_slip { Kinds, PayingInSlip }
@@ -77,7 +78,7 @@ view NextTrip(currency: Currency, on.open: Text) {
       </div>
     </header>
     <PayingInSlip
-      date={book.current_day}
+      date={calendar.current_day}
       currency={currency}
       moves={@moves}
       left={book.safe.after(@moves)}

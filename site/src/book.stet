@@ -1,8 +1,7 @@
 // The shop's shifts and its trips to the bank, which are saved in the browser, and which shift is
 // open.
-import locale
 import page
-import time
+import ./calendar { today }
 import ./courier { Envelopes, owed_after }
 import ./dating
 import ./example { example_shifts }
@@ -42,7 +41,7 @@ pub live shifts = ledger.in_order(
   dating.as_of(
     @trips.shifts_from(if @is_example { @example } else { saved.shifts }),
     @trips,
-    @current_day,
+    calendar.current_day,
   )
 )
 
@@ -65,23 +64,6 @@ task remember_envelopes {
   @envelopes.remember(@shifts)
 }
 
-pub fn today() -> time.Date { locale.local_date(Clock.now()) else time.date(Clock.now()) }
-
-// A till's page may stay open for months.
-pub var current_day = today()
-
-task follow_the_day {
-  loop {
-    await sleep(1m)
-    check_the_day()
-  }
-}
-
-// Setting it, even to the same day, has every shift worked out again.
-fn check_the_day() {
-  if @current_day != today() { @current_day = today() }
-}
-
 // Whatever edits a shift opens it first, so that it stays open if it moves or a later one is added.
 pub fn open(id: Str) { @open_id = id }
 
@@ -89,7 +71,7 @@ pub fn open(id: Str) { @open_id = id }
 // bag that a trip has covered.
 pub fn change(id: Str, make_change: fn(edit Shift)) {
   // A first count fixes the date, and may come just after midnight, or as the device wakes.
-  check_the_day()
+  calendar.check_the_day()
   before = @shifts.first_where(it => it.id == id) else return
   var shift = copy before
   make_change(edit shift)

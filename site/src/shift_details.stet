@@ -5,6 +5,7 @@ import time
 import widgets/dialog
 import widgets/toasts
 import ./book
+import ./calendar
 import ./shift { Shift }
 import ./wording { title_of }
 
@@ -34,7 +35,7 @@ view ShiftDialog(shift: Shift, on.close) {
     (new_name, new_date) = (@name.trim(), @date else return)
 
     // A shift that already has a later date can still be renamed.
-    today = book.today()
+    today = calendar.today()
     if new_date > today and new_date != shift.date {
       @problem = "A shift can't be dated after today, which is {locale.date(today, :long)}."
       return

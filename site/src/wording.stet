@@ -1,7 +1,7 @@
 // Words that several views share.
 import locale
 import time
-import ./book
+import ./calendar
 import ./shift { Shift }
 
 // Such as "Thu, Jan 7", or "Thu, Dec 31, 2026" if that isn't this year.
@@ -10,7 +10,7 @@ pub fn day_of(shift: Shift) -> Text {
 }
 
 pub fn short_date(date: time.Date) -> Text {
-  locale.date(date, if date.year == book.current_day.year { :month_and_day } else { :medium })
+  locale.date(date, if date.year == calendar.current_day.year { :month_and_day } else { :medium })
 }
 
 // Such as "Evening, Thu, Jan 7".
