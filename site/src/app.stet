@@ -22,7 +22,7 @@ claim before book.replace_all(_, _) { dialog.confirm returned true }
 claim before book.undo_trip(_) { dialog.confirm returned true }
 
 // Nor is a trip undone if that would turn its change into income.
-claim before saved.remove_trip(trip) { trips.Trip.kept_by(trip, _) returned none }
+claim before saved.remove_trip(trip, _) { trips.Trip.kept_by(trip, _) returned none }
 
 table Screen | label: Str {
   cash_up    | "Cash-up"
@@ -44,9 +44,9 @@ view Page() {
     >
       view label(screen) { {screen.label} }
     </tabs.Tabs>
-    if not book.is_loading { <Actions/> }
+    if not saved.is_loading { <Actions/> }
   </header>
-  if not book.is_loading {
+  if not saved.is_loading {
     <StorageProblems/>
     if book.is_example { <Welcome on.start={show_count()}/> }
     <main>
@@ -112,19 +112,19 @@ fn show_bank() {
 }
 
 view StorageProblems() {
-  if book.is_unavailable {
+  if saved.is_unavailable {
     <p class="alert danger" role="alert">
       "This browser won't save anything, so your counts will go when the page is closed."
     </p>
   }
-  if book.unreadable > 0 {
+  if saved.unreadable_shift_count > 0 {
     <p class="alert danger" role="alert">
-      "{book.unreadable.with_noun("saved shift", "saved shifts")} couldn't be read, and won't be shown."
+      "{saved.unreadable_shift_count.with_noun("saved shift", "saved shifts")} couldn't be read, and won't be shown."
     </p>
   }
-  if book.unreadable_trips > 0 {
+  if saved.unreadable_trip_count > 0 {
     <p class="alert danger" role="alert">
-      "{book.unreadable_trips.with_noun("saved trip", "saved trips")} couldn't be read, so the safe may show cash that has been banked."
+      "{saved.unreadable_trip_count.with_noun("saved trip", "saved trips")} couldn't be read, so the safe may show cash that has been banked."
     </p>
   }
 }

@@ -7,6 +7,7 @@ import widgets/toasts
 import ./backup { read_backup, write_backup }
 import ./book
 import ./calendar
+import ./saved
 
 pub view BackupDialog(on.close) {
   <dialog.Dialog aria-label="Backup" on.close={on.close()}>
@@ -30,7 +31,7 @@ pub view BackupDialog(on.close) {
       <button
         class="ghost danger"
         style.margin-inline-end="auto"
-        disabled={book.saved_count + book.saved_trip_count == 0}
+        disabled={saved.shift_count + saved.trip_count == 0}
         on.click={ask_to_erase()}
       >
         "Erase everything"
@@ -59,17 +60,17 @@ action restore(file: File) {
     how_many += " and {backup.trips.size.with_noun("trip", "trips")}"
   }
 
-  detail = if book.saved_count == 0 {
+  detail = if saved.shift_count == 0 {
     "This takes the place of the example."
   } else {
-    "This erases the {book.saved_count} that you have here now."
+    "This erases the {saved.shift_count} that you have here now."
   }
 
   if await dialog.confirm(
     "Restore {how_many}?",
     detail: detail + trips_warning(),
     accept: "Restore",
-    is_destructive: book.saved_count + book.saved_trip_count > 0,
+    is_destructive: saved.shift_count + saved.trip_count > 0,
   ) {
     book.replace_all(backup.till_shifts, backup.trips)
     toasts.show("Restored {how_many}.", kind: :success)
@@ -77,8 +78,8 @@ action restore(file: File) {
 }
 
 fn trips_warning() -> Text {
-  if book.saved_trip_count == 0 { return "" }
-  " Your {book.saved_trip_count.with_noun("trip", "trips")} to the bank will go too."
+  if saved.trip_count == 0 { return "" }
+  " Your {saved.trip_count.with_noun("trip", "trips")} to the bank will go too."
 }
 
 action ask_to_erase() {

@@ -1,10 +1,9 @@
-// The shop's shifts and its trips to the bank, which are saved in the browser, and which shift is
-// open.
+// The shop's shifts and trips as the page shows them, which shift is open, and all that can be done
+// to them.
 import page
 import ./calendar { today }
 import ./courier { Envelopes, owed_after }
 import ./dating
-import ./example { example_shifts }
 import ./ledger
 import ./line_move { LineMove }
 import ./mix { Mix }
@@ -13,37 +12,19 @@ import ./plan { Choices }
 import ./safe { safe_of }
 import ./saved
 import ./shift { Shift }
-import ./trips { Trip, Trips, has_same_bag, started_id_prefix }
-
-live own_trips = Trips.of(saved.trips)
-
-// The example can be typed over like a real shop, but it's never saved.
-var example = example_shop()
-var example_trips = List<Trip>()
-var example_choices = Choices {}
+import ./shop
+import ./trips { Trip, has_same_bag, started_id_prefix }
 
 // With none, or the id of a shift that has gone, the latest shift is open.
 var open_id: Text? = none
 
-pub live is_loading = saved.is_loading
-pub live is_unavailable = saved.is_unavailable
-pub live unreadable = saved.unreadable_shifts.size
-pub live saved_count = saved.shifts.size + @unreadable
-pub live saved_trip_count = saved.trips.size + saved.unreadable_trips.size
-pub live unreadable_trips = @saved_trip_count - @own_trips.all.size
-pub live is_example = not saved.has_shifts and @own_trips.all.is_empty()
-pub live trips = if @is_example { Trips.of(@example_trips) } else { @own_trips }
+pub live is_example = shop.is_example
+pub live trips = shop.trips
 
 // These are kept until the next trip is recorded, so that it follows the slip that was printed.
-pub live choices = if @is_example { @example_choices } else { saved.choices }
+pub live choices = shop.choices
 
-pub live shifts = ledger.in_order(
-  dating.as_of(
-    @trips.shifts_from(if @is_example { @example } else { saved.shifts }),
-    @trips,
-    calendar.current_day,
-  )
-)
+pub live shifts = ledger.in_order(dating.as_of(shop.shifts, @trips, calendar.current_day))
 
 pub live open_at = @shifts.find_where(shift => shift.id == @open_id) else (@shifts.size - 1)
 pub live open_shift = @shifts[@open_at]
@@ -75,7 +56,7 @@ pub fn change(id: Str, make_change: fn(edit Shift)) {
   before = @shifts.first_where(it => it.id == id) else return
   var shift = copy before
   make_change(edit shift)
-  if not is_closed(before) or has_same_bag(shift, before) { keep(dating.edited(before, shift)) }
+  if not is_closed(before) or has_same_bag(shift, before) { save(dating.edited(before, shift)) }
 }
 
 // New shifts follow the latest one, so they only keep a mix that reaches it.
@@ -84,7 +65,7 @@ pub fn passes_mix_on(id: Str) -> Bool { not shifts_after(id).any(shift => shift.
 pub fn set_mix(id: Str, mix: Mix) {
   change(id, shift => shift.usual = mix)
   if @trips.is_closed(id) or not passes_mix_on(id) { return }
-  for shift in shifts_after(id) { keep(Shift { ..shift, usual: copy mix }) }
+  for shift in shifts_after(id) { save(Shift { ..shift, usual: copy mix }) }
 }
 
 fn shifts_after(id: Str) -> List<Shift> {
@@ -92,13 +73,7 @@ fn shifts_after(id: Str) -> List<Shift> {
   @shifts[at + 1..]
 }
 
-fn keep(shift: Shift) {
-  if @is_example { @example[shift.id] = shift } else { saved.keep_shift(shift) }
-}
-
-fn example_shop() -> Map<Text, Shift> {
-  Map.of(example_shifts(today()), shift => (shift.id, shift))
-}
+fn save(take shift: Shift) { shop.apply(:save_shift(shift)) }
 
 // Returns false, and does nothing, if the shift is no longer as it was in `before`.
 pub fn replace(before: Shift, after: Shift) -> Bool {
@@ -107,17 +82,15 @@ pub fn replace(before: Shift, after: Shift) -> Bool {
   true
 }
 
-// Both shifts are saved in one turn, so they're stored together or not at all.
 pub fn move_line(move: LineMove) {
   (from, to) = move.made_in(@shifts, @trips)
-  keep(from)
-  keep(to)
-  if not @is_example { saved.announce_apart() }
+  shop.apply(:save_both(from, to))
 }
 
+// Once a shift is saved, its shop takes the place of the example.
 pub fn start_shop(currency: Currency, opening: Amount) {
   shift = Shift.first(page.uuid(), today(), currency, opening)
-  saved.keep_shift(shift)
+  saved.save_shift(shift)
   choose(Choices {})
   open(shift.id)
 }
@@ -129,25 +102,23 @@ pub fn add_shift() -> Bool {
   if not @open_shift.is_counted() { return false }
 
   shift = ledger.next_shift(@shifts, page.uuid(), today())
-  keep(shift)
+  save(shift)
   open(shift.id)
   true
 }
 
-pub fn choose(choices: Choices) {
-  if @is_example { @example_choices = choices } else { saved.keep_choices(choices) }
-}
+pub fn choose(choices: Choices) { shop.apply(:save_choices(choices)) }
 
 // Returns none, and does nothing, if the trip is refused.
 pub fn record_trip() -> Trip? {
-  number = last_trip_number() + 1
+  number = shop.last_trip_number() + 1
   trip = try @safe.next_trip(@shifts, @choices, number, today(), id_for_shift_after(number))
   if trip.change_for is some(shift) {
-    if not @shifts.any(it => it.id == shift.id) { keep(shift) }
+    if not @shifts.any(it => it.id == shift.id) { save(shift) }
     open(shift.id)
   }
 
-  if @is_example { @example_trips.push(trip) } else { saved.keep_trip(trip) }
+  shop.apply(:save_trip(trip))
   choose(Choices {})
   trip
 }
@@ -158,47 +129,26 @@ pub type UndoRefusal = not_latest | kept_by(Shift)
 pub fn undo_trip(trip: Trip) {
   if @trips.all.last() != trip { fail UndoRefusal.not_latest }
   if trip.kept_by(@shifts) is some(shift) { fail UndoRefusal.kept_by(shift) }
-  if @is_example {
-    _ = @example_trips.pop()
-    return
-  }
-
-  // The trip's copies go with it, so any that stand in for what's saved are saved first.
-  stored = saved.shifts
-  for shift in copy @shifts {
-    if stored.get(shift.id)?.as_saved() != shift.as_saved() { keep(shift) }
-  }
-
-  saved.remove_trip(trip)
+  shop.apply(:remove_trip(trip, @shifts))
 }
 
 // Two tabs that record a trip at the same moment start the same shift, unless its id was taken by
 // a trip that's been undone.
 fn id_for_shift_after(trip_number: Int) -> Text {
   id = "{started_id_prefix}{trip_number}"
-  if @shifts.any(shift => shift.id == id) or saved.unreadable_shifts.has(id) {
+  if @shifts.any(shift => shift.id == id) or saved.unreadable_shift_ids.has(id) {
     page.uuid()
   } else {
     id
   }
 }
 
-// A trip that can't be read isn't saved over.
-fn last_trip_number() -> Int {
-  if @is_example { return @example_trips.size }
-  unreadable_numbers = saved.unreadable_trips.filter_map(number => number.to_int())
-  (saved.trips.map(trip => trip.number) + unreadable_numbers).max() else 0
-}
-
 pub fn is_closed(shift: Shift) -> Bool { @trips.is_closed(shift.id) }
 
-// Returns false, and does nothing, if a trip needs the shift. The example comes back whole when
-// there's nothing else to show.
+// Returns false, and does nothing, if a trip needs the shift.
 pub fn remove(id: Str) -> Bool {
   if @trips.needs(id) { return false }
-  saved.remove_shift(id)
-  _ = @example.swap_remove(id)
-  if @example.is_empty() { @example = example_shop() }
+  shop.apply(:remove_shift(id))
   true
 }
 
@@ -208,8 +158,8 @@ pub fn replace_all(shifts: [Shift], take trips: List<Trip>) {
 
   // Only the order of a file's numbers is kept, since they may leave no room for another.
   for at, shift in shifts.sorted_by(it => (it.number, it.id[..])) {
-    saved.keep_shift(Shift { ..shift, number: at + 1 })
+    saved.save_shift(Shift { ..shift, number: at + 1 })
   }
 
-  for at, trip in take trips { saved.keep_trip(Trip { ..trip, number: at + 1 }) }
+  for at, trip in take trips { saved.save_trip(Trip { ..trip, number: at + 1 }) }
 }

@@ -6,7 +6,7 @@ import page
 import storage
 import ./plan { Choices }
 import ./shift { Shift }
-import ./trips { Trip }
+import ./trips { Trip, Trips }
 
 // `no_trip` takes the place of an old trip that has been undone or erased.
 type Item = shift(Shift) | trip(Trip) | no_trip | choices(Choices)
@@ -52,19 +52,36 @@ pub live is_unavailable = @entries.is_unavailable or @old_trips.is_unavailable
 pub live shifts = shifts_in(@entries.all.values())
 
 // This is asked before each shift is saved, so it doesn't wait for all of them to be gathered.
-pub live has_shifts = @entries.all.any((_, entry) => entry.item.value is :shift(_))
-pub live unreadable_shifts = @entries.unreadable.filter(key => not key.has(':'))
+live has_shifts = @entries.all.any((_, entry) => entry.item.value is :shift(_))
+pub live is_empty = not @has_shifts and @trips.all.is_empty()
+pub live unreadable_shift_ids = @entries.unreadable.filter(key => not key.has(':'))
 
 live new_trips = trips_in(@entries.all.values())
 
-pub live trips = (
+live readable_trips = (
   @old_trips.all.filter((number, _) => not @replaced.has(number)).values() + @new_trips
 ).sorted_by(trip => trip.number)
 
-// The numbers of those that can't be read.
-pub live unreadable_trips: List<Text> = @old_trips.unreadable.filter(
+pub live trips = Trips.of(@readable_trips)
+
+live unreadable_trip_numbers: List<Text> = @old_trips.unreadable.filter(
   number => not @replaced.has(number)
 ) + @entries.unreadable.filter_map(key => key.strip_prefix(trip_prefix))
+
+// These two count all that an erase would take, whether or not it can be read.
+pub live shift_count = @shifts.size + @unreadable_shift_count
+pub live trip_count = @readable_trips.size + @unreadable_trip_numbers.size
+
+pub live unreadable_shift_count = @unreadable_shift_ids.size
+
+// This also counts those that don't fit the trips before them.
+pub live unreadable_trip_count = @trip_count - @trips.all.size
+
+// A trip that can't be read isn't saved over.
+pub fn last_trip_number() -> Int {
+  unreadable = @unreadable_trip_numbers.filter_map(number => number.to_int())
+  (@readable_trips.map(trip => trip.number) + unreadable).max() else 0
+}
 
 pub live choices = if @entries.all.get(choices_key)?.item.value is some(:choices(chosen)) {
   chosen
@@ -92,17 +109,33 @@ fn trips_in(take entries: List<Entry>) -> List<Trip> {
   found
 }
 
-fn keep(key: Str, take item: Item) { @entries.set(key, Entry { item: format.Flat(item) }) }
+fn save(key: Str, take item: Item) { @entries.set(key, Entry { item: format.Flat(item) }) }
 
-pub fn keep_shift(shift: Shift) { keep(shift.id, :shift(shift)) }
+pub fn save_shift(shift: Shift) { save(shift.id, :shift(shift)) }
 
-pub fn keep_trip(trip: Trip) { keep("{trip_prefix}{trip.number}", :trip(trip)) }
+// They're saved in one turn, so they're stored together or not at all.
+pub fn save_both(one: Shift, other: Shift) {
+  save_shift(one)
+  save_shift(other)
+  announce_apart()
+}
 
-pub fn keep_choices(choices: Choices) { keep(choices_key, :choices(choices)) }
+pub fn save_trip(trip: Trip) { save("{trip_prefix}{trip.number}", :trip(trip)) }
+
+pub fn save_choices(choices: Choices) { save(choices_key, :choices(choices)) }
 
 pub fn remove_shift(id: Str) { @entries.remove(id) }
 
-pub fn remove_trip(trip: Trip) { remove("{trip_prefix}{trip.number}") }
+// The trip's copies go with it, so any of the shifts `shown` that aren't saved just so are saved
+// first.
+pub fn remove_trip(trip: Trip, shown: [Shift]) {
+  stored = @shifts
+  for shift in shown {
+    if stored.get(shift.id)?.as_saved() != shift.as_saved() { save_shift(shift) }
+  }
+
+  remove("{trip_prefix}{trip.number}")
+}
 
 pub fn remove_all() {
   for key in @entries.all.keys() + @entries.unreadable { remove(key) }
@@ -113,7 +146,7 @@ pub fn remove_all() {
 fn remove(key: Str) {
   if key.strip_prefix(trip_prefix) is some(number)
       and (@old_numbers.has(number) or not @old_trips.is_saved) {
-    keep(key, :no_trip)
+    save(key, :no_trip)
   } else {
     @entries.remove(key)
   }
@@ -121,4 +154,4 @@ fn remove(key: Str) {
 
 // Two saves of just the same keys, at the same moment, can be announced as one, and then the tab
 // that lost goes on showing its own. This has the turn's save name a key that no other has.
-pub fn announce_apart() { @entries.remove(page.uuid()) }
+fn announce_apart() { @entries.remove(page.uuid()) }
