@@ -13,6 +13,7 @@ import ./history_view { History }
 import ./results { Results }
 import ./saved
 import ./shift_details { Note }
+import ./shop
 import ./trips
 import ./welcome { Welcome }
 
@@ -48,7 +49,7 @@ view Page() {
   </header>
   if not saved.is_loading {
     <StorageProblems/>
-    if book.is_example { <Welcome on.start={show_count()}/> }
+    if shop.is_example { <Welcome on.start={show_count()}/> }
     <main>
       <tabs.Panel id="screens">
         match @screen {
@@ -83,7 +84,7 @@ view Actions() {
     >
       <Icon name={icons.archive}/>
     </button>
-    <button class.primary={not book.is_example} on.click={start_cash_up()}>
+    <button class.primary={not shop.is_example} on.click={start_cash_up()}>
       <Icon name={icons.plus}/>"New shift"
     </button>
   </div>

@@ -8,6 +8,7 @@ import ./backup { read_backup, write_backup }
 import ./book
 import ./calendar
 import ./saved
+import ./shop
 
 pub view BackupDialog(on.close) {
   <dialog.Dialog aria-label="Backup" on.close={on.close()}>
@@ -16,7 +17,7 @@ pub view BackupDialog(on.close) {
       "Your shifts and trips are kept only in this browser, so clearing its data would erase them. A backup file keeps them safe, and moves them to another device."
     </p>
     <div class="row">
-      <button disabled={book.is_example} on.click={download()}>
+      <button disabled={shop.is_example} on.click={download()}>
         <Icon name={icons.download}/>"Save a backup"
       </button>
       <uploads.FileButton
@@ -43,7 +44,7 @@ pub view BackupDialog(on.close) {
 
 fn download() {
   Files.download(
-    File([write_backup(book.shifts, trips: book.trips.all)], "till-backup-{calendar.today()}.json")
+    File([write_backup(book.shifts, trips: shop.trips.all)], "till-backup-{calendar.today()}.json")
   )
 }
 

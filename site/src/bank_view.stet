@@ -8,6 +8,7 @@ import ./past_trips { PastTrips }
 import ./paying_in_slip { Kinds, PayingInSlip }
 import ./plan { Choices, change_of, worth_of }
 import ./safe { Refusal }
+import ./shop
 import ./wording { title_of }
 
 // The rest of the shifts that aren't filled in are only counted.
@@ -44,7 +45,7 @@ view InTheSafe(currency: Currency) {
 }
 
 view NextTrip(currency: Currency, on.open: Text) {
-  live moves = book.safe.next_moves(currency, book.choices)
+  live moves = book.safe.next_moves(currency, shop.choices)
   live refusal = book.safe.refusal(@moves)
 
   fn record() {
@@ -62,16 +63,16 @@ view NextTrip(currency: Currency, on.open: Text) {
         <label>
           <input
             type="checkbox"
-            checked={book.choices.gets_change}
-            on.change={book.choose(Choices { ..book.choices, gets_change: checked })}
+            checked={shop.choices.gets_change}
+            on.change={book.choose(Choices { ..shop.choices, gets_change: checked })}
           />
           "Get change"
         </label>
         <label>
           <input
             type="checkbox"
-            checked={book.choices.banks_loose_coins}
-            on.change={book.choose(Choices { ..book.choices, banks_loose_coins: checked })}
+            checked={shop.choices.banks_loose_coins}
+            on.change={book.choose(Choices { ..shop.choices, banks_loose_coins: checked })}
           />
           "Bank the loose coins too"
         </label>
@@ -87,7 +88,7 @@ view NextTrip(currency: Currency, on.open: Text) {
       if @refusal is some(reason) { <Reason reason={reason} on.open={on.open(value)}/> }
       if @refusal is not some(:takes_nothing) { <Covers/> }
       <button
-        class.primary={not book.is_example}
+        class.primary={not shop.is_example}
         disabled={@refusal is not none}
         on.click={record()}
       >

@@ -1,5 +1,4 @@
-// The shop's shifts and trips as the page shows them, which shift is open, and all that can be done
-// to them.
+// The shop's shifts as the page shows them, which one is open, and all that can be done to a shop.
 import page
 import ./calendar { today }
 import ./courier { Envelopes, owed_after }
@@ -18,19 +17,13 @@ import ./trips { Trip, has_same_bag, started_id_prefix }
 // With none, or the id of a shift that has gone, the latest shift is open.
 var open_id: Text? = none
 
-pub live is_example = shop.is_example
-pub live trips = shop.trips
-
-// These are kept until the next trip is recorded, so that it follows the slip that was printed.
-pub live choices = shop.choices
-
-pub live shifts = ledger.in_order(dating.as_of(shop.shifts, @trips, calendar.current_day))
+pub live shifts = ledger.in_order(dating.as_of(shop.shifts(), shop.trips, calendar.current_day))
 
 pub live open_at = @shifts.find_where(shift => shift.id == @open_id) else (@shifts.size - 1)
 pub live open_shift = @shifts[@open_at]
 
 // Only the Bank screen reads this, so the bags aren't shared out again at each key.
-pub live safe = safe_of(@shifts, @trips)
+pub live safe = safe_of(@shifts, shop.trips)
 
 var envelopes = Envelopes()
 
@@ -64,7 +57,7 @@ pub fn passes_mix_on(id: Str) -> Bool { not shifts_after(id).any(shift => shift.
 
 pub fn set_mix(id: Str, mix: Mix) {
   change(id, shift => shift.usual = mix)
-  if @trips.is_closed(id) or not passes_mix_on(id) { return }
+  if shop.trips.is_closed(id) or not passes_mix_on(id) { return }
   for shift in shifts_after(id) { save(Shift { ..shift, usual: copy mix }) }
 }
 
@@ -83,7 +76,7 @@ pub fn replace(before: Shift, after: Shift) -> Bool {
 }
 
 pub fn move_line(move: LineMove) {
-  (from, to) = move.made_in(@shifts, @trips)
+  (from, to) = move.made_in(@shifts, shop.trips)
   shop.apply(:save_both(from, to))
 }
 
@@ -112,7 +105,7 @@ pub fn choose(choices: Choices) { shop.apply(:save_choices(choices)) }
 // Returns none, and does nothing, if the trip is refused.
 pub fn record_trip() -> Trip? {
   number = shop.last_trip_number() + 1
-  trip = try @safe.next_trip(@shifts, @choices, number, today(), id_for_shift_after(number))
+  trip = try @safe.next_trip(@shifts, shop.choices, number, today(), id_for_shift_after(number))
   if trip.change_for is some(shift) {
     if not @shifts.any(it => it.id == shift.id) { save(shift) }
     open(shift.id)
@@ -127,7 +120,7 @@ pub type UndoRefusal = not_latest | kept_by(Shift)
 
 // Does nothing if it fails.
 pub fn undo_trip(trip: Trip) {
-  if @trips.all.last() != trip { fail UndoRefusal.not_latest }
+  if shop.trips.all.last() != trip { fail UndoRefusal.not_latest }
   if trip.kept_by(@shifts) is some(shift) { fail UndoRefusal.kept_by(shift) }
   shop.apply(:remove_trip(trip, @shifts))
 }
@@ -136,18 +129,18 @@ pub fn undo_trip(trip: Trip) {
 // a trip that's been undone.
 fn id_for_shift_after(trip_number: Int) -> Text {
   id = "{started_id_prefix}{trip_number}"
-  if @shifts.any(shift => shift.id == id) or saved.unreadable_shift_ids.has(id) {
+  if @shifts.any(shift => shift.id == id) or saved.has_unreadable_shift(id) {
     page.uuid()
   } else {
     id
   }
 }
 
-pub fn is_closed(shift: Shift) -> Bool { @trips.is_closed(shift.id) }
+pub fn is_closed(shift: Shift) -> Bool { shop.trips.is_closed(shift.id) }
 
 // Returns false, and does nothing, if a trip needs the shift.
 pub fn remove(id: Str) -> Bool {
-  if @trips.needs(id) { return false }
+  if shop.trips.needs(id) { return false }
   shop.apply(:remove_shift(id))
   true
 }

@@ -11,6 +11,7 @@ import ./money { Currency }
 import ./paying_in_slip { PayingInSlip }
 import ./plan { change_of, paid_in }
 import ./shift { Shift }
+import ./shop
 import ./trips { Trip, Trips }
 import ./wording { title_of }
 
@@ -22,19 +23,19 @@ Row is fields.Fields
 pub view PastTrips(currency: Currency) {
   var opened: Trip? = none
 
-  live rows = List.filled_by(book.trips.all.size, order => row_of(book.trips.all[order], order))
+  live rows = List.filled_by(shop.trips.all.size, order => row_of(shop.trips.all[order], order))
   live columns = [
     data_table.column("order", "Date", searchable: false, also_shows: ["date"]),
     data_table.column("paid_in", "Paid in", numeric: true),
     data_table.column("change", "Change", numeric: true),
   ]
   live table = data_table.table(@rows, row => "{row.order}", @columns, default_sort: "-order")
-  live kept_by = book.trips.all.last()?.kept_by(book.shifts)
+  live kept_by = shop.trips.all.last()?.kept_by(book.shifts)
 
   <section class="panel past" aria-label="Past trips">
     <header>
       <h2><Icon name={icons.history}/>"Past trips"</h2>
-      if book.trips.all.last() is some(latest) {
+      if shop.trips.all.last() is some(latest) {
         <button class="ghost small" disabled={@kept_by is not none} on.click={ask_to_undo(latest)}>
           <Icon name={icons.undo_2}/>"Undo trip"
         </button>
@@ -50,7 +51,7 @@ pub view PastTrips(currency: Currency) {
             "order" => <button
               class="link"
               aria-label="Open the slip of trip {row.order + 1}, {locale.date(row.date)}"
-              on.click={@opened = book.trips.all.get(row.order)}
+              on.click={@opened = shop.trips.all.get(row.order)}
             >
               {locale.date(row.date)}
             </button>
@@ -64,7 +65,7 @@ pub view PastTrips(currency: Currency) {
   </section>
 
   // The slip goes if another tab undoes its trip.
-  if @opened is some(trip) and book.trips.all.find(trip) is some(at) {
+  if @opened is some(trip) and shop.trips.all.find(trip) is some(at) {
     <SlipDialog trip={trip} at={at} on.close={@opened = none}/>
   }
 }
@@ -74,7 +75,7 @@ fn row_of(trip: Trip, order: Int) -> Row {
 }
 
 view SlipDialog(trip: Trip, at: Size, on.close) {
-  live left = Trips.of(book.trips.all[..at + 1]).left
+  live left = Trips.of(shop.trips.all[..at + 1]).left
 
   <dialog.Dialog class="old-slip" aria-label="Paying-in slip" on.close={on.close()}>
     <PayingInSlip date={trip.date} currency={trip.currency} moves={trip.moves} left={@left}/>

@@ -7,6 +7,7 @@ import widgets/toasts
 import ./book
 import ./calendar
 import ./shift { Shift }
+import ./shop
 import ./wording { title_of }
 
 pub view EditShiftButton(shift: Shift) {
@@ -72,13 +73,13 @@ view ShiftDialog(shift: Shift, on.close) {
         />
       </label>
       if @problem != "" { <p class="danger" role="alert">{@problem}</p> }
-      if book.trips.needs(shift.id) { <p class="muted kept">{why_kept(shift)}</p> }
+      if shop.trips.needs(shift.id) { <p class="muted kept">{why_kept(shift)}</p> }
       <footer>
         <button
           type="button"
           class="ghost danger"
           style.margin-inline-end="auto"
-          disabled={book.trips.needs(shift.id)}
+          disabled={shop.trips.needs(shift.id)}
           on.click={
             ask_to_delete(shift)
             on.close()

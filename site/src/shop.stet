@@ -8,7 +8,7 @@ import ./shift { Shift }
 import ./trips { Trip, Trips }
 
 // The ways that a shop can be changed. The rules for each are in book.stet.
-pub type Change =
+pub type Update =
   | save_shift(Shift)
   | save_both(Shift, Shift)
   | remove_shift(id: Text)
@@ -24,21 +24,26 @@ var example = Example { shifts: whole_example() }
 
 pub live is_example = saved.is_empty
 pub live trips = if @is_example { Trips.of(@example.trips) } else { saved.trips }
+
+// These last until the next trip is recorded, so that it follows the slip that was printed.
 pub live choices = if @is_example { @example.choices } else { saved.choices }
 
-// These are in no order, and their dates haven't been brought up to today.
-pub live shifts = @trips.shifts_from(if @is_example { @example.shifts } else { saved.shifts })
+// These are in no order, and their dates haven't been brought up to today. As a live value, they'd
+// all be copied again at each key.
+pub fn shifts() -> List<Shift> {
+  @trips.shifts_from(if @is_example { @example.shifts } else { saved.shifts })
+}
 
 pub fn last_trip_number() -> Int {
   if @is_example { @example.trips.size } else { saved.last_trip_number() }
 }
 
-pub fn apply(take change: Change) {
-  if @is_example { apply_to_example(change) } else { apply_to_saved(change) }
+pub fn apply(take update: Update) {
+  if @is_example { apply_to_example(update) } else { apply_to_saved(update) }
 }
 
-fn apply_to_saved(take change: Change) {
-  match take change {
+fn apply_to_saved(take update: Update) {
+  match take update {
     :save_shift(shift) => saved.save_shift(shift)
     :save_both(one, other) => saved.save_both(one, other)
     :remove_shift(id) => saved.remove_shift(id)
@@ -48,8 +53,8 @@ fn apply_to_saved(take change: Change) {
   }
 }
 
-fn apply_to_example(take change: Change) {
-  match take change {
+fn apply_to_example(take update: Update) {
+  match take update {
     :save_shift(shift) => @example.shifts[shift.id] = shift
     :save_both(one, other) => for shift in [one, other] { @example.shifts[shift.id] = shift }
     :remove_shift(id) => {

@@ -8,6 +8,7 @@ import ./line_move { Side }
 import ./money { digits }
 import ./move_button { MoveButton }
 import ./shift { Shift }
+import ./shop
 import ./tally { Line, Tally }
 import ./typed { read_net_amount }
 import ./wording { title_of }
@@ -33,7 +34,7 @@ pub view TallyCell(shift: Shift, tally: Tally, row: Int, is_open: Bool) {
     on.keydown.up.prevent={Window.focus(cell_id(shift.id, row - 1))}
   >
     if @size == 0 {
-      if tally.is_locked_in(shift, book.trips) {
+      if tally.is_locked_in(shift, shop.trips) {
         <small>"None"</small>
       } else {
         <small><Icon name={icons.plus}/>"Add"</small>
@@ -53,7 +54,7 @@ view TallyDialog(shift: Shift, tally: Tally, on.close) {
   var label = ""
   var has_problem = false
 
-  live is_locked = tally.is_locked_in(shift, book.trips)
+  live is_locked = tally.is_locked_in(shift, shop.trips)
 
   // Returns false if what's typed isn't an amount that this list takes.
   fn add(is_refund: Bool = false) -> Bool {
@@ -150,7 +151,7 @@ view Lines(shift: Shift, tally: Tally) {
           <button
             class="icon ghost small"
             aria-label="Remove {tally.noun} {at + 1}"
-            disabled={tally.is_locked_in(shift, book.trips)}
+            disabled={tally.is_locked_in(shift, shop.trips)}
             on.click={book.change(shift.id, it => tally.remove(edit it, at, line))}
           >
             <Icon name={icons.x}/>
