@@ -12,7 +12,7 @@ import ./safe { safe_of }
 import ./saved
 import ./shift { Shift }
 import ./shop
-import ./trips { Trip, has_same_bag, started_id_prefix }
+import ./trips { Trip, has_same_bag }
 
 // With none, or the id of a shift that has gone, the latest shift is open.
 var open_id: Text? = none
@@ -128,7 +128,7 @@ pub fn undo_trip(trip: Trip) {
 // Two tabs that record a trip at the same moment start the same shift, unless its id was taken by
 // a trip that's been undone.
 fn id_for_shift_after(trip_number: Int) -> Text {
-  id = "{started_id_prefix}{trip_number}"
+  id = "after-trip-{trip_number}"
   if @shifts.any(shift => shift.id == id) or saved.has_unreadable_shift(id) {
     page.uuid()
   } else {

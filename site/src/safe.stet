@@ -4,6 +4,7 @@ import ./bag { Bag, bag_of, bagged, with_bags }
 import ./cash { piles_in }
 import ./cash_up { share_out }
 import ./change_order { OrderLine, change_order }
+import ./dating
 import ./ledger { next_shift }
 import ./money { Currency, Piece }
 import ./plan { Choices, Move, Stock, change_of, count_in, left_after, plan, taken }
@@ -85,7 +86,7 @@ pub fn Safe.next_trip(
   var change_for: Shift? = none
   if change_of(moves) != 0 {
     change_for = if latest.is_counted() {
-      Shift { ..next_shift(shifts, new_id, today), follows_today: true }
+      dating.started_by_trip(next_shift(shifts, new_id, today))
     } else {
       latest
     }

@@ -15,7 +15,10 @@ pub data Shift {
   // Puts the shifts of one day in order.
   number: Int,
   name: Text,
-  // A trip sets this in a shift that it starts. If it's none, nothing has said either way.
+  // Whether its date moves forward to today, which only dating.stet reads or sets.
+  // - true: a trip started it, and it has never been counted, renamed or redated.
+  // - false: it has been counted, renamed or redated.
+  // - none: neither has been recorded. It stays put, unless an older till's trip started it.
   follows_today: Bool? = none,
   currency: Currency,
   opening: Amount,

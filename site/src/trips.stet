@@ -7,9 +7,6 @@ import ./money { Currency, Piece }
 import ./plan { Move, Stock, change_of, count_in, left_after, paid_in, taken }
 import ./shift { Shift }
 
-// The id of a shift that a trip starts is this and the trip's number, unless that's taken.
-pub const started_id_prefix = "after-trip-"
-
 // A trip has its own copy of each shift that it covers or gives change to. Tabs can't lock what
 // they save, so one that hasn't heard of the trip could still change or delete the original.
 pub data Trip {
@@ -168,16 +165,10 @@ pub proof fn undoing_makes_nothing_over(trip: Trip, shifts: [Shift], shift: Shif
 
 pub fn Trips.is_closed(self, shift_id: Str) -> Bool { @holds.get(shift_id)?.is_closed else false }
 
-// Whether a trip started this shift, with the name and date that it still has. That's all there is
-// to go by if an earlier version saved it.
-pub fn Trips.started_just_so(self, shift: Shift) -> Bool {
-  started = @holds.get(shift.id)?.shift else return false
-  shift.id.starts_with(started_id_prefix)
-    and shift.name == started.name
-    and shift.date == started.date
-}
+// The shift as it was when a trip covered it, or else when one first gave it change.
+pub fn Trips.copy_of(self, shift_id: Str) -> read Shift? { @holds.get(shift_id)?.shift }
 
-// Such a shift can't be deleted.
+// A shift that a trip has a copy of can't be deleted.
 pub fn Trips.needs(self, shift_id: Str) -> Bool { @holds.has(shift_id) }
 
 // The shop's shifts, from those that are saved by id. Each gets its change, and whatever has been
