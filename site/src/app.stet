@@ -14,7 +14,7 @@ import ./results { Results }
 import ./saved
 import ./shift_details { Note }
 import ./shop
-import ./trips
+import ./undoing
 import ./welcome { Welcome }
 
 // No shift is deleted, and no trip is undone, without a yes.
@@ -23,7 +23,7 @@ claim before book.replace_all(_, _) { dialog.confirm returned true }
 claim before book.undo_trip(_) { dialog.confirm returned true }
 
 // Nor is a trip undone if that would turn its change into income.
-claim before saved.remove_trip(trip, _) { trips.Trip.kept_by(trip, _) returned none }
+claim before saved.remove_trip(trip, _) { undoing.undo_blocker(trip, _) returned none }
 
 table Screen | label: Str {
   cash_up    | "Cash-up"

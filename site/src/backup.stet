@@ -1,6 +1,7 @@
 // A file that holds every shift and trip, for safekeeping or for moving to another device.
 import json { Json }
 import ./bag { bag_of, bagged }
+import ./closing { shifts_under }
 import ./money { Currency, Piece }
 import ./plan { taken }
 import ./shift { Shift }
@@ -54,7 +55,7 @@ pub fn read_backup(text: Str) -> Backup? {
 
 // The trips' copies of the shifts and their bags agree with the shifts themselves.
 fn are_trips_of(trips: Trips, shifts: [Shift], currency: Currency) -> Bool {
-  settled = trips.shifts_from(Map.of(shifts, shift => (shift.id, shift)))
+  settled = shifts_under(trips, Map.of(shifts, shift => (shift.id, shift)))
   settled.map(shift => shift.as_saved()) == shifts
     and trips.all.all(
       trip => trip.currency == currency

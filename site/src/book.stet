@@ -1,6 +1,7 @@
 // The shop's shifts as the page shows them, which one is open, and all that can be done to a shop.
 import page
 import ./calendar { today }
+import ./closing { has_same_bag }
 import ./courier { Envelopes, owed_after }
 import ./dating
 import ./ledger
@@ -12,7 +13,8 @@ import ./safe { safe_of }
 import ./saved
 import ./shift { Shift }
 import ./shop
-import ./trips { Trip, has_same_bag }
+import ./trips { Trip }
+import ./undoing { undo_blocker }
 
 // With none, or the id of a shift that has gone, the latest shift is open.
 var open_id: Text? = none
@@ -116,12 +118,12 @@ pub fn record_trip() -> Trip? {
   trip
 }
 
-pub type UndoRefusal = not_latest | kept_by(Shift)
+pub type UndoRefusal = not_latest | blocked_by(Shift)
 
 // Does nothing if it fails.
 pub fn undo_trip(trip: Trip) {
   if shop.trips.all.last() != trip { fail UndoRefusal.not_latest }
-  if trip.kept_by(@shifts) is some(shift) { fail UndoRefusal.kept_by(shift) }
+  if undo_blocker(trip, @shifts) is some(shift) { fail UndoRefusal.blocked_by(shift) }
   shop.apply(:remove_trip(trip, @shifts))
 }
 

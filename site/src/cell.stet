@@ -1,8 +1,10 @@
 import browser
 import widgets/toasts
 import ./book
+import ./closing { is_cell_locked }
 import ./field { Field }
 import ./shift { Shift }
+import ./shop
 import ./wording { title_of }
 
 // One field of the grid. It's saved at each key, so the sums follow the typing. Text that can't be
@@ -11,7 +13,7 @@ pub view Cell(shift: Shift, field: Field, row: Int, is_open: Bool) {
   var draft: Text? = none
   var before = ""
 
-  live is_locked = field.decides_the_bag() and book.is_closed(shift)
+  live is_locked = is_cell_locked(field, shift, shop.trips)
   live is_wrong = @draft is some(text) and field.entered(shift, text) is none
 
   fn enter(text: Str) {

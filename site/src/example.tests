@@ -13,7 +13,7 @@ test "the example's trip can't be undone while its change is in a count, and is 
   fill_in_open_shift(tab, [("$20 bills", "12"), ("$1 bills", "1"), ("Register cash sales", "0")])
   expect tab.is_visible("It all balances")
   tab.click("Bank")
-  expect tab.is_disabled("Undo trip") and tab.has_text(css(".past .kept"), "Morning, Mon, Mar 1")
+  expect tab.is_disabled("Undo trip") and tab.has_text(css(".past .blocked"), "Morning, Mon, Mar 1")
 
   tab.click("Cash-up")
   fill_in_open_shift(tab, [("$20 bills", "10"), ("$1 bills", "")])

@@ -24,8 +24,6 @@ pub fn Field.title(self) -> Text {
   }
 }
 
-pub fn Field.decides_the_bag(self) -> Bool { self is (:count(_) | :to_leave) }
-
 pub fn Field.text_in(self, shift: Shift) -> Text {
   match self {
     :count(piece) => shift.counts.get(piece).map(count => "{count}") else ""

@@ -67,3 +67,6 @@ pub fn trip_after(shifts: [Shift], trips: Trips) -> Trip {
   safe_of(shifts, trips).next_trip(shifts, Choices {}, number, day("2027-01-09"), "after-{number}")
     else panic("that trip was refused")
 }
+
+// The balanced shift's trip. Its bag has a $100 bill, ten $20 bills, two $5, two $1 and three 25¢.
+pub fn first_trip() -> Trip { trip_after([balanced_shift()], Trips.of([])) }

@@ -1,8 +1,9 @@
 // Moving a line of a list to the same list in another shift.
 import ./cash_up { takings }
+import ./closing { has_same_bag, is_list_locked }
 import ./shift { Shift }
 import ./tally { Line, Tally }
-import ./trips { Trips, has_same_bag }
+import ./trips { Trips }
 
 pub table Side | step: Int {
   before       | -1
@@ -82,7 +83,9 @@ pub fn LineMove.made_in(self, shifts: [Shift], trips: Trips) -> (Shift, Shift) {
 
   var from = @from.shift_in(shifts, @tally) else fail Refusal.changed
   var to = @to.shift_in(shifts, @tally) else fail Refusal.changed
-  if @tally.is_locked_in(from, trips) or @tally.is_locked_in(to, trips) { fail Refusal.closed }
+  if is_list_locked(@tally, from, trips) or is_list_locked(@tally, to, trips) {
+    fail Refusal.closed
+  }
 
   @tally.transfer(edit from, @from.at, edit to, @to.at)
   (from, to)

@@ -1,6 +1,7 @@
 import icons { Icon }
 import widgets/toasts
 import ./book
+import ./closing { is_list_locked }
 import ./line_move { LineMove, Refusal, Side }
 import ./shift { Shift }
 import ./shop
@@ -10,8 +11,8 @@ import ./wording { title_of }
 // Moves the line at `at` to `neighbor`, which is the shift on that side.
 pub view MoveButton(shift: Shift, tally: Tally, at: Size, side: Side, neighbor: Shift?) {
   live can_move = neighbor is some(other)
-    and not tally.is_locked_in(shift, shop.trips)
-    and not tally.is_locked_in(other, shop.trips)
+    and not is_list_locked(tally, shift, shop.trips)
+    and not is_list_locked(tally, other, shop.trips)
 
   <button
     class="icon ghost small"
@@ -26,7 +27,7 @@ pub view MoveButton(shift: Shift, tally: Tally, at: Size, side: Side, neighbor: 
 
 fn tip(tally: Tally, side: Side, neighbor: Shift?) -> Text {
   other = neighbor else return "There's no shift {side.name} this one"
-  if tally.is_locked_in(other, shop.trips) {
+  if is_list_locked(tally, other, shop.trips) {
     "{title_of(other)} is closed, since a trip to the bank has covered its bag"
   } else {
     "Move to {title_of(other)}"

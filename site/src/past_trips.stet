@@ -13,6 +13,7 @@ import ./plan { change_of, paid_in }
 import ./shift { Shift }
 import ./shop
 import ./trips { Trip, Trips }
+import ./undoing { undo_blocker }
 import ./wording { title_of }
 
 // `order` is the trip's place in the list, which sorts the trips of one day as well.
@@ -30,18 +31,22 @@ pub view PastTrips(currency: Currency) {
     data_table.column("change", "Change", numeric: true),
   ]
   live table = data_table.table(@rows, row => "{row.order}", @columns, default_sort: "-order")
-  live kept_by = shop.trips.all.last()?.kept_by(book.shifts)
+  live blocker = if shop.trips.all.last() is some(latest) {
+    undo_blocker(latest, book.shifts)
+  } else {
+    none
+  }
 
   <section class="panel past" aria-label="Past trips">
     <header>
       <h2><Icon name={icons.history}/>"Past trips"</h2>
       if shop.trips.all.last() is some(latest) {
-        <button class="ghost small" disabled={@kept_by is not none} on.click={ask_to_undo(latest)}>
+        <button class="ghost small" disabled={@blocker is not none} on.click={ask_to_undo(latest)}>
           <Icon name={icons.undo_2}/>"Undo trip"
         </button>
       }
     </header>
-    if @kept_by is some(shift) { <p class="muted kept">{why_kept(shift)}</p> }
+    if @blocker is some(shift) { <p class="muted blocked">{why_not_undone(shift)}</p> }
     if @rows.is_empty() {
       <p class="muted">"No trip has been recorded yet."</p>
     } else {
@@ -86,7 +91,7 @@ view SlipDialog(trip: Trip, at: Size, on.close) {
   </dialog.Dialog>
 }
 
-fn why_kept(shift: Shift) -> Text {
+fn why_not_undone(shift: Shift) -> Text {
   "The latest trip can't be undone, since its change went to {title_of(shift)}, which has been counted. That change would become income."
 }
 
@@ -103,7 +108,7 @@ action ask_to_undo(trip: Trip) {
     book.undo_trip(trip) catch refusal {
       reason = match refusal {
         :not_latest => "That's no longer the latest trip, so nothing was undone."
-        :kept_by(shift) => why_kept(shift)
+        :blocked_by(shift) => why_not_undone(shift)
       }
 
       toasts.show(reason, kind: :warning)

@@ -89,7 +89,7 @@ test "an undone trip gives back the bag that it covered, even if another tab sav
 
 fn expect_refusal(tab: BrowserTab, income: Str) {
   expect income_and_safe(tab).0 == income and tab.is_disabled("Undo trip")
-  expect tab.has_text(css(".past .kept"), "Shift 2, Mon, Mar 1")
+  expect tab.has_text(css(".past .blocked"), "Shift 2, Mon, Mar 1")
   expect listed_trips(tab) == ["Mar 1, 2027", "$0.50", "$99.50"]
 }
 
@@ -102,7 +102,7 @@ test "a trip can't be undone once its change has been counted, until that count 
   tab.click("Cash-up")
   fill_in(tab, 2, with_the_change.map(((row, _)) => (row, Str(""))))
   for button in ["Bank", "Undo trip", "Undo"] { tab.click(button) }
-  expect listed_trips(tab) == [] and tab.count(css(".past .kept")) == 0
+  expect listed_trips(tab) == [] and tab.count(css(".past .blocked")) == 0
 }
 
 test "a yes undoes nothing if another tab has since counted the change" {

@@ -1,4 +1,5 @@
 import ./cash_up { figures_of, paid }
+import ./closing { shifts_under }
 import ./helpers { balanced_shift, day, trip_after }
 import ./ledger { in_order }
 import ./plan { paid_in }
@@ -40,7 +41,7 @@ test "every piece is accounted for, whatever is counted, banked, deleted or undo
 ) {
   var saved = Map.of([balanced_shift()], shift => (shift.id, shift)), made = List<Trip>()
   for turn, step in steps {
-    shifts = in_order(Trips.of(made).shifts_from(saved))
+    shifts = in_order(shifts_under(Trips.of(made), saved))
     match step {
       :count(at, kind, count) => {
         var shift = copy shifts[at % shifts.size]
@@ -66,7 +67,7 @@ test "every piece is accounted for, whatever is counted, banked, deleted or undo
       :undo => _ = made.pop()
     }
 
-    expect_all_accounted_for(Trips.of(made).shifts_from(saved), made)
+    expect_all_accounted_for(shifts_under(Trips.of(made), saved), made)
   }
 }
 

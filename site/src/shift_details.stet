@@ -73,7 +73,7 @@ view ShiftDialog(shift: Shift, on.close) {
         />
       </label>
       if @problem != "" { <p class="danger" role="alert">{@problem}</p> }
-      if shop.trips.needs(shift.id) { <p class="muted kept">{why_kept(shift)}</p> }
+      if shop.trips.needs(shift.id) { <p class="muted blocked">{why_not_deleted(shift)}</p> }
       <footer>
         <button
           type="button"
@@ -94,7 +94,7 @@ view ShiftDialog(shift: Shift, on.close) {
   </dialog.AlertDialog>
 }
 
-fn why_kept(shift: Shift) -> Text {
+fn why_not_deleted(shift: Shift) -> Text {
   deed = if book.is_closed(shift) { "covered its bag" } else { "put change in its drawer" }
   "This shift can't be deleted, since a trip to the bank has {deed}."
 }
@@ -109,7 +109,7 @@ action ask_to_delete(shift: Shift) {
     is_destructive: true,
   ) {
     // Another tab may have recorded a trip while the question was open.
-    if not book.remove(shift.id) { toasts.show(why_kept(shift), kind: :warning) }
+    if not book.remove(shift.id) { toasts.show(why_not_deleted(shift), kind: :warning) }
   }
 }
 

@@ -1,6 +1,7 @@
 // The shop that's showing: the saved one, or the example while nothing is saved. Only this file
 // chooses between them, so an action works on either by reading from here and calling `apply`.
 import ./calendar { today }
+import ./closing { shifts_under }
 import ./example { example_shifts }
 import ./plan { Choices }
 import ./saved
@@ -31,7 +32,7 @@ pub live choices = if @is_example { @example.choices } else { saved.choices }
 // These are in no order, and their dates haven't been brought up to today. As a live value, they'd
 // all be copied again at each key.
 pub fn shifts() -> List<Shift> {
-  @trips.shifts_from(if @is_example { @example.shifts } else { saved.shifts })
+  shifts_under(@trips, if @is_example { @example.shifts } else { saved.shifts })
 }
 
 pub fn last_trip_number() -> Int {

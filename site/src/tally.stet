@@ -2,7 +2,6 @@
 import ./cash_up { paid, takings }
 import ./money { NetAmount }
 import ./shift { Payment, Shift }
-import ./trips { Trips }
 
 pub table Tally | title: Str    | noun: Str | label_name: Str? | help: Str {
   parcels       | "Parcel cash" | "parcel"  | "Name or number" | "Cash that you collected for a courier. It goes in the envelope, and is never shop income."
@@ -37,11 +36,6 @@ pub fn Tally.total(self, shift: Shift) -> Int {
 // Only a card slip can be a refund.
 pub fn Tally.accepts(self, amount: NetAmount) -> Bool {
   amount > 0 or (amount < 0 and self == :slips)
-}
-
-// Of the three lists, only the parcels decide what goes in the bag.
-pub fn Tally.is_locked_in(self, shift: Shift, trips: Trips) -> Bool {
-  self == :parcels and trips.is_closed(shift.id)
 }
 
 pub fn Tally.add(self, edit shift: Shift, line: Line) {

@@ -4,6 +4,7 @@ import widgets/toasts
 import ./book
 import ./cell { cell_id }
 import ./closed_note { ClosedNote }
+import ./closing { is_list_locked }
 import ./line_move { Side }
 import ./money { digits }
 import ./move_button { MoveButton }
@@ -34,7 +35,7 @@ pub view TallyCell(shift: Shift, tally: Tally, row: Int, is_open: Bool) {
     on.keydown.up.prevent={Window.focus(cell_id(shift.id, row - 1))}
   >
     if @size == 0 {
-      if tally.is_locked_in(shift, shop.trips) {
+      if is_list_locked(tally, shift, shop.trips) {
         <small>"None"</small>
       } else {
         <small><Icon name={icons.plus}/>"Add"</small>
@@ -54,7 +55,7 @@ view TallyDialog(shift: Shift, tally: Tally, on.close) {
   var label = ""
   var has_problem = false
 
-  live is_locked = tally.is_locked_in(shift, shop.trips)
+  live is_locked = is_list_locked(tally, shift, shop.trips)
 
   // Returns false if what's typed isn't an amount that this list takes.
   fn add(is_refund: Bool = false) -> Bool {
@@ -151,7 +152,7 @@ view Lines(shift: Shift, tally: Tally) {
           <button
             class="icon ghost small"
             aria-label="Remove {tally.noun} {at + 1}"
-            disabled={tally.is_locked_in(shift, shop.trips)}
+            disabled={is_list_locked(tally, shift, shop.trips)}
             on.click={book.change(shift.id, it => tally.remove(edit it, at, line))}
           >
             <Icon name={icons.x}/>

@@ -64,7 +64,10 @@ pub fn expect_three_closed_shifts(tab: BrowserTab) {
     if number > 1 { tab.click("Later shift") }
     tab.click("Edit shift")
     expect tab.is_disabled("Delete shift")
-    expect tab.has_text(css(".kept"), if number < 4 { "covered its bag" } else { "put change in" })
+    expect tab.has_text(
+      css(".blocked"),
+      if number < 4 { "covered its bag" } else { "put change in" },
+    )
     tab.click("Cancel")
   }
 

@@ -1,8 +1,8 @@
-// The trips that have been made to the bank, and what they fix in the shifts.
+// The trips that have been made to the bank, each checked against those before it. closing.stet has
+// what they close in a shift, and undoing.stet has when one can be undone.
 import json { Json }
 import time
 import ./bag { Bag, bagged, with_bags }
-import ./cash_up { figures_of }
 import ./money { Currency, Piece }
 import ./plan { Move, Stock, change_of, count_in, left_after, paid_in, taken }
 import ./shift { Shift }
@@ -23,13 +23,13 @@ pub Trip is Json
 
 // A shift that a trip has covered or given change to, as it was then, and all the change that it
 // got.
-data Hold { shift: Shift, is_closed: Bool = false, change: Size = 0 }
+pub data Hold { shift: Shift, is_closed: Bool = false, change: Size = 0 }
 
 // `left` is what the trips have left of the bags that they covered.
 pub type Trips {
   pub readonly all: List<Trip> = [],
   pub readonly left: Stock = Map(),
-  holds: Map<Text, Hold> = Map(),
+  pub readonly holds: Map<Text, Hold> = Map(),
 }
   // Every piece of every covered bag has been taken out or is still there.
   claim every piece: Piece {
@@ -121,48 +121,6 @@ fn Trip.makes_sense(self) -> Bool {
     and (change_of(@moves) > 0) == (@change_for is not none)
 }
 
-// The shift that stops this trip from being undone, since the change may be in its count. If it's
-// short by just that much, the change never went in.
-pub fn Trip.kept_by(self, shifts: [Shift]) -> Shift? {
-  claim if result is some(shift) {
-    shifts.has(shift)
-      and shift.id == @change_for?.id
-      and shift.is_counted()
-      and not (shift.can_be_checked() and figures_of(shift).cash_difference == -change_of(@moves))
-  }
-
-  claim if result is none {
-    every shift in shifts {
-      if shift.id == @change_for?.id and shift.is_counted() {
-        shift.can_be_checked() and figures_of(shift).cash_difference == -change_of(@moves)
-      }
-    }
-  }
-
-  id = (try @change_for).id
-  shifts.first_where(
-    shift => shift.id == id and shift.is_counted() and not is_short_by(shift, change_of(@moves))
-  )
-}
-
-fn is_short_by(shift: Shift, amount: Int) -> Bool {
-  shift.can_be_checked() and figures_of(shift).cash_difference == -amount
-}
-
-// Undoing a trip never makes a counted shift's cash over. If it changes its difference at all, the
-// shift then balances. `undone` is the shift once the trip's change has come off.
-pub proof fn undoing_makes_nothing_over(trip: Trip, shifts: [Shift], shift: Shift, undone: Shift) {
-  require trip.kept_by(shifts) is none and shifts.has(shift) and shift.is_counted()
-  require identical(undone, Shift { ..shift, change_put_in: undone.change_put_in })
-  require undone.change_put_in == shift.change_put_in - trip.change_to(shift.id)
-  claim figures_of(undone).cash_difference == figures_of(shift).cash_difference
-    or figures_of(undone).cash_difference == 0
-
-  prove undone.piles() == shift.piles()
-  prove figures_of(undone).cash_difference
-    == figures_of(shift).cash_difference + trip.change_to(shift.id)
-}
-
 pub fn Trips.is_closed(self, shift_id: Str) -> Bool { @holds.get(shift_id)?.is_closed else false }
 
 // The shift as it was when a trip covered it, or else when one first gave it change.
@@ -170,56 +128,6 @@ pub fn Trips.copy_of(self, shift_id: Str) -> read Shift? { @holds.get(shift_id)?
 
 // A shift that a trip has a copy of can't be deleted.
 pub fn Trips.needs(self, shift_id: Str) -> Bool { @holds.has(shift_id) }
-
-// The shop's shifts, from those that are saved by id. Each gets its change, and whatever has been
-// changed or deleted in spite of a trip is put back.
-pub fn Trips.shifts_from(self, saved: Map<Text, Shift>) -> List<Shift> {
-  // Whatever has been saved since, a covered shift still has all that decided its bag.
-  claim every trip in @all {
-    every bag in trip.bags {
-      every shift in result {
-        if shift.id == bag.shift.id { has_same_bag(shift, bag.shift) }
-      }
-    }
-  }
-
-  claim every shift in result { shift.change_put_in == change_given(@all, shift.id) }
-
-  var shifts = saved.values()
-  for id, hold in @holds {
-    if not saved.has(id) { shifts.push(hold.shift) }
-  }
-
-  for at, edit shift in shifts {
-    invariant every done in shifts[..at] { @agrees_with(done) }
-
-    if @holds.get(shift.id) is some(hold) {
-      hold.apply(edit shift)
-    } else if shift.change_put_in != 0 {
-      shift.change_put_in = 0
-    }
-  }
-
-  shifts
-}
-
-// This runs for thousands of shifts at each key, so it only writes what differs.
-fn Hold.apply(self, edit shift: Shift) {
-  if shift.change_put_in != @change { shift.change_put_in = @change }
-  if @is_closed and not has_same_bag(shift, @shift) {
-    (shift.currency, shift.counts, shift.parcels) = (@shift.currency, @shift.counts, @shift.parcels)
-    (shift.to_leave, shift.usual) = (@shift.to_leave, @shift.usual)
-  }
-}
-
-// They agree in all that decides what goes in the bag.
-pub fn has_same_bag(one: Shift, other: Shift) -> Bool {
-  one.currency == other.currency
-    and one.counts == other.counts
-    and one.parcels == other.parcels
-    and one.to_leave == other.to_leave
-    and one.usual == other.usual
-}
 
 // The rest of this file is the vocabulary of the claims.
 
@@ -235,19 +143,14 @@ spec fn closes(holds: Map<Text, Hold>, shift: Shift) -> Bool {
   holds.get(shift.id) is some(hold) and hold.is_closed and identical(hold.shift, shift)
 }
 
-spec fn Trips.agrees_with(self, shift: Shift) -> Bool {
-  hold = @holds.get(shift.id) else return shift.change_put_in == 0
-  shift.change_put_in == hold.change and (not hold.is_closed or has_same_bag(shift, hold.shift))
-}
-
 spec fn change_held(holds: Map<Text, Hold>, shift_id: Str) -> Int {
   holds.get(shift_id)?.change else 0
 }
 
-spec fn change_given(trips: [Trip], shift_id: Str) -> Int {
+pub spec fn change_given(trips: [Trip], shift_id: Str) -> Int {
   trips.sum(trip => trip.change_to(shift_id))
 }
 
-spec fn Trip.change_to(self, shift_id: Str) -> Int {
+pub spec fn Trip.change_to(self, shift_id: Str) -> Int {
   if @change_for is some(shift) and shift.id == shift_id { change_of(@moves) } else { 0 }
 }
