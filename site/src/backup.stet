@@ -31,7 +31,7 @@ pub fn read_backup(text: Str) -> Backup? {
   // Its trips take no more of a kind than their bags held.
   claim if result is some(backup) {
     every piece: Piece {
-      backup.trips.sum(trip => taken(trip.moves, piece))
+      backup.trips.sum(trip => taken(trip.rows, piece))
         <= backup.trips.sum(trip => bagged(trip.bags, piece))
     }
   }

@@ -58,7 +58,7 @@ test "a backup is refused if its trips take more of a kind than their bags held"
   // The bags hold eight 25¢ coins, which are the tenth kind.
   var backup = banked_example()
   handed = each(8, 9)
-  backup.trips[0].moves[9].handed = handed
+  backup.trips[0].rows[9].handed = handed
   expect (read_back(backup) is none) == (handed > 8)
 }
 

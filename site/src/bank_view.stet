@@ -45,13 +45,13 @@ view InTheSafe(currency: Currency) {
 }
 
 view NextTrip(currency: Currency, on.open: Text) {
-  live moves = book.safe.next_moves(currency, shop.choices)
-  live refusal = book.safe.refusal(@moves)
+  live planned = book.safe.next_plan(currency, shop.choices)
+  live refusal = book.safe.refusal(@planned)
 
   fn record() {
     trip = book.record_trip() else return
     reminder = trip.change_for.map(
-      shift => " Put {currency.show(change_of(trip.moves))} of change in the drawer for {title_of(shift)}."
+      shift => " Put {currency.show(change_of(trip.rows))} of change in the drawer for {title_of(shift)}."
     )
     toasts.show("The trip is recorded.{reminder else ""}", kind: :success)
   }
@@ -81,8 +81,8 @@ view NextTrip(currency: Currency, on.open: Text) {
     <PayingInSlip
       date={calendar.current_day}
       currency={currency}
-      moves={@moves}
-      left={book.safe.after(@moves)}
+      rows={@planned}
+      left={book.safe.after(@planned)}
     />
     <footer>
       if @refusal is some(reason) { <Reason reason={reason} on.open={on.open(value)}/> }

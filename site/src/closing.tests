@@ -15,14 +15,14 @@ test "the shifts that a trip needs come back if they've gone" {
   trip = first_trip()
   shifts = shifts_under(Trips.of([trip]), Map())
   expect shifts.map(shift => (shift.id, Int(shift.change_put_in)))
-    == [("a", 0), ("after-1", change_of(trip.moves))]
+    == [("a", 0), ("after-1", change_of(trip.rows))]
 }
 
 test "two trips' change for one drawer adds up" {
   trip = first_trip()
   again = Trip { ..trip, bags: [bag_of(Shift { ..balanced_shift(), id: "b" })] }
   expect shifts_under(Trips.of([trip, again]), Map()).map(shift => Int(shift.change_put_in))
-    == [0, 2 * change_of(trip.moves), 0]
+    == [0, 2 * change_of(trip.rows), 0]
 }
 
 test "a shift that was edited while it had change has none once the trip is undone" {

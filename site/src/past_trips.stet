@@ -76,14 +76,14 @@ pub view PastTrips(currency: Currency) {
 }
 
 fn row_of(trip: Trip, order: Int) -> Row {
-  Row { order, date: trip.date, paid_in: paid_in(trip.moves), change: change_of(trip.moves) }
+  Row { order, date: trip.date, paid_in: paid_in(trip.rows), change: change_of(trip.rows) }
 }
 
 view SlipDialog(trip: Trip, at: Size, on.close) {
   live left = Trips.of(shop.trips.all[..at + 1]).left
 
   <dialog.Dialog class="old-slip" aria-label="Paying-in slip" on.close={on.close()}>
-    <PayingInSlip date={trip.date} currency={trip.currency} moves={trip.moves} left={@left}/>
+    <PayingInSlip date={trip.date} currency={trip.currency} rows={trip.rows} left={@left}/>
     <footer>
       <button on.click={Window.print()}><Icon name={icons.printer}/>"Print slip"</button>
       <button on.click={on.close()}>"Close"</button>
@@ -100,7 +100,7 @@ action ask_to_undo(trip: Trip) {
 
   if await dialog.confirm(
     "Undo the trip of {locale.date(trip.date)}?",
-    detail: "It paid in {trip.currency.show(paid_in(trip.moves))}. Its bags will wait again, their shifts will reopen, and any change will come off the drawer.",
+    detail: "It paid in {trip.currency.show(paid_in(trip.rows))}. Its bags will wait again, their shifts will reopen, and any change will come off the drawer.",
     accept: "Undo",
     is_destructive: true,
   ) {

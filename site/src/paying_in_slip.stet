@@ -3,21 +3,21 @@ import locale
 import time
 import ./money { Currency, Piece, digits }
 import ./piece_view { PieceView }
-import ./plan { Move, Stock, change_of, count_in, paid_in, worth_of }
+import ./plan { PlanRow, Stock, change_of, count_in, paid_in, worth_of }
 
 // `left` is what stays in the safe.
-pub view PayingInSlip(date: time.Date, currency: Currency, moves: List<Move>, left: Stock) {
-  live handed = Map.of(moves, move => (move.piece, move.handed))
-  live from_safe = Map.of(moves, move => in_pieces(move.piece, move.from_safe))
-  live bought = Map.of(moves, move => in_pieces(move.piece, move.bought))
-  live unbought = Map.of(moves, move => in_pieces(move.piece, move.unbought))
+pub view PayingInSlip(date: time.Date, currency: Currency, rows: List<PlanRow>, left: Stock) {
+  live handed = Map.of(rows, row => (row.piece, row.handed))
+  live from_safe = Map.of(rows, row => in_pieces(row.piece, row.from_safe))
+  live bought = Map.of(rows, row => in_pieces(row.piece, row.bought))
+  live unbought = Map.of(rows, row => in_pieces(row.piece, row.unbought))
 
   <div class="slip">
     <header>
       <hgroup><h2>"Paying-in slip"</h2><p>{locale.date(date, :long)}</p></hgroup>
       <dl>
-        <div><dt>"Paid in"</dt><dd>{currency.show(paid_in(moves))}</dd></div>
-        <div><dt>"Change"</dt><dd>{currency.show(change_of(moves))}</dd></div>
+        <div><dt>"Paid in"</dt><dd>{currency.show(paid_in(rows))}</dd></div>
+        <div><dt>"Change"</dt><dd>{currency.show(change_of(rows))}</dd></div>
       </dl>
     </header>
     <div class="parts">

@@ -7,8 +7,8 @@ fn order_of(packs: [(Piece, Count)]) -> List<OrderLine> {
 }
 
 // The kinds that have any, each as (from the safe, handed over, bought, unbought).
-fn parts(moves: [Move]) -> List<(Piece, (Int, Int, Int, Int))> {
-  moves
+fn parts(rows: [PlanRow]) -> List<(Piece, (Int, Int, Int, Int))> {
+  rows
     .map(it => (it.piece, (Int(it.from_safe), Int(it.handed), Int(it.bought), Int(it.unbought))))
     .filter(part => part.1 != (0, 0, 0, 0))
 }
@@ -17,18 +17,18 @@ const dollars = Currency.usd.pieces()
 
 test "bills and whole rolls are paid in, and loose coins only if that's asked for" {
   safe = stock_of([(:usd_20_bill, 8), (:usd_25_cent, 55), (:usd_1_cent, 7)])
-  moves = plan(dollars, safe, [], Choices {})
-  expect parts(moves) == [(Piece.usd_20_bill, (0, 8, 0, 0)), (:usd_25_cent, (0, 40, 0, 0))]
-  expect (paid_in(moves), change_of(moves)) == (17_000, 0)
+  rows = plan(dollars, safe, [], Choices {})
+  expect parts(rows) == [(Piece.usd_20_bill, (0, 8, 0, 0)), (:usd_25_cent, (0, 40, 0, 0))]
+  expect (paid_in(rows), change_of(rows)) == (17_000, 0)
   expect paid_in(plan(dollars, safe, [], Choices { banks_loose_coins: true })) == 17_382
 }
 
 test "the order is filled from the safe before the rest is bought" {
   safe = stock_of([(:usd_100_bill, 1), (:usd_20_bill, 8), (:usd_25_cent, 55), (:usd_1_cent, 7)])
   order = order_of([(:usd_1_bill, 25), (:usd_25_cent, 1)])
-  moves = plan(dollars, safe, order, Choices {})
-  expect parts(moves)[2..] == [(Piece.usd_1_bill, (0, 0, 25, 0)), (:usd_25_cent, (1, 0, 0, 0))]
-  expect (paid_in(moves), change_of(moves)) == (23_500, 3500)
+  rows = plan(dollars, safe, order, Choices {})
+  expect parts(rows)[2..] == [(Piece.usd_1_bill, (0, 0, 25, 0)), (:usd_25_cent, (1, 0, 0, 0))]
+  expect (paid_in(rows), change_of(rows)) == (23_500, 3500)
 
   without = plan(dollars, safe, order, Choices { gets_change: false })
   expect (paid_in(without), change_of(without)) == (27_000, 0)
@@ -36,8 +36,8 @@ test "the order is filled from the safe before the rest is bought" {
 
 test "a roll that's too dear is passed over for the bills that the money still covers" {
   order = order_of([(:usd_5_bill, 10), (:usd_1_bill, 45), (:usd_25_cent, 2), (:usd_10_cent, 2)])
-  moves = plan(dollars, stock_of([(:usd_5_bill, 0), (:usd_2_bill, 8)]), order, Choices {})
-  expect parts(moves) == [
+  rows = plan(dollars, stock_of([(:usd_5_bill, 0), (:usd_2_bill, 8)]), order, Choices {})
+  expect parts(rows) == [
     (Piece.usd_5_bill, (0, 0, 0, 10)),
     (:usd_2_bill, (0, 8, 0, 0)),
     (:usd_1_bill, (0, 0, 6, 39)),
@@ -48,38 +48,38 @@ test "a roll that's too dear is passed over for the bills that the money still c
 
 // The slow model: a roll or a bill at a time, it fills the order from the safe, hands over the
 // rest, and buys what it can from the smallest piece up.
-fn by_hand(pieces: [Piece], safe: Stock, order: [OrderLine], choices: Choices) -> List<Move> {
-  var moves = List<Move>(), money = 0
+fn by_hand(pieces: [Piece], safe: Stock, order: [OrderLine], choices: Choices) -> List<PlanRow> {
+  var rows = List<PlanRow>(), money = 0
   for piece in pieces {
-    var move = Move { piece }
+    var row = PlanRow { piece }
     var left = count_in(safe, piece)
     for line in order {
-      if choices.gets_change and line.piece == piece { move.unbought = line.packs }
+      if choices.gets_change and line.piece == piece { row.unbought = line.packs }
     }
 
     while left >= piece.pack_size() {
       left -= piece.pack_size()
-      if move.unbought > 0 {
-        (move.from_safe, move.unbought) = (move.from_safe + 1, move.unbought - 1)
+      if row.unbought > 0 {
+        (row.from_safe, row.unbought) = (row.from_safe + 1, row.unbought - 1)
       } else {
-        move.handed += piece.pack_size()
+        row.handed += piece.pack_size()
       }
     }
 
-    if choices.banks_loose_coins { move.handed += left }
-    money += move.handed * piece.face
-    moves.push(move)
+    if choices.banks_loose_coins { row.handed += left }
+    money += row.handed * piece.face
+    rows.push(row)
   }
 
-  for at in reverse 0..moves.size {
-    edit move = moves[at]
-    price = move.piece.pack_size() * move.piece.face
-    while move.unbought > 0 and money >= price {
-      (move.bought, move.unbought, money) = (move.bought + 1, move.unbought - 1, money - price)
+  for at in reverse 0..rows.size {
+    edit row = rows[at]
+    price = row.piece.pack_size() * row.piece.face
+    while row.unbought > 0 and money >= price {
+      (row.bought, row.unbought, money) = (row.bought + 1, row.unbought - 1, money - price)
     }
   }
 
-  moves
+  rows
 }
 
 test "the plan is the one that's worked out by hand" (

@@ -76,9 +76,9 @@ fn expect_all_accounted_for(shifts: [Shift], made: [Trip]) {
   expect Trips.of(made).all == made
   stock = safe_of(shifts, Trips.of(made)).stock
   shares = shifts.flat_map(shift => share_out(shift))
-  moves = made.flat_map(trip => trip.moves)
+  rows = made.flat_map(trip => trip.rows)
   for piece in Currency.usd.pieces() {
-    out = moves
+    out = rows
       .filter(it => it.piece == piece)
       .sum(it => it.handed + it.from_safe * piece.pack_size())
     expect shares.filter(it => it.piece == piece).sum(it => it.bank) == count_in(stock, piece) + out
@@ -86,6 +86,6 @@ fn expect_all_accounted_for(shifts: [Shift], made: [Trip]) {
 
   expect shares.sum(it => it.bank * it.piece.face)
     == stock.map((piece, count) => count * piece.face).sum()
-      + paid_in(moves)
+      + paid_in(rows)
       + shifts.sum(shift => shift.change_put_in)
 }

@@ -4,7 +4,7 @@ import json { Json }
 import time
 import ./bag { Bag, bagged, with_bags }
 import ./money { Currency, Piece }
-import ./plan { Move, Stock, change_of, count_in, left_after, paid_in, taken }
+import ./plan { PlanRow, Stock, change_of, count_in, left_after, paid_in, taken }
 import ./shift { Shift }
 
 // A trip has its own copy of each shift that it covers or gives change to. Tabs can't lock what
@@ -15,11 +15,12 @@ pub data Trip {
   date: time.Date,
   currency: Currency,
   bags: List<Bag>,
-  moves: List<Move>,
+  // The plan that it followed.
+  rows: List<PlanRow>,
   change_for: Shift? = none,
 }
 
-pub Trip is Json
+pub Trip is Json { rows as "moves" }
 
 // A shift that a trip has covered or given change to, as it was then, and all the change that it
 // got.
@@ -34,9 +35,9 @@ pub type Trips {
   // Every piece of every covered bag has been taken out or is still there.
   claim every piece: Piece {
     @all.sum(trip => bagged(trip.bags, piece))
-      == count_in(@left, piece) + @all.sum(trip => taken(trip.moves, piece))
+      == count_in(@left, piece) + @all.sum(trip => taken(trip.rows, piece))
   }
-  claim every trip in @all { paid_in(trip.moves) >= 0 }
+  claim every trip in @all { paid_in(trip.rows) >= 0 }
   // A covered shift is closed as its trip saw it.
   claim every trip in @all {
     every bag in trip.bags { closes(@holds, bag.shift) }
@@ -72,7 +73,7 @@ fn Trips.add(edit self, trip: Trip) -> Bool {
 
   ids = Set.of(trip.bags.map(bag => bag.shift.id))
   if ids.size != trip.bags.size or trip.bags.any(bag => @is_closed(bag.shift.id)) { return false }
-  left = left_after(with_bags(@left, trip.bags), trip.moves) else return false
+  left = left_after(with_bags(@left, trip.bags), trip.rows) else return false
   if not trip.makes_sense() { return false }
 
   trip.hold_its_shifts(edit @holds)
@@ -110,15 +111,15 @@ fn Trip.hold_its_shifts(self, edit holds: Map<Text, Hold>) {
   }
 
   if @change_for is some(shift) {
-    holds.get_or_insert(shift.id, Hold { shift }).change += change_of(@moves)
+    holds.get_or_insert(shift.id, Hold { shift }).change += change_of(@rows)
   }
 }
 
 fn Trip.makes_sense(self) -> Bool {
-  @moves.map(move => move.piece) == @currency.pieces()
-    and @moves.any(move => move.taken() > 0)
-    and paid_in(@moves) >= 0
-    and (change_of(@moves) > 0) == (@change_for is not none)
+  @rows.map(row => row.piece) == @currency.pieces()
+    and @rows.any(row => row.taken() > 0)
+    and paid_in(@rows) >= 0
+    and (change_of(@rows) > 0) == (@change_for is not none)
 }
 
 pub fn Trips.is_closed(self, shift_id: Str) -> Bool { @holds.get(shift_id)?.is_closed else false }
@@ -152,5 +153,5 @@ pub spec fn change_given(trips: [Trip], shift_id: Str) -> Int {
 }
 
 pub spec fn Trip.change_to(self, shift_id: Str) -> Int {
-  if @change_for is some(shift) and shift.id == shift_id { change_of(@moves) } else { 0 }
+  if @change_for is some(shift) and shift.id == shift_id { change_of(@rows) } else { 0 }
 }

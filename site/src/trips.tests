@@ -1,8 +1,8 @@
 import ./helpers { first_trip }
 
-fn with_move(take trip: Trip, piece: Piece, make_change: fn(edit Move)) -> Trip {
-  for edit move in trip.moves {
-    if move.piece == piece { make_change(edit move) }
+fn with_row(take trip: Trip, piece: Piece, make_change: fn(edit PlanRow)) -> Trip {
+  for edit row in trip.rows {
+    if row.piece == piece { make_change(edit row) }
   }
 
   trip
@@ -18,14 +18,14 @@ test "a trip closes the shift that it covers, and leaves its loose coins" {
 test "a trip that couldn't have been made is left out" {
   trip = first_trip()
   wrong = each(
-    with_move(trip, :usd_25_cent, move => move.handed = 4),
-    with_move(trip, :usd_25_cent, move => move.from_safe = 1),
-    with_move(trip, :usd_50_bill, move => move.handed = 1 << 56),
-    with_move(trip, :usd_100_bill, move => move.bought = 4),
+    with_row(trip, :usd_25_cent, row => row.handed = 4),
+    with_row(trip, :usd_25_cent, row => row.from_safe = 1),
+    with_row(trip, :usd_50_bill, row => row.handed = 1 << 56),
+    with_row(trip, :usd_100_bill, row => row.bought = 4),
     Trip { ..trip, bags: trip.bags + trip.bags },
     Trip { ..trip, currency: :eur },
     Trip { ..trip, change_for: none },
-    Trip { ..trip, moves: trip.moves.map(move => Move { piece: move.piece }), change_for: none },
+    Trip { ..trip, rows: trip.rows.map(row => PlanRow { piece: row.piece }), change_for: none },
   )
   expect Trips.of([wrong]).all == [] and not Trips.of([wrong]).is_closed("a")
 }

@@ -12,20 +12,20 @@ pub fn undo_blocker(trip: Trip, shifts: [Shift]) -> Shift? {
       and shift.id == trip.change_for?.id
       and shift.is_counted()
       and not (shift.can_be_checked()
-        and figures_of(shift).cash_difference == -change_of(trip.moves))
+        and figures_of(shift).cash_difference == -change_of(trip.rows))
   }
 
   claim if result is none {
     every shift in shifts {
       if shift.id == trip.change_for?.id and shift.is_counted() {
-        shift.can_be_checked() and figures_of(shift).cash_difference == -change_of(trip.moves)
+        shift.can_be_checked() and figures_of(shift).cash_difference == -change_of(trip.rows)
       }
     }
   }
 
   id = (try trip.change_for).id
   shifts.first_where(
-    shift => shift.id == id and shift.is_counted() and not is_short_by(shift, change_of(trip.moves))
+    shift => shift.id == id and shift.is_counted() and not is_short_by(shift, change_of(trip.rows))
   )
 }
 

@@ -2,7 +2,7 @@ import ./helpers { balanced_shift, first_trip }
 
 test "of two trips' change for one drawer, a count may be short by just the latest's" {
   trip = first_trip()
-  change = change_of(trip.moves)
+  change = change_of(trip.rows)
   short_by = each(0, change - 1, change, change + 1, 2 * change)
   shift = Shift {
     ..balanced_shift(),
