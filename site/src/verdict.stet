@@ -6,9 +6,9 @@ import ./cash_up { Figures, figures_of }
 import ./clues { Clue }
 import ./debt_view { Debt }
 import ./explain { explain }
-import ./ledger { clues_to_show }
 import ./mistakes { Mistake, corrected }
 import ./shift { Shift }
+import ./shortlist { clues_to_show }
 import ./wording { title_of, tone_of }
 
 pub view Verdict(shift: Shift) {
