@@ -5,26 +5,33 @@ import ./mistakes { Effect, Mistake }
 import ./shift { Shift }
 
 // What's known of the shifts on either side. Each is none if there's no such shift, or if it isn't
-// filled in yet.
+// filled in yet, though `left_before` only needs a count.
 pub data Neighbors {
   left_before: Int? = none,
   previous_difference: Int? = none,
   next_difference: Int? = none,
   previous_card_difference: Int? = none,
   next_card_difference: Int? = none,
-  // What the courier owes from all the earlier shifts, after any settling up that this one records.
-  unsettled: Int = 0,
-  // The change that should have come in since the shift before.
-  change_put_in: Size = 0,
 }
 
 // `unexplained` is the cash difference that the mistake doesn't account for.
 pub data Clue { mistake: Mistake, unexplained: Int }
 
-// The clues with the strongest evidence come first.
-pub fn clues_for(shift: Shift, figures: Figures, neighbors: Neighbors) -> List<Clue> {
+// The claims put an opposite difference among this many clues. Only a wrong key, the courier and
+// the opening amount can come ahead of those from the two sides.
+const leading_clues = 5
+
+// The clues with the strongest evidence come first. `unsettled` is what the courier owes from all
+// the earlier shifts, after any settling up that this one records.
+pub fn clues_for(
+  shift: Shift,
+  figures: Figures,
+  neighbors: Neighbors,
+  unsettled: Int,
+) -> List<Clue> {
   claim every clue in result { is_honest(clue, figures) }
   claim every clue in result { is_true_to(clue.mistake, neighbors) }
+  claim every clue in result { has_amount_due(clue.mistake, shift, unsettled) }
   claim if cancel_out(figures) and figures.card_difference > 0 {
     is_in_first(1, result, :card_rung_as_cash(figures.card_difference))
   }
@@ -34,15 +41,15 @@ pub fn clues_for(shift: Shift, figures: Figures, neighbors: Neighbors) -> List<C
   }
 
   claim if figures.cash_difference != 0 and neighbors.next_difference == -figures.cash_difference {
-    is_in_first(5, result, :opposite_next(-figures.cash_difference))
+    is_in_first(leading_clues, result, :opposite_next(-figures.cash_difference))
   }
 
   claim if figures.cash_difference != 0
       and neighbors.previous_difference == -figures.cash_difference {
-    is_in_first(5, result, :opposite_previous(-figures.cash_difference))
+    is_in_first(leading_clues, result, :opposite_previous(-figures.cash_difference))
   }
 
-  claim if figures.cash_difference != 0 and neighbors.unsettled == figures.cash_difference {
+  claim if figures.cash_difference != 0 and unsettled == figures.cash_difference {
     is_in_first(
       if figures.card_difference == 0 { 1 } else { 2 },
       result,
@@ -50,15 +57,15 @@ pub fn clues_for(shift: Shift, figures: Figures, neighbors: Neighbors) -> List<C
     )
   }
 
-  claim if neighbors.change_put_in > 0 and neighbors.change_put_in == -figures.cash_difference {
-    is_in_first(result.size, result, :change_left_out(neighbors.change_put_in))
+  claim if shift.change_put_in > 0 and shift.change_put_in == -figures.cash_difference {
+    is_in_first(result.size, result, :change_left_out(shift.change_put_in))
   }
 
   claim every at, mistake in mixed_slips(figures, neighbors) {
     is_in_first(if figures.cash_difference == 0 { at + 1 } else { result.size }, result, mistake)
   }
 
-  suspects = suspects_for(shift, figures, neighbors)
+  suspects = suspects_for(shift, figures, neighbors, unsettled)
   matches = matching(suspects, figures)
   clues = strongest(matches, figures)
 
@@ -78,8 +85,6 @@ pub spec fn is_in_first(count: Int, clues: [Clue], mistake: Mistake) -> Bool {
 // What a mistake says about the shifts on either side is so.
 pub spec fn is_true_to(mistake: Mistake, neighbors: Neighbors) -> Bool {
   match mistake {
-    :settled_with_courier(amount) => neighbors.unsettled == amount
-    :change_left_out(amount) => neighbors.change_put_in == amount
     :opposite_next(difference) => neighbors.next_difference == difference
     :opposite_previous(difference) => neighbors.previous_difference == difference
     :slip_mixed_with_next(difference) => neighbors.next_card_difference == difference
@@ -89,8 +94,23 @@ pub spec fn is_true_to(mistake: Mistake, neighbors: Neighbors) -> Bool {
   }
 }
 
-fn suspects_for(shift: Shift, figures: Figures, neighbors: Neighbors) -> List<Mistake> {
+// A mistake about the courier, or about the change, is for just the amount that was due.
+pub spec fn has_amount_due(mistake: Mistake, shift: Shift, unsettled: Int) -> Bool {
+  match mistake {
+    :settled_with_courier(amount) => amount == unsettled
+    :change_left_out(amount) => amount == shift.change_put_in
+    else => true
+  }
+}
+
+fn suspects_for(
+  shift: Shift,
+  figures: Figures,
+  neighbors: Neighbors,
+  unsettled: Int,
+) -> List<Mistake> {
   claim every mistake in result { is_true_to(mistake, neighbors) }
+  claim every mistake in result { has_amount_due(mistake, shift, unsettled) }
   claim if cancel_out(figures) and figures.card_difference > 0 {
     result.size > 0 and result[0] == :card_rung_as_cash(figures.card_difference)
   }
@@ -100,21 +120,23 @@ fn suspects_for(shift: Shift, figures: Figures, neighbors: Neighbors) -> List<Mi
   }
 
   claim if figures.cash_difference != 0 and neighbors.next_difference is some(next) {
-    any at, mistake in result { at < 5 and mistake == :opposite_next(next) }
+    any at, mistake in result { at < leading_clues and mistake == :opposite_next(next) }
   }
 
   claim if figures.cash_difference != 0 and neighbors.previous_difference is some(previous) {
-    any at, mistake in result { at < 5 and mistake == :opposite_previous(previous) }
+    any at, mistake in result {
+      at < leading_clues and mistake == :opposite_previous(previous)
+    }
   }
 
   claim if figures.cash_difference != 0 {
     any at, mistake in result {
       at < (if figures.card_difference == 0 { 1 } else { 2 })
-        and mistake == :settled_with_courier(neighbors.unsettled)
+        and mistake == :settled_with_courier(unsettled)
     }
   }
 
-  claim if figures.cash_difference != 0 { result.has(:change_left_out(neighbors.change_put_in)) }
+  claim if figures.cash_difference != 0 { result.has(:change_left_out(shift.change_put_in)) }
 
   claim every place, slip in mixed_slips(figures, neighbors) {
     any at, mistake in result {
@@ -124,7 +146,10 @@ fn suspects_for(shift: Shift, figures: Figures, neighbors: Neighbors) -> List<Mi
 
   var suspects = List<Mistake>()
   if figures.cash_difference != 0 {
-    suspects = wrong_keys(shift, figures) + handovers(shift, neighbors)
+    suspects = wrong_keys(shift, figures)
+    suspects.push(:settled_with_courier(unsettled))
+    suspects += handovers(shift, neighbors)
+    suspects.push(:change_left_out(shift.change_put_in))
   }
 
   suspects + mixed_slips(figures, neighbors) + paperwork(shift) + typing_slips(shift)
@@ -170,7 +195,9 @@ fn strongest(clues: [Clue], figures: Figures) -> List<Clue> {
 // Many differences could be a miscount or a lost slip, so those only fill the gaps that `clues`
 // leave.
 fn guesses(shift: Shift, figures: Figures, clues: [Clue]) -> List<Mistake> {
-  claim every mistake in result { is_true_to(mistake, Neighbors {}) }
+  claim every mistake in result {
+    mistake is (:miscounted(_, _) | :wrong_pile(_, _) | :slip_missing(_))
+  }
 
   var suspects = List<Mistake>()
   if not clues.any(clue => clue.settles_cash()) { suspects += miscounts(shift) }
@@ -252,12 +279,12 @@ fn wrong_keys(shift: Shift, figures: Figures) -> List<Mistake> {
 
 fn cancel_out(figures: Figures) -> Bool { figures.card_difference == -figures.cash_difference }
 
+// Mistakes in passing the drawer from one shift to the next.
 fn handovers(shift: Shift, neighbors: Neighbors) -> List<Mistake> {
-  var suspects: List<Mistake> = [:settled_with_courier(neighbors.unsettled)]
+  var suspects = List<Mistake>()
   if neighbors.left_before is some(left) { suspects.push(:wrong_opening(shift.opening, left)) }
   if neighbors.next_difference is some(next) { suspects.push(:opposite_next(next)) }
   if neighbors.previous_difference is some(previous) { suspects.push(:opposite_previous(previous)) }
-  suspects.push(:change_left_out(neighbors.change_put_in))
   suspects
 }
 

@@ -5,7 +5,7 @@ import ./money { Piece }
 import ./shift { Payment }
 
 fn clues(shift: Shift, neighbors: Neighbors = Neighbors {}) -> List<(Mistake, Int)> {
-  clues_for(shift, figures_of(shift), neighbors).map(clue => (clue.mistake, clue.unexplained))
+  clues_for(shift, figures_of(shift), neighbors, 0).map(clue => (clue.mistake, clue.unexplained))
 }
 
 // The balanced shift, with this much more rung up as cash and as cards.
@@ -168,8 +168,8 @@ test "an exact match for the cash doesn't hide a clue that explains the cards" {
 }
 
 test "change is only suspected when the cash is short by exactly that, and has no correction" {
-  neighbors = Neighbors { change_put_in: 3517 }
-  expect clues(rung(3517), neighbors: neighbors) == [(Mistake.change_left_out(3517), 0)]
-  expect clues(rung(each(3516, 3518, -3517)), neighbors: neighbors) == []
-  expect corrected(rung(3517), :change_left_out(3517)) is none
+  short = Shift { ..balanced_shift(), change_put_in: 3517 }
+  expect clues(short) == [(Mistake.change_left_out(3517), 0)]
+  expect clues(Shift { ..rung(each(3516, 3518, -3517) - 3517), change_put_in: 3517 }) == []
+  expect corrected(short, :change_left_out(3517)) is none
 }

@@ -68,14 +68,16 @@ pub fn clues_to_show(shifts: [Shift], at: Size, owed_earlier: Int) -> List<Clue>
     is_honest(clue, figures_of(shifts[at])) and is_fair(clue.mistake, shifts, at)
   }
 
-  shortlist(clues_for(shifts[at], figures_of(shifts[at]), neighbors_of(shifts, at, owed_earlier)))
+  shift = shifts[at]
+  still_owed = owed_earlier - shift.from_courier + shift.to_courier
+  shortlist(clues_for(shift, figures_of(shift), neighbors_of(shifts, at), still_owed))
 }
 
 fn once_checked(shift: Shift) -> Figures? {
   if shift.can_be_checked() { figures_of(shift) } else { none }
 }
 
-fn neighbors_of(shifts: [Shift], at: Size, owed_earlier: Int) -> Neighbors {
+fn neighbors_of(shifts: [Shift], at: Size) -> Neighbors {
   previous = if at > 0 { once_checked(shifts[at - 1]) } else { none }
   next = if at + 1 < shifts.size { once_checked(shifts[at + 1]) } else { none }
   Neighbors {
@@ -84,8 +86,6 @@ fn neighbors_of(shifts: [Shift], at: Size, owed_earlier: Int) -> Neighbors {
     next_difference: next?.cash_difference,
     previous_card_difference: previous?.card_difference,
     next_card_difference: next?.card_difference,
-    unsettled: owed_earlier - shifts[at].from_courier + shifts[at].to_courier,
-    change_put_in: shifts[at].change_put_in,
   }
 }
 

@@ -6,15 +6,15 @@ test "a neighbor that isn't filled in says nothing" {
   short = Shift { ..balanced_shift(), register_cash: 31_375 }
   unfinished = Shift { ..balanced_shift(), register_cash: none }
   shifts = [short, balanced_shift(), unfinished]
-  expect neighbors_of(shifts, 0, 0) == Neighbors { next_difference: 0, next_card_difference: 0 }
-  expect neighbors_of(shifts, 1, 0)
+  expect neighbors_of(shifts, 0) == Neighbors { next_difference: 0, next_card_difference: 0 }
+  expect neighbors_of(shifts, 1)
     == Neighbors { left_before: 20_000, previous_difference: -100, previous_card_difference: 0 }
 }
 
 test "what the shift before left isn't cut down to a cell's limit" {
   counts = Map.of([(Piece.usd_100_bill, Count(99_999)), (:usd_50_bill, 2)], it => it)
   last = Shift { ..balanced_shift(), counts, to_leave: max_amount }
-  expect neighbors_of([last, balanced_shift()], 1, 0).left_before == max_amount + 1
+  expect neighbors_of([last, balanced_shift()], 1).left_before == max_amount + 1
 }
 
 test "the clues about both neighbors are shown, however many others there are" {
@@ -33,7 +33,7 @@ test "the clues about both neighbors are shown, however many others there are" {
     :opposite_previous(1800),
     :parcel_rung_as_sale(Payment { amount: 1800 }),
   ]
-  expect clues_for(short, figures_of(short), neighbors_of([over, short, over], 1, 0)).size == 5
+  expect clues_for(short, figures_of(short), neighbors_of([over, short, over], 1), 0).size == 5
 
   // The courier's clue takes the place of the weakest.
   expect clues_to_show([over, short, over], 1, -1800).map(clue => clue.mistake) == [
