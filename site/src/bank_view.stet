@@ -5,10 +5,11 @@ import ./book
 import ./calendar
 import ./money { Currency }
 import ./past_trips { PastTrips }
-import ./paying_in_slip { Kinds, PayingInSlip }
+import ./paying_in_slip { PayingInSlip }
 import ./plan { Choices, change_of, worth_of }
 import ./safe { Refusal }
 import ./shop
+import ./stock_list { StockList }
 import ./wording { title_of }
 
 // The rest of the shifts that aren't filled in are only counted.
@@ -40,7 +41,7 @@ view InTheSafe(currency: Currency) {
         "{@waiting.with_noun("bag is", "bags are")} waiting."
       }
     </p>
-    <Kinds stock={book.safe.stock} currency={currency}/>
+    <StockList stock={book.safe.stock} currency={currency}/>
   </section>
 }
 

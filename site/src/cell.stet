@@ -5,7 +5,7 @@ import ./closing { is_cell_locked }
 import ./field { Field }
 import ./shift { Shift }
 import ./shop
-import ./wording { title_of }
+import ./wording { bag_is_covered, title_of }
 
 // One field of the grid. It's saved at each key, so the sums follow the typing. Text that can't be
 // read puts back what the cell held before, so that "125x" doesn't quietly count as 125.
@@ -45,7 +45,7 @@ pub view Cell(shift: Shift, field: Field, row: Int, is_open: Bool) {
     tabindex={if is_open { 0 } else { -1 }}
     readonly={@is_locked}
     data-tip={
-      if @is_locked { "Closed, since a trip to the bank has covered its bag" } else { none }
+      if @is_locked { "Closed, since {bag_is_covered}" } else { none }
     }
     value={if @is_locked { field.text_in(shift) } else { @draft else field.text_in(shift) }}
     on.input={enter(value)}

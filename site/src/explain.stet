@@ -131,7 +131,7 @@ fn miscount(piece: Piece, extra: Int) -> Explanation {
   what = if extra.abs() == 1 {
     piece.title()
   } else {
-    "{piece.currency.roll_name} of {piece.title()}s"
+    "{piece.currency.roll_name} of {piece.plural()}"
   }
 
   if extra < 0 {

@@ -14,7 +14,7 @@ pub type Field =
 
 pub fn Field.title(self) -> Text {
   match self {
-    :count(piece) => "{piece.title()}s"
+    :count(piece) => piece.plural()
     :opening => "Opened with"
     :register_cash => "Register cash sales"
     :from_courier => "From the courier"

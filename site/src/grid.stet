@@ -149,7 +149,7 @@ view Heading(column: Column) {
 view PieceRow(piece: Piece, row: Int) {
   <tr>
     <th scope="row">
-      <div class="piece"><span><PieceView piece={piece}/></span>"{piece.title()}s"</div>
+      <div class="piece"><span><PieceView piece={piece}/></span>{piece.plural()}</div>
     </th>
     for column in @columns {
       count = column.shift.count_of(piece)

@@ -61,7 +61,7 @@ view MixDialog(shift: Shift, on.close) {
             <input
               inputmode="numeric"
               autocomplete="off"
-              aria-label="Usual {row.piece.title()}s"
+              aria-label="Usual {row.piece.plural()}"
               aria-invalid={row.count() is none}
               readonly={@is_closed}
               value={edit @rows[at].text}

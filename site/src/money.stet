@@ -96,6 +96,12 @@ pub fn Piece.pack_size(self) -> Face {
 // Such as "$20 bill" or "25¢ coin".
 pub fn Piece.title(self) -> Text { "{@label} {if @is_bill() { "bill" } else { "coin" }}" }
 
+pub fn Piece.plural(self) -> Text { "{@title()}s" }
+
+pub fn Piece.title_for(self, count: Int) -> Text {
+  if count == 1 { @title() } else { @plural() }
+}
+
 pub fn Currency.pieces(self) -> List<Piece> {
   // No kind is left out of a count, or counted twice.
   claim every piece: Piece { result.has(piece) == (piece.currency == self) }
@@ -129,6 +135,9 @@ pub fn digits(cents: Int) -> Text {
 pub fn Currency.show(self, cents: Int) -> Text {
   "{if cents < 0 { "−" } else { "" }}{@symbol}{digits(cents.abs())}"
 }
+
+// Such as "2 rolls", or in pounds "1 bag".
+pub fn Currency.show_rolls(self, count: Int) -> Text { count.with_noun(@roll_name) }
 
 // Such as "$18.40 short".
 pub fn Currency.show_difference(self, cents: Int) -> Text {

@@ -6,7 +6,7 @@ import ./line_move { LineMove, Refusal, Side }
 import ./shift { Shift }
 import ./shop
 import ./tally { Tally }
-import ./wording { title_of }
+import ./wording { bag_is_covered, title_of }
 
 // Moves the line at `at` to `neighbor`, which is the shift on that side.
 pub view MoveButton(shift: Shift, tally: Tally, at: Size, side: Side, neighbor: Shift?) {
@@ -28,7 +28,7 @@ pub view MoveButton(shift: Shift, tally: Tally, at: Size, side: Side, neighbor: 
 fn tip(tally: Tally, side: Side, neighbor: Shift?) -> Text {
   other = neighbor else return "There's no shift {side.name} this one"
   if is_list_locked(tally, other, shop.trips) {
-    "{title_of(other)} is closed, since a trip to the bank has covered its bag"
+    "{title_of(other)} is closed, since {bag_is_covered}"
   } else {
     "Move to {title_of(other)}"
   }

@@ -48,11 +48,10 @@ fn cost_of(lines: [OrderLine]) -> Int { lines.sum(line => line.cost()) }
 fn request(line: OrderLine) -> Text {
   piece = line.piece
   if piece.is_bill() {
-    return "{line.packs} × {piece.title()}{if line.packs == 1 { "" } else { "s" }}"
+    "{line.packs} × {piece.title_for(line.packs)}"
+  } else {
+    "{piece.currency.show_rolls(line.packs)} of {piece.plural()}"
   }
-
-  roll = piece.currency.roll_name
-  "{line.packs.with_noun(roll, "{roll}s")} of {piece.title()}s"
 }
 
 fn as_text(shift: Shift, lines: [OrderLine]) -> Text {

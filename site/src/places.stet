@@ -97,31 +97,31 @@ pub view BankBag(shift: Shift, shares: List<Share>) {
 // `debt` is all that the courier owes, with this envelope.
 pub view Envelope(shift: Shift, shares: List<Share>, debt: Int) {
   live sealed = worth_in(shares, :envelope)
-  live owed = Tally.parcels.total(shift)
+  live parcels = Tally.parcels.total(shift)
 
   <section class="panel envelope" aria-label="Parcel envelope">
     <header>
       <h2><Icon name={icons.package}/>"Parcel envelope"</h2>
       <strong>{shift.currency.show(@sealed)}</strong>
     </header>
-    if @sealed > @owed {
+    if @sealed > @parcels {
       <p class="alert warning">
-        "{shift.currency.show(@owed)} can't be made exactly, so "
-        if debt == @sealed - @owed {
+        "{shift.currency.show(@parcels)} can't be made exactly, so "
+        if debt == @sealed - @parcels {
           "the courier owes you {shift.currency.show(debt)} in change."
         } else {
-          "this has {shift.currency.show(@sealed - @owed)} extra."
+          "this has {shift.currency.show(@sealed - @parcels)} extra."
         }
       </p>
-    } else if @sealed < @owed {
+    } else if @sealed < @parcels {
       <p class="alert danger">
-        "Even with all the cash, this is {shift.currency.show(@owed - @sealed)} less than the {shift.currency.show(@owed)} collected for parcels."
+        "Even with all the cash, this is {shift.currency.show(@parcels - @sealed)} less than the {shift.currency.show(@parcels)} collected for parcels."
       </p>
     }
     <Contents
       piles={piles_in(shares, :envelope)}
       empty={
-        if @owed == 0 {
+        if @parcels == 0 {
           "There were no parcels on this shift."
         } else {
           "There's no cash to put in it."

@@ -8,7 +8,7 @@ import ./book
 import ./calendar
 import ./shift { Shift }
 import ./shop
-import ./wording { title_of }
+import ./wording { bag_is_covered, title_of }
 
 pub view EditShiftButton(shift: Shift) {
   var is_editing = false
@@ -95,8 +95,13 @@ view ShiftDialog(shift: Shift, on.close) {
 }
 
 fn why_not_deleted(shift: Shift) -> Text {
-  deed = if book.is_closed(shift) { "covered its bag" } else { "put change in its drawer" }
-  "This shift can't be deleted, since a trip to the bank has {deed}."
+  reason = if book.is_closed(shift) {
+    bag_is_covered
+  } else {
+    "a trip to the bank has put change in its drawer"
+  }
+
+  "This shift can't be deleted, since {reason}."
 }
 
 action ask_to_delete(shift: Shift) {

@@ -16,6 +16,9 @@ pub fn short_date(date: time.Date) -> Text {
 // Such as "Evening, Thu, Jan 7".
 pub fn title_of(shift: Shift) -> Text { "{shift.name}, {day_of(shift)}" }
 
+// Why a shift is closed. It follows "since".
+pub const bag_is_covered = "a trip to the bank has covered its bag"
+
 // The class that colors a difference. Money that's over is a mistake too, but a less costly one.
 pub fn tone_of(difference: Int) -> Literal {
   if difference == 0 { "success" } else if difference < 0 { "danger" } else { "warning" }
