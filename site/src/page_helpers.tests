@@ -1,5 +1,6 @@
 import test_tabs { BrowserTab, css, open_tab, wait }
 import ./backup { write_backup }
+import ./money { Piece }
 import ./shift { Shift }
 import ./trips { Trip }
 
@@ -67,6 +68,15 @@ pub fn shop_with_rounded_envelope() -> BrowserTab {
   tab = own_shop()
   fill_in(tab, 1, [("$20 bills", "20"), ("Register cash sales", "130"), ("Parcel cash", "70")])
   tab
+}
+
+// How many of a piece the page shows in the drawer, the bank bag and the envelope.
+pub fn in_each_place(tab: BrowserTab, piece: Piece) -> List<Int> {
+  [".drawer", ".bank", ".envelope"].map(place => {
+    tab.texts(css("{place} li[aria-label$=' × {piece.title()}'] b")).sum(text => {
+      text.replace("× ", "").to_int() else panic("that's not a count")
+    })
+  })
 }
 
 // Opens one of the lists in the example's last shift.

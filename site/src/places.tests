@@ -1,6 +1,6 @@
 import test_tabs { BrowserTab, css, open_tab }
 import ./money { Currency, Piece }
-import ./page_helpers { own_shop }
+import ./page_helpers { in_each_place, own_shop }
 
 with test_tabs
 
@@ -20,19 +20,10 @@ fn amounts(tab: BrowserTab) -> List<Text> {
   tab.texts(css(".drawer strong, .bank strong, .envelope strong"))
 }
 
-// How many of a piece the page shows in each place.
-fn shown(tab: BrowserTab, piece: Piece) -> List<Int> {
-  [".drawer", ".bank", ".envelope"].map(place => {
-    tab.texts(css("{place} li[aria-label$=' × {piece.title()}'] b")).sum(text => {
-      text.replace("× ", "").to_int() else panic("that's not a count")
-    })
-  })
-}
-
 test "every coin and bill that was counted is shown in one of the three places" {
   tab = open_tab("/")
   expect amounts(tab) == ["$200.00", "$343.91", "$62.50"] and tab.count(css(".alert")) == 0
-  expect Currency.usd.pieces().map(piece => shown(tab, piece).sum())
+  expect Currency.usd.pieces().map(piece => in_each_place(tab, piece).sum())
     == [1, 1, 14, 7, 13, 0, 28, 0, 0, 17, 64, 43, 61]
 }
 
@@ -42,7 +33,8 @@ test "each place lists its own pieces, and what they come to" {
     to_leave: "45",
   )
   expect amounts(tab) == ["$45.00", "$140.25", "$62.50"]
-  expect shown(tab, :usd_20_bill) == [2, 2, 3] and shown(tab, :usd_25_cent) == [4, 1, 2]
+  expect in_each_place(tab, :usd_20_bill) == [2, 2, 3]
+    and in_each_place(tab, :usd_25_cent) == [4, 1, 2]
   expect tab.texts(css(".bank small")) == ["100.00", "40.00", "0.25"]
   expect tab.count(css(".tray li[aria-label='4 × $1 bill'] .heap > span")) == 4
 }
@@ -58,7 +50,8 @@ test "an opening amount that can't be made is said to be so, with the nearest" {
 test "a drawer that's left short says so, and shows a bill that it doesn't usually keep" {
   tab = own_shop()
   tab.type("$50 bills, Shift 1, Mon, Mar 1", "3")
-  expect amounts(tab) == ["$150.00", "$0.00", "$0.00"] and shown(tab, :usd_50_bill) == [3, 0, 0]
+  expect amounts(tab) == ["$150.00", "$0.00", "$0.00"]
+    and in_each_place(tab, :usd_50_bill) == [3, 0, 0]
   expect tab.texts(css(".alert"))
     == ["$200.00 can't be made from what's there. The nearest is $150.00, which is $50.00 short."]
 }
