@@ -44,9 +44,7 @@ pub view Cell(shift: Shift, field: Field, row: Int, is_open: Bool) {
     autocomplete="off"
     tabindex={if is_open { 0 } else { -1 }}
     readonly={@is_locked}
-    data-tip={
-      if @is_locked { "Closed, since {bag_is_covered}" } else { none }
-    }
+    data-tip={if @is_locked { "Closed, since {bag_is_covered}" } else { none }}
     value={if @is_locked { field.text_in(shift) } else { @draft else field.text_in(shift) }}
     on.input={enter(value)}
     on.focus={
